@@ -1,0 +1,112 @@
+// The grid that all folding happens on.
+//
+// The table is ruled into cells, and each cell is cut by its diagonals into four tiles. A fold runs
+// along a ruled line or a diagonal, so it always lays one tile exactly on another. Nothing is ever
+// rounded, which is what lets the paper's rules be proved.
+import json { Json }
+
+// A cell is two units wide, so that its center has whole coordinates too. y points down.
+pub data Point { x: Int, y: Int }
+
+// How far from the middle of the table a fold can be placed, in cells.
+pub const reach = 8
+
+pub type Offset = Int where -reach <= it <= reach
+
+pub table Heading | dx: Int | dy: Int | words: Str {
+  up              | 0       | -1      | "up"
+  up_right        | 1       | -1      | "up and right"
+  right           | 1       | 0       | "right"
+  down_right      | 1       | 1       | "down and right"
+  down            | 0       | 1       | "down"
+  down_left       | -1      | 1       | "down and left"
+  left            | -1      | 0       | "left"
+  up_left         | -1      | -1      | "up and left"
+}
+
+pub Heading is Json
+
+pub fn Heading.is_diagonal(self) -> Bool { @dx != 0 and @dy != 0 }
+
+// The heading that's this many eighths of a turn further clockwise.
+pub fn Heading.turned(self, eighths: Int) -> Heading {
+  Heading.all[(Int(self) + eighths).floor_mod(8)]
+}
+
+pub fn Heading.mirrored(self) -> Heading { Heading.up.turned(-Int(self)) }
+
+// A line through the corner of a cell. Paper that's folded on it travels in the direction `toward`,
+// which is at right angles to it.
+pub data Line { column: Offset, row: Offset, toward: Heading }
+pub Line is Json
+
+pub fn Line.anchor(self) -> Point { Point { x: 2 * @column, y: 2 * @row } }
+
+// The same line, with left and right swapped.
+pub fn Line.mirrored(self) -> Line {
+  Line { column: -@column, row: @row, toward: @toward.mirrored() }
+}
+
+// This is negative on the side that a fold lifts, and zero on the line.
+pub fn Line.side_of(self, point: Point) -> Int {
+  (x, y) = (point.x - 2 * @column, point.y - 2 * @row)
+  match @toward {
+    :up => -y
+    :up_right => x - y
+    :right => x
+    :down_right => x + y
+    :down => y
+    :down_left => y - x
+    :left => -x
+    :up_left => -x - y
+  }
+}
+
+pub fn Line.reflect(self, point: Point) -> Point {
+  (x, y) = (2 * @column, 2 * @row)
+  match @toward {
+    :up | :down => Point { x: point.x, y: 2 * y - point.y }
+    :left | :right => Point { x: 2 * x - point.x, y: point.y }
+    :up_right | :down_left => Point { x: x + point.y - y, y: y + point.x - x }
+    :down_right | :up_left => Point { x: x + y - point.y, y: x + y - point.x }
+  }
+}
+
+// A quarter of a cell. `tip` is the cell's center, and the other two are corners of the cell. Those
+// alternate like the squares of a chessboard, and a fold keeps their colors, so tiles that touch
+// agree on the names of the points that they share.
+pub data Tile { black: Point, white: Point, tip: Point }
+
+pub type Edge = base | black_side | white_side
+
+pub fn Tile.corners(self) -> List<Point> { [@black, @white, @tip] }
+
+pub fn Tile.ends_of(self, edge: Edge) -> (Point, Point) {
+  match edge {
+    :base => (@black, @white)
+    :black_side => (@black, @tip)
+    :white_side => (@white, @tip)
+  }
+}
+
+pub fn Tile.reflected(self, line: Line) -> Tile {
+  Tile { black: line.reflect(@black), white: line.reflect(@white), tip: line.reflect(@tip) }
+}
+
+// Whether the tile is on the side of the line that a fold lifts.
+pub fn Tile.is_behind(self, line: Line) -> Bool {
+  line.side_of(@black) < 0 or line.side_of(@white) < 0 or line.side_of(@tip) < 0
+}
+
+// Whether this really is a quarter of a cell, and so has the same size as every other.
+pub fn Tile.is_on_grid(self) -> Bool {
+  is_center = @tip.x.floor_mod(2) == 1 and @tip.y.floor_mod(2) == 1
+  is_center
+    and is_corner_of(@black, @tip)
+    and is_corner_of(@white, @tip)
+    and (@black.x == @white.x) != (@black.y == @white.y)
+}
+
+fn is_corner_of(corner: Point, center: Point) -> Bool {
+  (corner.x - center.x).abs() == 1 and (corner.y - center.y).abs() == 1
+}
