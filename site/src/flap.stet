@@ -1,6 +1,6 @@
 // Works out which layers come up when just the top flap is lifted.
 import ./grid { Line, Point, Tile }
-import ./sheet { Scrap, scrap_count, seams }
+import ./sheet { Scrap, Seam, scrap_count, seams }
 
 // Lifting the layer `held` lifts the layer `dragged` too.
 data Tie { held: Int, dragged: Int }
@@ -9,6 +9,13 @@ data Tie { held: Int, dragged: Int }
 // lies on top of it. Only paper behind the line counts.
 pub fn layers(scraps: [Scrap], line: Line) -> List<Int> {
   require scraps.size == scrap_count
+
+  // Paper behind the line comes up together with whatever it's joined to.
+  claim every seam in seams {
+    if scraps[seam.first].tile.is_behind(line) {
+      result.has(scraps[seam.first].layer) == result.has(scraps[seam.second].layer)
+    }
+  }
 
   pinched = scraps
       .filter(scrap => scrap.tile.is_behind(line))
@@ -29,9 +36,12 @@ fn squared_distance(from: Point, to: Point) -> Int {
 
 fn ties_by_seams(scraps: [Scrap], line: Line) -> List<Tie> {
   require scraps.size == scrap_count
+  claim every seam in seams { is_tied(seam, result, scraps, line) }
 
   var ties = List<Tie>()
-  for seam in seams {
+  for at, seam in seams {
+    invariant every done in seams[..at] { is_tied(done, ties, scraps, line) }
+
     (first, second) = (scraps[seam.first], scraps[seam.second])
     if first.layer != second.layer and first.tile.is_behind(line) {
       ties.push(Tie { held: first.layer, dragged: second.layer })
@@ -40,6 +50,14 @@ fn ties_by_seams(scraps: [Scrap], line: Line) -> List<Tie> {
   }
 
   ties
+}
+
+spec fn is_tied(seam: Seam, ties: [Tie], scraps: [Scrap], line: Line) -> Bool {
+  (first, second) = (scraps[seam.first], scraps[seam.second])
+  if first.layer != second.layer and first.tile.is_behind(line) {
+    ties.has(Tie { held: first.layer, dragged: second.layer })
+      and ties.has(Tie { held: second.layer, dragged: first.layer })
+  }
 }
 
 fn ties_by_stacking(scraps: [Scrap], line: Line) -> List<Tie> {

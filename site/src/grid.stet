@@ -5,8 +5,11 @@
 // rounded, which is what lets the paper's rules be proved.
 import json { Json }
 
+// The table is thousands of times as wide as the paper. Its limit just keeps sums from overflowing.
+pub type Coordinate = Int where -1_000_000 <= it <= 1_000_000
+
 // A cell is two units wide, so that its center has whole coordinates too. y points down.
-pub data Point { x: Int, y: Int }
+pub data Point { x: Coordinate, y: Coordinate }
 
 // How far from the middle of the table a fold can be placed, in cells.
 pub const reach = 8
@@ -62,7 +65,15 @@ pub fn Line.side_of(self, point: Point) -> Int {
   }
 }
 
+// Two points mirror each other if the line cuts the way between them in half, at right angles.
+pub spec fn Line.mirrors(self, from: Point, to: Point) -> Bool {
+  @side_of(from) + @side_of(to) == 0
+    and (to.x - from.x) * @toward.dy == (to.y - from.y) * @toward.dx
+}
+
 pub fn Line.reflect(self, point: Point) -> Point {
+  claim @mirrors(point, result)
+
   (x, y) = (2 * @column, 2 * @row)
   match @toward {
     :up | :down => Point { x: point.x, y: 2 * y - point.y }
@@ -89,7 +100,15 @@ pub fn Tile.ends_of(self, edge: Edge) -> (Point, Point) {
   }
 }
 
+pub spec fn Tile.is_mirror_of(self, other: Tile, line: Line) -> Bool {
+  line.mirrors(other.black, @black)
+    and line.mirrors(other.white, @white)
+    and line.mirrors(other.tip, @tip)
+}
+
 pub fn Tile.reflected(self, line: Line) -> Tile {
+  claim result.is_mirror_of(self, line)
+
   Tile { black: line.reflect(@black), white: line.reflect(@white), tip: line.reflect(@tip) }
 }
 
@@ -109,4 +128,21 @@ pub fn Tile.is_on_grid(self) -> Bool {
 
 fn is_corner_of(corner: Point, center: Point) -> Bool {
   (corner.x - center.x).abs() == 1 and (corner.y - center.y).abs() == 1
+}
+
+// A mirror image of a tile is a tile too, so a fold can't stretch or shrink the paper.
+pub proof fn mirror_stays_on_grid(tile: Tile, image: Tile, line: Line) {
+  require tile.is_on_grid() and image.is_mirror_of(tile, line)
+  claim image.is_on_grid()
+}
+
+// If two tiles meet across a line, then folding on it lays one exactly on the other.
+pub proof fn hinge_closes(lifted: Tile, image: Tile, resting: Tile, edge: Edge, line: Line) {
+  require lifted.is_on_grid()
+    and resting.is_on_grid()
+    and lifted.ends_of(edge) == resting.ends_of(edge)
+  require lifted.is_behind(line)
+    and not resting.is_behind(line)
+    and image.is_mirror_of(lifted, line)
+  claim image == resting
 }

@@ -1,7 +1,7 @@
 import ./grid { Heading, Line, Offset }
-import ./paper { Fold, Style }
+import ./fold { Fold, Style }
 
-pub fn fold(style: Style, column: Offset, row: Offset, toward: Heading) -> Fold {
+pub fn fold_at(style: Style, column: Offset, row: Offset, toward: Heading) -> Fold {
   Fold { style, line: Line { column, row, toward } }
 }
 
@@ -10,5 +10,5 @@ pub data NearFold { style: Style, column: Near, row: Near, toward: Heading }
 pub type Near = Int where -3 <= it <= 3
 
 pub fn folds_of(near: [NearFold]) -> List<Fold> {
-  near[..min(near.size, 12)].map(it => fold(it.style, it.column, it.row, it.toward))
+  near[..min(near.size, 12)].map(it => fold_at(it.style, it.column, it.row, it.toward))
 }

@@ -1,102 +1,125 @@
-// Folding a sheet, and unfolding it again.
-import json { Json }
-import ./flap
-import ./grid { Line, Point }
-import ./sheet { Scrap, Seam, scrap_count, seams, square }
+// Folding a sheet step by step, and unfolding it again.
+import ./fold { Fold }
+import ./sheet { Scrap, Seam, is_bent, is_joined, is_whole, place_of, scrap_count, seams, square }
 
 // A fold can bend this many layers at once, and no more.
 pub const max_layers = 6
 
-// `over` and `behind` fold the whole stack, and `flap` folds over just the top flap.
-pub type Style = over | behind | flap
-pub Style is Json
-
-pub data Fold { style: Style, line: Line }
-pub Fold is Json
-
-pub fn Fold.mirrored(self) -> Fold { Fold { style: @style, line: @line.mirrored() } }
-
 pub type Outcome = made | missed | too_thick
 
-// What became of one fold. `surface` is the outermost layer that there was before it, on the side
-// where it laid the paper down, and `creases` is empty if it was skipped.
+// What became of one fold. `surface` is the layer that it laid paper against.
 pub data Step { fold: Fold, outcome: Outcome, surface: Int, creases: List<Seam> }
 
 // Whether this step moved the paper that it left on this layer.
 pub fn Step.has_moved(self, layer: Int) -> Bool {
-  @outcome == :made and if @fold.style == :behind { layer < @surface } else { layer > @surface }
+  @outcome == :made and @fold.is_beyond(layer, @surface)
 }
 
-pub type Paper { pub readonly scraps: List<Scrap>, pub readonly steps: List<Step> }
+pub type Paper {
+  pub readonly scraps: List<Scrap>,
+  pub readonly steps: List<Step>,
+  // The scraps as they lay before each step, and after the last. Only the proofs keep these.
+  stages: ProofOnly<List<List<Scrap>>>,
+}
+  // Folding never adds or loses paper.
+  claim is_whole(@scraps)
+  // It never tears the paper either.
+  claim every seam in seams { is_joined(seam, @scraps) }
+  // Every crease belongs to exactly one step, and no step has a crease where the paper is flat.
+  claim every seam in seams {
+    @steps.count(step => step.creases.has(seam)) == if is_bent(seam, @scraps) { 1 } else { 0 }
+  }
+  // The paper began as the square, and opening each step leads back to the stage before it.
+  claim @stages.size == @steps.size + 1 and @stages[0] == square and @stages[@steps.size] == @scraps
+  claim every stage in @stages { stage.size == scrap_count }
+  claim every at, step in @steps {
+    every i, closed in @stages[at + 1] {
+      step.fold.carries(closed, @stages[at][i], step.has_moved(closed.layer), step.surface)
+    }
+  }
 
-pub fn Paper.new() -> Paper { Paper { scraps: square, steps: [] } }
+pub fn Paper.new() -> Paper {
+  claim result.steps.is_empty()
+
+  proof sheet.square_is_sound()
+  Paper { scraps: square, steps: [], stages: proof_only([square]) }
+}
 
 pub fn folded(folds: [Fold]) -> Paper {
+  claim result.steps.map(step => step.fold) == folds
+
   var paper = Paper()
-  for fold in folds { paper.fold(fold) }
+  for next in folds { _ = paper.fold(next) }
   paper
 }
 
 // Makes the fold if it can be made, and records a step either way.
-pub fn Paper.fold(edit self, fold: Fold) {
-  is_lifted = lifted_by(fold, @scraps)
-  creases = seams.filter(seam => is_lifted[seam.first] != is_lifted[seam.second])
-  surface = outermost_layer(@scraps, fold.style)
-  outcome = judge(creases, @scraps)
-  if outcome != :made {
-    @steps.push(Step { fold, outcome, surface, creases: [] })
-    return
+pub fn Paper.fold(edit self, next: Fold) -> Step {
+  spec crossed = parted_by(next.lifts(old @scraps))
+  claim @steps == old @steps + [result] and result.fold == next
+  claim @stages == old @stages + [@scraps]
+
+  // A fold is skipped just when it misses the paper or crosses too many layers, and its step says
+  // which. The paper is then left as it was.
+  claim (result.outcome == :missed) == crossed.is_empty()
+  claim (result.outcome == :too_thick) == any seam in crossed {
+    crossed.count(other => place_of(other, old @scraps) == place_of(seam, old @scraps)) > 6
   }
 
-  for i, edit scrap in @scraps {
-    if is_lifted[i] { scrap = turned_over(scrap, fold, surface) }
+  claim if result.outcome == :made {
+    result.creases == crossed
+  } else {
+    result.creases.is_empty() and @scraps == old @scraps
   }
 
-  @steps.push(Step { fold, outcome, surface, creases })
+  is_lifted = next.lifts(@scraps)
+  parted = parted_by(is_lifted)
+  surface = next.surface(@scraps)
+  outcome = judge(parted, @scraps)
+  if outcome == :made { next.make(edit @scraps, is_lifted, surface) }
+  step = Step { fold: next, outcome, surface, creases: if outcome == :made { parted } else { [] } }
+  @steps.push(step)
+  @stages = proof_only(@stages + [@scraps])
+  step
+}
+
+// The seams that have one side lifted, which are where the new creases would go.
+fn parted_by(is_lifted: [Bool]) -> List<Seam> {
+  require is_lifted.size == scrap_count
+
+  seams.filter(seam => is_lifted[seam.first] != is_lifted[seam.second])
+}
+
+fn judge(parted: [Seam], scraps: [Scrap]) -> Outcome {
+  require scraps.size == scrap_count
+
+  if parted.is_empty() { return :missed }
+  for seam in parted {
+    place = place_of(seam, scraps)
+    if parted.count(other => place_of(other, scraps) == place) > max_layers { return :too_thick }
+  }
+
+  :made
 }
 
 // Opens the folds from the last one back, until only the first `steps_left` are still folded.
 pub fn Paper.unfolded(self, steps_left: Size) -> List<Scrap> {
   require steps_left <= @steps.size
+  claim result == @stages[steps_left]
+
+  // Unfolding always returns the original square.
+  claim if steps_left == 0 { result == square }
 
   var scraps = copy @scraps
   for at in reverse steps_left..@steps.size {
-    step = @steps[at]
-    for edit scrap in scraps {
-      if step.has_moved(scrap.layer) { scrap = turned_over(scrap, step.fold, step.surface) }
-    }
+    invariant scraps == @stages[at]
+
+    scraps = scraps.map(scrap => opened(scrap, @steps[at]))
   }
 
   scraps
 }
 
-// For each scrap, whether the fold would pick it up.
-fn lifted_by(fold: Fold, scraps: [Scrap]) -> List<Bool> {
-  if fold.style != :flap { return scraps.map(scrap => scrap.tile.is_behind(fold.line)) }
-  layers = flap.layers(scraps, fold.line)
-  scraps.map(scrap => scrap.tile.is_behind(fold.line) and layers.has(scrap.layer))
-}
-
-fn judge(creases: [Seam], scraps: [Scrap]) -> Outcome {
-  if creases.is_empty() { return :missed }
-  places = creases.map(seam => place_of(seam, scraps))
-  if places.any(place => places.count(other => other == place) > max_layers) { return :too_thick }
-  :made
-}
-
-// Where the ends of a seam lie on the table.
-pub fn place_of(seam: Seam, scraps: [Scrap]) -> (Point, Point) {
-  scraps[seam.first].tile.ends_of(seam.edge)
-}
-
-fn outermost_layer(scraps: [Scrap], style: Style) -> Int {
-  layers = scraps.map(scrap => scrap.layer)
-  (if style == :behind { layers.min() } else { layers.max() }) else panic("there's no paper")
-}
-
-// Swings a scrap half a turn about a hinge that lies just outside the layer `surface`. So the scrap
-// that was nearest to that surface lands first, and doing this twice puts a scrap back.
-fn turned_over(scrap: Scrap, fold: Fold, surface: Int) -> Scrap {
-  first_free = if fold.style == :behind { surface - 1 } else { surface + 1 }
-  Scrap { tile: scrap.tile.reflected(fold.line), layer: first_free + (surface - scrap.layer) }
+fn opened(scrap: Scrap, step: Step) -> Scrap {
+  if step.has_moved(scrap.layer) { step.fold.swing(scrap, step.surface) } else { scrap }
 }

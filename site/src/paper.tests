@@ -1,12 +1,12 @@
 import ./grid { Tile }
-import ./helpers { NearFold, fold, folds_of }
+import ./helpers { NearFold, folds_of, fold_at }
 
 fn outcomes(folds: [Fold]) -> List<Outcome> { folded(folds).steps.map(step => step.outcome) }
 fn footprint(paper: Paper) -> Int { Set.of(paper.scraps.map(scrap => scrap.tile)).size }
 fn count_on(paper: Paper, layer: Int) -> Int { paper.scraps.count(scrap => scrap.layer == layer) }
 
 test "folding in half lays the bottom corner on the top one" {
-  paper = folded([fold(:over, 0, 0, :up)])
+  paper = folded([fold_at(:over, 0, 0, :up)])
   expect footprint(paper) == 256
   expect paper.scraps.all(scrap => scrap.tile.tip.y < 0)
   expect (count_on(paper, 0), count_on(paper, 1)) == (256, 256)
@@ -15,46 +15,46 @@ test "folding in half lays the bottom corner on the top one" {
 
 test "a fold behind puts the paper underneath" {
   // The corner that's folded is 8 wide and 4 high.
-  paper = folded([fold(:behind, 0, 6, :up)])
+  paper = folded([fold_at(:behind, 0, 6, :up)])
   expect (count_on(paper, -1), count_on(paper, 0)) == (16, 496)
 }
 
 test "a fold misses if the paper is all on one side of it" {
-  half = fold(:over, 0, 0, :up)
-  expect outcomes([half, fold(:over, 0, 2, :up)]) == [:made, :missed]
-  expect outcomes([half, fold(:over, 0, 2, :down)]) == [:made, :missed]
-  expect outcomes([half, half, fold(:flap, 0, 0, :down)]) == [:made, :missed, :missed]
-  expect outcomes([fold(:over, 8, 0, :left)]) == [:missed]
+  half = fold_at(:over, 0, 0, :up)
+  expect outcomes([half, fold_at(:over, 0, 2, :up)]) == [:made, :missed]
+  expect outcomes([half, fold_at(:over, 0, 2, :down)]) == [:made, :missed]
+  expect outcomes([half, half, fold_at(:flap, 0, 0, :down)]) == [:made, :missed, :missed]
+  expect outcomes([fold_at(:over, 8, 0, :left)]) == [:missed]
 }
 
 test "six layers can be folded at once, but not seven" {
   // Each of these rolls the paper up once more, which adds a layer down the middle.
-  rolls = [7, 6, 5, 4, 3, 2].map(row => fold(:over, 0, row, :up))
-  across = fold(:over, 0, 0, :left)
+  rolls = [7, 6, 5, 4, 3, 2].map(row => fold_at(:over, 0, row, :up))
+  across = fold_at(:over, 0, 0, :left)
   expect outcomes(rolls[..5] + [across]) == List.filled(6, Outcome.made)
   expect outcomes(rolls + [across]) == List.filled(6, Outcome.made) + [Outcome.too_thick]
 }
 
 test "the folds after a skipped one are still made" {
-  (first, last) = (fold(:over, 0, 0, :up), fold(:over, 0, 0, :left))
-  expect folded([first, fold(:over, 0, 5, :up), last]).scraps == folded([first, last]).scraps
+  (first, last) = (fold_at(:over, 0, 0, :up), fold_at(:over, 0, 0, :left))
+  expect folded([first, fold_at(:over, 0, 5, :up), last]).scraps == folded([first, last]).scraps
 }
 
 test "a flap fold leaves the layer under it alone" {
-  half = fold(:over, 0, 0, :up)
-  expect count_on(folded([half, fold(:flap, 0, -6, :down)]), 0) == 256
-  expect count_on(folded([half, fold(:over, 0, -6, :down)]), 0) == 240
+  half = fold_at(:over, 0, 0, :up)
+  expect count_on(folded([half, fold_at(:flap, 0, -6, :down)]), 0) == 256
+  expect count_on(folded([half, fold_at(:over, 0, -6, :down)]), 0) == 240
 }
 
 test "a flap takes along the paper that it's joined to" {
-  half = fold(:over, 0, 0, :up)
-  expect folded([half, fold(:flap, -5, -1, :right)]).scraps
-    == folded([half, fold(:over, -5, -1, :right)]).scraps
+  half = fold_at(:over, 0, 0, :up)
+  expect folded([half, fold_at(:flap, -5, -1, :right)]).scraps
+    == folded([half, fold_at(:over, -5, -1, :right)]).scraps
 }
 
 test "of two flaps on one line, the one by the anchor is folded" {
-  corners = [fold(:over, -5, 0, :right), fold(:over, 5, 0, :left)]
-  back_out = fold(:flap, -4, 0, :left)
+  corners = [fold_at(:over, -5, 0, :right), fold_at(:over, 5, 0, :left)]
+  back_out = fold_at(:flap, -4, 0, :left)
   expect count_on(folded(corners + [back_out]), 0) == count_on(folded(corners), 0)
   expect count_on(folded(corners + [back_out]), 3) == count_on(folded(corners), 3)
   expect count_on(folded(corners + [back_out]), 1) == 36 - 16
@@ -63,7 +63,7 @@ test "of two flaps on one line, the one by the anchor is folded" {
 test "a flap never passes through the paper that lies on it" (near: List<NearFold>) {
   var paper = Paper()
   for next in folds_of(near) {
-    is_lifted = lifted_by(next, paper.scraps)
+    is_lifted = next.lifts(paper.scraps)
     var lowest_lifted = Map<Tile, Int>()
     for i, scrap in paper.scraps {
       if is_lifted[i] {
@@ -77,7 +77,7 @@ test "a flap never passes through the paper that lies on it" (near: List<NearFol
       }
     }
 
-    paper.fold(next)
+    _ = paper.fold(next)
   }
 }
 

@@ -18,8 +18,60 @@ pub type ScrapIndex = Int where 0 <= it < scrap_count
 // Where two scraps of the square meet. A crease can only run along seams.
 pub data Seam { first: ScrapIndex, second: ScrapIndex, edge: Edge }
 
+// Where the ends of a seam lie on the table.
+pub fn place_of(seam: Seam, scraps: [Scrap]) -> (Point, Point) {
+  require scraps.size == scrap_count
+
+  scraps[seam.first].tile.ends_of(seam.edge)
+}
+
+// All of the scraps are there, each at its full size, and no two have merged into one.
+pub spec fn is_whole(scraps: [Scrap]) -> Bool {
+  scraps.size == scrap_count
+    and (every scrap in scraps { scrap.tile.is_on_grid() })
+    and every later in 0..scraps.size {
+      every earlier in 0..later { scraps[earlier] != scraps[later] }
+    }
+}
+
+pub spec fn is_bent(seam: Seam, scraps: [Scrap]) -> Bool {
+  require scraps.size == scrap_count
+
+  scraps[seam.first].layer != scraps[seam.second].layer
+}
+
+// The two scraps still meet along the seam. If it's bent, one lies on the other.
+pub spec fn is_joined(seam: Seam, scraps: [Scrap]) -> Bool {
+  require scraps.size == scrap_count
+
+  (first, second) = (scraps[seam.first].tile, scraps[seam.second].tile)
+  first.ends_of(seam.edge) == second.ends_of(seam.edge)
+    and (first == second) == is_bent(seam, scraps)
+}
+
 pub const square: List<Scrap> = cut_square()
 pub const seams: List<Seam> = find_seams()
+
+// The build checks these facts about the square, and the proofs about folding start from them.
+const is_sound: Bool = square.size == scrap_count
+  and square.all(scrap => scrap.tile.is_on_grid() and scrap.layer == 0)
+  and has_no_repeats(square)
+  and seams.all(is_flat_in_square)
+
+pub proof fn square_is_sound() { claim is_sound }
+
+fn has_no_repeats(scraps: [Scrap]) -> Bool {
+  for later in 0..scraps.size {
+    if scraps[..later].has(scraps[later]) { return false }
+  }
+
+  true
+}
+
+fn is_flat_in_square(seam: Seam) -> Bool {
+  square[seam.first].tile.ends_of(seam.edge) == square[seam.second].tile.ends_of(seam.edge)
+    and seam.first != seam.second
+}
 
 fn cut_square() -> List<Scrap> {
   var scraps = List<Scrap>()
