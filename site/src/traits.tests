@@ -1,0 +1,45 @@
+import ./fold { Fold }
+import ./helpers { NearFold, fold_at, folds_of }
+import ./paper
+
+fn traits_of(folds: [Fold]) -> Traits { measure(paper.folded(folds).scraps) }
+fn scores(traits: Traits) -> List<Int> { Talent.all.map(talent => traits.score(talent)) }
+
+test "a flat square floats, but can't hop or catch" {
+  expect traits_of([]) == Traits { rear_tenths: 10, footprint: 512, nooks: 0, lean: 0 }
+  expect scores(traits_of([])) == [0, 100, 0]
+}
+
+test "a doubled sheet has more spring and less float" {
+  half = traits_of([fold_at(:over, 0, 0, :up)])
+  expect half == Traits { rear_tenths: 20, footprint: 256, nooks: 0, lean: 0 }
+  expect scores(half) == [20, 88, 0]
+}
+
+test "only the layers at the back add spring" {
+  // Each of these doubles 64 tiles. The second does it in a back half that covers 304.
+  expect traits_of([fold_at(:over, 0, -4, :down)]).rear_tenths == 10
+  expect traits_of([fold_at(:over, 0, 4, :up)]).rear_tenths == 10 * (304 + 64) / 304
+}
+
+test "a pleat leaves a nook on each side" {
+  // The pleat turns the square into a triangle 32 wide and 16 high, with a tail 16 wide and 8 long.
+  // The band round those is the triangle and a trapezoid that narrows from 32 to 16.
+  pleated = traits_of([fold_at(:over, 0, 0, :up), fold_at(:flap, 0, -2, :down)])
+  expect pleated.footprint == 256 + 64
+  expect pleated.nooks == (32 + 16) / 2 * 8 - 64
+  expect pleated.score(:snag) == 85
+}
+
+test "a creature leans toward its heavier side" {
+  // The middle of this triangle is 8 from its long edge, and three quarters of it are on that side.
+  expect traits_of([fold_at(:over, 0, 0, :right)]).lean == -50
+  expect traits_of([fold_at(:over, 0, 0, :left)]).lean == 50
+}
+
+test "a mirror image has the same talents, and leans the other way" (near: List<NearFold>) {
+  folds = folds_of(near).filter(it => it.style != :flap)
+  traits = traits_of(folds)
+  expect traits.nooks >= 0
+  expect traits_of(folds.map(it => it.mirrored())) == Traits { ..traits, lean: -traits.lean }
+}
