@@ -1,0 +1,120 @@
+// Every creature that there has ever been, so that any fold can be traced to the one who made it.
+import json { Json }
+import ./creature { Creature, Gene, Id }
+import ./dye { Dye, dye_count }
+
+pub type Album { pub readonly creatures: List<Creature> = [] }
+  // allow(slow-guard): the inner loops are over a creature's genes, and it has at most 12.
+  claim every id, member in @creatures { is_descended(member, @creatures[..id]) }
+
+pub Album is Json
+
+// The creature's parents came before it, and each inherited fold really is one of theirs.
+pub fn is_descended(child: Creature, elders: [Creature]) -> Bool {
+  child.parents.all(parent => parent < elders.size)
+    and child.genes.all(gene => is_traced(gene, child.parents, elders))
+}
+
+fn is_traced(gene: Gene, parents: [Id], elders: [Creature]) -> Bool {
+  parent = gene.parent() else return true
+  parents.has(parent)
+    and parent < elders.size
+    and elders[parent].genes.any(theirs => theirs.handed_down(parent) == gene)
+}
+
+pub fn Album.new() -> Album { Album {} }
+
+// Gives none if the newcomer's folds can't be traced to its parents here.
+pub fn Album.add(edit self, newcomer: Creature) -> Id? {
+  claim if is_descended(newcomer, old @creatures) {
+    @creatures == old @creatures + [newcomer] and result == old @creatures.size
+  } else {
+    @creatures == old @creatures and result is none
+  }
+
+  if not is_descended(newcomer, @creatures) { return none }
+  @creatures.push(newcomer)
+  @creatures.size - 1
+}
+
+// Each creature's generation, by its id. One that was folded by hand is of the first.
+pub fn Album.generations(self) -> List<Int> {
+  var found = List<Int>()
+  for member in @creatures {
+    found.push(1 + (member.parents.map(parent => found[parent]).max() else 0))
+  }
+
+  found
+}
+
+// Those who introduced this creature's folds, in the order in which its list first uses them.
+pub fn Album.authors(self, id: Id) -> List<Id> {
+  var found = List<Id>()
+  for gene in @creatures[id].genes {
+    if not found.has(gene.author(id)) { found.push(gene.author(id)) }
+  }
+
+  found
+}
+
+// The color of each author's creases in this creature. An author gets the color of its own paper,
+// unless an older one has that already.
+pub fn Album.inks(self, id: Id) -> Map<Id, Dye> {
+  authors = @authors(id).sorted()
+  inks = told_apart(authors.map(author => @creatures[author].face))
+  var by_author = Map<Id, Dye>()
+  for at, author in authors { by_author[author] = inks[at] }
+  by_author
+}
+
+// Replaces each repeat of a color by the unused one that's least like any of the others.
+fn told_apart(wanted: [Dye]) -> List<Dye> {
+  require wanted.size <= dye_count
+  claim result.size == wanted.size
+  claim every later in 0..result.size { not result[..later].has(result[later]) }
+
+  var chosen = List<Dye>()
+  for color in wanted {
+    spare = Dye.all.filter(it => not chosen.has(it))
+    chosen.push(
+      if spare.has(color) {
+        color
+      } else {
+        spare.max_by(it => min(distance_from(it, wanted), distance_from(it, chosen)))
+          else panic("every color is in use")
+      }
+    )
+  }
+
+  chosen
+}
+
+// How far round the color wheel the nearest of the others is.
+fn distance_from(color: Dye, others: [Dye]) -> Int {
+  gaps = others.map(other => (color.hue - other.hue).abs())
+  gaps.map(gap => min(gap, 360 - gap)).min() else 180
+}
+
+spec fn Album.is_ancestor(self, elder: Id, of: Id) -> Bool {
+  decreases of
+
+  of < @creatures.size and any parent in @creatures[of].parents {
+    parent < of and (parent == elder or @is_ancestor(elder, parent))
+  }
+}
+
+// A crease is never credited to the wrong creature. Its author is the carrier or an ancestor, who
+// has that very fold and didn't inherit it.
+pub proof fn author_introduced_it(album: Album, carrier: Id, gene: Gene) {
+  require carrier < album.creatures.size and album.creatures[carrier].genes.has(gene)
+  decreases carrier
+  claim gene.author(carrier) == carrier or album.is_ancestor(gene.author(carrier), carrier)
+  claim gene.author(carrier) <= carrier
+  claim album.creatures[gene.author(carrier)].genes.has(Gene { fold: gene.fold, origin: :own })
+
+  parent = gene.parent() else return
+  if album.creatures[parent].genes.first_where(it => it.handed_down(parent) == gene)
+      is some(theirs) {
+    author_introduced_it(album, parent, theirs)
+  }
+}

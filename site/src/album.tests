@@ -1,0 +1,50 @@
+import ./founders { first_album }
+
+const moss = 0
+const pinch = 1
+const stilts = 4
+const pip = 5
+
+// A child with the first fold of one parent, and all of the other's.
+fn child_of(family: Album, first: Id, second: Id) -> Creature {
+  head = family.creatures[first].genes[..1].map(gene => gene.handed_down(first))
+  rest = family.creatures[second].genes.map(gene => gene.handed_down(second))
+  Creature { name: "Kid", face: :moss, back: :moss, parents: [first, second], genes: head + rest }
+}
+
+test "a fold keeps its author down the generations" {
+  var family = first_album()
+  kid = family.add(child_of(family, moss, pip)) else panic("it was refused")
+  expect family.authors(kid) == [moss, pinch, stilts, pip]
+  expect family.creatures[kid].folds_from(pip) == 7
+  expect family.generations() == [1, 1, 1, 1, 1, 2, 3]
+}
+
+test "a fold that its parent doesn't have isn't accepted" {
+  family = first_album()
+  honest = child_of(family, moss, pip)
+  expect is_descended(honest, family.creatures)
+  expect not is_descended(Creature { ..honest, parents: [pinch, pip] }, family.creatures)
+  expect not is_descended(honest, family.creatures[..pip])
+
+  var forged = copy honest
+  forged.genes[0].origin = :inherited(moss, pinch)
+  expect not is_descended(forged, family.creatures)
+}
+
+test "an author's creases are the color of its paper" {
+  inks = first_album().inks(pip)
+  expect (inks.get(pinch), inks.get(stilts), inks.get(pip))
+    == (some(:poppy), some(:violet), some(:tangerine))
+}
+
+test "authors with the same paper get different inks" {
+  expect told_apart([:moss, :moss, :poppy]) == [:moss, :cornflower, :poppy]
+  expect Set.of(told_apart(List.filled(12, Dye.jade))).size == 12
+}
+
+test "a saved album reads back, unless its history has been tampered with" {
+  text = json.encode(first_album())
+  expect json.try_decode<Album>(text) == first_album()
+  expect json.try_decode<Album>(text.replace(`"parents":[1,4]`, `"parents":[1,2]`)) is none
+}

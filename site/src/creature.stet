@@ -1,0 +1,58 @@
+// A creature is a colored square and a list of folds, each of which remembers where it came from.
+import json { Json }
+import ./dye { Dye }
+import ./fold { Fold }
+import ./paper { Paper }
+
+pub const max_genes = 12
+pub const max_name_length = 20
+
+// A creature's place in the album.
+pub type Id = Size
+
+// An inherited fold was handed down by `parent`, and was first made by `author`.
+pub type Origin = own | inherited(parent: Id, author: Id)
+pub Origin is Json
+
+pub data Gene { fold: Fold, origin: Origin }
+pub Gene is Json
+
+// The creature that introduced this fold, given the one that carries it.
+pub fn Gene.author(self, carrier: Id) -> Id {
+  match @origin {
+    :own => carrier
+    :inherited(_, author) => author
+  }
+}
+
+pub fn Gene.parent(self) -> Id? {
+  match @origin {
+    :own => none
+    :inherited(parent, _) => parent
+  }
+}
+
+// This gene as a child of `carrier` gets it.
+pub fn Gene.handed_down(self, carrier: Id) -> Gene {
+  Gene { fold: @fold, origin: :inherited(carrier, @author(carrier)) }
+}
+
+pub type Genes = List<Gene> where 1 <= it.size <= max_genes
+
+// `parents` is empty for a creature that was folded by hand.
+pub data Creature { name: Text, face: Dye, back: Dye, parents: List<Id>, genes: Genes }
+pub Creature is Json
+
+pub fn Creature.by_hand(name: Str, color: Dye, folds: [Fold]) -> Creature {
+  require 1 <= folds.size <= max_genes
+
+  genes = folds.map(it => Gene { fold: it, origin: :own })
+  Creature { name, face: color, back: color, parents: [], genes }
+}
+
+pub fn Creature.paper(self) -> Paper { paper.folded(@genes.map(gene => gene.fold)) }
+
+// How many folds it took from this parent, or made up itself if that's none.
+pub fn Creature.folds_from(self, parent: Id?) -> Int {
+  @genes.count(gene => gene.parent() == parent)
+}
