@@ -1,0 +1,97 @@
+// Mixes the folding lists of two parents.
+import random { Rng }
+import ./album { Album, is_descended }
+import ./creature { Creature, Gene, Genes, Id, max_genes }
+import ./dye { Dye }
+import ./mutation
+import ./traits { Traits }
+
+pub const litter_size = 3
+
+// How many children are tried, at most, to find a litter that's worth choosing from.
+const max_tries = 30
+
+// The same pair has the same litter until the album grows, so backing out and asking again doesn't
+// roll the dice afresh. The children have no names yet.
+pub fn litter(family: Album, first: Id, second: Id) -> List<Creature> {
+  require first < family.creatures.size and second < family.creatures.size and first != second
+  claim result.size == litter_size
+  claim every child in result { is_child_of(child, family.creatures, first, second) }
+
+  var rng = random.stream(family.creatures.size, (first + second).pow(2) + min(first, second))
+  var seen = [first, second].map(parent => traits.measure(family.creatures[parent].paper().scraps))
+  var children = List<Creature>()
+  var tries = 0
+  while children.size < litter_size {
+    (mother, father) = if rng.chance(0.5) {
+      (min(first, second), max(first, second))
+    } else {
+      (max(first, second), min(first, second))
+    }
+
+    child = breed(family.creatures, mother, father, edit rng)
+    tries += 1
+    if tries > max_tries or stands_out(child, edit seen) { children.push(child) }
+  }
+
+  children
+}
+
+// A child is worth showing if most of its folds work, and its shape is new to the family.
+fn stands_out(child: Creature, edit seen: List<Traits>) -> Bool {
+  folded = child.paper()
+  shape = traits.measure(folded.scraps)
+  skipped = folded.steps.count(step => step.outcome != :made)
+  if 3 * skipped > folded.steps.size or seen.has(shape) { return false }
+  seen.push(shape)
+  true
+}
+
+// The album will take this child, and it has at least one fold from each of these parents.
+pub spec fn is_child_of(child: Creature, elders: [Creature], first: Id, second: Id) -> Bool {
+  is_descended(child, elders)
+    and (child.parents == [first, second] or child.parents == [second, first])
+    and takes_after(child.genes, first)
+    and takes_after(child.genes, second)
+}
+
+fn takes_after(genes: [Gene], parent: Id) -> Bool { genes.any(gene => gene.parent() == parent) }
+
+fn breed(elders: [Creature], mother: Id, father: Id, edit rng: Rng) -> Creature {
+  require mother < elders.size and father < elders.size
+  claim is_child_of(result, elders, mother, father)
+
+  mixed = splice(
+    elders[mother].genes.map(gene => gene.handed_down(mother)),
+    elders[father].genes.map(gene => gene.handed_down(father)),
+    edit rng,
+  )
+  mutated = mutation.mutate(mixed, edit rng)
+  is_kept = rng.chance(0.6) and takes_after(mutated, mother) and takes_after(mutated, father)
+  face = if rng.chance(0.25) { Dye.all[rng.below(Dye.all.size)] } else { elders[mother].face }
+  Creature {
+    name: "",
+    face,
+    back: elders[father].face,
+    parents: [mother, father],
+    genes: if is_kept { mutated } else { mixed },
+  }
+}
+
+// Takes the start of the mother's list, then a stretch of the father's, and then whatever the
+// mother has beyond that. The cuts avoid parting a fold from its twin.
+fn splice(mothers: [Gene], fathers: [Gene], edit rng: Rng) -> Genes {
+  require not mothers.is_empty() and not fathers.is_empty()
+  claim every gene in result { mothers.has(gene) or fathers.has(gene) }
+  claim result.has(mothers[0])
+  claim any gene in result { fathers.has(gene) }
+
+  longest_start = min(min(mothers.size, fathers.size), max_genes - 2)
+  start_size = mutation.cut_after(mothers, rng.between(1, longest_start))
+  from = mutation.cut_before(fathers, min(start_size, fathers.size - 1))
+  to = mutation.cut_after(fathers, rng.between(from + 1, fathers.size))
+  rest = mutation.cut_after(mothers, min(max(to, start_size), mothers.size))
+  genes = mothers[..start_size] + fathers[from..to] + mothers[rest..]
+  prove genes[start_size] == fathers[from]
+  genes[..min(genes.size, max_genes)]
+}

@@ -1,0 +1,49 @@
+import ./founders { first_album }
+import ./helpers { NearFold, folds_of }
+
+type Founder = Int where 0 <= it <= 5
+
+fn is_symmetrical(child: Creature) -> Bool { traits.measure(child.paper().scraps).lean == 0 }
+
+test "a pair has the same litter whichever of them asks" (first: Founder, second: Founder) {
+  if first == second { return }
+  expect litter(first_album(), first, second) == litter(first_album(), second, first)
+}
+
+test "the first family's children differ from each other, and most are symmetrical" {
+  family = first_album()
+  var children = List<Creature>()
+  for second in 0..6 {
+    for first in 0..second {
+      born = litter(family, first, second)
+      expect Set.of(born.map(child => traits.measure(child.paper().scraps))).size == 3
+      children.extend(born)
+    }
+  }
+
+  expect children.count(is_symmetrical) > children.size * 2 / 3
+  expect children.count(child => child.folds_from(none) > 0) > children.size / 4
+}
+
+test "any two lists can be mixed, however short or long" (
+  mothers: List<NearFold>,
+  fathers: List<NearFold>,
+  seed: u8,
+) {
+  if mothers.is_empty() or fathers.is_empty() { return }
+  elders = [mothers, fathers].map(near => Creature.by_hand("Elder", :moss, folds_of(near)))
+  var rng = random.new(seed)
+  child = breed(elders, 0, 1, edit rng)
+  expect is_descended(child, elders)
+  expect child.folds_from(0) > 0 and child.folds_from(1) > 0
+}
+
+test "a line can be bred for forty generations" {
+  var family = first_album()
+  for round in 0..40 {
+    youngest = family.creatures.size - 1
+    expect family.add(litter(family, youngest, youngest - 1 - round % 5)[round % 3]) == youngest + 1
+  }
+
+  expect family.generations().last() == 42
+}

@@ -1,0 +1,36 @@
+// Names for new creatures.
+import unicode
+import ./creature { Creature, max_name_length }
+
+const suggestions: List<Text> = [
+  "Tuck", "Pleat", "Dimple", "Nib", "Crimp", "Wisp", "Pebble", "Minnow", "Quill", "Fern", "Ripple",
+  "Button", "Sedge", "Kite", "Puddle", "Washi", "Clover", "Ruffle", "Tansy", "Dab", "Yuzu", "Reed",
+  "Mochi", "Thimble", "Sprig", "Plink", "Cress", "Folio", "Hazel", "Scrap", "Juniper", "Bobbin",
+  "Drizzle", "Kozo", "Nettle", "Doily", "Teal", "Parcel", "Sorrel", "Hiccup",
+]
+
+// Some names that nobody has yet. Once the list is used up, it comes round again with a number.
+pub fn unused(creatures: [Creature], count: Size) -> List<Text> {
+  claim result.size == count
+
+  taken = Set.of(creatures.map(it => it.name))
+  var found = List<Text>()
+  var at = 0
+  while found.size < count {
+    (round, word) = (at / suggestions.size, suggestions[at % suggestions.size])
+    name = if round == 0 { word } else { "{word} {round + 1}" }
+    if not taken.has(name) { found.push(name) }
+    at += 1
+  }
+
+  found
+}
+
+// Creases are credited by name, so no two creatures may share one.
+pub fn objection(name: Str, creatures: [Creature]) -> Text? {
+  key = unicode.name_key(name)
+  if key.is_empty() { return "It needs a name." }
+  if name.char_count() > max_name_length { return "Keep it to {max_name_length} letters." }
+  namesake = try creatures.first_where(it => unicode.name_key(it.name) == key)
+  "There's already a {namesake.name}."
+}

@@ -1,0 +1,16 @@
+import ./founders { first_album }
+
+fn named(name: Str) -> Creature { Creature { ..first_album().creatures[0], name } }
+
+test "suggested names are never in use" {
+  expect unused([named("Pleat")], 3) == ["Tuck", "Dimple", "Nib"]
+  expect unused(suggestions.map(name => named(name)), 2) == ["Tuck 2", "Pleat 2"]
+}
+
+test "a name has to be there, short and new" {
+  family = [named("Moss")]
+  expect objection("Mossy", family) is none
+  expect objection("  ", family) == "It needs a name."
+  expect objection("a".repeat(21), family) == "Keep it to 20 letters."
+  expect objection("MOSS", family) == "There's already a Moss."
+}
