@@ -1,4 +1,5 @@
 // The colors that paper comes in. They run once round the color wheel.
+import colors { Color }
 import json { Json }
 
 pub const dye_count = 12
@@ -22,7 +23,12 @@ pub table Dye | hue: Int | lightness: Int | ink: Literal {
 pub Dye is Json
 
 // The face of the paper. A shade of 0 is its plain color, and a higher one is lighter.
-pub fn Dye.face_color(self, shade: Int) -> Text { "oklch({@lightness + shade}% 0.155 {@hue})" }
+pub fn Dye.face_color(self, shade: Int) -> Color { oklch(@lightness + shade, 0.155, @hue) }
 
 // The back of the paper is a pale wash.
-pub fn Dye.back_color(self, shade: Int) -> Text { "oklch({88 + shade}% 0.085 {@hue})" }
+pub fn Dye.back_color(self, shade: Int) -> Color { oklch(86 + shade, 0.085, @hue) }
+
+fn oklch(percent: Int, chroma: F64, hue: Int) -> Color {
+  angle = F64(hue).to_radians()
+  colors.oklab(F64(percent) / 100.0, chroma * angle.cos(), chroma * angle.sin())
+}
