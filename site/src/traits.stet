@@ -5,12 +5,14 @@ import ./sheet { Scrap }
 
 pub type Score = Int where 0 <= it <= 100
 
-// Areas are counted in tiles.
+// An area is counted in tiles.
+pub type Area = Int where 1 <= it <= sheet.scrap_count
+
 pub data Traits {
   // The average depth of the back half, in tenths of a layer. It's the spring for a hop.
   rear_tenths: Int,
   // The water that the creature covers.
-  footprint: Int,
+  footprint: Area,
   // The open water between its limbs, where crumbs get trapped.
   nooks: Int,
   // How much more paper is on the right than on the left, as a percentage of the sheet.
@@ -25,7 +27,8 @@ pub table Talent | label: Str {
 
 pub fn Traits.score(self, talent: Talent) -> Score {
   unlimited = match talent {
-    :hop => (@rear_tenths - 10) * 2
+    // A broad body drags on the water, so that the best floaters aren't the best hoppers too.
+    :hop => @rear_tenths * 250 / @footprint - 10
     :float => (@footprint - 80) / 2
     :snag => @nooks * 2 / 3
   }

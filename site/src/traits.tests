@@ -13,7 +13,7 @@ test "a flat square floats, but can't hop or catch" {
 test "a doubled sheet has more spring and less float" {
   half = traits_of([fold_at(:over, 0, 0, :up)])
   expect half == Traits { rear_tenths: 20, footprint: 256, nooks: 0, lean: 0 }
-  expect scores(half) == [20, 88, 0]
+  expect scores(half) == [9, 88, 0]
 }
 
 test "only the layers at the back add spring" {
@@ -42,4 +42,9 @@ test "a mirror image has the same talents, and leans the other way" (near: List<
   traits = traits_of(folds)
   expect traits.nooks >= 0
   expect traits_of(folds.map(it => it.mirrored())) == Traits { ..traits, lean: -traits.lean }
+}
+
+test "the same spring takes a small creature further" {
+  small = Traits { rear_tenths: 30, footprint: 125, nooks: 0, lean: 0 }
+  expect (small.score(:hop), Traits { ..small, footprint: 250 }.score(:hop)) == (50, 20)
 }
