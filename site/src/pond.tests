@@ -1,0 +1,75 @@
+const plain = Traits { rear_tenths: 40, footprint: 200, nooks: 60, lean: 0 }
+
+// These are too soggy to hop, and no stray crumbs come, so only the test moves things.
+fn still_pond(offsets: [F64]) -> Pond {
+  var scene = Pond { ..Pond(1), seconds_to_stray: 1000.0 }
+  for id, x in offsets {
+    scene.launch(id, plain, Condition { wetness: 100.0, fullness: 0.0 })
+    scene.change(id, it => it.at = water.middle + Vector { x })
+  }
+
+  scene
+}
+
+fn run(edit scene: Pond, seconds: Int) {
+  for _ in 0..seconds * 20 { scene.advance(0.05) }
+}
+
+fn fullness(scene: Pond) -> List<F64> { scene.swimmers.map(it => it.condition.fullness.round()) }
+
+test "a crumb that two can reach is eaten once, by the nearer" {
+  var scene = still_pond([-55.0, 45.0])
+  scene.scatter(water.middle, 1, 0.0)
+  run(edit scene, 1)
+  expect fullness(scene) == [0.0, 20.0] and scene.crumbs.is_empty()
+}
+
+test "crumbs that are fed by hand go to that creature, even if another is nearer" {
+  var scene = still_pond([-50.0, 50.0])
+  scene.change(0, it => it.bearing = 90.0)
+  scene.feed(0)
+  run(edit scene, 1)
+  expect fullness(scene) == [60.0, 0.0]
+}
+
+test "crumbs don't pile up for ever" {
+  var scene = still_pond([])
+  scene.scatter(water.middle, 100, 200.0)
+  expect scene.crumbs.size == 40
+  run(edit scene, 31)
+  expect scene.crumbs.is_empty()
+}
+
+test "creatures that are put in one place drift apart" {
+  var scene = still_pond([0.0, 0.0, 0.0])
+  run(edit scene, 5)
+  places = scene.swimmers.map(it => it.at)
+  for i in 0..3 { expect places[i].distance_to(places[(i + 1) % 3]) > 70.0 }
+}
+
+test "side by side, a good catcher is better fed than a poor one" {
+  var eaten = [0.0, 0.0]
+  for seed in 0..4 {
+    var scene = Pond(seed)
+    scene.launch(0, Traits { ..plain, nooks: 150 }, Condition { fullness: 0.0 })
+    scene.launch(1, Traits { ..plain, nooks: 0 }, Condition { fullness: 0.0 })
+    run(edit scene, 45)
+    for id in 0..2 { eaten[id] += fullness(scene)[id] }
+  }
+
+  expect eaten[0] > eaten[1]
+}
+
+test "nobody leaves the pond" (seed: u8) {
+  var scene = Pond(Int(seed))
+  for id in 0..10 {
+    scene.launch(id, Traits { ..plain, lean: 10 * id - 50 }, Condition {})
+  }
+
+  for round in 0..10 {
+    scene.scatter(Vector { x: 100.0 * F64(round) }, 5, 60.0)
+    scene.send_to_dry(round)
+    run(edit scene, 1)
+    expect scene.swimmers.all(it => 0.0 < it.at.x < water.width and 0.0 < it.at.y < water.height)
+  }
+}
