@@ -1,15 +1,22 @@
-import ./founders
-import ./portrait { Portrait }
-
-var family = founders.first_album()
+import icons { Icon }
+import ./game
+import ./pond_view { PondView }
 
 view Page() {
-  <main class="flow">
-    <h1>"The Paper Frog Pond"</h1>
-    <div class="columns">
-      for id, member in @family.creatures key id {
-        <figure><Portrait of={member}/><figcaption>{member.name}</figcaption></figure>
-      }
-    </div>
-  </main>
+  <div class="page light">
+    <header>
+      <hgroup>
+        <h1>"The Paper Frog Pond"</h1>
+        <p>"Their genes are their creases."</p>
+      </hgroup>
+      <div class="row">
+        <button on.click={game.scatter_everywhere()}>
+          <Icon name={icons.wheat}/>"Scatter crumbs"
+        </button>
+      </div>
+    </header>
+    <main>
+      <section aria-label="Pond"><PondView/></section>
+    </main>
+  </div>
 }

@@ -1,7 +1,21 @@
-import test_tabs { css, open_tab }
+import test_tabs { css, open_tab, role, wait }
 
-test "the first family is drawn" with test_tabs {
+with test_tabs
+
+test "the first family is in the pond, and moves about" {
   tab = open_tab("/")
-  expect tab.texts(css("figcaption")) == ["Moss", "Pinch", "Skiff", "Bun", "Stilts", "Pip"]
-  expect tab.count(css(".eye")) == 12
+  tab.set_frame_rate(10)
+  expect tab.count(css(".pet")) == 6
+  start = tab.attribute(css(".pet[data-name=Moss]"), "transform")
+  wait(8s)
+  expect tab.attribute(css(".pet[data-name=Moss]"), "transform") != start
+}
+
+test "scattered crumbs are chased and eaten" {
+  tab = open_tab("/")
+  tab.set_frame_rate(10)
+  tab.click("Scatter crumbs")
+  expect tab.count(css(".crumb")) == 14
+  wait(15s)
+  expect tab.count(css(".crumb")) < 5
 }

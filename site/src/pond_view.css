@@ -1,0 +1,12 @@
+.pond { position: relative; overflow: hidden; border-radius: 16px; box-shadow: var(--lifted); user-select: none; }
+svg { display: block; width: 100%; }
+.life { position: absolute; inset: 0; cursor: crosshair; will-change: transform; }
+
+.ripple { fill: none; stroke: white; stroke-width: 2.5; }
+.crumb, .morsel { fill: #f6d28a; stroke: #a5702a; stroke-width: 1.5; stroke-linejoin: round; }
+.crumb { animation: drop 0.45s ease-in; }
+.tongue { stroke: #ee7f95; stroke-width: 6; stroke-linecap: round; }
+
+@keyframes drop {
+  from { scale: 2.4; opacity: 0; }
+}

@@ -1,0 +1,73 @@
+// The pond as it's seen from above.
+import ./figure { Figure }
+import ./game
+import ./pond { Ripple }
+import ./portrait { Body, Shadow, mood_of }
+import ./scenery { Scenery }
+import ./swimmer { Swimmer }
+import ./vector { Vector }
+import ./water
+
+// How many of the pond's units a unit of paper takes up.
+const paper_scale = 4.3
+
+// An event gives pixels on the screen, and the pond may be drawn at any size.
+fn place_of(event: PointerEvent) -> Vector {
+  Vector { x: event.x, y: event.y } * (water.width / event.width)
+}
+
+pub view PondView() {
+  <div class="pond">
+    // The scenery has a picture of its own, so that it isn't painted again at every frame.
+    <svg viewBox="0 0 {water.width} {water.height}" aria-hidden="true"><Scenery/></svg>
+    <svg
+      class="life"
+      viewBox="0 0 {water.width} {water.height}"
+      role="img"
+      aria-label="The pond"
+      on.click={game.scatter_at(place_of(event))}
+    >
+      for ripple in game.scene.ripples { <Ring ripple={ripple}/> }
+      for crumb in game.scene.crumbs {
+        <g transform="translate({crumb.at.x} {crumb.at.y}) rotate({crumb.id * 67})">
+          <path class="crumb" d="M-6 -3L1 -6L6 -1L3 5L-4 5Z"/>
+        </g>
+      }
+      for pet in game.scene.swimmers { <Pet pet={pet}/> }
+    </svg>
+  </div>
+}
+
+view Ring(ripple: Ripple) {
+  <circle
+    class="ripple"
+    cx={ripple.at.x}
+    cy={ripple.at.y}
+    r={30.0 + 40.0 * ripple.age}
+    opacity={0.6 - ripple.age / 2.0}
+  />
+  if ripple.crumb is some(from) and ripple.age < 0.3 {
+    at = from.toward(ripple.at, ripple.age / 0.3)
+    <path class="tongue" d="M{ripple.at.x} {ripple.at.y}L{at.x} {at.y}"/>
+    <circle class="morsel" cx={at.x} cy={at.y} r="6"/>
+  }
+}
+
+view Pet(pet: Swimmer) {
+  live id = pet.id
+  live shape = game.creatures.get(@id).map(it => Figure(it.paper().scraps, it.face, it.back))
+  live name = game.creatures.get(@id)?.name else ""
+  live mood = mood_of(pet)
+  live lift = pet.altitude()
+
+  drawn = @shape else return
+
+  <g class="pet" data-name={@name} transform="translate({pet.at.x} {pet.at.y})">
+    <g transform="translate({2.0 + 10.0 * @lift} {4.0 + 12.0 * @lift}) rotate({pet.bearing}) scale({paper_scale})">
+      <Shadow shape={drawn}/>
+    </g>
+    <g transform="translate(0 {-16.0 * @lift}) rotate({pet.bearing}) scale({paper_scale * (1.0 + 0.22 * @lift)})">
+      <Body shape={drawn} mood={@mood}/>
+    </g>
+  </g>
+}
