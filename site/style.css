@@ -8,10 +8,13 @@
   --table: #f5eddc;
   --sheet: #fffdf7;
   --shallows: #dcefea;
+  --groove: #ece4d3;
   --lifted: 0 1px 2px rgb(70 50 20 / 0.14), 0 6px 16px -6px rgb(70 50 20 / 0.22);
 }
 
 html, body { background: var(--table); }
+
+.sheet { padding: 1rem; border-radius: 16px; background: var(--sheet); box-shadow: var(--lifted); }
 
 @media (prefers-reduced-motion: reduce) {
   * { animation: none !important; }

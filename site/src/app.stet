@@ -1,6 +1,8 @@
 import icons { Icon }
+import ./card { Card }
 import ./game
 import ./pond_view { PondView }
+import ./roster { Roster }
 
 view Page() {
   <div class="page light">
@@ -16,7 +18,13 @@ view Page() {
       </div>
     </header>
     <main>
-      <section aria-label="Pond"><PondView/></section>
+      <section aria-label="Pond">
+        <PondView/>
+        <Roster/>
+      </section>
+      <aside>
+        if game.selected is some(id) { <Card id={id}/> }
+      </aside>
     </main>
   </div>
 }

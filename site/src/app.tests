@@ -14,6 +14,10 @@ test "the first family is in the pond, and moves about" {
 test "scattered crumbs are chased and eaten" {
   tab = open_tab("/")
   tab.set_frame_rate(10)
+
+  // With no saved conditions, everyone starts hungry.
+  tab.store(:local, "conditions", "[]")
+  tab.reload()
   tab.click("Scatter crumbs")
   expect tab.count(css(".crumb")) == 14
   wait(15s)

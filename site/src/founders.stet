@@ -1,6 +1,7 @@
 // The family that lives in a new pond.
 import ./album { Album }
-import ./creature { Creature, Gene }
+import ./condition { Condition }
+import ./creature { Creature, Gene, Id }
 import ./fold { Fold, Style }
 import ./grid { Heading, Line, Offset }
 
@@ -76,4 +77,12 @@ fn first_child(elders: [Creature]) -> Creature {
     parents: [pinch, stilts],
     genes: body + legs + tail,
   }
+}
+
+// Most are ready to pair, but Skiff is hungry and Bun is soggy, so that there's some care to give.
+pub fn first_conditions() -> Map<Id, Condition> {
+  levels = [(10.0, 85.0), (25.0, 80.0), (5.0, 15.0), (80.0, 75.0), (0.0, 80.0), (15.0, 75.0)]
+  var conditions = Map<Id, Condition>()
+  for id, (wetness, fullness) in levels { conditions[id] = Condition { wetness, fullness } }
+  conditions
 }

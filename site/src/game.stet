@@ -3,17 +3,29 @@ import storage
 import ./colony { Colony }
 import ./condition { Condition }
 import ./creature { Creature, Id }
+import ./founders
 import ./pond { Pond }
+import ./swimmer { Status }
 import ./traits
 import ./vector { Vector }
 import ./water
 
 live saved = storage.slot("colony", Colony())
 
+// These change all the time, so they're kept apart from the colony and saved every few seconds.
+live conditions = storage.slot("conditions", founders.first_conditions())
+
+pub live family = @saved.value.album
 pub live creatures = @saved.value.album.creatures
+pub live generations = @family.generations()
 pub live residents = @saved.value.residents
 
 pub var scene = Pond(Random.below(1_000_000))
+
+var chosen: Id? = none
+
+// The creature on the card, which is the newest resident until the player picks another.
+pub live selected = @residents.first_where(id => @chosen == id) else @residents.last()
 
 // The water follows the list of residents, which another tab may change too.
 task stock_pond {
@@ -22,7 +34,8 @@ task stock_pond {
   @scene.keep_only(@residents)
   for id in @residents {
     if @scene.find(id) is none {
-      @scene.launch(id, traits.measure(@creatures[id].paper().scraps), Condition {})
+      shape = traits.measure(@creatures[id].paper().scraps)
+      @scene.launch(id, shape, @conditions.value.get(id) else Condition {})
     }
   }
 }
@@ -40,3 +53,23 @@ task run_pond {
 
 pub fn scatter_at(place: Vector) { @scene.scatter(place, 3, 40.0) }
 pub fn scatter_everywhere() { @scene.scatter(water.middle, 14, 330.0) }
+pub fn select(id: Id) { @chosen = id }
+pub fn feed(id: Id) { @scene.feed(id) }
+pub fn send_to_dry(id: Id) { @scene.send_to_dry(id) }
+
+pub fn name_of(id: Id) -> Text { @creatures.get(id)?.name else "" }
+pub fn status_of(id: Id) -> Status { @scene.find(id)?.status() else :hungry }
+
+task keep_conditions {
+  loop {
+    await sleep(2s)
+    save_conditions()
+  }
+}
+
+// A hidden tab's pond is standing still, so it mustn't overwrite one that's being played.
+fn save_conditions() {
+  if Window.is_visible() {
+    @conditions.set(Map.of(@scene.swimmers, it => (it.id, it.condition)))
+  }
+}

@@ -2,7 +2,7 @@
 import ./figure { Figure }
 import ./game
 import ./pond { Ripple }
-import ./portrait { Body, Shadow, mood_of }
+import ./portrait { Body, Shadow, mood_for }
 import ./scenery { Scenery }
 import ./swimmer { Swimmer }
 import ./vector { Vector }
@@ -56,18 +56,31 @@ view Ring(ripple: Ripple) {
 view Pet(pet: Swimmer) {
   live id = pet.id
   live shape = game.creatures.get(@id).map(it => Figure(it.paper().scraps, it.face, it.back))
-  live name = game.creatures.get(@id)?.name else ""
-  live mood = mood_of(pet)
+  live name = game.name_of(@id)
+  live mood = mood_for(pet.status())
   live lift = pet.altitude()
 
   drawn = @shape else return
 
-  <g class="pet" data-name={@name} transform="translate({pet.at.x} {pet.at.y})">
+  <g
+    class="pet"
+    data-name={@name}
+    transform="translate({pet.at.x} {pet.at.y})"
+    on.click={
+      event.stop_propagation()
+      game.select(@id)
+    }
+  >
+    <circle class="halo" class.selected={game.selected == @id} r="62"/>
     <g transform="translate({2.0 + 10.0 * @lift} {4.0 + 12.0 * @lift}) rotate({pet.bearing}) scale({paper_scale})">
       <Shadow shape={drawn}/>
     </g>
     <g transform="translate(0 {-16.0 * @lift}) rotate({pet.bearing}) scale({paper_scale * (1.0 + 0.22 * @lift)})">
       <Body shape={drawn} mood={@mood}/>
     </g>
+    if @mood == :droopy {
+      <path class="drip" d="M40 -52C52 -36 50 -26 40 -26S28 -36 40 -52Z"/>
+    }
+    if game.selected == @id { <text y="80">{@name}</text> }
   </g>
 }

@@ -1,13 +1,14 @@
 // Draws a finished creature.
 import ./creature { Creature }
 import ./figure { Eyes, Figure }
-import ./swimmer { Swimmer }
+import ./swimmer { Status }
 
 pub type Mood = bright | droopy | basking
 
-pub fn mood_of(pet: Swimmer) -> Mood {
-  if pet.activity is :basking { return :basking }
-  if pet.condition.is_soggy() { :droopy } else { :bright }
+pub table mood_for(status: Status) -> Mood {
+  :drying => :basking
+  :soggy  => :droopy
+  else    => :bright
 }
 
 // The creature alone in a square picture. All are drawn to one scale, unless one wouldn't fit.

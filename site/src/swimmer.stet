@@ -43,6 +43,22 @@ pub fn Swimmer.is_drying(self) -> Bool {
   }
 }
 
+pub table Status | label: Str {
+  drying         | "Drying"
+  soggy          | "Soggy"
+  hungry         | "Hungry"
+  ready          | "Ready"
+}
+
+// The most pressing thing about it. Only one that's `ready` can pair.
+pub fn Swimmer.status(self) -> Status {
+  claim if result == :ready { @condition.can_pair() }
+
+  if @is_drying() { return :drying }
+  if @condition.is_soggy() { return :soggy }
+  if @condition.is_hungry() { :hungry } else { :ready }
+}
+
 pub fn Swimmer.can_catch(self, crumb: Vector) -> Bool {
   @activity is :resting(_) and not @condition.is_full() and @at.distance_to(crumb) <= @crumb_reach()
 }

@@ -1,0 +1,67 @@
+// The selected creature, with what it's good at and what it needs.
+import icons { Icon }
+import ./condition { Condition }
+import ./creature { Creature, Id }
+import ./game
+import ./portrait { Portrait }
+import ./talents { Talents }
+
+pub view Card(id: Id) {
+  live status = game.status_of(id)
+  live shape = game.scene.find(id)?.traits
+  live state = game.scene.find(id)?.condition else Condition {}
+
+  member = game.creatures.get(id) else return
+
+  <article class="sheet" aria-label="Selected creature">
+    <header>
+      <div class="frame"><Portrait of={member} mood={portrait.mood_for(@status)}/></div>
+      <div>
+        <h2>{member.name}</h2>
+        <p class="lineage">{lineage(member)}</p>
+        <p class="folds">
+          "Generation {game.generations[id]} · {member.genes.size.with_noun("fold", "folds")}"
+        </p>
+      </div>
+    </header>
+    if @shape is some(measured) { <Talents of={measured}/> }
+    <div class="needs">
+      <Need
+        label="Damp"
+        percent={@state.wetness.to_int_clamped()}
+        mark={condition.soggy_from}
+        is_water={true}
+        word={if @state.is_soggy() { "Soggy" } else { "Crisp" }}
+      />
+      <button disabled={@status == :drying} on.click={game.send_to_dry(id)}>
+        <Icon name={icons.sun}/>"Dry out"
+      </button>
+      <Need
+        label="Belly"
+        percent={@state.fullness.to_int_clamped()}
+        mark={condition.fed_from}
+        word={if @state.is_hungry() { "Hungry" } else { "Fed" }}
+      />
+      <button disabled={@state.is_full()} on.click={game.feed(id)}>
+        <Icon name={icons.cookie}/>"Feed"
+      </button>
+    </div>
+  </article>
+}
+
+pub fn lineage(member: Creature) -> Text {
+  if member.parents.is_empty() { return "Folded by hand" }
+  "Child of {member.parents.map(parent => game.name_of(parent)).join(" and ")}"
+}
+
+// `mark` is the level at which the word changes.
+view Need(label: Str, word: Str, percent: Int, mark: F64, is_water: Bool = false) {
+  <div class="need">
+    <b>{label}</b>
+    <span>{word}</span>
+    <div class="gauge" role="meter" aria-label={label} aria-valuenow={percent}>
+      <i class.water={is_water} style.width="{percent}%"></i>
+      <u style.left="{mark}%"></u>
+    </div>
+  </div>
+}

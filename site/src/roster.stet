@@ -1,0 +1,34 @@
+// A button for each resident, which is easier to hit than one that's hopping.
+import ./creature { Id }
+import ./game
+import ./portrait { Portrait }
+import ./swimmer { Status }
+
+pub view Roster() {
+  <ul class="roster" aria-label="Residents">
+    for id in game.residents {
+      <li><Resident id={id}/></li>
+    }
+  </ul>
+}
+
+view Resident(id: Id) {
+  live status = game.status_of(id)
+
+  member = game.creatures.get(id) else return
+
+  <button
+    class="plain"
+    aria-label={member.name}
+    aria-pressed={game.selected == id}
+    on.click={game.select(id)}
+  >
+    <Portrait of={member} mood={portrait.mood_for(@status)}/>
+    <b>{member.name}</b>
+    <StatusWord status={@status}/>
+  </button>
+}
+
+pub view StatusWord(status: Status) {
+  <small class="word is-{status.name}">{status.label}</small>
+}
