@@ -13,6 +13,7 @@
 }
 
 html, body { background: var(--table); }
+h1, h2, h3 { font-family: var(--font-heading); }
 
 .sheet { padding: 1rem; border-radius: 16px; background: var(--sheet); box-shadow: var(--lifted); }
 

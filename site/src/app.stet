@@ -3,6 +3,7 @@ import ./card { Card }
 import ./game
 import ./pond_view { PondView }
 import ./roster { Roster }
+import ./unfolding { Unfolding }
 
 view Page() {
   <div class="page light">
@@ -26,5 +27,8 @@ view Page() {
         if game.selected is some(id) { <Card id={id}/> }
       </aside>
     </main>
+    if game.unfolding is some(id) and game.creatures.get(id) is some(member) {
+      <Unfolding key={id} id={id} member={member}/>
+    }
   </div>
 }

@@ -12,3 +12,5 @@ p { margin: 0; overflow-wrap: anywhere; }
 .gauge i { display: block; height: 100%; border-radius: inherit; background: #e0a33c; transition: width 0.25s; }
 .gauge i.water { background: #4f9be0; }
 .gauge u { position: absolute; top: -2px; bottom: -2px; border-left: 2px solid #8d7f68; }
+
+.actions { display: grid; grid-auto-flow: column; grid-auto-columns: 1fr; gap: 0.5rem; }

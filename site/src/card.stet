@@ -46,6 +46,9 @@ pub view Card(id: Id) {
         <Icon name={icons.cookie}/>"Feed"
       </button>
     </div>
+    <div class="actions">
+      <button class="primary" on.click={game.unfold(id)}><Icon name={icons.map}/>"Unfold"</button>
+    </div>
   </article>
 }
 

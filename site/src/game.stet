@@ -27,6 +27,8 @@ var chosen: Id? = none
 // The creature on the card, which is the newest resident until the player picks another.
 pub live selected = @residents.first_where(id => @chosen == id) else @residents.last()
 
+pub var unfolding: Id? = none
+
 // The water follows the list of residents, which another tab may change too.
 task stock_pond {
   restart on @residents
@@ -40,7 +42,10 @@ task stock_pond {
   }
 }
 
+// The pond waits while the player is busy with something else.
 task run_pond {
+  run while @unfolding is none
+
   var last_frame = await Window.next_frame()
   loop {
     now = await Window.next_frame()
@@ -56,6 +61,9 @@ pub fn scatter_everywhere() { @scene.scatter(water.middle, 14, 330.0) }
 pub fn select(id: Id) { @chosen = id }
 pub fn feed(id: Id) { @scene.feed(id) }
 pub fn send_to_dry(id: Id) { @scene.send_to_dry(id) }
+
+pub fn unfold(id: Id) { @unfolding = id }
+pub fn stop_unfolding() { @unfolding = none }
 
 pub fn name_of(id: Id) -> Text { @creatures.get(id)?.name else "" }
 pub fn status_of(id: Id) -> Status { @scene.find(id)?.status() else :hungry }

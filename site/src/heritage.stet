@@ -1,0 +1,75 @@
+// Says where a creature's folds came from.
+import ./creature { Creature, Gene, Id }
+import ./dye { Dye }
+import ./game
+import ./paper { Step }
+import ./portrait { Portrait }
+import ./wording
+
+pub view Parents(member: Creature) {
+  <div class="parents">
+    for id in member.parents {
+      parent = game.creatures.get(id) else continue
+      <button class="plain" aria-label="Unfold {parent.name}" on.click={game.unfold(id)}>
+        <Portrait of={parent}/>
+        <span>"{member.folds_from(id).with_noun("fold", "folds")} from " <b>{parent.name}</b></span>
+      </button>
+    }
+    if member.parents.is_empty() {
+      <p>"{member.name} was folded by hand, so every crease is its own."</p>
+    }
+  </div>
+}
+
+pub view Ancestors(id: Id, member: Creature, inks: Map<Id, Dye>) {
+  <div class="ancestors">
+    <h3>"Creases introduced by"</h3>
+    <ul>
+      for author, color in inks {
+        <li>
+          <i style.background-color={color.ink}></i>
+          if author == id {
+            <span>"{member.name} itself"</span>
+          } else {
+            <button class="link" on.click={game.unfold(author)}>{game.name_of(author)}</button>
+          }
+          <small>
+            {member.genes.count(gene => gene.author(id) == author).with_noun("step", "steps")}
+          </small>
+        </li>
+      }
+    </ul>
+  </div>
+}
+
+// `current` and the choice count the steps from 1.
+pub view Steps(id: Id, member: Creature, steps: [Step], inks: [Dye], current: Int, on.choose: Int) {
+  <ol class="steps" aria-label="Steps">
+    for i, step in steps key i {
+      <li class.skipped={step.outcome != :made}>
+        <button
+          class="plain"
+          aria-current={if i + 1 == current { "step" }}
+          on.click={on.choose(i + 1)}
+        >
+          <span class="count" style.border-color={inks[i].ink}>{i + 1}</span>
+          <span class="what">
+            <span class="instruction">{wording.instruction(step.fold)}</span>
+            if wording.trouble(step.outcome) is some(why) { <em>"Skipped: {why}"</em> }
+          </span>
+          <small class="source">{source(member.genes[i], id)}</small>
+        </button>
+      </li>
+    }
+  </ol>
+}
+
+fn source(gene: Gene, carrier: Id) -> Text {
+  author = game.name_of(gene.author(carrier))
+  parent = gene.parent() else return "new in {author}"
+  if parent == gene.author(carrier) {
+    "from {author}"
+  } else {
+    "from {author}, through {game.name_of(parent)}"
+  }
+}

@@ -1,0 +1,15 @@
+// The wide dialog that each of the page's activities takes place in.
+import icons { Icon }
+import widgets/dialog
+
+pub view Panel(title: Str, on.close, children: view()) {
+  <dialog.Dialog class="panel" aria-label={title} on.close={on.close()}>
+    <div class="title">
+      <h2>{title}</h2>
+      <button class="ghost icon" aria-label="Close" on.click={on.close()}>
+        <Icon name={icons.x}/>
+      </button>
+    </div>
+    children()
+  </dialog.Dialog>
+}

@@ -1,0 +1,101 @@
+import test_tabs { BrowserTab, css, role, wait }
+import ./browsing { open_pond }
+
+with test_tabs
+
+const square = "M0 -16L16 0L0 16L-16 0Z"
+
+fn unfold_pip() -> BrowserTab {
+  tab = open_pond()
+  tab.click("Unfold")
+  tab
+}
+
+fn caption_of(tab: BrowserTab) -> Text { tab.texts(css(".caption")).join("") }
+
+test "a creature opens by itself into one square, and can be folded up again" {
+  tab = unfold_pip()
+  expect caption_of(tab) == "Step 7 of 7: Top flap up" and tab.count(css(".table .eye")) == 2
+  wait(9s)
+  expect caption_of(tab) == "The original square" and tab.is_disabled("Open one step")
+  expect tab.attribute(css(".table .piece"), "d") == square
+  expect tab.count(css(".table .crease")) == 6 and tab.count(css(".table .eye")) == 0
+  tab.click("Fold up")
+  wait(8s)
+  expect tab.count(css(".table .eye")) == 2 and tab.is_disabled("Fold one step")
+}
+
+test "the steps say what came from each parent, and which was skipped" {
+  tab = unfold_pip()
+  expect tab.texts(css(".parents span")) == ["3 folds from Pinch", "3 folds from Stilts"]
+  expect tab.texts(css(".source"))
+    == List.filled(3, Text("from Pinch")) + List.filled(3, Text("from Stilts")) + ["new in Pip"]
+  expect tab.texts(css(".skipped .count")) == ["6"]
+  expect tab.texts(css(".skipped em")) == ["Skipped: misses the paper"]
+  expect tab.texts(css(".ancestors small")) == ["3 steps", "3 steps", "1 step"]
+}
+
+test "each crease has its author's color, and a skipped step has no crease" {
+  tab = unfold_pip()
+  (red, violet, orange) = ("#d92d2d", "#a04fe0", "#ea7a10")
+  for (step, ink) in [(1, red), (2, red), (3, red), (4, violet), (5, violet), (7, orange)] {
+    expect tab.attribute(css(".pattern [data-step='{step}']"), "stroke") == ink
+  }
+
+  expect tab.count(css(".pattern .crease")) == 6
+  tab.type("Steps folded", "0")
+  for (ink, count) in [(red, 3), (violet, 2), (orange, 1)] {
+    expect tab.count(css(".table .crease[stroke='{ink}']")) == count
+  }
+}
+
+test "stepping by hand stops it playing, and quick presses add up" {
+  tab = unfold_pip()
+  tab.click("Open one step")
+  wait(3s)
+  expect caption_of(tab) == "Step 6 of 7: Skipped, as it misses the paper"
+  expect tab.count(css(".skipped-line")) == 1
+  for _ in 0..3 { tab.click("Open one step") }
+  tab.click("Fold one step")
+  wait(3s)
+  expect caption_of(tab) == "Step 4 of 7: Fold down and right"
+    and tab.count(css(".skipped-line")) == 0
+}
+
+test "a step in the list leads to that stage" {
+  tab = unfold_pip()
+  tab.click(css(".steps li:first-child button"))
+  wait(3s)
+  expect tab.texts(css("[aria-current=step] .count")) == ["1"]
+  expect tab.attribute(css(".flap .piece"), "d") == "M14 -2L0 12L-14 -2Z"
+  expect tab.attribute(css(".pattern .current"), "data-step") == "1"
+}
+
+test "it can be paused partway through a fold" {
+  tab = unfold_pip()
+  wait(4s)
+  tab.click("Pause")
+  (paused_at, flap) = (caption_of(tab), tab.attribute(css(".flap"), "transform"))
+  wait(3s)
+  expect caption_of(tab) == paused_at and tab.attribute(css(".flap"), "transform") == flap
+  expect tab.is_visible("Open all")
+}
+
+test "a parent can be opened from its child" {
+  tab = unfold_pip()
+  wait(3s)
+  tab.click("Unfold Pinch")
+  expect tab.is_visible("Unfolding Pinch") and caption_of(tab) == "Step 6 of 6: Fold behind, down"
+  expect tab.is_visible("Pinch was folded by hand, so every crease is its own.")
+}
+
+test "the pond waits while a creature is open" {
+  tab = unfold_pip()
+  place = tab.attribute(css(".pet[data-name=Moss]"), "transform")
+  wait(10s)
+  expect tab.attribute(css(".pet[data-name=Moss]"), "transform") == place
+  tab.press("escape")
+  wait(2s)
+  expect tab.count(role(:dialog)) == 0
+  expect tab.attribute(css(".pet[data-name=Moss]"), "transform") != place
+}
