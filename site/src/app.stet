@@ -1,6 +1,8 @@
 import icons { Icon }
+import widgets/toasts
 import ./card { Card }
 import ./game
+import ./pairing { Pairing }
 import ./pond_view { PondView }
 import ./roster { Roster }
 import ./unfolding { Unfolding }
@@ -27,8 +29,13 @@ view Page() {
         if game.selected is some(id) { <Card id={id}/> }
       </aside>
     </main>
+    match game.activity {
+      some(:pairing(id)) => <Pairing id={id}/>
+      none => {}
+    }
     if game.unfolding is some(id) and game.creatures.get(id) is some(member) {
       <Unfolding key={id} id={id} member={member}/>
     }
+    <toasts.ToastList/>
   </div>
 }

@@ -1,4 +1,4 @@
-import test_tabs { BrowserTab, css, open_tab }
+import test_tabs { BrowserTab, css, open_tab, wait }
 
 // A low frame rate keeps the tests that wait for the pond quick.
 pub fn open_pond() -> BrowserTab {
@@ -14,3 +14,19 @@ pub fn status_of(tab: BrowserTab, name: Str) -> Text {
 }
 
 pub fn pick(tab: BrowserTab, name: Str) { tab.click(css(".roster [aria-label='{name}']")) }
+
+// Feeds and pairs two residents, and keeps their first child.
+pub fn breed(tab: BrowserTab, first: Str, second: Str, child: Str) {
+  for parent in [second, first] {
+    pick(tab, parent)
+    if status_of(tab, parent) == "Hungry" {
+      tab.click("Feed")
+      wait(1s)
+    }
+  }
+
+  tab.click("Pair")
+  tab.click("With {second}")
+  tab.type("Name", child)
+  tab.click("Set afloat")
+}

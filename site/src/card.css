@@ -14,3 +14,4 @@ p { margin: 0; overflow-wrap: anywhere; }
 .gauge u { position: absolute; top: -2px; bottom: -2px; border-left: 2px solid #8d7f68; }
 
 .actions { display: grid; grid-auto-flow: column; grid-auto-columns: 1fr; gap: 0.5rem; }
+.obstacle { margin-top: -0.4rem; color: var(--muted-foreground); font-size: 0.8rem; text-align: center; }

@@ -4,12 +4,14 @@ import ./condition { Condition }
 import ./creature { Creature, Id }
 import ./game
 import ./portrait { Portrait }
+import ./swimmer { Status }
 import ./talents { Talents }
 
 pub view Card(id: Id) {
   live status = game.status_of(id)
   live shape = game.scene.find(id)?.traits
   live state = game.scene.find(id)?.condition else Condition {}
+  live obstacle = game.crowding() else unwillingness(@status)
 
   member = game.creatures.get(id) else return
 
@@ -48,8 +50,25 @@ pub view Card(id: Id) {
     </div>
     <div class="actions">
       <button class="primary" on.click={game.unfold(id)}><Icon name={icons.map}/>"Unfold"</button>
+      <button
+        class="primary"
+        disabled={@obstacle is not none}
+        on.click={game.open_activity(:pairing(id))}
+      >
+        <Icon name={icons.heart}/>"Pair"
+      </button>
     </div>
+    if @obstacle is some(why) { <p class="obstacle">{why}</p> }
   </article>
+}
+
+fn unwillingness(status: Status) -> Text? {
+  match status {
+    :drying => "It can pair once it's back in the water."
+    :soggy => "It's too soggy to hop or pair. Dry it out."
+    :hungry => "It's too hungry to pair. Feed it first."
+    :ready => none
+  }
 }
 
 pub fn lineage(member: Creature) -> Text {

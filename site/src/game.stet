@@ -1,5 +1,6 @@
 // The page's state, and what a player can do to it.
 import storage
+import widgets/toasts
 import ./colony { Colony }
 import ./condition { Condition }
 import ./creature { Creature, Id }
@@ -27,6 +28,11 @@ var chosen: Id? = none
 // The creature on the card, which is the newest resident until the player picks another.
 pub live selected = @residents.first_where(id => @chosen == id) else @residents.last()
 
+pub type Activity = pairing(Id)
+
+pub var activity: Activity? = none
+
+// This opens on top of an activity, and goes back to it.
 pub var unfolding: Id? = none
 
 // The water follows the list of residents, which another tab may change too.
@@ -44,7 +50,7 @@ task stock_pond {
 
 // The pond waits while the player is busy with something else.
 task run_pond {
-  run while @unfolding is none
+  run while @activity is none and @unfolding is none
 
   var last_frame = await Window.next_frame()
   loop {
@@ -62,8 +68,29 @@ pub fn select(id: Id) { @chosen = id }
 pub fn feed(id: Id) { @scene.feed(id) }
 pub fn send_to_dry(id: Id) { @scene.send_to_dry(id) }
 
+pub fn open_activity(next: Activity) { @activity = next }
+pub fn close_activity() { @activity = none }
 pub fn unfold(id: Id) { @unfolding = id }
 pub fn stop_unfolding() { @unfolding = none }
+
+// Says so if there's no room for another creature.
+pub fn crowding() -> Text? {
+  if not @saved.value.is_full() { return none }
+  "The pond is full. Press someone into the album to make room."
+}
+
+pub fn launch(newcomer: Creature) {
+  id = @saved.change(it => it.welcome(newcomer)) else {
+    toasts.show("The pond has changed, and {newcomer.name} can't join it.", kind: :error)
+    return
+  }
+
+  for parent in newcomer.parents { @scene.change(parent, it => it.condition.bear_child()) }
+  save_conditions()
+  @chosen = id
+  @activity = none
+  toasts.show("{newcomer.name} is afloat, and hungry.", kind: :success)
+}
 
 pub fn name_of(id: Id) -> Text { @creatures.get(id)?.name else "" }
 pub fn status_of(id: Id) -> Status { @scene.find(id)?.status() else :hungry }

@@ -1,0 +1,23 @@
+// The form that names a newcomer and puts it in the pond.
+import icons { Icon }
+import unicode
+import ./game
+import ./names
+
+// `obstacle` says why it can't be launched yet, whatever it's called.
+pub view LaunchForm(obstacle: Str? = none, on.launch: Text) {
+  var typed = names.unused(game.creatures, 1)[0]
+  live name = Text(unicode.trim(@typed))
+  live objection = game.crowding() else names.objection(@name, game.creatures)
+  live is_blocked = obstacle is not none or @objection is not none
+
+  <form on.submit={if not @is_blocked { on.launch(@name) }}>
+    <label>"Name" <input value={edit @typed} autocomplete="off"/></label>
+    <button class="primary" disabled={@is_blocked}>
+      <Icon name={icons.sailboat}/>"Set afloat"
+    </button>
+    <p role="status">
+      if @objection is some(why) { <span class="danger">{why}</span> } else { {obstacle else ""} }
+    </p>
+  </form>
+}

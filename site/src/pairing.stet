@@ -1,0 +1,97 @@
+// Pairs a creature with a partner, and lets the player keep one child of their litter.
+import ./breeding
+import ./creature { Creature, Id }
+import ./figure { Figure }
+import ./game
+import ./naming { LaunchForm }
+import ./panel { Panel }
+import ./portrait { Framed, Portrait }
+import ./roster { StatusWord }
+import ./talents { Talents }
+import ./traits
+
+pub view Pairing(id: Id) {
+  var picked: Id? = none
+
+  live others = game.residents.filter(other => other != id)
+  live willing = @others.filter(other => game.status_of(other) == :ready)
+  live partner = @willing.first_where(other => @picked == other) else @willing.first()
+
+  <Panel title="Pairing {game.name_of(id)}" on.close={game.close_activity()}>
+    <div class="pairing">
+      <div class="couple">
+        <div class="suitor"><Candidate id={id}/></div>
+        <span class="plus" aria-hidden="true">"+"</span>
+        <div class="partners" role="group" aria-label="Partner">
+          for other in @others {
+            <button
+              class="plain choice"
+              aria-label="With {game.name_of(other)}"
+              aria-pressed={@partner == other}
+              disabled={not @willing.has(other)}
+              on.click={@picked = other}
+            >
+              <Candidate id={other}/>
+            </button>
+          }
+        </div>
+      </div>
+      if @partner is some(other) {
+        <Litter first={id} second={other}/>
+      } else {
+        <p class="empty">"Nobody else is ready. A partner has to be dry and fed."</p>
+      }
+    </div>
+  </Panel>
+}
+
+view Candidate(id: Id) {
+  member = game.creatures.get(id) else return
+  pet = game.scene.find(id) else return
+
+  <div class="thumb"><Portrait of={member} mood={portrait.mood_for(pet.status())}/></div>
+  <b>{member.name}</b>
+  if pet.status() == :ready {
+    <Talents of={pet.traits} is_brief={true}/>
+  } else {
+    <StatusWord status={pet.status()}/>
+  }
+}
+
+view Litter(first: Id, second: Id) {
+  var kept = 0
+
+  live children = breeding.litter(game.family, first, second)
+
+  <h3>"Their folds could mix in these ways. Keep one."</h3>
+  <div class="litter">
+    for i, child in @children key i {
+      <button
+        class="plain choice"
+        aria-label="Child {i + 1}"
+        aria-pressed={@kept == i}
+        on.click={@kept = i}
+      >
+        <Child of={child}/>
+      </button>
+    }
+  </div>
+  <LaunchForm on.launch={game.launch(Creature { ..@children[@kept], name: value })}/>
+}
+
+view Child(of: Creature) {
+  live whole = of.paper()
+  live skipped = @whole.steps.count(step => step.outcome != :made)
+
+  <div class="frame"><Framed shape={Figure(@whole.scraps, of.face, of.back)}/></div>
+  <div class="facts">
+    <Talents of={traits.measure(@whole.scraps)} is_brief={true}/>
+    <p class="shares">{shares(of, @skipped)}</p>
+  </div>
+}
+
+fn shares(child: Creature, skipped: Int) -> Text {
+  var parts = child.parents.sorted().map(id => "{child.folds_from(id)} from {game.name_of(id)}")
+  if child.folds_from(none) > 0 { parts.push("{child.folds_from(none)} new") }
+  "Folds: {parts.join(", ")}" + if skipped > 0 { " ({skipped} skipped)" } else { "" }
+}

@@ -1,0 +1,107 @@
+import test_tabs { css, role, wait }
+import ./browsing { breed, open_pond, pick, residents, status_of }
+
+with test_tabs
+
+test "the child that's chosen is the one that joins the pond" {
+  tab = open_pond()
+  tab.click("Pair")
+  tab.click("With Stilts")
+  tab.click("Child 2")
+  scores = tab.texts(css("[aria-label='Child 2'] .score"))
+  expect scores != tab.texts(css("[aria-label='Child 1'] .score"))
+  tab.type("Name", " Wren ")
+  tab.click("Set afloat")
+  expect tab.count(role(:dialog)) == 0 and residents(tab).last() == "Wren"
+  expect tab.texts(css("aside header h2")) == ["Wren"] and tab.texts(css("aside .score")) == scores
+  expect ["Child of Pip and Stilts", "Child of Stilts and Pip"].any(it => tab.is_visible(it))
+  expect tab.has_text(css("aside .folds"), "Generation 3") and tab.count(css(".pet")) == 7
+}
+
+test "a child's share of each parent is the same in the litter as when it's unfolded" {
+  tab = open_pond()
+  tab.click("Pair")
+  promised = tab.texts(css("[aria-label='Child 1'] .shares"))[0]
+  tab.click("Set afloat")
+  tab.click("Unfold")
+  sources = tab.texts(css(".source"))
+  from_moss = sources.count(it => it == "from Moss")
+  from_pip = sources.count(it => it == "from Pip" or it.ends_with(", through Pip"))
+  expect promised.starts_with("Folds: {from_moss} from Moss, {from_pip} from Pip")
+  expect from_moss + from_pip + sources.count(it => it == "new in Tuck") == sources.size
+}
+
+test "soggy and hungry creatures can't pair, on either side" {
+  tab = open_pond()
+  for (name, why) in [
+    ("Bun", "It's too soggy to hop or pair. Dry it out."),
+    ("Skiff", "It's too hungry to pair. Feed it first."),
+  ] {
+    pick(tab, name)
+    expect tab.is_disabled("Pair") and tab.is_visible(why)
+  }
+
+  pick(tab, "Moss")
+  tab.click("Pair")
+  expect tab.is_disabled("With Bun") and tab.is_disabled("With Skiff")
+  expect not tab.is_disabled("With Pip") and tab.count(css("[aria-label='With Moss']")) == 0
+}
+
+test "pairing leaves both parents hungry, and nobody else" {
+  tab = open_pond()
+  breed(tab, "Moss", "Pinch", "Wren")
+  tab.reload()
+  expect ["Moss", "Pinch", "Wren", "Stilts"].map(name => status_of(tab, name))
+    == ["Hungry", "Hungry", "Hungry", "Ready"]
+}
+
+test "with nobody ready, there's no litter" {
+  tab = open_pond()
+  breed(tab, "Moss", "Pinch", "Wren")
+  tab.store(:local, "conditions", `[[5, {"fullness": 80}]]`)
+  tab.reload()
+  pick(tab, "Pip")
+  tab.click("Pair")
+  expect tab.is_visible("Nobody else is ready. A partner has to be dry and fed.")
+  expect tab.count(css(".litter")) == 0
+}
+
+test "backing out costs nothing, and the same litter is waiting" {
+  tab = open_pond()
+  tab.click("Pair")
+  scores = tab.texts(css(".litter .score"))
+  tab.click("Close")
+  expect residents(tab).size == 6 and status_of(tab, "Pip") == "Ready"
+  tab.click("Pair")
+  expect tab.texts(css(".litter .score")) == scores and scores.size == 9
+}
+
+test "a blank or borrowed name is refused, even by Enter" {
+  tab = open_pond()
+  tab.click("Pair")
+  for (name, why) in [(" ", "It needs a name."), ("moss", "There's already a Moss.")] {
+    tab.type("Name", name)
+    tab.press_in("Name", "enter")
+    expect tab.is_visible(why) and tab.is_disabled("Set afloat") and residents(tab).size == 6
+  }
+}
+
+test "the pond holds ten, even when two tabs fill it at once" {
+  (tab, other) = (open_pond(), open_pond())
+  pick(other, "Pip")
+  other.click("Pair")
+  for name in ["A", "B", "C", "D"] { breed(tab, "Moss", "Pinch", name) }
+  expect residents(tab).size == 10 and residents(other) == residents(tab)
+  expect other.is_disabled("Set afloat")
+  pick(tab, "Pip")
+  expect tab.is_disabled("Pair")
+  expect tab.is_visible("The pond is full. Press someone into the album to make room.")
+}
+
+test "a child can still be had when nothing can be saved" {
+  tab = open_pond()
+  tab.set_storage_full(true)
+  breed(tab, "Moss", "Pinch", "Wren")
+  wait(3s)
+  expect residents(tab).last() == "Wren"
+}
