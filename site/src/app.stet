@@ -1,5 +1,6 @@
 import icons { Icon }
 import widgets/toasts
+import ./album_view { AlbumView }
 import ./card { Card }
 import ./game
 import ./pairing { Pairing }
@@ -18,6 +19,7 @@ view Page() {
         <button on.click={game.scatter_everywhere()}>
           <Icon name={icons.wheat}/>"Scatter crumbs"
         </button>
+        <button on.click={game.open_activity(:album)}><Icon name={icons.book_open}/>"Album"</button>
       </div>
     </header>
     <main>
@@ -26,11 +28,16 @@ view Page() {
         <Roster/>
       </section>
       <aside>
-        if game.selected is some(id) { <Card id={id}/> }
+        if game.selected is some(id) {
+          <Card id={id}/>
+        } else {
+          <p class="sheet">"The pond is empty. Open the album to bring someone back."</p>
+        }
       </aside>
     </main>
     match game.activity {
       some(:pairing(id)) => <Pairing id={id}/>
+      some(:album) => <AlbumView/>
       none => {}
     }
     if game.unfolding is some(id) and game.creatures.get(id) is some(member) {

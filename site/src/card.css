@@ -15,3 +15,4 @@ p { margin: 0; overflow-wrap: anywhere; }
 
 .actions { display: grid; grid-auto-flow: column; grid-auto-columns: 1fr; gap: 0.5rem; }
 .obstacle { margin-top: -0.4rem; color: var(--muted-foreground); font-size: 0.8rem; text-align: center; }
+.press { margin-top: 0.2rem; font-size: 0.8rem; }

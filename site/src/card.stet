@@ -1,7 +1,7 @@
 // The selected creature, with what it's good at and what it needs.
 import icons { Icon }
 import ./condition { Condition }
-import ./creature { Creature, Id }
+import ./creature { Id }
 import ./game
 import ./portrait { Portrait }
 import ./swimmer { Status }
@@ -20,10 +20,11 @@ pub view Card(id: Id) {
       <div class="frame"><Portrait of={member} mood={portrait.mood_for(@status)}/></div>
       <div>
         <h2>{member.name}</h2>
-        <p class="lineage">{lineage(member)}</p>
+        <p class="lineage">{game.lineage(member)}</p>
         <p class="folds">
           "Generation {game.generations[id]} · {member.genes.size.with_noun("fold", "folds")}"
         </p>
+        <button class="link press" on.click={game.press_with_undo(id)}>"Press into album"</button>
       </div>
     </header>
     if @shape is some(measured) { <Talents of={measured}/> }
@@ -69,11 +70,6 @@ fn unwillingness(status: Status) -> Text? {
     :hungry => "It's too hungry to pair. Feed it first."
     :ready => none
   }
-}
-
-pub fn lineage(member: Creature) -> Text {
-  if member.parents.is_empty() { return "Folded by hand" }
-  "Child of {member.parents.map(parent => game.name_of(parent)).join(" and ")}"
 }
 
 // `mark` is the level at which the word changes.

@@ -38,3 +38,26 @@ pub fn Colony.welcome(edit self, newcomer: Creature) -> Id? {
   @residents.push(id)
   id
 }
+
+// Takes a creature out of the pond. It stays in the album, so its descendants' creases keep their
+// author.
+pub fn Colony.press(edit self, id: Id) {
+  claim @album == old @album
+  claim every other: Id {
+    @residents.has(other) == (other != id and (old @residents).has(other))
+  }
+
+  if @residents.find(id) is some(at) { _ = @residents.remove(at) }
+}
+
+// Puts a creature from the album back in the pond, and returns whether it's there now.
+pub fn Colony.recall(edit self, id: Id) -> Bool {
+  claim @album == old @album and result == @residents.has(id)
+  claim if id < @album.creatures.size and not old @is_full() { result }
+  claim every other in old @residents { @residents.has(other) }
+
+  if @residents.has(id) { return true }
+  if @is_full() or id >= @album.creatures.size { return false }
+  @residents.push(id)
+  true
+}

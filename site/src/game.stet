@@ -28,7 +28,7 @@ var chosen: Id? = none
 // The creature on the card, which is the newest resident until the player picks another.
 pub live selected = @residents.first_where(id => @chosen == id) else @residents.last()
 
-pub type Activity = pairing(Id)
+pub type Activity = pairing(Id) | album
 
 pub var activity: Activity? = none
 
@@ -90,6 +90,28 @@ pub fn launch(newcomer: Creature) {
   @chosen = id
   @activity = none
   toasts.show("{newcomer.name} is afloat, and hungry.", kind: :success)
+}
+
+pub fn press(id: Id) { @saved.change(it => it.press(id)) }
+
+pub action press_with_undo(id: Id) {
+  overlap if running
+
+  press(id)
+  if await toasts.show_with_button("{name_of(id)} is pressed in the album.", "Undo") { recall(id) }
+}
+
+pub fn recall(id: Id) {
+  if @saved.change(it => it.recall(id)) {
+    @chosen = id
+  } else {
+    toasts.show("There's no room in the pond for {name_of(id)}.", kind: :warning)
+  }
+}
+
+pub fn lineage(member: Creature) -> Text {
+  if member.parents.is_empty() { return "Folded by hand" }
+  "Child of {member.parents.map(parent => name_of(parent)).join(" and ")}"
 }
 
 pub fn name_of(id: Id) -> Text { @creatures.get(id)?.name else "" }

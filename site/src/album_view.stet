@@ -1,0 +1,84 @@
+// Lists every creature that there has been, in the pond or out of it.
+import fields { Fields }
+import extra/data_table { DataTable }
+import ./creature { Id }
+import ./game
+import ./panel { Panel }
+import ./portrait { Portrait }
+import ./traits
+import ./colony
+
+data Entry { id: Id, name: Text, parents: Text, generation: Int, hop: Int, float: Int, snag: Int }
+Entry is Fields
+
+fn entry_for(id: Id) -> Entry {
+  member = game.creatures[id]
+  shape = traits.measure(member.paper().scraps)
+  Entry {
+    id,
+    name: member.name,
+    parents: game.lineage(member),
+    generation: game.generations[id],
+    hop: shape.score(:hop),
+    float: shape.score(:float),
+    snag: shape.score(:snag),
+  }
+}
+
+pub view AlbumView() {
+  live newest_first = List.filled_by(game.creatures.size, id => entry_for(id)).reversed()
+  live columns = [
+    data_table.column("name", "Creature", also_shows: ["parents"]),
+    data_table.column("generation", "Generation", searchable: false),
+    data_table.column("hop", "Hop", searchable: false),
+    data_table.column("float", "Float", searchable: false),
+    data_table.column("snag", "Catch", searchable: false),
+    data_table.actions_column("Actions", width: 290),
+  ]
+  live table = data_table.table(@newest_first, entry => "{entry.id}", @columns)
+
+  <Panel title="Family album" on.close={game.close_activity()}>
+    <p class="about">
+      "The pond has {game.residents.size} of its {colony.max_residents} places filled. "
+      "A creature that's pressed into the album keeps its creases, and can return whenever there's room."
+    </p>
+    <DataTable table={@table} label="Creatures">
+      view cell(entry, field) {
+        match field {
+          "name" => <Heading entry={entry}/>
+          "actions" => <Actions entry={entry}/>
+          else => "{@table.cell_text(entry, field)}"
+        }
+      }
+    </DataTable>
+  </Panel>
+}
+
+view Heading(entry: Entry) {
+  member = game.creatures.get(entry.id) else return
+
+  <div class="heading">
+    <Portrait of={member}/>
+    <div><b>{entry.name}</b><small>{entry.parents}</small></div>
+  </div>
+}
+
+view Actions(entry: Entry) {
+  live is_resident = game.residents.has(entry.id)
+  live move = if @is_resident { "Press into album" } else { "Return to pond" }
+
+  <div class="actions">
+    <button class="small" aria-label="Unfold {entry.name}" on.click={game.unfold(entry.id)}>
+      "Unfold"
+    </button>
+    <button
+      class="small move"
+      class.primary={not @is_resident}
+      aria-label="{@move}: {entry.name}"
+      disabled={not @is_resident and game.crowding() is not none}
+      on.click={if @is_resident { game.press(entry.id) } else { game.recall(entry.id) }}
+    >
+      {@move}
+    </button>
+  </div>
+}
