@@ -1,0 +1,52 @@
+// A creature that the player is folding by hand.
+import ./creature { max_genes }
+import ./fold { Fold }
+import ./grid { Heading, Line, reach }
+import ./paper { Outcome }
+import ./vector { Vector }
+
+// A drag that's shorter than this is taken for a slip of the hand.
+const shortest_drag = 1.5
+
+// Each move is one fold, or a fold and its twin, so that Undo takes back both.
+pub type Draft { moves: List<List<Fold>> = [] }
+
+pub fn Draft.new() -> Draft { Draft {} }
+pub fn Draft.folds(self) -> List<Fold> { @moves.flat_map(move => move) }
+pub fn Draft.is_full(self) -> Bool { @folds().size >= max_genes }
+pub fn Draft.undo(edit self) { _ = @moves.pop() }
+
+// Only an inherited fold is ever skipped, so one that can't be made here is left off the list. The
+// twin is made if it can be, and if there's room for it.
+pub fn Draft.add(edit self, next: Fold, with_twin: Bool) -> Outcome {
+  require not @is_full()
+
+  var sheet = paper.folded(@folds())
+  outcome = sheet.fold(next).outcome
+  if outcome != :made { return outcome }
+
+  wants_twin = with_twin and next.line.toward.dx != 0 and sheet.steps.size < max_genes
+  has_twin = wants_twin and sheet.fold(next.mirrored()).outcome == :made
+  @moves.push(if has_twin { [next, next.mirrored()] } else { [next] })
+  :made
+}
+
+// The line that comes nearest to folding the paper at `from` onto `to`.
+pub fn line_between(from: Vector, to: Vector) -> Line? {
+  if from.distance_to(to) < shortest_drag { return none }
+  toward = Heading.up.turned(((to - from).bearing() / 45.0).round().to_int_clamped())
+
+  // A cell is two units wide.
+  middle = from.toward(to, 0.5) / 2.0
+  column = middle.x.floor().to_int_clamped(-reach, reach - 1)
+  row = middle.y.floor().to_int_clamped(-reach, reach - 1)
+  [(0, 0), (1, 0), (0, 1), (1, 1)]
+    .map(((right, down)) => Line { column: column + right, row: row + down, toward })
+    .min_by(line => misfit(line, middle))
+}
+
+// What matters most is how far the line passes from the point, and then how near its anchor is.
+fn misfit(line: Line, point: Vector) -> F64 {
+  gap = Vector { x: F64(line.column), y: F64(line.row) } - point
+  100.0 * (gap.x * F64(line.toward.dx) + gap.y * F64(line.toward.dy)).abs() + gap.length()
+}
