@@ -7,6 +7,7 @@ import ./pairing { Pairing }
 import ./pond_view { PondView }
 import ./roster { Roster }
 import ./unfolding { Unfolding }
+import ./workbench { Workbench }
 
 view Page() {
   <div class="page light">
@@ -19,6 +20,7 @@ view Page() {
         <button on.click={game.scatter_everywhere()}>
           <Icon name={icons.wheat}/>"Scatter crumbs"
         </button>
+        <button on.click={game.open_activity(:workbench)}><Icon name={icons.origami}/>"Fold your own"</button>
         <button on.click={game.open_activity(:album)}><Icon name={icons.book_open}/>"Album"</button>
       </div>
     </header>
@@ -38,6 +40,7 @@ view Page() {
     match game.activity {
       some(:pairing(id)) => <Pairing id={id}/>
       some(:album) => <AlbumView/>
+      some(:workbench) => <Workbench/>
       none => {}
     }
     if game.unfolding is some(id) and game.creatures.get(id) is some(member) {

@@ -28,7 +28,7 @@ var chosen: Id? = none
 // The creature on the card, which is the newest resident until the player picks another.
 pub live selected = @residents.first_where(id => @chosen == id) else @residents.last()
 
-pub type Activity = pairing(Id) | album
+pub type Activity = pairing(Id) | album | workbench
 
 pub var activity: Activity? = none
 
@@ -79,10 +79,11 @@ pub fn crowding() -> Text? {
   "The pond is full. Press someone into the album to make room."
 }
 
-pub fn launch(newcomer: Creature) {
+// Returns whether the newcomer has joined the pond.
+pub fn launch(newcomer: Creature) -> Bool {
   id = @saved.change(it => it.welcome(newcomer)) else {
     toasts.show("The pond has changed, and {newcomer.name} can't join it.", kind: :error)
-    return
+    return false
   }
 
   for parent in newcomer.parents { @scene.change(parent, it => it.condition.bear_child()) }
@@ -90,6 +91,7 @@ pub fn launch(newcomer: Creature) {
   @chosen = id
   @activity = none
   toasts.show("{newcomer.name} is afloat, and hungry.", kind: :success)
+  true
 }
 
 pub fn press(id: Id) { @saved.change(it => it.press(id)) }

@@ -76,7 +76,7 @@ view Litter(first: Id, second: Id) {
       </button>
     }
   </div>
-  <LaunchForm on.launch={game.launch(Creature { ..@children[@kept], name: value })}/>
+  <LaunchForm on.launch={_ = game.launch(Creature { ..@children[@kept], name: value })}/>
 }
 
 view Child(of: Creature) {

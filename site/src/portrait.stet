@@ -33,14 +33,17 @@ pub view Shadow(shape: Figure) {
 
 // The creature is drawn round the origin, facing up.
 pub view Body(shape: Figure, mood: Mood) {
-  <g transform={shape.centering()}>
-    for i, patch in shape.patches key i {
-      <path class="lip" d={patch.path}/>
-      <path class="patch" d={patch.path} fill="{patch.color}"/>
-    }
-    if mood == :droopy { <path class="damp" d={shape.silhouette}/> }
-    <Face eyes={shape.eyes} mood={mood}/>
-  </g>
+  <g transform={shape.centering()}><Layers shape={shape} mood={mood}/></g>
+}
+
+// The paper is drawn where it lies on the table. With no mood, it has no face.
+pub view Layers(shape: Figure, mood: Mood?) {
+  for i, patch in shape.patches key i {
+    <path class="lip" d={patch.path}/>
+    <path class="patch" d={patch.path} fill="{patch.color}"/>
+  }
+  if mood == :droopy { <path class="damp" d={shape.silhouette}/> }
+  if mood is some(shown) { <Face eyes={shape.eyes} mood={shown}/> }
 }
 
 pub view Face(eyes: Eyes, mood: Mood) {

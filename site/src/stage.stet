@@ -3,8 +3,7 @@ import math { pi }
 import ./figure
 import ./fold { Fold }
 import ./grid { Line }
-import ./outline { Outline }
-import ./paper { Paper }
+import ./paper { Paper, Step }
 import ./sheet { Scrap, Seam }
 import ./vector { Vector }
 
@@ -19,7 +18,7 @@ pub data Stage { resting: List<Piece>, moved: List<Piece> }
 // The paper with only its first steps folded. The creases of the others still show.
 pub fn Stage.new(whole: Paper, steps_left: Size) -> Stage {
   scraps = whole.unfolded(steps_left)
-  latest = whole.steps[..steps_left].last()
+  latest: read Step? = whole.steps[..steps_left].last()
   var found = Stage { resting: [], moved: [] }
   for facet in figure.facets(scraps) {
     piece = Piece {
@@ -59,12 +58,21 @@ fn path_along(creases: [Seam], scraps: [Scrap]) -> Text {
   ends.map(((from, to)) => "M{from.x} {from.y}L{to.x} {to.y}").join("")
 }
 
-// A square viewBox that has room for the paper at every stage.
-pub fn frame(whole: Paper) -> Text {
+// A square part of the table.
+pub data Frame { left: Int, top: Int, side: Int }
+
+pub fn Frame.view_box(self) -> Text { "{@left} {@top} {@side} {@side}" }
+
+// A frame that has room for the paper at every stage.
+pub fn frame(whole: Paper) -> Frame {
   stages = List.filled_by(whole.steps.size + 1, left => figure.facets(whole.unfolded(left)))
   all = figure.outline_of(stages.flat_map(it => it))
   side = max(all.width(), all.height()) + 4
-  "{(all.left() + all.right() - side) / 2} {(all.top() + all.bottom() - side) / 2} {side} {side}"
+  Frame {
+    left: (all.left() + all.right() - side) / 2,
+    top: (all.top() + all.bottom() - side) / 2,
+    side,
+  }
 }
 
 // A fold's line, drawn well past the paper at both ends.

@@ -32,6 +32,6 @@ test "a swing starts as the mirror image, and ends in place" {
 }
 
 test "the frame follows paper that's folded beyond the square" {
-  expect frame(paper.folded([])) == "-18 -18 36 36"
-  expect frame(paper.folded([fold_at(:over, 0, -4, :up)])) == "-26 -34 52 52"
+  expect frame(paper.folded([])).view_box() == "-18 -18 36 36"
+  expect frame(paper.folded([fold_at(:over, 0, -4, :up)])).view_box() == "-26 -34 52 52"
 }

@@ -50,7 +50,7 @@ pub view Unfolding(id: Id, member: Creature) {
 }
 
 view Table(whole: Paper, colors: Colors, position: F64, current: Int) {
-  live frame = stage.frame(whole)
+  live frame = stage.frame(whole).view_box()
   live eyes = Figure(whole.scraps, colors.face, colors.back).eyes
   live step = whole.steps.get(current - 1)
 

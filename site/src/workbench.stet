@@ -1,0 +1,155 @@
+// Lets the player fold a new founder from a plain square.
+import icons { Icon }
+import ./creature { Creature, max_genes }
+import ./draft { Draft }
+import ./dye { Dye }
+import ./fold { Fold, Style }
+import ./folding_mat { FoldingMat }
+import ./game
+import ./grid { Heading, Line, reach }
+import ./naming { LaunchForm }
+import ./panel { Panel }
+import ./paper
+import ./talents { Talents }
+import ./traits
+import ./wording
+
+// These outlast the dialog, so that closing it by mistake loses nothing.
+var work = Draft()
+var color = Dye.blossom
+var style = Style.over
+var is_mirrored = true
+
+live folds = @work.folds()
+
+table style_label(of: Style) -> Str {
+  :over   => "Over"
+  :behind => "Behind"
+  :flap   => "Top flap"
+}
+
+// The draft as it would be after a fold on this line, and what's wrong with that fold.
+fn tried(line: Line) -> (Draft, Text?) {
+  var next = @work
+  if next.is_full() { return (next, "A creature has {max_genes} folds at most.") }
+  outcome = next.add(Fold { style: @style, line }, @is_mirrored)
+  (next, wording.trouble(outcome).map(why => "That fold {why}."))
+}
+
+fn launch(name: Str) {
+  if game.launch(Creature.by_hand(name, @color, @folds)) { @work = Draft() }
+}
+
+pub view Workbench() {
+  var aim: Line? = none
+  var refusal: Text? = none
+
+  live attempt = @aim.map(line => tried(line))
+  live so_far = paper.folded(@folds)
+  live preview = paper.folded(if @attempt is some((next, _)) { next.folds() } else { @folds })
+  live complaint = if @attempt is some((_, why)) { why } else { @refusal }
+
+  fn make_fold(line: Line) {
+    (@work, @refusal) = tried(line)
+    @aim = none
+  }
+
+  fn undo() {
+    @work.undo()
+    (@aim, @refusal) = (none, none)
+  }
+
+  <Panel title="Fold your own" on.close={game.close_activity()}>
+    <div class="workbench">
+      <div>
+        <FoldingMat
+          so_far={@so_far}
+          preview={@preview}
+          color={@color}
+          aim={@aim}
+          on.aim={@aim = value}
+          on.release={make_fold(value)}
+        />
+        <p class="advice" class.danger={@complaint is not none} role="status">
+          {@complaint else "Drag a corner or an edge to where it should land."}
+        </p>
+      </div>
+      <div class="tools">
+        <Recipe/>
+        <Swatches/>
+        <StylePicker/>
+        <ExactFold on.aim={@aim = value} on.make={make_fold(value)}/>
+        <div class="row">
+          <b class="tally">"{@folds.size} of {max_genes} folds"</b>
+          <button class="end" disabled={@folds.is_empty()} on.click={undo()}>
+            <Icon name={icons.undo_2}/>"Undo"
+          </button>
+        </div>
+        <Talents of={traits.measure(@preview.scraps)}/>
+        <LaunchForm
+          obstacle={if @folds.is_empty() { "It needs at least one fold." } else { none }}
+          on.launch={launch(value)}
+        />
+      </div>
+    </div>
+  </Panel>
+}
+
+view Recipe() {
+  <div class="recipe">
+    <h3>"For a first frog"</h3>
+    <ol>
+      <li>"Drag the bottom corner up to the top."</li>
+      <li>"Choose " <b>"Top flap"</b> ", and drag it back down past the edge."</li>
+      <li>"Choose " <b>"Behind"</b> ", and drag a side point down and inward."</li>
+    </ol>
+  </div>
+}
+
+view Swatches() {
+  <div class="swatches" role="group" aria-label="Paper color">
+    for choice in Dye.all {
+      <button
+        class="plain"
+        aria-label={choice.name}
+        aria-pressed={@color == choice}
+        style.background-color="{choice.face_color(0)}"
+        on.click={@color = choice}
+      ></button>
+    }
+  </div>
+}
+
+view StylePicker() {
+  <div class="row">
+    <div class="segmented" role="group" aria-label="Kind of fold">
+      for choice in Style.all {
+        <button aria-pressed={@style == choice} on.click={@style = choice}>
+          {style_label(choice)}
+        </button>
+      }
+    </div>
+    <label><input type="checkbox" checked={edit @is_mirrored}/>"Both sides"</label>
+  </div>
+}
+
+// Places a fold without dragging, which suits a keyboard.
+view ExactFold(on.aim: Line?, on.make: Line) {
+  var line = Line { column: 0, row: 0, toward: :up }
+
+  <details on.toggle={on.aim(none)}>
+    <summary>"Place a fold without dragging"</summary>
+    <div class="exact" on.input={on.aim(@line)}>
+      <label>
+        "Across" <input type="range" min={-reach} max={reach} value={edit @line.column}/>
+      </label>
+      <label>"Down" <input type="range" min={-reach} max={reach} value={edit @line.row}/></label>
+      <select aria-label="Direction" value={edit @line.toward}>
+        for heading in Heading.all {
+          <option value={heading.name}>"Fold {heading.words}"</option>
+        }
+      </select>
+      <button on.click={on.make(@line)}>"Make this fold"</button>
+    </div>
+  </details>
+}

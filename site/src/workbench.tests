@@ -1,0 +1,121 @@
+import test_tabs { BrowserTab, css, role }
+import ./browsing { open_pond, residents }
+
+with test_tabs
+
+fn open_workbench() -> BrowserTab {
+  tab = open_pond()
+  tab.click("Fold your own")
+  tab
+}
+
+fn place(tab: BrowserTab, column: Int, row: Int, direction: Str) {
+  tab.type("Across", "{column}")
+  tab.type("Down", "{row}")
+  tab.type("Direction", direction)
+  tab.click("Make this fold")
+}
+
+fn point_on_mat(tab: BrowserTab, x: F64, y: F64) { tab.point_at(css(".mat"), x, y) }
+
+fn drag_on_mat(tab: BrowserTab, from: (F64, F64), to: (F64, F64)) {
+  point_on_mat(tab, from.0, from.1)
+  tab.pointer_down()
+  point_on_mat(tab, to.0, to.1)
+  tab.pointer_up()
+}
+
+fn tally(tab: BrowserTab) -> Text { tab.texts(css(".tally")).join("") }
+fn scores(tab: BrowserTab) -> List<Text> { tab.texts(css(".tools .score")) }
+
+test "a drag shows its fold, and makes it when it's let go" {
+  tab = open_workbench()
+  point_on_mat(tab, 0.0, 15.0)
+  tab.pointer_down()
+  point_on_mat(tab, 0.0, -15.0)
+  expect scores(tab) == ["9", "88", "0"] and tally(tab) == "0 of 12 folds"
+  tab.pointer_up()
+  expect tally(tab) == "1 of 12 folds" and tab.count(css(".guide")) == 0
+  expect tab.attribute(css(".mat .patch"), "d") == "M0 -16L16 0L-16 0Z"
+}
+
+test "a drag that comes back, or that's cut short by Escape, makes no fold" {
+  tab = open_workbench()
+  point_on_mat(tab, 0.0, 15.0)
+  tab.pointer_down()
+  point_on_mat(tab, 0.0, 0.0)
+  point_on_mat(tab, 0.0, 15.0)
+  tab.pointer_up()
+  expect tally(tab) == "0 of 12 folds"
+
+  tab.pointer_down()
+  point_on_mat(tab, 0.0, 0.0)
+  tab.press("escape")
+  tab.pointer_up()
+  tab.click("Fold your own")
+  expect tally(tab) == "0 of 12 folds" and scores(tab) == ["0", "100", "0"]
+}
+
+test "a creature that's folded by hand joins the pond, with every crease its own" {
+  tab = open_workbench()
+  expect tab.is_disabled("Set afloat") and tab.is_visible("It needs at least one fold.")
+  tab.click("Place a fold without dragging")
+  tab.click("jade")
+  place(tab, 0, 0, "Fold up")
+  tab.click("Top flap")
+  place(tab, 0, -2, "Fold down")
+  tab.type("Name", "Ray")
+  tab.click("Set afloat")
+  expect residents(tab).last() == "Ray" and tab.texts(css("aside .score"))[1..] == ["100", "85"]
+  tab.click("Unfold")
+  expect tab.texts(css(".instruction")) == ["Fold up", "Top flap down"]
+  expect tab.count(css(".pattern .crease[stroke='#076b56']")) == 2
+  tab.press("escape")
+  tab.click("Fold your own")
+  expect tally(tab) == "0 of 12 folds"
+}
+
+test "a fold that misses is refused, with the reason" {
+  tab = open_workbench()
+  tab.click("Place a fold without dragging")
+  place(tab, 0, 0, "Fold up")
+  tab.click("Make this fold")
+  expect tab.is_visible("That fold misses the paper.") and tally(tab) == "1 of 12 folds"
+  tab.click("Undo")
+  expect not tab.is_visible("That fold misses the paper.") and tab.is_disabled("Undo")
+}
+
+test "a fold is made on both sides unless that's turned off, and closing keeps the work" {
+  tab = open_workbench()
+  tab.click("Place a fold without dragging")
+  place(tab, -6, 0, "Fold right")
+  expect tally(tab) == "2 of 12 folds"
+  tab.click("Both sides")
+  place(tab, -5, 0, "Fold right")
+  tab.click("Close")
+  expect tab.count(role(:dialog)) == 0
+  tab.click("Fold your own")
+  expect tally(tab) == "3 of 12 folds"
+}
+
+test "the recipe makes a frog with two legs" {
+  tab = open_workbench()
+  drag_on_mat(tab, (0.0, 15.0), (0.0, -15.0))
+  tab.click("Top flap")
+  drag_on_mat(tab, (0.0, -15.0), (0.0, 10.0))
+  tab.click("Behind")
+  drag_on_mat(tab, (-14.0, -2.0), (-8.0, 4.0))
+  expect tally(tab) == "4 of 12 folds" and tab.count(css(".mat .eye")) == 2
+  expect scores(tab)[2] != "0"
+}
+
+test "an interrupted touch makes no fold, and a second finger is ignored" {
+  tab = open_workbench()
+  tab.finger_down(css(".mat"), 0.0, 15.0)
+  tab.finger_move(css(".mat"), 0.0, 0.0)
+  tab.finger_down(css(".mat"), -10.0, 0.0, finger: 2)
+  tab.finger_up(finger: 2)
+  expect tab.count(css(".guide")) == 1
+  tab.cancel_touch()
+  expect tally(tab) == "0 of 12 folds" and tab.count(css(".guide")) == 0
+}
