@@ -14,6 +14,7 @@ hgroup p { margin: 0; color: var(--muted-foreground); font: italic 1rem var(--fo
 
 main { display: grid; grid-template-columns: minmax(0, 1fr) var(--side); gap: 1.25rem; align-items: start; }
 main > * { display: grid; grid-template-columns: minmax(0, 1fr); gap: 0.75rem; }
+.hint { margin: 0; color: var(--muted-foreground); font-size: 0.85rem; }
 
 @media (max-width: 56rem) {
   .page { padding-inline: 0.75rem; }

@@ -28,6 +28,7 @@ view Page() {
       <section aria-label="Pond">
         <PondView/>
         <Roster/>
+        <p class="hint">"Click the water to drop crumbs. Drag a soggy creature onto the stone to dry it."</p>
       </section>
       <aside>
         if game.selected is some(id) {

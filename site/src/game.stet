@@ -68,6 +68,8 @@ pub fn select(id: Id) { @chosen = id }
 pub fn feed(id: Id) { @scene.feed(id) }
 pub fn send_to_dry(id: Id) { @scene.send_to_dry(id) }
 
+pub fn carry(id: Id, to: Vector) { @scene.change(id, it => it.carry_to(to)) }
+pub fn set_down(id: Id) { @scene.change(id, it => if it.activity is :held { it.land(2.0) }) }
 pub fn open_activity(next: Activity) { @activity = next }
 pub fn close_activity() { @activity = none }
 pub fn unfold(id: Id) { @unfolding = id }

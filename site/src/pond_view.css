@@ -1,7 +1,8 @@
 .pond { position: relative; overflow: hidden; border-radius: 16px; box-shadow: var(--lifted); user-select: none; }
 svg { display: block; width: 100%; }
-.life { position: absolute; inset: 0; cursor: crosshair; will-change: transform; }
+.life { position: absolute; inset: 0; cursor: crosshair; touch-action: none; will-change: transform; }
 
+.ripple, .crumb, .morsel, .tongue { pointer-events: none; }
 .ripple { fill: none; stroke: white; stroke-width: 2.5; }
 .crumb, .morsel { fill: #f6d28a; stroke: #a5702a; stroke-width: 1.5; stroke-linejoin: round; }
 .crumb { animation: drop 0.45s ease-in; }
@@ -11,7 +12,8 @@ svg { display: block; width: 100%; }
   from { scale: 2.4; opacity: 0; }
 }
 
-.pet { cursor: pointer; }
+.pet { cursor: grab; }
+.pet:active { cursor: grabbing; }
 .halo { fill: transparent; }
 .halo.selected { fill: rgb(255 255 255 / 0.2); stroke: white; stroke-width: 2.5; stroke-dasharray: 9 7; }
 .drip { fill: #2f7fd6; stroke: white; stroke-width: 2.5; }

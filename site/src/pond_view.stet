@@ -1,4 +1,5 @@
 // The pond as it's seen from above.
+import ./creature { Id }
 import ./figure { Figure }
 import ./game
 import ./pond { Ripple }
@@ -16,7 +17,34 @@ fn place_of(event: PointerEvent) -> Vector {
   Vector { x: event.x, y: event.y } * (water.width / event.width)
 }
 
+data Grip { id: Id, pointer: Int, moved: F64 = 0.0 }
+
+// A press that moves fewer pixels than this only selects the creature, and doesn't pick it up.
+const least_drag = 6.0
+
 pub view PondView() {
+  var grip: Grip? = none
+
+  fn take_hold(id: Id, event: PointerEvent) {
+    if event.button != 0 or @grip is not none { return }
+    @grip = Grip { id, pointer: event.id }
+    game.select(id)
+  }
+
+  fn drag(event: PointerEvent) {
+    edit held = @grip else return
+    if held.pointer != event.id { return }
+    held.moved += event.dx.hypot(event.dy)
+    if held.moved >= least_drag { game.carry(held.id, place_of(event)) }
+  }
+
+  fn let_go(event: PointerEvent) {
+    held = @grip else return
+    if held.pointer != event.id { return }
+    game.set_down(held.id)
+    @grip = none
+  }
+
   <div class="pond">
     // The scenery has a picture of its own, so that it isn't painted again at every frame.
     <svg viewBox="0 0 {water.width} {water.height}" aria-hidden="true"><Scenery/></svg>
@@ -25,7 +53,12 @@ pub view PondView() {
       viewBox="0 0 {water.width} {water.height}"
       role="img"
       aria-label="The pond"
-      on.click={game.scatter_at(place_of(event))}
+      on.pointerdown={
+        if event.target_is_self and event.button == 0 { game.scatter_at(place_of(event)) }
+      }
+      on.pointermove={drag(event)}
+      on.pointerup={let_go(event)}
+      on.pointercancel={let_go(event)}
     >
       for ripple in game.scene.ripples { <Ring ripple={ripple}/> }
       for crumb in game.scene.crumbs {
@@ -33,7 +66,7 @@ pub view PondView() {
           <path class="crumb" d="M-6 -3L1 -6L6 -1L3 5L-4 5Z"/>
         </g>
       }
-      for pet in game.scene.swimmers { <Pet pet={pet}/> }
+      for pet in game.scene.swimmers { <Pet pet={pet} on.grab={take_hold(pet.id, value)}/> }
     </svg>
   </div>
 }
@@ -53,7 +86,7 @@ view Ring(ripple: Ripple) {
   }
 }
 
-view Pet(pet: Swimmer) {
+view Pet(pet: Swimmer, on.grab: PointerEvent) {
   live id = pet.id
   live shape = game.creatures.get(@id).map(it => Figure(it.paper().scraps, it.face, it.back))
   live name = game.name_of(@id)
@@ -66,10 +99,7 @@ view Pet(pet: Swimmer) {
     class="pet"
     data-name={@name}
     transform="translate({pet.at.x} {pet.at.y})"
-    on.click={
-      event.stop_propagation()
-      game.select(@id)
-    }
+    on.pointerdown={on.grab(event)}
   >
     <circle class="halo" class.selected={game.selected == @id} r="62"/>
     <g transform="translate({2.0 + 10.0 * @lift} {4.0 + 12.0 * @lift}) rotate({pet.bearing}) scale({paper_scale})">

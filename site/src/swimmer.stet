@@ -65,6 +65,12 @@ pub fn Swimmer.can_catch(self, crumb: Vector) -> Bool {
 
 pub fn Swimmer.hop_to(edit self, to: Vector) { @activity = :hopping(Hop { from: @at, to }) }
 
+// It can be carried over the bank, but not out of the picture.
+pub fn Swimmer.carry_to(edit self, to: Vector) {
+  @at = Vector { x: to.x.clamp(30.0, water.width - 30.0), y: to.y.clamp(30.0, water.height - 30.0) }
+  @activity = :held
+}
+
 // Sets it down where it is, or in the nearest water if that's on the bank.
 pub fn Swimmer.land(edit self, rest: F64) {
   if water.stone.has(@at) {

@@ -1,0 +1,73 @@
+import test_tabs { BrowserTab, css, wait }
+import ./browsing { open_pond, status_of }
+
+with test_tabs
+
+const surface = css(".life")
+
+// Its transform is "translate(X Y)".
+fn place_in(tab: BrowserTab, selector: Str) -> Vector {
+  transform = tab.attribute(css(selector), "transform") else panic("it has no transform")
+  (inside, _) = transform["translate(".size..].cut(')')
+  numbers = inside.words().list().map(word => word.to_float() else panic("that isn't a number"))
+  Vector { x: numbers[0], y: numbers[1] }
+}
+
+fn where_is_bun(tab: BrowserTab) -> Vector { place_in(tab, ".pet[data-name=Bun]") }
+
+fn pick_up_bun(tab: BrowserTab) {
+  tab.point_at(surface, where_is_bun(tab).x, where_is_bun(tab).y)
+  tab.pointer_down()
+}
+
+test "crumbs fall where the water is clicked" {
+  tab = open_pond()
+  tab.point_at(surface, 760.0, 350.0)
+  tab.pointer_down()
+  tab.pointer_up()
+  expect tab.count(css(".crumb")) == 3
+  expect place_in(tab, "g:has(> .crumb):first-of-type").distance_to(Vector { x: 760.0, y: 350.0 })
+    < 45.0
+}
+
+test "a soggy creature that's carried to the stone dries there" {
+  tab = open_pond()
+  pick_up_bun(tab)
+  tab.point_at(surface, 130.0, 520.0)
+  expect status_of(tab, "Bun") == "Soggy" and tab.texts(css("aside header h2")) == ["Bun"]
+  tab.pointer_up()
+  expect status_of(tab, "Bun") == "Drying" and tab.count(css(".crumb")) == 0
+  wait(5s)
+  expect status_of(tab, "Bun") == "Ready"
+}
+
+test "one that's let go outside the pond falls back in the water" {
+  tab = open_pond()
+  pick_up_bun(tab)
+  tab.point_at(surface, 1200.0, -30.0)
+  tab.pointer_up()
+  expect water.remoteness(where_is_bun(tab)) <= 1.001 and where_is_bun(tab).x > 700.0
+  dropped_at = where_is_bun(tab)
+  tab.point_at(surface, 400.0, 300.0)
+  expect where_is_bun(tab).distance_to(dropped_at) < 5.0
+}
+
+test "an interrupted touch sets the creature down" {
+  tab = open_pond()
+  tab.finger_down(surface, where_is_bun(tab).x, where_is_bun(tab).y)
+  tab.finger_move(surface, 130.0, 520.0)
+  tab.cancel_touch()
+  expect status_of(tab, "Bun") == "Drying"
+}
+
+test "the pond still answers after a creature is taken out of the hand" {
+  (tab, other) = (open_pond(), open_pond())
+  pick_up_bun(tab)
+  tab.point_at(surface, 400.0, 300.0)
+  other.click("Album")
+  other.click("Press into album: Bun")
+  tab.point_at(surface, 1200.0, 300.0)
+  tab.pointer_up()
+  tab.click(css(".pet[data-name=Moss]"))
+  expect tab.texts(css("aside header h2")) == ["Moss"]
+}
