@@ -31,9 +31,9 @@ test "pressing from the card can be undone" {
   tab = open_pond()
   pick(tab, "Moss")
   tab.click("Press into album")
-  expect tab.texts(css("aside header h2")) == ["Pip"] and residents(tab).size == 5
+  expect tab.texts(css("aside article h2")) == ["Pip"] and residents(tab).size == 5
   tab.click("Undo")
-  expect tab.texts(css("aside header h2")) == ["Moss"] and tab.count(css(".pet")) == 6
+  expect tab.texts(css("aside article h2")) == ["Moss"] and tab.count(css(".pet")) == 6
 }
 
 test "nobody can return to a full pond" {

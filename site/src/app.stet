@@ -5,6 +5,7 @@ import ./card { Card }
 import ./game
 import ./pairing { Pairing }
 import ./pond_view { PondView }
+import ./ribbon_board { RibbonBoard }
 import ./roster { Roster }
 import ./unfolding { Unfolding }
 import ./workbench { Workbench }
@@ -20,7 +21,9 @@ view Page() {
         <button on.click={game.scatter_everywhere()}>
           <Icon name={icons.wheat}/>"Scatter crumbs"
         </button>
-        <button on.click={game.open_activity(:workbench)}><Icon name={icons.origami}/>"Fold your own"</button>
+        <button on.click={game.open_activity(:workbench)}>
+          <Icon name={icons.origami}/>"Fold your own"
+        </button>
         <button on.click={game.open_activity(:album)}><Icon name={icons.book_open}/>"Album"</button>
       </div>
     </header>
@@ -28,7 +31,9 @@ view Page() {
       <section aria-label="Pond">
         <PondView/>
         <Roster/>
-        <p class="hint">"Click the water to drop crumbs. Drag a soggy creature onto the stone to dry it."</p>
+        <p class="hint">
+          "Click the water to drop crumbs. Drag a soggy creature onto the stone to dry it."
+        </p>
       </section>
       <aside>
         if game.selected is some(id) {
@@ -36,6 +41,7 @@ view Page() {
         } else {
           <p class="sheet">"The pond is empty. Open the album to bring someone back."</p>
         }
+        <RibbonBoard/>
       </aside>
     </main>
     match game.activity {

@@ -55,5 +55,5 @@ test "care outlasts a reload" {
 test "clicking a creature in the water selects it, and drops no crumbs" {
   tab = open_pond()
   tab.click(css(".pet[data-name=Moss]"))
-  expect tab.texts(css("aside header h2")) == ["Moss"] and tab.count(css(".crumb")) == 0
+  expect tab.texts(css("aside article h2")) == ["Moss"] and tab.count(css(".crumb")) == 0
 }

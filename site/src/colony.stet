@@ -1,12 +1,17 @@
-// What a player has: the album, and which of its creatures are living in the pond.
+// What a player has: the album, the creatures that are living in the pond, and their ribbons.
 import json { Json }
 import ./album { Album }
 import ./creature { Creature, Id }
 import ./founders
+import ./ribbons { Ribbon }
 
 pub const max_residents = 10
 
-pub type Colony { pub readonly album: Album, pub readonly residents: List<Id> }
+pub type Colony {
+  pub readonly album: Album,
+  pub readonly residents: List<Id>,
+  pub readonly winners: Map<Ribbon, Id> = Map(),
+}
   claim @residents.size <= max_residents
   claim every id in @residents { id < @album.creatures.size }
   // allow(slow-guard): there are at most ten residents.
@@ -36,7 +41,15 @@ pub fn Colony.welcome(edit self, newcomer: Creature) -> Id? {
   if @is_full() { return none }
   id = try @album.add(newcomer)
   @residents.push(id)
+  award(edit @winners, ribbons.deserved(@album, id), id)
   id
+}
+
+// A ribbon stays with its first winner.
+fn award(edit winners: Map<Ribbon, Id>, deserved: [Ribbon], id: Id) {
+  for ribbon in deserved {
+    if not winners.has(ribbon) { winners[ribbon] = id }
+  }
 }
 
 // Takes a creature out of the pond. It stays in the album, so its descendants' creases keep their

@@ -12,7 +12,14 @@ data Grip { pointer: Int, from: Vector }
 
 // `so_far` is the paper as it stands, and `preview` is how the fold on `aim` would leave it. A drag
 // sends `on.aim` as it goes, and `on.release` if it ends without being interrupted.
-pub view FoldingMat(so_far: Paper, preview: Paper, color: Dye, aim: Line?, on.aim: Line?, on.release: Line) {
+pub view FoldingMat(
+  so_far: Paper,
+  preview: Paper,
+  color: Dye,
+  aim: Line?,
+  on.aim: Line?,
+  on.release: Line,
+) {
   var grip: Grip? = none
 
   live frame = stage.frame(so_far)
@@ -38,7 +45,11 @@ pub view FoldingMat(so_far: Paper, preview: Paper, color: Dye, aim: Line?, on.ai
     viewBox={@frame.view_box()}
     role="img"
     aria-label="Folding mat"
-    on.pointerdown={if event.button == 0 and @grip is none { @grip = Grip { pointer: event.id, from: place_of(event) } }}
+    on.pointerdown={
+      if event.button == 0 and @grip is none {
+        @grip = Grip { pointer: event.id, from: place_of(event) }
+      }
+    }
     on.pointermove={if is_gripping(event) { on.aim(line_to(event)) }}
     on.pointerup={if is_gripping(event) { let_go(line_to(event)) }}
     on.pointercancel={if is_gripping(event) { let_go(none) }}
@@ -48,7 +59,13 @@ pub view FoldingMat(so_far: Paper, preview: Paper, color: Dye, aim: Line?, on.ai
         <path class="rule" d="M0 2V0H2"/>
       </pattern>
     </defs>
-    <rect x={@frame.left} y={@frame.top} width={@frame.side} height={@frame.side} fill="url(#cells)"/>
+    <rect
+      x={@frame.left}
+      y={@frame.top}
+      width={@frame.side}
+      height={@frame.side}
+      fill="url(#cells)"
+    />
     if aim is not none { <path class="ghost-of" d={@before.silhouette}/> }
     <Layers shape={@after} mood={if preview.steps.is_empty() { none } else { :bright }}/>
     if aim is some(line) { <path class="guide" d={stage.guide(line)}/> }

@@ -5,6 +5,8 @@ import ./creature { Creature, Gene, Id }
 import ./fold { Fold, Style }
 import ./grid { Heading, Line, Offset }
 
+pub const first_family_size = 6
+
 // A fold straight across the body.
 fn across(style: Style, row: Offset, toward: Heading) -> List<Fold> {
   [Fold { style, line: Line { column: 0, row, toward } }]

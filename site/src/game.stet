@@ -6,6 +6,7 @@ import ./condition { Condition }
 import ./creature { Creature, Id }
 import ./founders
 import ./pond { Pond }
+import ./ribbons { Ribbon }
 import ./swimmer { Status }
 import ./traits
 import ./vector { Vector }
@@ -20,6 +21,7 @@ pub live family = @saved.value.album
 pub live creatures = @saved.value.album.creatures
 pub live generations = @family.generations()
 pub live residents = @saved.value.residents
+pub live winners = @saved.value.winners
 
 pub var scene = Pond(Random.below(1_000_000))
 
@@ -69,7 +71,11 @@ pub fn feed(id: Id) { @scene.feed(id) }
 pub fn send_to_dry(id: Id) { @scene.send_to_dry(id) }
 
 pub fn carry(id: Id, to: Vector) { @scene.change(id, it => it.carry_to(to)) }
-pub fn set_down(id: Id) { @scene.change(id, it => if it.activity is :held { it.land(2.0) }) }
+
+pub fn set_down(id: Id) {
+  @scene.change(id, it => if it.activity is :held { it.land(2.0) })
+}
+
 pub fn open_activity(next: Activity) { @activity = next }
 pub fn close_activity() { @activity = none }
 pub fn unfold(id: Id) { @unfolding = id }
@@ -92,8 +98,14 @@ pub fn launch(newcomer: Creature) -> Bool {
   save_conditions()
   @chosen = id
   @activity = none
-  toasts.show("{newcomer.name} is afloat, and hungry.", kind: :success)
+  toasts.show(greeting(id), kind: :success)
   true
+}
+
+fn greeting(id: Id) -> Text {
+  won = Ribbon.all.filter(ribbon => @winners.get(ribbon) == id).map(ribbon => ribbon.title)
+  if won.is_empty() { return "{name_of(id)} is afloat." }
+  "{name_of(id)} is afloat, and wins {won.size.with_noun("ribbon", "ribbons")}: {won.join(", ")}."
 }
 
 pub fn press(id: Id) { @saved.change(it => it.press(id)) }

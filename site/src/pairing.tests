@@ -13,7 +13,7 @@ test "the child that's chosen is the one that joins the pond" {
   tab.type("Name", " Wren ")
   tab.click("Set afloat")
   expect tab.count(role(:dialog)) == 0 and residents(tab).last() == "Wren"
-  expect tab.texts(css("aside header h2")) == ["Wren"] and tab.texts(css("aside .score")) == scores
+  expect tab.texts(css("aside article h2")) == ["Wren"] and tab.texts(css("aside .score")) == scores
   expect ["Child of Pip and Stilts", "Child of Stilts and Pip"].any(it => tab.is_visible(it))
   expect tab.has_text(css("aside .folds"), "Generation 3") and tab.count(css(".pet")) == 7
 }

@@ -34,7 +34,7 @@ test "a soggy creature that's carried to the stone dries there" {
   tab = open_pond()
   pick_up_bun(tab)
   tab.point_at(surface, 130.0, 520.0)
-  expect status_of(tab, "Bun") == "Soggy" and tab.texts(css("aside header h2")) == ["Bun"]
+  expect status_of(tab, "Bun") == "Soggy" and tab.texts(css("aside article h2")) == ["Bun"]
   tab.pointer_up()
   expect status_of(tab, "Bun") == "Drying" and tab.count(css(".crumb")) == 0
   wait(5s)
@@ -69,5 +69,5 @@ test "the pond still answers after a creature is taken out of the hand" {
   tab.point_at(surface, 1200.0, 300.0)
   tab.pointer_up()
   tab.click(css(".pet[data-name=Moss]"))
-  expect tab.texts(css("aside header h2")) == ["Moss"]
+  expect tab.texts(css("aside article h2")) == ["Moss"]
 }
