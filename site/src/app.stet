@@ -27,6 +27,9 @@ view Page() {
         <button on.click={game.open_activity(:album)}><Icon name={icons.book_open}/>"Album"</button>
       </div>
     </header>
+    if game.is_save_unreadable {
+      <p class="alert warning">"The saved pond couldn't be read, so this one will replace it."</p>
+    }
     <main>
       <section aria-label="Pond">
         <PondView/>
@@ -45,7 +48,7 @@ view Page() {
       </aside>
     </main>
     match game.activity {
-      some(:pairing(id)) => <Pairing id={id}/>
+      some(:pairing(id)) => if game.residents.has(id) { <Pairing id={id}/> }
       some(:album) => <AlbumView/>
       some(:workbench) => <Workbench/>
       none => {}

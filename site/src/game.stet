@@ -21,6 +21,7 @@ pub live family = @saved.value.album
 pub live creatures = @saved.value.album.creatures
 pub live generations = @family.generations()
 pub live residents = @saved.value.residents
+pub live is_save_unreadable = @saved.is_unreadable
 pub live winners = @saved.value.winners
 
 pub var scene = Pond(Random.below(1_000_000))
@@ -37,11 +38,13 @@ pub var activity: Activity? = none
 // This opens on top of an activity, and goes back to it.
 pub var unfolding: Id? = none
 
-// The water follows the list of residents, which another tab may change too.
+// The water and the dialogs follow the list of residents, which another tab may change too.
 task stock_pond {
   restart on @residents
 
   @scene.keep_only(@residents)
+  if @activity is some(:pairing(id)) and not @residents.has(id) { close_activity() }
+  if @unfolding is some(id) and id >= @creatures.size { stop_unfolding() }
   for id in @residents {
     if @scene.find(id) is none {
       shape = traits.measure(@creatures[id].paper().scraps)

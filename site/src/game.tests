@@ -1,0 +1,52 @@
+import json
+import test_tabs { css, role, wait }
+import ./browsing { breed, open_pond, pick, residents }
+
+with test_tabs
+
+test "two tabs that both breed keep both children" {
+  (tab, other) = (open_pond(), open_pond())
+  pick(other, "Stilts")
+  other.click("Pair")
+  other.click("With Pip")
+  other.type("Name", "Lark")
+  breed(tab, "Moss", "Pinch", "Wren")
+  other.click("Set afloat")
+  expect residents(tab)[6..] == ["Wren", "Lark"] and residents(other) == residents(tab)
+}
+
+test "a pairing ends if another tab presses that creature, and the pond goes on" {
+  (tab, other) = (open_pond(), open_pond())
+  tab.click("Pair")
+  other.click("Press into album")
+  expect tab.count(role(:dialog)) == 0
+  place = tab.attribute(css(".pet[data-name=Moss]"), "transform")
+  wait(2s)
+  expect tab.attribute(css(".pet[data-name=Moss]"), "transform") != place
+}
+
+test "a damaged save gives a new pond, and says so" {
+  tab = open_pond()
+  breed(tab, "Moss", "Pinch", "Wren")
+  good = tab.stored(:local, "colony") else panic("nothing was saved")
+  tab.store(:local, "colony", good.replace(`"residents":[0,`, `"residents":[99,`))
+  tab.reload()
+  expect tab.is_visible("The saved pond couldn't be read, so this one will replace it.")
+  expect residents(tab).size == 6
+}
+
+test "a creature closes if another tab starts a pond without it" {
+  tab = open_pond()
+  breed(tab, "Moss", "Pinch", "Wren")
+  tab.click("Unfold")
+  tab.store(:local, "colony", json.encode(Colony()))
+  expect residents(tab).size == 6 and tab.count(role(:dialog)) == 0
+  place = tab.attribute(css(".pet[data-name=Moss]"), "transform")
+  wait(2s)
+  expect tab.attribute(css(".pet[data-name=Moss]"), "transform") != place
+}
+
+test "clicking about at random breaks nothing" {
+  set_time_limit(3m)
+  open_pond().run_random_steps(80)
+}
