@@ -8,6 +8,8 @@
   --table: #f5eddc;
   --sheet: #fffdf7;
   --shallows: #dcefea;
+  --popover: var(--sheet);
+  --card: var(--sheet);
   --groove: #ece4d3;
   --lifted: 0 1px 2px rgb(70 50 20 / 0.14), 0 6px 16px -6px rgb(70 50 20 / 0.22);
 }

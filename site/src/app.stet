@@ -35,7 +35,7 @@ view Page() {
         <PondView/>
         <Roster/>
         <p class="hint">
-          "Click the water to drop crumbs. Drag a soggy creature onto the stone to dry it."
+          "Click the water to drop crumbs, and drag a soggy creature onto the stone. Any two that are dry and fed can pair."
         </p>
       </section>
       <aside>

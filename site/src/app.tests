@@ -23,3 +23,14 @@ test "scattered crumbs are chased and eaten" {
   wait(15s)
   expect tab.count(css(".crumb")) < 5
 }
+
+test "the pond and each of its dialogs fit a phone" {
+  tab = open_tab("/")
+  tab.resize(360, 740)
+  expect not tab.overflows_horizontally(css("html"))
+  for opener in ["Unfold", "Pair", "Fold your own", "Album"] {
+    tab.click(opener)
+    expect not tab.overflows_horizontally(role(:dialog))
+    tab.click("Close")
+  }
+}

@@ -1,4 +1,5 @@
 // A button for each resident, which is easier to hit than one that's hopping.
+import ./colony
 import ./creature { Id }
 import ./game
 import ./portrait { Portrait }
@@ -8,6 +9,9 @@ pub view Roster() {
   <ul class="roster" aria-label="Residents">
     for id in game.residents {
       <li><Resident id={id}/></li>
+    }
+    for place in game.residents.size..colony.max_residents {
+      <li class="vacancy" aria-hidden="true"></li>
     }
   </ul>
 }

@@ -15,4 +15,5 @@ li { margin: 0; }
 
 @media (max-width: 48rem) {
   .workbench { grid-template-columns: minmax(0, 1fr); gap: 0.8rem; }
+  .recipe { order: 1; }
 }

@@ -78,13 +78,13 @@ pub view Workbench() {
         <Recipe/>
         <Swatches/>
         <StylePicker/>
-        <ExactFold on.aim={@aim = value} on.make={make_fold(value)}/>
         <div class="row">
           <b class="tally">"{@folds.size} of {max_genes} folds"</b>
           <button class="end" disabled={@folds.is_empty()} on.click={undo()}>
             <Icon name={icons.undo_2}/>"Undo"
           </button>
         </div>
+        <ExactFold on.aim={@aim = value} on.make={make_fold(value)}/>
         <Talents of={traits.measure(@preview.scraps)}/>
         <LaunchForm
           obstacle={if @folds.is_empty() { "It needs at least one fold." } else { none }}
