@@ -9,7 +9,9 @@ import ./traits { Traits }
 pub const litter_size = 3
 
 // How many children are tried, at most, to find a litter that's worth choosing from.
-const max_tries = 30
+const max_tries = 40
+
+const least_nooks = 16
 
 // The same pair has the same litter until the album grows, so backing out and asking again doesn't
 // roll the dice afresh. The children have no names yet.
@@ -37,12 +39,16 @@ pub fn litter(family: Album, first: Id, second: Id) -> List<Creature> {
   children
 }
 
-// A child is worth showing if most of its folds work, and its shape is new to the family.
+// A child is worth showing if most of its folds work, it has something like limbs, and its shape is
+// unlike its parents' and its siblings'. Without this, a line soon dwindles into wads of paper.
 fn stands_out(child: Creature, edit seen: List<Traits>) -> Bool {
   folded = child.paper()
   shape = traits.measure(folded.scraps)
   skipped = folded.steps.count(step => step.outcome != :made)
-  if 3 * skipped > folded.steps.size or seen.has(shape) { return false }
+  if 3 * skipped > folded.steps.size or shape.nooks < least_nooks or seen.has(shape) {
+    return false
+  }
+
   seen.push(shape)
   true
 }
@@ -68,14 +74,21 @@ fn breed(elders: [Creature], mother: Id, father: Id, edit rng: Rng) -> Creature 
   )
   mutated = mutation.mutate(mixed, edit rng)
   is_kept = rng.chance(0.6) and takes_after(mutated, mother) and takes_after(mutated, father)
-  face = if rng.chance(0.25) { Dye.all[rng.below(Dye.all.size)] } else { elders[mother].face }
   Creature {
     name: "",
-    face,
+    face: face_for(elders[mother].face, elders[father].face, edit rng),
     back: elders[father].face,
     parents: [mother, father],
     genes: if is_kept { mutated } else { mixed },
   }
+}
+
+// The back of a child's paper is its father's color, and the face is usually its mother's. If those
+// are the same it gets a new one, or else the whole pond would end up in a single color.
+fn face_for(mothers: Dye, fathers: Dye, edit rng: Rng) -> Dye {
+  if mothers != fathers and rng.chance(0.7) { return mothers }
+  others = Dye.all.filter(color => color != mothers and color != fathers)
+  others[rng.below(others.size)]
 }
 
 // Takes the start of the mother's list, then a stretch of the father's, and then whatever the

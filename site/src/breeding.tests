@@ -46,4 +46,9 @@ test "a line can be bred for forty generations" {
   }
 
   expect family.generations().last() == 42
+
+  // It hasn't dwindled into wads of one color.
+  latest = family.creatures[36..]
+  expect latest.count(it => traits.measure(it.paper().scraps).nooks > 0) >= 8
+  expect Set.of(latest.map(it => it.face)).size >= 4
 }
