@@ -35,6 +35,7 @@ test "one helping feeds a hungry creature, and a full one takes no more" {
   tab = open_pond()
   pick(tab, "Skiff")
   expect status_of(tab, "Skiff") == "Hungry"
+  expect tab.attribute(css("[aria-label=Belly]"), "aria-valuenow") == "15"
   tab.click("Feed")
   wait(1s)
   expect status_of(tab, "Skiff") == "Ready"

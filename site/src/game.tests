@@ -50,3 +50,14 @@ test "clicking about at random breaks nothing" {
   set_time_limit(3m)
   open_pond().run_random_steps(80)
 }
+
+test "a tab that's out of sight doesn't undo the care that's given in another" {
+  (tab, hidden) = (open_pond(), open_pond())
+  hidden.hide()
+  pick(tab, "Skiff")
+  tab.click("Feed")
+  wait(3s)
+  tab.close()
+  wait(5s)
+  expect browsing.status_of(open_pond(), "Skiff") == "Ready"
+}

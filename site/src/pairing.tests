@@ -105,3 +105,15 @@ test "a child can still be had when nothing can be saved" {
   wait(3s)
   expect residents(tab).last() == "Wren"
 }
+
+test "a litter says how many of a child's folds are skipped" {
+  tab = open_pond()
+  tab.click("Pair")
+  chosen =
+    tab.texts(css(".shares")).find_where(it => it.contains("skipped")) else panic("none has any")
+  promised = tab.texts(css(".shares"))[chosen]
+  tab.click("Child {chosen + 1}")
+  tab.click("Set afloat")
+  tab.click("Unfold")
+  expect promised.ends_with("({tab.count(css(".steps .skipped"))} skipped)")
+}

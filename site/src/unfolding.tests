@@ -1,5 +1,6 @@
 import test_tabs { BrowserTab, css, role, wait }
-import ./browsing { open_pond }
+import ./browsing { breed, open_pond }
+import ./dye { Dye }
 
 with test_tabs
 
@@ -98,4 +99,34 @@ test "the pond waits while a creature is open" {
   wait(2s)
   expect tab.count(role(:dialog)) == 0
   expect tab.attribute(css(".pet[data-name=Moss]"), "transform") != place
+}
+
+fn piece(tab: BrowserTab, which: Str, attribute: Str) -> Text? {
+  tab.attribute(css(".flap .layer:{which}-child .piece"), attribute)
+}
+
+test "a stack turns over as it swings, so that its bottom layer lands on top" {
+  tab = unfold_pip()
+  outer = "M0 -12L14 2L-14 2Z"
+  tab.type("Steps folded", "1.1")
+  expect piece(tab, "first", "d") == outer
+  expect piece(tab, "first", "fill") == "{Dye.tangerine.face_color(0)}ff"
+  tab.type("Steps folded", "2")
+  expect piece(tab, "last", "d") == outer
+  expect piece(tab, "last", "fill") == "{Dye.violet.back_color(0)}ff"
+}
+
+test "only a fold behind is drawn under the rest" {
+  tab = unfold_pip()
+  expect tab.count(css(".flap:first-child")) == 0
+  tab.click("Unfold Pinch")
+  expect tab.count(css(".flap:first-child")) == 1
+}
+
+test "a grandparent's creases keep its color, and not that of the parent between" {
+  tab = open_pond()
+  breed(tab, "Pip", "Moss", "Wren")
+  tab.click("Unfold")
+  expect tab.texts(css(".source"))[0] == "from Pinch, through Pip"
+  expect tab.attribute(css(".pattern [data-step='1']"), "stroke") == Dye.poppy.ink
 }

@@ -119,3 +119,10 @@ test "an interrupted touch makes no fold, and a second finger is ignored" {
   tab.cancel_touch()
   expect tally(tab) == "0 of 12 folds" and tab.count(css(".guide")) == 0
 }
+
+test "a lopsided shape is said to veer toward its heavy side" {
+  tab = open_workbench()
+  tab.click("Place a fold without dragging")
+  place(tab, 0, 0, "Fold right")
+  expect tab.is_visible("2.0 layers at the back, veers left")
+}
