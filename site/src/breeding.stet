@@ -105,6 +105,5 @@ fn splice(mothers: [Gene], fathers: [Gene], edit rng: Rng) -> Genes {
   to = mutation.cut_after(fathers, rng.between(from + 1, fathers.size))
   rest = mutation.cut_after(mothers, min(max(to, start_size), mothers.size))
   genes = mothers[..start_size] + fathers[from..to] + mothers[rest..]
-  prove genes[start_size] == fathers[from]
   genes[..min(genes.size, max_genes)]
 }

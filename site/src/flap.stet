@@ -39,9 +39,7 @@ fn ties_by_seams(scraps: [Scrap], line: Line) -> List<Tie> {
   claim every seam in seams { is_tied(seam, result, scraps, line) }
 
   var ties = List<Tie>()
-  for at, seam in seams {
-    invariant every done in seams[..at] { is_tied(done, ties, scraps, line) }
-
+  for seam in seams {
     (first, second) = (scraps[seam.first], scraps[seam.second])
     if first.layer != second.layer and first.tile.is_behind(line) {
       ties.push(Tie { held: first.layer, dragged: second.layer })

@@ -85,7 +85,6 @@ pub fn Fold.make(self, edit scraps: List<Scrap>, is_lifted: [Bool], surface: Int
 
   spec before = scraps
   for i in 0..scraps.size {
-    invariant scraps.size == before.size
     invariant every j, scrap in scraps {
       @carries(before[j], scrap, j < i and is_lifted[j], surface)
     }

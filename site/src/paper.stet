@@ -41,6 +41,7 @@ pub type Paper {
 pub fn Paper.new() -> Paper {
   claim result.steps.is_empty()
 
+  // The proofs start from what the build has checked about the square.
   proof sheet.square_is_sound()
   Paper { scraps: square, steps: [], stages: proof_only([square]) }
 }
