@@ -54,3 +54,9 @@ test "an empty pond says how to fill it" {
   tab.reload()
   expect tab.is_visible("The pond is empty. Open the album to bring someone back.")
 }
+
+test "a double click presses only one creature" {
+  tab = open_pond()
+  tab.double_click("Press into album")
+  expect residents(tab) == ["Moss", "Pinch", "Skiff", "Bun", "Stilts"]
+}

@@ -24,7 +24,8 @@ pub view Card(id: Id) {
         <p class="folds">
           "Generation {game.generations[id]} · {member.genes.size.with_noun("fold", "folds")}"
         </p>
-        <button class="link press" on.click={game.press_with_undo(id)}>"Press into album"</button>
+        // The next creature takes this one's place, so a double click would press that one too.
+        <button class="link press" on.click={if event.click_count < 2 { game.press_with_undo(id) }}>"Press into album"</button>
       </div>
     </header>
     if @shape is some(measured) { <Talents of={measured}/> }
