@@ -25,7 +25,9 @@ pub view Card(id: Id) {
           "Generation {game.generations[id]} · {member.genes.size.with_noun("fold", "folds")}"
         </p>
         // The next creature takes this one's place, so a double click would press that one too.
-        <button class="link press" on.click={if event.click_count < 2 { game.press_with_undo(id) }}>"Press into album"</button>
+        <button class="link press" on.click={if event.click_count < 2 { game.press_with_undo(id) }}>
+          "Press into album"
+        </button>
       </div>
     </header>
     if @shape is some(measured) { <Talents of={measured}/> }
