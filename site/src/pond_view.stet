@@ -111,6 +111,7 @@ view Pet(pet: Swimmer, on.grab: PointerEvent) {
     if @mood == :droopy {
       <path class="drip" d="M40 -52C52 -36 50 -26 40 -26S28 -36 40 -52Z"/>
     }
-    if game.selected == @id { <text y="80">{@name}</text> }
+    // On the stone, a name would run into the stone's own label.
+    if game.selected == @id and @mood != :basking { <text y="80">{@name}</text> }
   </g>
 }
