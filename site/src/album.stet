@@ -9,11 +9,17 @@ pub type Album { pub readonly creatures: List<Creature> = [] }
 
 pub Album is Json
 
-// The creature's parents came before it, and each inherited fold really is one of theirs.
+// The creature has no parents or two, who came before it. It has a fold from each, and each
+// inherited fold really is one of theirs.
 pub fn is_descended(child: Creature, elders: [Creature]) -> Bool {
-  child.parents.all(parent => parent < elders.size)
+  (child.parents.is_empty() or is_couple(child.parents))
+    and child.parents.all(parent => parent < elders.size and takes_after(child.genes, parent))
     and child.genes.all(gene => is_traced(gene, child.parents, elders))
 }
+
+fn is_couple(parents: [Id]) -> Bool { parents.size == 2 and parents[0] != parents[1] }
+
+pub fn takes_after(genes: [Gene], parent: Id) -> Bool { genes.any(gene => gene.parent() == parent) }
 
 fn is_traced(gene: Gene, parents: [Id], elders: [Creature]) -> Bool {
   parent = gene.parent() else return true
@@ -100,6 +106,21 @@ spec fn Album.is_ancestor(self, elder: Id, of: Id) -> Bool {
 
   of < @creatures.size and any parent in @creatures[of].parents {
     parent < of and (parent == elder or @is_ancestor(elder, parent))
+  }
+}
+
+// Nobody is called the child of a creature that gave it nothing, or of one creature twice over.
+pub proof fn child_has_a_fold_from_each_parent(album: Album, id: Id) {
+  require id < album.creatures.size
+
+  spec child = album.creatures[id]
+  claim child.parents.is_empty() or child.parents.size == 2 and child.parents[0] != child.parents[1]
+  claim every parent in child.parents {
+    parent < id and any gene in child.genes {
+      gene.origin is :inherited(giver, _)
+        and giver == parent
+        and album.creatures[parent].genes.any(theirs => theirs.fold == gene.fold)
+    }
   }
 }
 

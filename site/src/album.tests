@@ -48,3 +48,24 @@ test "a saved album reads back, unless its history has been tampered with" {
   expect json.try_decode<Album>(text) == first_album()
   expect json.try_decode<Album>(text.replace(`"parents":[1,4]`, `"parents":[1,2]`)) is none
 }
+
+fn read_with_pips_parents(parents: Str) -> Album? {
+  json.try_decode<Album>(json.encode(first_album()).replace("[1,4]", parents))
+}
+
+test "a saved child needs two different parents, and a fold from each" {
+  for parents in ["[1,4,0]", "[1,4,4]", "[1,1,4]", "[1]", "[]"] {
+    expect read_with_pips_parents(parents) is none
+  }
+
+  expect read_with_pips_parents("[4,1]") is not none
+}
+
+test "a child that takes after just one parent isn't accepted" {
+  var family = first_album()
+  genes = family.creatures[moss].genes.map(gene => gene.handed_down(moss))
+  couples: List<List<Id>> = [[moss], [moss, moss], [moss, pinch], [pinch, moss]]
+  for parents in couples {
+    expect family.add(Creature { name: "Kid", face: :moss, back: :moss, parents, genes }) is none
+  }
+}

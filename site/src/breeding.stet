@@ -1,6 +1,6 @@
 // Mixes the folding lists of two parents.
 import random { Rng }
-import ./album { Album, is_descended }
+import ./album { Album, is_descended, takes_after }
 import ./creature { Creature, Gene, Genes, Id, max_genes }
 import ./dye { Dye }
 import ./mutation
@@ -61,10 +61,8 @@ pub spec fn is_child_of(child: Creature, elders: [Creature], first: Id, second: 
     and takes_after(child.genes, second)
 }
 
-fn takes_after(genes: [Gene], parent: Id) -> Bool { genes.any(gene => gene.parent() == parent) }
-
 fn breed(elders: [Creature], mother: Id, father: Id, edit rng: Rng) -> Creature {
-  require mother < elders.size and father < elders.size
+  require mother < elders.size and father < elders.size and mother != father
   claim is_child_of(result, elders, mother, father)
 
   mixed = splice(

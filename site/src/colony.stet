@@ -14,6 +14,7 @@ pub type Colony {
 }
   claim @residents.size <= max_residents
   claim every id in @residents { id < @album.creatures.size }
+  claim every _, id in @winners { id < @album.creatures.size }
   // allow(slow-guard): there are at most ten residents.
   claim every later in 0..@residents.size { not @residents[..later].has(@residents[later]) }
 

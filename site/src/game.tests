@@ -35,6 +35,24 @@ test "a damaged save gives a new pond, and says so" {
   expect residents(tab).size == 6
 }
 
+test "a save with a stray parent, or a winner who isn't in the album, counts as damaged" {
+  good = json.encode(Colony())
+  for (part, damaged, is_refused) in [
+    (`"parents":[1,4]`, `"parents":[1,4,0]`, true),
+    (`"parents":[1,4]`, `"parents":[1,4,4]`, true),
+    (`"winners":[]`, `"winners":[["firstborn",6]]`, true),
+    (`"winners":[]`, `"winners":[["firstborn",5]]`, false),
+  ] {
+    tab = open_pond()
+    tab.store(:local, "colony", good.replace(part, damaged))
+    tab.reload()
+    expect tab.is_visible("The saved pond couldn't be read, so this one will replace it.")
+      == is_refused
+    expect tab.texts(css(".lineage")) == ["Child of Pinch and Stilts"]
+    tab.close()
+  }
+}
+
 test "a creature closes if another tab starts a pond without it" {
   tab = open_pond()
   breed(tab, "Moss", "Pinch", "Wren")
