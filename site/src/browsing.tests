@@ -1,9 +1,22 @@
+import json
 import test_tabs { BrowserTab, css, open_tab, wait }
+import ./colony { Colony }
+import ./creature { Creature }
 
 // A low frame rate keeps the tests that wait for the pond quick.
 pub fn open_pond() -> BrowserTab {
   tab = open_tab("/")
   tab.set_frame_rate(5)
+  tab
+}
+
+// The newcomers follow the first family, so their ids start at 6. The last one is on the card.
+pub fn open_pond_with(newcomers: [Creature]) -> BrowserTab {
+  var saved = Colony()
+  for newcomer in newcomers { _ = saved.welcome(newcomer) else panic("it was refused") }
+  tab = open_pond()
+  tab.store(:local, "colony", json.encode(saved))
+  tab.reload()
   tab
 }
 

@@ -12,3 +12,6 @@ pub type Near = Int where -3 <= it <= 3
 pub fn folds_of(near: [NearFold]) -> List<Fold> {
   near[..min(near.size, 12)].map(it => fold_at(it.style, it.column, it.row, it.toward))
 }
+
+// Each of these rolls the paper up once more, which leaves seven layers down the middle.
+pub fn tight_roll() -> List<Fold> { [7, 6, 5, 4, 3, 2].map(row => fold_at(:over, 0, row, :up)) }

@@ -117,3 +117,16 @@ test "a litter says how many of a child's folds are skipped" {
   tab.click("Unfold")
   expect promised.ends_with("({tab.count(css(".steps .skipped"))} skipped)")
 }
+
+test "a litter counts a fold that's too thick as skipped" {
+  tab = open_pond()
+  pick(tab, "Bun")
+  tab.click("Dry out")
+  wait(6s)
+  tab.click("Pair")
+  tab.click("With Stilts")
+  expect tab.texts(css(".shares"))[0].ends_with("(2 skipped)")
+  tab.click("Set afloat")
+  tab.click("Unfold")
+  expect tab.texts(css(".steps em")) == List.filled(2, Text("Skipped: crosses more than 6 layers"))
+}

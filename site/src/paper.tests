@@ -1,5 +1,5 @@
 import ./grid { Tile }
-import ./helpers { NearFold, folds_of, fold_at }
+import ./helpers { NearFold, folds_of, fold_at, tight_roll }
 
 fn outcomes(folds: [Fold]) -> List<Outcome> { folded(folds).steps.map(step => step.outcome) }
 fn footprint(paper: Paper) -> Int { Set.of(paper.scraps.map(scrap => scrap.tile)).size }
@@ -28,8 +28,7 @@ test "a fold misses if the paper is all on one side of it" {
 }
 
 test "six layers can be folded at once, but not seven" {
-  // Each of these rolls the paper up once more, which adds a layer down the middle.
-  rolls = [7, 6, 5, 4, 3, 2].map(row => fold_at(:over, 0, row, :up))
+  rolls = tight_roll()
   across = fold_at(:over, 0, 0, :left)
   expect outcomes(rolls[..5] + [across]) == List.filled(6, Outcome.made)
   expect outcomes(rolls + [across]) == List.filled(6, Outcome.made) + [Outcome.too_thick]

@@ -1,6 +1,7 @@
 import test_tabs { BrowserTab, css, role, wait }
-import ./browsing { breed, open_pond }
+import ./browsing { breed, open_pond, open_pond_with }
 import ./dye { Dye }
+import ./helpers { fold_at, tight_roll }
 
 with test_tabs
 
@@ -34,6 +35,48 @@ test "the steps say what came from each parent, and which was skipped" {
   expect tab.texts(css(".skipped .count")) == ["6"]
   expect tab.texts(css(".skipped em")) == ["Skipped: misses the paper"]
   expect tab.texts(css(".ancestors small")) == ["3 steps", "3 steps", "1 step"]
+}
+
+// Its step 7 crosses seven layers, step 8 misses, and step 9 is made.
+fn unfold_a_thick_child() -> BrowserTab {
+  roll = Creature.by_hand("Roll", :jade, tight_roll())
+  trim = Creature.by_hand("Trim", :honey, [
+    fold_at(:over, 0, 0, :left),
+    fold_at(:over, 0, 5, :up),
+    fold_at(:over, 0, -6, :down),
+  ])
+  genes = roll.genes.map(gene => gene.handed_down(6)) + trim.genes.map(gene => gene.handed_down(7))
+  tab = open_pond_with([roll, trim, Creature { ..roll, name: "Wad", parents: [6, 7], genes }])
+  tab.click("Unfold")
+  tab
+}
+
+test "the list marks a fold that's too thick, as it does one that misses" {
+  tab = unfold_a_thick_child()
+  expect tab.texts(css(".skipped .count")) == ["7", "8"]
+  expect tab.texts(css(".skipped .instruction")) == ["Fold left", "Fold up"]
+  expect tab.texts(css(".steps em"))
+    == ["Skipped: crosses more than 6 layers", "Skipped: misses the paper"]
+  for step in 1..=9 {
+    expect tab.count(css(".pattern [data-step='{step}']")) == if step is 7 | 8 { 0 } else { 1 }
+  }
+}
+
+test "either kind of skipped fold is drawn as a dashed line, where it would have gone" {
+  tab = unfold_a_thick_child()
+  for (step, said, line) in [
+    (7, "Skipped, as it crosses more than 6 layers", "M0 60l0 -120"),
+    (8, "Skipped, as it misses the paper", "M-60 10l120 0"),
+  ] {
+    tab.type("Steps folded", "{step}")
+    expect caption_of(tab) == "Step {step} of 9: {said}"
+    expect tab.attribute(css(".skipped-line"), "d") == line and tab.count(css(".flap .piece")) == 0
+  }
+
+  for step in [6, 9] {
+    tab.type("Steps folded", "{step}")
+    expect tab.count(css(".skipped-line")) == 0 and tab.count(css(".flap .piece")) > 0
+  }
 }
 
 test "each crease has its author's color, and a skipped step has no crease" {

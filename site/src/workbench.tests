@@ -85,6 +85,14 @@ test "a fold that misses is refused, with the reason" {
   expect not tab.is_visible("That fold misses the paper.") and tab.is_disabled("Undo")
 }
 
+test "a fold through seven layers is refused, with the reason" {
+  tab = open_workbench()
+  tab.click("Place a fold without dragging")
+  for row in reverse 2..=7 { place(tab, 0, row, "Fold up") }
+  place(tab, 0, 0, "Fold left")
+  expect tab.is_visible("That fold crosses more than 6 layers.") and tally(tab) == "6 of 12 folds"
+}
+
 test "a fold is made on both sides unless that's turned off, and closing keeps the work" {
   tab = open_workbench()
   tab.click("Place a fold without dragging")
