@@ -55,6 +55,11 @@ pub fn Album.generations(self) -> List<Int> {
 
 // Those who introduced this creature's folds, in the order in which its list first uses them.
 pub fn Album.authors(self, id: Id) -> List<Id> {
+  require id < @creatures.size
+  claim every gene in @creatures[id].genes { result.has(gene.author(id)) }
+  claim every author in result { @has_fold_by(id, author) }
+  claim result.all_distinct(author => author)
+
   var found = List<Id>()
   for gene in @creatures[id].genes {
     if not found.has(gene.author(id)) { found.push(gene.author(id)) }
@@ -63,14 +68,48 @@ pub fn Album.authors(self, id: Id) -> List<Id> {
   found
 }
 
+pub spec fn Album.has_fold_by(self, id: Id, author: Id) -> Bool {
+  any gene in @creatures[id].genes { gene.author(id) == author }
+}
+
 // The color of each author's creases in this creature. An author gets the color of its own paper,
 // unless an older one has that already.
 pub fn Album.inks(self, id: Id) -> Map<Id, Dye> {
+  require id < @creatures.size
+  claim every author: Id { result.has(author) == @has_fold_by(id, author) }
+  claim every author, ink in result {
+    ink == @creatures[author].face or any elder, _ in result {
+      elder < author and @creatures[elder].face == @creatures[author].face
+    }
+  }
+
+  // A color never stands for two creatures.
+  claim every author, ink in result {
+    every other, others_ink in result { author == other or ink != others_ink }
+  }
+
   authors = @authors(id).sorted()
   inks = told_apart(authors.map(author => @creatures[author].face))
   var by_author = Map<Id, Dye>()
-  for at, author in authors { by_author[author] = inks[at] }
+  for at, author in authors {
+    invariant every known, ink in by_author {
+      any earlier in 0..at { authors[earlier] == known and inks[earlier] == ink }
+    }
+
+    by_author[author] = inks[at]
+  }
+
   by_author
+}
+
+// The color of each step's creases, which is the one that `inks` gives that fold's author.
+pub fn Album.step_inks(self, id: Id) -> List<Dye> {
+  require id < @creatures.size
+  claim result.size == @creatures[id].genes.size
+  claim every at, gene in @creatures[id].genes { @inks(id).get(gene.author(id)) == result[at] }
+
+  inks = @inks(id)
+  @creatures[id].genes.map(gene => inks[gene.author(id)])
 }
 
 // Replaces each repeat of a color by the unused one that's least like any of the others.
@@ -78,25 +117,45 @@ fn told_apart(wanted: [Dye]) -> List<Dye> {
   require wanted.size <= dye_count
   claim result.size == wanted.size
   claim every later in 0..result.size { not result[..later].has(result[later]) }
+  claim every at, color in wanted { result[at] == color or wanted[..at].has(color) }
 
   var chosen = List<Dye>()
-  for color in wanted {
-    spare = Dye.all.filter(it => not chosen.has(it))
-    chosen.push(
-      if spare.has(color) {
-        color
-      } else {
-        spare.max_by(it => min(distance_from(it, wanted), distance_from(it, chosen)))
-          else panic("every color is in use")
-      }
-    )
+  for at, color in wanted {
+    invariant chosen.size == at
+    invariant every earlier in 0..at { chosen.has(wanted[earlier]) }
+
+    // A replacement is never a color that a later author wants.
+    invariant every earlier, ink in chosen {
+      ink == wanted[earlier] or (wanted[..earlier].has(wanted[earlier]) and not wanted.has(ink))
+    }
+
+    proof some_dye_is_left(chosen + wanted[at + 1..])
+    chosen.push(if chosen.has(color) { replacement(wanted, chosen) } else { color })
   }
 
   chosen
 }
 
+fn replacement(wanted: [Dye], chosen: [Dye]) -> Dye {
+  proved require any color in Dye.all { not wanted.has(color) and not chosen.has(color) }
+  claim not wanted.has(result) and not chosen.has(result)
+
+  spare = Dye.all.filter(it => not chosen.has(it))
+  spare.max_by(it => min(distance_from(it, wanted), distance_from(it, chosen)))
+    else panic("every color is in use")
+}
+
+proof fn some_dye_is_left(used: [Dye]) {
+  require used.size < dye_count
+  claim any color in Dye.all { not used.has(color) }
+
+  if every color in Dye.all { used.has(color) } { pigeonhole(Dye.all, color => color, used) }
+}
+
 // How far round the color wheel the nearest of the others is.
 fn distance_from(color: Dye, others: [Dye]) -> Int {
+  claim result >= 0 and (result == 0) == others.has(color)
+
   gaps = others.map(other => (color.hue - other.hue).abs())
   gaps.map(gap => min(gap, 360 - gap)).min() else 180
 }

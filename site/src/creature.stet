@@ -50,7 +50,13 @@ pub fn Creature.by_hand(name: Str, color: Dye, folds: [Fold]) -> Creature {
   Creature { name, face: color, back: color, parents: [], genes }
 }
 
-pub fn Creature.paper(self) -> Paper { paper.folded(@genes.map(gene => gene.fold)) }
+pub fn Creature.paper(self) -> Paper {
+  // Step N is fold N of the list, which is how a crease is matched with its author.
+  claim result.steps.size == @genes.size
+  claim every at, step in result.steps { step.fold == @genes[at].fold }
+
+  paper.folded(@genes.map(gene => gene.fold))
+}
 
 // How many folds it took from this parent, or made up itself if that's none.
 pub fn Creature.folds_from(self, parent: Id?) -> Int {

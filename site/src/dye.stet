@@ -22,6 +22,11 @@ pub table Dye | hue: Int | lightness: Int | ink: Literal {
 
 pub Dye is Json
 
+// No two dyes have the same ink, so creases in different dyes are never drawn alike.
+claim every one: Dye {
+  every other: Dye { one == other or one.ink != other.ink }
+}
+
 // The face of the paper. A shade of 0 is its plain color, and a higher one is lighter.
 pub fn Dye.face_color(self, shade: Int) -> Color { oklch(@lightness + shade, 0.155, @hue) }
 

@@ -24,6 +24,26 @@ test "the pattern draws each bent seam once" (near: List<NearFold>) {
     == sheet.seams.count(it => whole.scraps[it.first].layer != whole.scraps[it.second].layer)
 }
 
+fn is_bent_after(folds: [Fold]) -> List<Bool> {
+  scraps = paper.folded(folds).scraps
+  sheet.seams.map(it => scraps[it.first].layer != scraps[it.second].layer)
+}
+
+test "the pattern credits each crease to the fold that first bent it" (near: List<NearFold>) {
+  folds = folds_of(near)
+  pattern = crease_pattern(paper.folded(folds))
+  for step in 0..folds.size {
+    (before, after) = (is_bent_after(folds[..step]), is_bent_after(folds[..step + 1]))
+    var path = ""
+    for at, seam in sheet.seams {
+      (from, to) = sheet.square[seam.first].tile.ends_of(seam.edge)
+      if after[at] and not before[at] { path.add("M{from.x} {from.y}L{to.x} {to.y}") }
+    }
+
+    expect pattern.filter(it => it.step == step).map(it => it.path).join("") == path
+  }
+}
+
 test "a swing starts as the mirror image, and ends in place" {
   level = fold_at(:over, 0, 2, :up)
   expect Swing(level, 0.0).transform == "matrix(1 0 0 -1 0 8)" and Swing(level, 0.0).is_reversed

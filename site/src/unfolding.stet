@@ -15,7 +15,7 @@ import ./wording
 pub view Unfolding(id: Id, member: Creature) {
   live whole = member.paper()
   live inks = game.family.inks(id)
-  live step_inks = member.genes.map(gene => @inks[gene.author(id)])
+  live step_inks = game.family.step_inks(id)
   live pattern = stage.crease_pattern(@whole)
   live head = playhead(member.genes.size)
 

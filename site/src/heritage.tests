@@ -1,0 +1,56 @@
+import test_tabs { BrowserTab, css }
+import ./browsing { open_pond, open_pond_with }
+import ./founders { first_album }
+
+with test_tabs
+
+// The browser gives a style's color in decimal.
+fn rgb(color: Dye) -> Text {
+  parts = [1, 3, 5].map(at => color.ink[at..at + 2].parse_digits(16) else panic("that isn't hex"))
+  "rgb({parts.map(part => "{part}").join(", ")})"
+}
+
+// Each row of the key has a name and a swatch.
+fn expect_key(tab: BrowserTab, rows: [(Str, Dye)]) {
+  expect tab.texts(css(".ancestors li > :nth-child(2)")) == rows.map(row => Text(row.0))
+  for at, (_, color) in rows {
+    expect tab.attribute(css(".ancestors li:nth-child({at + 1}) i"), "style")
+      == "background-color: {rgb(color)};"
+  }
+}
+
+// A step's color is on its ring, and on its creases in the pattern unless it was skipped.
+fn expect_steps(tab: BrowserTab, colors: [Dye]) {
+  expect tab.count(css(".steps li")) == colors.size
+  for at, color in colors {
+    expect tab.attribute(css(".steps li:nth-child({at + 1}) .count"), "style")
+      == "border-color: {rgb(color)};"
+    if tab.count(css(".steps li:nth-child({at + 1}).skipped")) == 0 {
+      expect tab.attribute(css(".pattern [data-step='{at + 1}']"), "stroke") == color.ink
+    }
+  }
+}
+
+test "the key, the rings and the creases agree on each ancestor's color" {
+  tab = open_pond()
+  tab.click("Unfold")
+  expect_key(tab, [("Pinch", :poppy), ("Stilts", :violet), ("Pip itself", :tangerine)])
+  expect_steps(tab, [:poppy, :poppy, :poppy, :violet, :violet, :violet, :tangerine])
+}
+
+test "of two ancestors with the same paper, the older keeps its color, even if it comes last" {
+  elders = first_album().creatures
+  rosy = Creature.by_hand("Rosy", :poppy, [elders[0].genes[0].fold])
+
+  // Pip's third fold is Pinch's, and Pinch is poppy too. Lagoon is opposite poppy on the wheel.
+  genes: List<Gene> = [rosy.genes[0].handed_down(6), elders[5].genes[2].handed_down(5)]
+  tab = open_pond_with([rosy, Creature { ..rosy, name: "Kid", parents: [6, 5], genes }])
+  tab.click("Unfold")
+  expect tab.texts(css(".source")) == ["from Rosy", "from Pinch, through Pip"]
+  expect_key(tab, [("Pinch", :poppy), ("Rosy", :lagoon)])
+  expect_steps(tab, [:lagoon, :poppy])
+
+  tab.click(css(".ancestors button", text: "Pinch"))
+  expect tab.is_visible("Unfolding Pinch")
+  expect_key(tab, [("Pinch itself", :poppy)])
+}
