@@ -52,6 +52,8 @@ pub fn Line.mirrored(self) -> Line {
 
 // This is negative on the side that a fold lifts, and zero on the line.
 pub fn Line.side_of(self, point: Point) -> Int {
+  claim result == (point.x - 2 * @column) * @toward.dx + (point.y - 2 * @row) * @toward.dy
+
   (x, y) = (point.x - 2 * @column, point.y - 2 * @row)
   match @toward {
     :up => -y
@@ -124,10 +126,26 @@ pub fn Tile.is_on_grid(self) -> Bool {
     and is_corner_of(@black, @tip)
     and is_corner_of(@white, @tip)
     and (@black.x == @white.x) != (@black.y == @white.y)
+    and (@black.x + @black.y).floor_mod(4) == 0
 }
 
 fn is_corner_of(corner: Point, center: Point) -> Bool {
   (corner.x - center.x).abs() == 1 and (corner.y - center.y).abs() == 1
+}
+
+// A place has just one name, so comparing two tiles or two edges compares where they are.
+pub proof fn places_have_one_name(one: Tile, other: Tile, edge: Edge, others_edge: Edge) {
+  require one.is_on_grid() and other.is_on_grid()
+  claim if every corner in one.corners() { other.corners().has(corner) } { one == other }
+  claim other.ends_of(others_edge) != (one.ends_of(edge).1, one.ends_of(edge).0)
+  claim if other.ends_of(others_edge) == one.ends_of(edge) { edge == others_edge }
+}
+
+// A line never cuts through a tile, so each is wholly on one side.
+pub proof fn tile_is_on_one_side(tile: Tile, line: Line) {
+  require tile.is_on_grid()
+  claim tile.is_behind(line) == every corner in tile.corners() { line.side_of(corner) <= 0 }
+  claim not tile.is_behind(line) == every corner in tile.corners() { line.side_of(corner) >= 0 }
 }
 
 // A mirror image of a tile is a tile too, so a fold can't stretch or shrink the paper.

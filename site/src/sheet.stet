@@ -2,6 +2,8 @@
 // that becomes the head pointing up.
 import ./grid { Edge, Point, Tile }
 
+part proofs/sheet
+
 // How far each corner of the square is from its middle.
 pub const radius = 16
 
@@ -59,6 +61,41 @@ const is_sound: Bool = square.size == scrap_count
   and seams.all(is_flat_in_square)
 
 pub proof fn square_is_sound() { claim is_sound }
+
+// Tiles have an area of 1, and don't overlap. So if this many lie in the square, they cover it.
+const is_covered: Bool =
+  square.size == 2 * radius * radius and square.all(scrap => scrap.tile.corners().all(is_in_square))
+
+pub proof fn scraps_cover_the_square() { claim is_covered }
+
+// Two scraps that share an edge have one seam there, so no tear or layer can be overlooked.
+const has_every_seam: Bool = lists_each_shared_edge_once()
+
+pub proof fn no_seam_is_missing() { claim has_every_seam }
+
+// The paper is in one piece, so any way of dividing it in two parts some seam.
+pub proof fn is_one_piece(is_taken: [Bool]) {
+  require is_taken.size == scrap_count
+  require every seam in seams { is_taken[seam.first] == is_taken[seam.second] }
+  claim every i in 0..scrap_count { is_taken[i] == is_taken[0] }
+
+  prove every i in 0..scrap_count { is_taken[i] == is_taken[0] } by { goes_with_first(is_taken, i) }
+}
+
+fn lists_each_shared_edge_once() -> Bool {
+  var shared = List<Seam>()
+  for second in 0..scrap_count {
+    for edge in Edge.all {
+      for first in 0..second {
+        if square[first].tile.ends_of(edge) == square[second].tile.ends_of(edge) {
+          shared.push(Seam { first, second, edge })
+        }
+      }
+    }
+  }
+
+  shared == seams
+}
 
 fn has_no_repeats(scraps: [Scrap]) -> Bool {
   for later in 0..scraps.size {
