@@ -21,7 +21,14 @@ pub fn Fold.lifts(self, scraps: [Scrap]) -> List<Bool> {
   claim can_lift(result, scraps, @line)
   claim if @style != :flap {
     every i, scrap in scraps { result[i] == scrap.tile.is_behind(@line) }
+  } else {
+    every i, scrap in scraps {
+      result[i] == (scrap.tile.is_behind(@line) and flap.layers(scraps, @line).has(scrap.layer))
+    }
   }
+
+  // Even a flap fold lifts something, if there's anything to lift.
+  claim result.has(true) == scraps.any(scrap => scrap.tile.is_behind(@line))
 
   if @style != :flap { return scraps.map(scrap => scrap.tile.is_behind(@line)) }
   layers = flap.layers(scraps, @line)

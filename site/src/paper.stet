@@ -1,6 +1,9 @@
 // Folding a sheet step by step, and unfolding it again.
-import ./fold { Fold }
+import ./fold { Fold, can_lift }
+import ./grid { Line }
 import ./sheet { Scrap, Seam, is_bent, is_joined, is_whole, place_of, scrap_count, seams, square }
+
+part proofs/paper
 
 // A fold can bend this many layers at once, and no more.
 pub const max_layers = 6
@@ -62,19 +65,23 @@ pub fn Paper.fold(edit self, next: Fold) -> Step {
 
   // A fold is skipped just when it misses the paper or crosses too many layers, and its step says
   // which. The paper is then left as it was.
+  claim (result.outcome == :missed) == is_all_on_one_side(old @scraps, next.line)
   claim (result.outcome == :missed) == crossed.is_empty()
   claim (result.outcome == :too_thick) == any seam in crossed {
     crossed.count(other => place_of(other, old @scraps) == place_of(seam, old @scraps)) > 6
   }
 
   claim if result.outcome == :made {
-    result.creases == crossed
+    result.creases == crossed and every i, scrap in @scraps {
+      next.carries((old @scraps)[i], scrap, next.lifts(old @scraps)[i], result.surface)
+    }
   } else {
     result.creases.is_empty() and @scraps == old @scraps
   }
 
   is_lifted = next.lifts(@scraps)
   parted = parted_by(is_lifted)
+  proof parts_nothing_only_from_one_side(is_lifted, @scraps, next.line)
   surface = next.surface(@scraps)
   outcome = judge(parted, @scraps)
   if outcome == :made { next.make(edit @scraps, is_lifted, surface) }
@@ -82,6 +89,18 @@ pub fn Paper.fold(edit self, next: Fold) -> Step {
   @steps.push(step)
   @stages = proof_only(@stages + [@scraps])
   step
+}
+
+// The paper may touch the line, but doesn't reach across it.
+pub spec fn is_all_on_one_side(scraps: [Scrap], line: Line) -> Bool {
+  opaque
+
+  (every scrap in scraps {
+    every corner in scrap.tile.corners() { line.side_of(corner) <= 0 }
+  })
+    or every scrap in scraps {
+      every corner in scrap.tile.corners() { line.side_of(corner) >= 0 }
+    }
 }
 
 // The seams that have one side lifted, which are where the new creases would go.

@@ -1,4 +1,5 @@
-import ./grid { Tile }
+import ./fold { Style }
+import ./grid { Heading, Tile }
 import ./helpers { NearFold, folds_of, fold_at, tight_roll }
 
 fn outcomes(folds: [Fold]) -> List<Outcome> { folded(folds).steps.map(step => step.outcome) }
@@ -25,6 +26,13 @@ test "a fold misses if the paper is all on one side of it" {
   expect outcomes([half, fold_at(:over, 0, 2, :down)]) == [:made, :missed]
   expect outcomes([half, half, fold_at(:flap, 0, 0, :down)]) == [:made, :missed, :missed]
   expect outcomes([fold_at(:over, 8, 0, :left)]) == [:missed]
+  for style in Style.all {
+    // The first line runs along an edge of the square, and the second is just inside it.
+    for toward in [Heading.down_right, :up_left] {
+      expect outcomes([fold_at(style, -4, -4, toward)]) == [:missed]
+      expect outcomes([fold_at(style, -4, -3, toward)]) == [:made]
+    }
+  }
 }
 
 test "six layers can be folded at once, but not seven" {
@@ -78,6 +86,41 @@ test "a flap never passes through the paper that lies on it" (near: List<NearFol
 
     _ = paper.fold(next)
   }
+}
+
+// A plain model of the flap, which spreads from scrap to scrap and knows nothing of whole layers.
+fn flap_by_spreading(scraps: [Scrap], line: Line) -> List<Bool> {
+  behind = List.filled_by(scraps.size, i => i).filter(i => scraps[i].tile.is_behind(line))
+  var is_lifted = List.filled(scraps.size, false)
+  var waiting = List<Int>()
+  if behind.min_by(i => nearness(scraps[i], line)) is some(pinched) { waiting.push(pinched) }
+  while waiting.pop() is some(i) {
+    if is_lifted[i] or not scraps[i].tile.is_behind(line) { continue }
+    is_lifted[i] = true
+    waiting.extend(
+      behind.filter(j => scraps[j].tile == scraps[i].tile and scraps[j].layer > scraps[i].layer)
+    )
+    for seam in seams {
+      if seam.first == i { waiting.push(seam.second) }
+      if seam.second == i { waiting.push(seam.first) }
+    }
+  }
+
+  is_lifted
+}
+
+fn nearness(scrap: Scrap, line: Line) -> (Int, Int) {
+  (x, y) = (scrap.tile.tip.x - 2 * line.column, scrap.tile.tip.y - 2 * line.row)
+  (x * x + y * y, -scrap.layer)
+}
+
+test "a flap is just the paper that the pinched scrap would pull up" (
+  near: List<NearFold>,
+  last: NearFold,
+) {
+  scraps = folded(folds_of(near)).scraps
+  flap = fold_at(:flap, last.column, last.row, last.toward)
+  expect flap.lifts(scraps) == flap_by_spreading(scraps, flap.line)
 }
 
 test "unfolding passes back through every stage, and ends at the square" (near: List<NearFold>) {
