@@ -45,6 +45,16 @@ pub fn Album.add(edit self, newcomer: Creature) -> Id? {
 
 // Each creature's generation, by its id. One that was folded by hand is of the first.
 pub fn Album.generations(self) -> List<Int> {
+  claim result.size == @creatures.size
+  claim every id, member in @creatures {
+    result[id]
+      == if member.parents.is_empty() {
+        1
+      } else {
+        1 + max(result[member.parents[0]], result[member.parents[1]])
+      }
+  }
+
   var found = List<Int>()
   for member in @creatures {
     found.push(1 + (member.parents.map(parent => found[parent]).max() else 0))

@@ -26,7 +26,11 @@ pub fn Colony.new() -> Colony {
   colony
 }
 
-pub fn Colony.is_full(self) -> Bool { @residents.size >= max_residents }
+pub fn Colony.is_full(self) -> Bool {
+  claim result == (@residents.size == 10)
+
+  @residents.size >= max_residents
+}
 
 // Adds a newcomer to the album and the pond. Gives none if there's no room, or if the album can't
 // trace its folds.
@@ -39,6 +43,17 @@ pub fn Colony.welcome(edit self, newcomer: Creature) -> Id? {
     self == old self
   }
 
+  // A ribbon stays with its winner. One that's still to be won goes to a newcomer who deserves it.
+  claim every ribbon, winner in old @winners { @winners.get(ribbon) == winner }
+  claim if result is some(id) {
+    every ribbon: Ribbon {
+      if not (old @winners).has(ribbon) {
+        @winners.get(ribbon)
+          == if ribbons.deserved(@album, id).has(ribbon) { some(id) } else { none }
+      }
+    }
+  }
+
   if @is_full() { return none }
   id = try @album.add(newcomer)
   @residents.push(id)
@@ -46,7 +61,6 @@ pub fn Colony.welcome(edit self, newcomer: Creature) -> Id? {
   id
 }
 
-// A ribbon stays with its first winner.
 fn award(edit winners: Map<Ribbon, Id>, deserved: [Ribbon], id: Id) {
   for ribbon in deserved {
     if not winners.has(ribbon) { winners[ribbon] = id }
@@ -56,7 +70,7 @@ fn award(edit winners: Map<Ribbon, Id>, deserved: [Ribbon], id: Id) {
 // Takes a creature out of the pond. It stays in the album, so its descendants' creases keep their
 // author.
 pub fn Colony.press(edit self, id: Id) {
-  claim @album == old @album
+  claim @album == old @album and @winners == old @winners
   claim every other: Id {
     @residents.has(other) == (other != id and (old @residents).has(other))
   }
@@ -66,7 +80,7 @@ pub fn Colony.press(edit self, id: Id) {
 
 // Puts a creature from the album back in the pond, and returns whether it's there now.
 pub fn Colony.recall(edit self, id: Id) -> Bool {
-  claim @album == old @album and result == @residents.has(id)
+  claim @album == old @album and @winners == old @winners and result == @residents.has(id)
   claim if id < @album.creatures.size and not old @is_full() { result }
   claim every other in old @residents { @residents.has(other) }
 

@@ -14,3 +14,18 @@ test "a ribbon is announced, and stays with its first winner" with test_tabs {
   expect tab.texts(css(".won b"))[..2] == ["Firstborn", "Spring heels"]
   expect tab.texts(css(".won small"))[..2] == ["won by Wren", "won by Wren"]
 }
+
+// These are the tasks that `ribbons.does_task` holds the judging to.
+test "the board says what each ribbon takes" with test_tabs {
+  tab = open_pond()
+  expect tab.texts(css("[aria-label=Ribbons] li")) == [
+    "Firstborn any child",
+    "Spring heels Hop 85 or more",
+    "Paper boat Float 85 or more",
+    "Crumb net Catch 85 or more",
+    "All-rounder 45 or more in all three",
+    "Patchwork folds by 5 creatures",
+    "Old family generation 7",
+    "Heirloom a fold that you made",
+  ]
+}

@@ -20,6 +20,12 @@ pub Ribbon is Json
 
 // The ribbons that this creature is good enough for.
 pub fn deserved(family: Album, id: Id) -> List<Ribbon> {
+  require id < family.creatures.size
+  spec is_bred = id >= 6 and not family.creatures[id].parents.is_empty()
+  claim every ribbon: Ribbon {
+    result.has(ribbon) == (is_bred and does_task(ribbon, family, id))
+  }
+
   member = family.creatures[id]
   if member.parents.is_empty() or id < founders.first_family_size { return [] }
   shape = traits.measure(member.paper().scraps)
@@ -34,6 +40,24 @@ pub fn deserved(family: Album, id: Id) -> List<Ribbon> {
     :old_family => family.generations()[id] >= 7
     :heirloom => authors.any(author => is_players_own(family, author))
   })
+}
+
+// Each ribbon's task, as the board words it. The player's founders come after the first six.
+pub spec fn does_task(ribbon: Ribbon, family: Album, id: Id) -> Bool {
+  shape = traits.measure(family.creatures[id].paper().scraps)
+  (hop, float, snag) = (shape.score(:hop), shape.score(:float), shape.score(:snag))
+  match ribbon {
+    :firstborn => true
+    :spring_heels => hop >= 85
+    :paper_boat => float >= 85
+    :crumb_net => snag >= 85
+    :all_rounder => hop >= 45 and float >= 45 and snag >= 45
+    :patchwork => family.authors(id).size >= 5
+    :old_family => family.generations()[id] >= 7
+    :heirloom => any author in 6..family.creatures.size {
+      family.creatures[author].parents.is_empty() and family.has_fold_by(id, author)
+    }
+  }
 }
 
 fn is_players_own(family: Album, id: Id) -> Bool {
