@@ -19,6 +19,7 @@ pub fn litter(family: Album, first: Id, second: Id) -> List<Creature> {
   require first < family.creatures.size and second < family.creatures.size and first != second
   claim result.size == litter_size
   claim every child in result { is_child_of(child, family.creatures, first, second) }
+  claim every child in result { has_family_colors(child, family.creatures) }
 
   var rng = random.stream(family.creatures.size, (first + second).pow(2) + min(first, second))
   var seen = [first, second].map(parent => traits.measure(family.creatures[parent].paper().scraps))
@@ -61,9 +62,17 @@ pub spec fn is_child_of(child: Creature, elders: [Creature], first: Id, second: 
     and takes_after(child.genes, second)
 }
 
+// The second parent is the father. His color is on the child's back, and never on its face.
+pub spec fn has_family_colors(child: Creature, elders: [Creature]) -> Bool {
+  child.parents is [_, father]
+    and father < elders.size
+    and child.back == elders[father].face
+    and child.face != child.back
+}
+
 fn breed(elders: [Creature], mother: Id, father: Id, edit rng: Rng) -> Creature {
   require mother < elders.size and father < elders.size and mother != father
-  claim is_child_of(result, elders, mother, father)
+  claim is_child_of(result, elders, mother, father) and has_family_colors(result, elders)
 
   mixed = splice(
     elders[mother].genes.map(gene => gene.handed_down(mother)),
@@ -96,6 +105,7 @@ fn splice(mothers: [Gene], fathers: [Gene], edit rng: Rng) -> Genes {
   claim every gene in result { mothers.has(gene) or fathers.has(gene) }
   claim result.has(mothers[0])
   claim any gene in result { fathers.has(gene) }
+  claim is_spliced(result, mothers, fathers)
 
   longest_start = min(min(mothers.size, fathers.size), max_genes - 2)
   start_size = mutation.cut_after(mothers, rng.between(1, longest_start))
@@ -103,5 +113,22 @@ fn splice(mothers: [Gene], fathers: [Gene], edit rng: Rng) -> Genes {
   to = mutation.cut_after(fathers, rng.between(from + 1, fathers.size))
   rest = mutation.cut_after(mothers, min(max(to, start_size), mothers.size))
   genes = mothers[..start_size] + fathers[from..to] + mothers[rest..]
+  prove genes[..min(genes.size, max_genes)]
+    == first_twelve(mothers[..start_size] + fathers[from..to] + mothers[rest..])
   genes[..min(genes.size, max_genes)]
 }
+
+// A start of one list, a stretch of the other and an end of the first, cut short at twelve folds.
+spec fn is_spliced(genes: [Gene], mothers: [Gene], fathers: [Gene]) -> Bool {
+  any start in 1..=mothers.size {
+    any rest in start..=mothers.size {
+      any to in 1..=fathers.size {
+        any from in 0..to {
+          genes == first_twelve(mothers[..start] + fathers[from..to] + mothers[rest..])
+        }
+      }
+    }
+  }
+}
+
+spec fn first_twelve(genes: [Gene]) -> [Gene] { genes[..min(genes.size, 12)] }

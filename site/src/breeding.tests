@@ -25,6 +25,44 @@ test "the first family's children differ from each other, and most are symmetric
   expect children.count(child => child.folds_from(none) > 0) > children.size / 4
 }
 
+test "a child has its father's color on its back, and usually its mother's on its face" {
+  elders = first_album().creatures
+  var rng = random.new(1)
+  children = List.filled_by(100, _ => breed(elders, 0, 1, edit rng))
+  expect children.all(
+    child => child.parents == [0, 1] and child.back == :poppy and child.face != :poppy
+  )
+  expect 55 <= children.count(child => child.face == :moss) <= 85
+}
+
+test "a pair's litter changes when someone joins the album" {
+  var family = first_album()
+  before = litter(family, 0, 1)
+  expect family.add(Creature { ..family.creatures[2], name: "Twin" }) == 6
+  expect litter(family, 0, 1) != before
+}
+
+test "the first family's litters have limbs, and skip at most a third of their folds" {
+  for second in 0..6 {
+    for first in 0..second {
+      for child in litter(first_album(), first, second) {
+        expect traits.measure(child.paper().scraps).nooks >= 16
+        expect 3 * child.paper().steps.count(step => step.outcome != :made) <= child.genes.size
+      }
+    }
+  }
+}
+
+test "a splice doesn't part a fold from its twin" (seed: u8) {
+  // Each of these has its twins side by side, and no other fold that's off the middle.
+  (moss, stilts) = (first_album().creatures[0], first_album().creatures[4])
+  var rng = random.new(seed)
+  for (mother, father) in [(moss, stilts), (stilts, moss)] {
+    folds = splice(mother.genes, father.genes, edit rng).map(gene => gene.fold)
+    expect folds.all(it => folds.has(it.mirrored()))
+  }
+}
+
 test "any two lists can be mixed, however short or long" (
   mothers: List<NearFold>,
   fathers: List<NearFold>,

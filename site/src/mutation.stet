@@ -56,6 +56,8 @@ fn is_across(line: Line) -> Bool { line.toward.dx == 0 }
 
 // The same fold in another style, or a cell further along. Either way, it isn't the same fold.
 fn altered(original: Fold, edit rng: Rng) -> Fold {
+  claim result != original
+
   if rng.chance(0.3) {
     others = Style.all.filter(style => style != original.style)
     return Fold { ..original, style: others[rng.below(others.size)] }
