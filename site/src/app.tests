@@ -1,4 +1,4 @@
-import test_tabs { css, open_tab, role, wait }
+import test_tabs { BrowserTab, css, open_tab, role, wait }
 
 with test_tabs
 
@@ -9,6 +9,39 @@ test "the first family is in the pond, and moves about" {
   start = tab.attribute(css(".pet[data-name=Moss]"), "transform")
   wait(8s)
   expect tab.attribute(css(".pet[data-name=Moss]"), "transform") != start
+}
+
+fn where_is_moss(tab: BrowserTab) -> Text? {
+  tab.attribute(css(".pet[data-name=Moss]"), "transform")
+}
+
+test "the pond stands still behind each dialog" {
+  tab = open_tab("/")
+  tab.set_frame_rate(10)
+  for opener in ["Unfold", "Pair", "Fold your own", "Album"] {
+    tab.click(opener)
+    place = where_is_moss(tab)
+    wait(3s)
+    expect where_is_moss(tab) == place
+    tab.click("Close")
+    wait(1s)
+    expect where_is_moss(tab) != place
+  }
+}
+
+test "time spent out of sight doesn't count" {
+  tab = open_tab("/")
+  tab.set_frame_rate(10)
+  wait(1s)
+  tab.hide()
+  wait(10m)
+  tab.show()
+  wait(1s)
+
+  // Pip starts at 15 and 75.
+  expect ["Damp", "Belly"].map(
+    need => tab.attribute(css("[aria-label={need}]"), "aria-valuenow") else ""
+  ) == ["15", "74"]
 }
 
 test "scattered crumbs are chased and eaten" {

@@ -23,6 +23,10 @@ pub fn Condition.eat_crumb(edit self) { @fill(crumb_worth) }
 pub fn Condition.digest(edit self, seconds: F64) { @fill(-0.2 * seconds) }
 
 // This always leaves a parent hungry, so it has to eat before it pairs again.
-pub fn Condition.bear_child(edit self) { @fill(-cost_of_a_child) }
+pub fn Condition.bear_child(edit self) {
+  claim @is_hungry() and not @can_pair()
+
+  @fill(-cost_of_a_child)
+}
 
 fn Condition.fill(edit self, amount: F64) { @fullness = (@fullness + amount).clamp(0.0, 100.0) }

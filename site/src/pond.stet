@@ -89,6 +89,12 @@ fn Pond.splash(edit self, at: Vector, crumb: Vector? = none) {
 }
 
 pub fn Pond.advance(edit self, seconds: F64) {
+  // Nobody ever dies, or changes shape.
+  claim @swimmers.size == (old @swimmers).size
+  claim every at, pet in old @swimmers {
+    @swimmers[at].id == pet.id and @swimmers[at].traits == pet.traits
+  }
+
   @move_swimmers(seconds)
   @keep_apart(seconds)
   @move_crumbs(seconds)

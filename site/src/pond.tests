@@ -32,6 +32,45 @@ test "crumbs that are fed by hand go to that creature, even if another is nearer
   expect fullness(scene) == [60.0, 0.0]
 }
 
+test "a crumb drifts clockwise round the pond" {
+  var scene = still_pond([])
+  scene.scatter(water.middle + Vector { y: -200.0 }, 1, 0.0)
+  run(edit scene, 1)
+  expect scene.crumbs[0].at.distance_to(water.middle + Vector { x: 26.2, y: -199.4 }) < 0.5
+
+  // A quarter of a lap takes just under 20 seconds.
+  run(edit scene, 19)
+  expect scene.crumbs[0].at.distance_to(water.middle + Vector { x: 328.0, y: 6.0 }) < 3.0
+}
+
+test "a creature that can't move catches a crumb that drifts into its reach" {
+  var scene = still_pond([200.0])
+  scene.scatter(water.middle + Vector { y: -122.0 }, 1, 0.0)
+  run(edit scene, 5)
+  expect fullness(scene) == [0.0] and scene.crumbs.size == 1
+  while not scene.crumbs.is_empty() { scene.advance(0.05) }
+  expect fullness(scene) == [20.0]
+}
+
+test "stray crumbs come by themselves, one every seven seconds" {
+  var scene = Pond(1)
+  run(edit scene, 2)
+  expect scene.crumbs.size == 1
+  run(edit scene, 14)
+  expect scene.crumbs.size == 3
+}
+
+test "a creature that's neglected gets soggy and hungry, and care still brings it back" {
+  var scene = still_pond([])
+  scene.launch(0, plain, Condition { fullness: 100.0 })
+  for _ in 0..900 { scene.advance(1.0) }
+  expect scene.swimmers[0].status() == :soggy and fullness(scene) == [0.0]
+  scene.send_to_dry(0)
+  scene.feed(0)
+  run(edit scene, 8)
+  expect scene.swimmers[0].status() == :ready
+}
+
 test "crumbs don't pile up for ever" {
   var scene = still_pond([])
   scene.scatter(water.middle, 100, 200.0)

@@ -30,6 +30,16 @@ test "crumbs fall where the water is clicked" {
     < 45.0
 }
 
+test "a crumb is drawn where the current has taken it" {
+  tab = open_pond()
+  tab.point_at(surface, 490.0, 90.0)
+  tab.pointer_down()
+  tab.pointer_up()
+  dropped_at = place_in(tab, "g:has(> .crumb):first-of-type")
+  wait(450ms)
+  expect place_in(tab, "g:has(> .crumb):first-of-type").x > dropped_at.x + 4.0
+}
+
 test "a soggy creature that's carried to the stone dries there" {
   tab = open_pond()
   pick_up_bun(tab)

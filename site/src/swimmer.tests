@@ -45,6 +45,22 @@ test "a broad creature soaks more slowly" {
   expect wetness[0].is_near(70.0 * 45.0 / 270.0, 0.01) and wetness[1].is_near(35.0, 0.01)
 }
 
+test "the current carries a good floater further, and a soggy one hardly at all" {
+  start = water.middle + Vector { y: -100.0 }
+  carried = [(200, 0.0), (80, 0.0), (200, 80.0)].map(((footprint, wetness)) => {
+    var afloat = Swimmer {
+      ..in_the_middle(Traits { ..plain, footprint }),
+      at: start,
+      condition: Condition { wetness },
+    }
+
+    afloat.drift(1.0)
+    (afloat.at.x - start.x) / water.current(start).x
+  })
+
+  expect carried.map(share => share.to_fixed(2)) == ["0.80", "0.20", "0.10"]
+}
+
 test "a lily pad keeps a creature dry and still" {
   var sitter = Swimmer { ..in_the_middle(plain), at: water.lily_pads[0].at }
   sitter.drift(60.0)

@@ -36,6 +36,21 @@ pub fn Traits.score(self, talent: Talent) -> Score {
   unlimited.clamp(0, 100)
 }
 
+// More of what a talent comes from never lowers its score, and nothing else counts toward it.
+pub proof fn scores_follow_the_shape(less: Traits, more: Traits) {
+  // No shape is deeper than the whole sheet, or has nooks that are larger than the table.
+  require every shape in [less, more] {
+    0 <= shape.rear_tenths <= 10 * sheet.scrap_count and 0 <= shape.nooks <= 2_000_000 * 2_000_000
+  }
+
+  claim if less.rear_tenths <= more.rear_tenths and less.footprint >= more.footprint {
+    less.score(:hop) <= more.score(:hop)
+  }
+
+  claim if less.footprint <= more.footprint { less.score(:float) <= more.score(:float) }
+  claim if less.nooks <= more.nooks { less.score(:snag) <= more.score(:snag) }
+}
+
 pub fn measure(scraps: [Scrap]) -> Traits {
   tiles = scraps.map(scrap => scrap.tile)
   outline = Outline.around(tiles.flat_map(tile => tile.corners()))
