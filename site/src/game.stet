@@ -40,8 +40,9 @@ pub var unfolding: Id? = none
 
 // The water and the dialogs follow the list of residents, which another tab may change too.
 task stock_pond {
-  restart on @residents
+  restart on @residents, @creatures.size
 
+  tire_new_parents()
   @scene.keep_only(@residents)
   if @activity is some(:pairing(id)) and not @residents.has(id) { close_activity() }
   if @unfolding is some(id) and id >= @creatures.size { stop_unfolding() }
@@ -51,6 +52,18 @@ task stock_pond {
       @scene.launch(id, shape, @conditions.value.get(id) else Condition {})
     }
   }
+}
+
+// How much of the album this tab's water has caught up with.
+var births_seen: Size = 0
+
+// Each tab has its own water, so each makes the parents hungry, wherever their child was born.
+fn tire_new_parents() {
+  for newcomer in @creatures[min(@births_seen, @creatures.size)..] {
+    for parent in newcomer.parents { @scene.change(parent, it => it.condition.bear_child()) }
+  }
+
+  @births_seen = @creatures.size
 }
 
 // The pond waits while the player is busy with something else.
@@ -97,7 +110,7 @@ pub fn launch(newcomer: Creature) -> Bool {
     return false
   }
 
-  for parent in newcomer.parents { @scene.change(parent, it => it.condition.bear_child()) }
+  tire_new_parents()
   save_conditions()
   @chosen = id
   @activity = none

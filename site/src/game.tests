@@ -15,6 +15,41 @@ test "two tabs that both breed keep both children" {
   expect residents(tab)[6..] == ["Wren", "Lark"] and residents(other) == residents(tab)
 }
 
+test "pairing leaves both parents hungry in every tab, and that's what is saved" {
+  (tab, other) = (open_pond(), open_pond())
+  breed(tab, "Moss", "Pinch", "Wren")
+  expected: List<Text> = ["Hungry", "Hungry", "Ready"]
+  expect ["Moss", "Pinch", "Stilts"].map(name => browsing.status_of(other, name)) == expected
+
+  // Moss had 85, and pays for the child once.
+  for each_tab in [tab, other] {
+    pick(each_tab, "Moss")
+    expect each_tab.attribute(css("[aria-label=Belly]"), "aria-valuenow") == "30"
+  }
+
+  tab.close()
+  wait(2500ms)
+  other.reload()
+  expect ["Moss", "Pinch", "Stilts"].map(name => browsing.status_of(other, name)) == expected
+}
+
+test "a creature that has just had a child in another tab can't have a second on an empty belly" {
+  (tab, other) = (open_pond(), open_pond())
+  pick(other, "Moss")
+  other.click("Pair")
+  other.click("With Pip")
+  expect other.count(css(".litter")) == 1
+  breed(tab, "Moss", "Pinch", "Wren")
+  expect other.count(css(".litter")) == 0
+  expect other.is_visible("Moss has to be dry and fed before it pairs again.")
+}
+
+test "a reload doesn't make old parents hungry again" {
+  tab = open_pond()
+  tab.reload()
+  expect ["Pinch", "Stilts"].map(name => browsing.status_of(tab, name)) == ["Ready", "Ready"]
+}
+
 test "a pairing ends if another tab presses that creature, and the pond goes on" {
   (tab, other) = (open_pond(), open_pond())
   tab.click("Pair")

@@ -36,7 +36,10 @@ pub view Pairing(id: Id) {
           }
         </div>
       </div>
-      if @partner is some(other) {
+      if game.status_of(id) != :ready {
+        // It may have had a child in another tab since this opened.
+        <p class="empty">"{game.name_of(id)} has to be dry and fed before it pairs again."</p>
+      } else if @partner is some(other) {
         <Litter first={id} second={other}/>
       } else {
         <p class="empty">"Nobody else is ready. A partner has to be dry and fed."</p>
