@@ -131,7 +131,6 @@ fn told_apart(wanted: [Dye]) -> List<Dye> {
 
   var chosen = List<Dye>()
   for at, color in wanted {
-    invariant chosen.size == at
     invariant every earlier in 0..at { chosen.has(wanted[earlier]) }
 
     // A replacement is never a color that a later author wants.

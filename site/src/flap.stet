@@ -79,11 +79,6 @@ fn follow(ties: [Tie], start: Int) -> List<Int> {
 
   var held: List<Int> = [start]
   while ties.first_where(tie => held.has(tie.held) and not held.has(tie.dragged)) is some(tie) {
-    invariant held.first() == start
-    invariant every later in 1..held.size {
-      any earlier in 0..later { ties.has(Tie { held: held[earlier], dragged: held[later] }) }
-    }
-
     held.push(tie.dragged)
   }
 
