@@ -141,14 +141,6 @@ fn ties_by_seams(scraps: [Scrap], line: Line) -> List<Tie> {
   ties
 }
 
-spec fn is_tied(seam: Seam, ties: [Tie], scraps: [Scrap], line: Line) -> Bool {
-  (first, second) = (scraps[seam.first], scraps[seam.second])
-  if first.layer != second.layer and first.tile.is_behind(line) {
-    ties.has(Tie { held: first.layer, dragged: second.layer })
-      and ties.has(Tie { held: second.layer, dragged: first.layer })
-  }
-}
-
 // Each scrap is tied to the next one above it.
 fn ties_by_stacking(scraps: [Scrap], line: Line) -> List<Tie> {
   require scraps.size == scrap_count
@@ -166,51 +158,17 @@ fn ties_by_stacking(scraps: [Scrap], line: Line) -> List<Tie> {
   }
 
   for at, scrap in rising {
-    invariant every tile, layer in layer_below { rising[..at].has(Scrap { tile, layer }) }
-    invariant every done in rising[..at] {
-      layer_below.get(done.tile) is some(top) and top >= done.layer
-    }
-
+    invariant has_tops_of(layer_below, rising[..at])
     invariant every tie in ties { drags(tie.held, tie.dragged, scraps, line) }
     invariant every done in rising[..at] { is_tied_down(done, ties, scraps) }
 
-    prove every lower in scraps {
-      if lower.tile == scrap.tile and lower.layer < scrap.layer { rising[..at].has(lower) }
-    }
-
     if layer_below.get(scrap.tile) is some(below) {
       ties.push(Tie { held: below, dragged: scrap.layer })
-      spec next = Scrap { tile: scrap.tile, layer: below }
-      prove scraps.has(next) and below <= scrap.layer
-      prove every lower in scraps {
-        if lower.tile == scrap.tile and lower.layer < scrap.layer { lower.layer <= below }
-      }
-
-      prove if below < scrap.layer { is_tied_down(scrap, ties, scraps) }
     }
 
-    prove every done in rising[..at] { is_tied_down(done, ties, scraps) }
-    prove if layer_below.get(scrap.tile) is none {
-      every lower in scraps { lower.tile != scrap.tile or lower.layer >= scrap.layer }
-    }
-
-    prove if layer_below.get(scrap.tile) == scrap.layer { rising[..at].has(scrap) }
-    prove is_tied_down(scrap, ties, scraps)
+    proof next_is_tied_down(scrap, rising[..at], layer_below, ties, scraps)
     layer_below[scrap.tile] = scrap.layer
   }
 
   ties
-}
-
-// Whatever `upper` lies on, it's tied to a lower scrap that's that one or lies on it too.
-spec fn is_tied_down(upper: Scrap, ties: [Tie], scraps: [Scrap]) -> Bool {
-  every lower in scraps {
-    if lower.tile == upper.tile and lower.layer < upper.layer {
-      any next in scraps {
-        next.tile == upper.tile
-          and lower.layer <= next.layer < upper.layer
-          and ties.has(Tie { held: next.layer, dragged: upper.layer })
-      }
-    }
-  }
 }
