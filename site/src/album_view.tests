@@ -1,5 +1,8 @@
 import test_tabs { css, wait }
-import ./browsing { breed, open_pond, pick, residents }
+import ./browsing { breed, open_pond, open_pond_with, pick, residents }
+import ./creature { Creature }
+import ./founders
+import ./helpers { fold_at }
 
 with test_tabs
 
@@ -10,6 +13,22 @@ test "the album lists everyone with their scores, and can be sorted by one" {
   expect tab.texts(css("tbody tr:first-child td"))[1..5] == ["2", "35", "46", "40"]
   tab.click("Hop")
   expect tab.texts(css("tbody b")) == ["Pinch", "Bun", "Moss", "Skiff", "Pip", "Stilts"]
+}
+
+test "everyone has the scores of its own shape, on its card and in the album" {
+  raft = Creature.by_hand("Raft", :jade, [fold_at(:over, 0, 7, :up)])
+  half = Creature.by_hand("Half", :olive, [fold_at(:over, 0, 0, :up)])
+  tab = open_pond_with([raft, half])
+  everyone = founders.first_album().creatures + [raft, half]
+  for id, member in everyone {
+    shape = traits.measure(member.paper().scraps)
+    scores = [shape.score(:hop), shape.score(:float), shape.score(:snag)].map(score => "{score}")
+    pick(tab, member.name)
+    expect tab.texts(css("aside .score")) == scores
+    tab.click("Album")
+    expect tab.texts(css("tbody tr:nth-child({everyone.size - id}) td"))[2..5] == scores
+    tab.click("Close")
+  }
 }
 
 test "a pressed parent still colors its child's creases, and can be unfolded and brought back" {

@@ -47,6 +47,16 @@ test "soggy and hungry creatures can't pair, on either side" {
   expect not tab.is_disabled("With Pip") and tab.count(css("[aria-label='With Moss']")) == 0
 }
 
+test "one that's drying can't pair, on either side" {
+  tab = open_pond()
+  pick(tab, "Moss")
+  tab.click("Dry out")
+  expect tab.is_disabled("Pair") and tab.is_visible("It can pair once it's back in the water.")
+  pick(tab, "Pip")
+  tab.click("Pair")
+  expect tab.is_disabled("With Moss") and not tab.is_disabled("With Pinch")
+}
+
 test "pairing leaves both parents hungry, and nobody else" {
   tab = open_pond()
   breed(tab, "Moss", "Pinch", "Wren")

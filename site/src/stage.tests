@@ -44,6 +44,32 @@ test "the pattern credits each crease to the fold that first bent it" (near: Lis
   }
 }
 
+test "at every stage, each piece shows all the creases that touch it" (
+  near: List<NearFold>,
+  cut: u8,
+) {
+  folds = folds_of(near)
+  steps_left = Int(cut) % (folds.size + 1)
+  (whole, scraps) = (paper.folded(folds), paper.folded(folds[..steps_left]).scraps)
+  var expected = Map<(Int, Int), Text>()
+  for step, made in whole.steps {
+    for seam in made.creases {
+      (from, to) = scraps[seam.second].tile.ends_of(seam.edge)
+      for layer in Set.of([scraps[seam.first].layer, scraps[seam.second].layer]) {
+        expected.get_or_insert((layer, step), "").add("M{from.x} {from.y}L{to.x} {to.y}")
+      }
+    }
+  }
+
+  shown = Stage(whole, steps_left)
+  var found = Map<(Int, Int), Text>()
+  for piece in shown.resting + shown.moved {
+    for crease in piece.creases { found[(piece.layer, crease.step)] = crease.path }
+  }
+
+  expect found == expected
+}
+
 test "a swing starts as the mirror image, and ends in place" {
   level = fold_at(:over, 0, 2, :up)
   expect Swing(level, 0.0).transform == "matrix(1 0 0 -1 0 8)" and Swing(level, 0.0).is_reversed

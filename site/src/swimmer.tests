@@ -76,6 +76,13 @@ test "nooks let it catch from further off, unless it's full" {
   )
 }
 
+test "a catch of 40 reaches 60 units, and only while it's afloat" {
+  catcher = in_the_middle(plain)
+  expect catcher.can_catch(water.middle + Vector { x: 59.9 })
+  expect not catcher.can_catch(water.middle + Vector { x: 60.1 })
+  expect not Swimmer { ..catcher, activity: :held }.can_catch(water.middle)
+}
+
 test "a soggy creature can't hop until it has dried on the stone" {
   var soggy = Swimmer { ..in_the_middle(plain), condition: Condition { wetness: 80.0 } }
   expect after(soggy, 100, crumb: above).at.distance_to(water.middle) < 0.01

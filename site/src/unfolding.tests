@@ -1,6 +1,7 @@
 import test_tabs { BrowserTab, css, role, wait }
 import ./browsing { breed, open_pond, open_pond_with }
 import ./dye { Dye }
+import ./founders
 import ./helpers { fold_at, tight_roll }
 
 with test_tabs
@@ -53,6 +54,7 @@ fn unfold_a_thick_child() -> BrowserTab {
 
 test "the list marks a fold that's too thick, as it does one that misses" {
   tab = unfold_a_thick_child()
+  expect tab.texts(css(".parents span")) == ["6 folds from Roll", "3 folds from Trim"]
   expect tab.texts(css(".skipped .count")) == ["7", "8"]
   expect tab.texts(css(".skipped .instruction")) == ["Fold left", "Fold up"]
   expect tab.texts(css(".steps em"))
@@ -90,6 +92,30 @@ test "each crease has its author's color, and a skipped step has no crease" {
   tab.type("Steps folded", "0")
   for (ink, count) in [(red, 3), (violet, 2), (orange, 1)] {
     expect tab.count(css(".table .crease[stroke='{ink}']")) == count
+  }
+}
+
+test "every stage is drawn as those folds leave it, with each crease in its author's color" {
+  tab = unfold_pip()
+  pip = founders.first_album().creatures[5]
+  inks = [Dye.poppy, :poppy, :poppy, :violet, :violet, :violet, :tangerine]
+  for steps_left in 0..=7 {
+    tab.type("Steps folded", "{steps_left}")
+    so_far = paper.folded(pip.genes[..steps_left].map(gene => gene.fold))
+    paths = figure.facets(so_far.scraps).map(facet => facet.path())
+    expect tab.count(css(".table .piece")) == paths.size
+    for path in paths {
+      expect tab.count(css(".table .piece[d='{path}']")) == paths.count(other => other == path)
+    }
+
+    shown = stage.Stage(pip.paper(), steps_left)
+    creases = (shown.resting + shown.moved)
+      .flat_map(piece => piece.creases)
+      .map(crease => ".table .crease[d='{crease.path}'][stroke='{inks[crease.step].ink}']")
+    expect tab.count(css(".table .crease")) == creases.size
+    for crease in creases {
+      expect tab.count(css(crease)) == creases.count(other => other == crease)
+    }
   }
 }
 
