@@ -74,6 +74,21 @@ test "any two lists can be mixed, however short or long" (
   child = breed(elders, 0, 1, edit rng)
   expect is_descended(child, elders)
   expect child.folds_from(0) > 0 and child.folds_from(1) > 0
+
+  // The father's folds come in one stretch, and each parent's stay in their order.
+  givers = child.genes.filter_map(gene => gene.parent())
+  from = givers.find(1) else panic("it has none of his")
+  expect givers[from..from + child.folds_from(1)].all(giver => giver == 1)
+  for id, elder in elders {
+    taken = child.genes.filter(gene => gene.parent() == id)
+    expect is_in_order_of(taken, elder.genes.map(gene => gene.handed_down(id)))
+  }
+}
+
+fn is_in_order_of(taken: [Gene], all: [Gene]) -> Bool {
+  first = taken.first() else return true
+  at = all.find(first) else return false
+  is_in_order_of(taken[1..], all[at + 1..])
 }
 
 test "a line can be bred for forty generations" {

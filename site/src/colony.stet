@@ -38,7 +38,9 @@ pub fn Colony.welcome(edit self, newcomer: Creature) -> Id? {
   claim (result is none)
     == (old @is_full() or not album.is_descended(newcomer, old @album.creatures))
   claim if result is some(id) {
-    @album.creatures == old @album.creatures + [newcomer] and @residents == old @residents + [id]
+    @album.creatures == old @album.creatures + [newcomer]
+      and @residents == old @residents + [id]
+      and id == old @album.creatures.size
   } else {
     self == old self
   }
