@@ -35,44 +35,74 @@ flap, along with whatever is joined to it or lies on it.
   veers to its heavy side. **Float** grows with the area, and slows soaking. **Catch** grows with
   the nooks between the limbs, and is how far off a crumb can be caught.
 - A child takes the start of one parent's list, a stretch of the other's, and then the rest of the
-  first's. It may alter, add or drop a fold. One that it alters or adds is its own, and has its color.
-  A fold and the mirror image that follows it usually travel together.
+  first's, up to twelve in all. It may alter, add or drop a fold. One that it alters or adds is its
+  own, and has its color. A fold and the mirror image that follows it usually travel together.
+- A child's back is the color of the parent that's named second, and its face is usually the first's.
 - A litter favors children that have limbs and few skipped folds. A pair's litter stays the same
   until someone new joins the album.
 - An ancestor's creases are the color of its paper, unless an older one in the same sheet has that.
 - Pairing leaves both parents hungry. The pond stands still while a dialog is open, or the page is
   out of sight.
+- Tabs share the album and the residents, and a birth leaves the parents hungry in all of them. But
+  each has its own water, so feeding or drying in one doesn't show in another that's already open.
 
 ## The rules, and how they're kept
 
-**Proved,** for every list of folds. A proof says nothing about a call that panics.
+**Proved,** for every list of folds and every album. A proof says nothing about a call that panics or
+never ends, or about what the page does with an answer.
 
 - **Folding never adds or loses paper.** There are always 512 triangles, each at its full size, and
   no two in the same place on the same layer. Those that were joined stay joined. (paper.stet)
+  They start inside the square, which has just their area, in one piece, and with a join listed for
+  each edge that two share. (sheet.stet, grid.stet)
 - **Unfolding always returns the original square,** by way of each stage that the folding went
   through. The page does swing the paper back, and doesn't keep a copy of the square. (paper.stet)
-- **A fold is skipped just when it misses or crosses more than six layers.** Its step says which,
-  and the paper is left as it was. For a flap fold, this is about the layers that were found to be
-  in the flap. Finding the right ones is only tested, apart from the fact that they never tear.
-  (paper.stet, fold.stet)
+- **A fold is skipped just when it misses or crosses more than six layers.** It misses just when all
+  the paper is on one side of its line, whatever kind of fold it is. Its step says which, and the
+  paper is left as it was. Any other fold moves just the paper that it lifts. (paper.stet)
+- **A flap is the top layer nearest to where the fold is placed,** with every layer that's joined to
+  it or lies on it on the side that's lifted, and so on from those, and no others. So it never
+  passes through paper. (flap.stet, fold.stet)
 - **Every crease belongs to exactly one step,** and no step has a crease where the paper is flat.
-  (paper.stet)
-- **Every child has a fold from each parent.** (breeding.stet)
+  Step N of a creature's paper is fold N of its list. (paper.stet, creature.stet)
 - **A fold is credited to the right creature:** its carrier or an ancestor, who has that very fold
-  and didn't inherit it. This is checked again whenever a save is read. (album.stet)
+  and didn't inherit it. (album.stet)
+- **Each step gets the color of its fold's author.** That's the color of the author's paper, unless
+  an older author in the same sheet has the same paper. No two authors in a sheet share a color.
+  (album.stet, dye.stet)
+- **Every child has two different parents, and a fold from each,** in a litter and in the album. In
+  a litter, its back is its second parent's color, and its face isn't. (album.stet, breeding.stet)
+- **Two lists are mixed as a start of one, a stretch of the other and an end of the first.** That a
+  child is this mix, with at most one change, is only tested. (breeding.stet)
+- **A ribbon goes to the first child bred that does its task,** and stays with it. That's judged by
+  the child's scores, and measuring those is only tested. (ribbons.stet, colony.stet)
 - **The pond holds at most ten,** each once, and pressing a creature leaves the album as it was.
   (colony.stet)
+- **Nobody dies** or changes shape as time passes in the water. (pond.stet)
+- **A creature is Ready just when it's dry, fed and not drying,** and one that bears a child is left
+  hungry. That only those who are Ready can pair, and that both parents pay, is only tested.
+  (swimmer.stet, condition.stet)
+- **No score falls** as its creature gains layers at the back for Hop, area for Float or nooks for
+  Catch, and Hop never rises with the area. (traits.stet)
+
+**Checked whenever a save is read:** each child's parents, who is credited with each fold, the limit
+of ten, and that every resident and winner is in the album. A save that fails gets a warning and a
+new pond. Its names and colors, and whether its ribbons were earned, are taken on trust.
 
 **Only tested:**
 
-- That the triangles cover the square, and that the list of joins between them is complete.
-- That a flap never passes through paper that lies on it.
-- All that's drawn and written, including the shapes, the marks on skipped steps and the color of
-  each crease. It's proved that the list of inks for a sheet has no repeats, but not that each goes
-  to the right ancestor.
-- The scores, life in the water, who may pair, and the ribbons, each of which a test manages to win.
+- That a layer is one connected piece, so that a flap takes no stray paper, and its outline is exact.
+- What's drawn and written: each creature's picture, each stage of its unfolding, the marks on both
+  kinds of skipped step, and that the creases, the key and the steps' rings show the proved colors.
+- Measuring a shape, and the exact scores.
+- Life in the water: hopping, soaking, drying, drifting, catching crumbs, and standing still.
+- Mutations, twins, which children a litter favors, and when a litter changes.
+- That no fold made by hand is skipped, that a new name isn't in use, and that each ribbon can be won.
 - Dragging, saving, and two tabs at once. If two tabs save within a few milliseconds of each other,
   the browser may lose one change.
+
+**Neither:** the style sheets, apart from fitting a phone. The tests see that a skipped step has its
+marks, but not that those look struck through or dashed.
 
 ## The code
 
@@ -85,6 +115,7 @@ It's all in site/src. The rules have no vars or views.
 | outline, traits, condition, swimmer, pond, water | Turn a shape into behavior |
 | figure, stage, dye, wording | Work out what to draw and say |
 | game | Holds the page's state, and saves it |
+| proofs/ | Hold the lemmas that the rules rest on |
 | app, and the rest | Draw the page |
 
 The page uses Stet's look, icons, dialog, toasts and data table. It leaves out tree_view, since a
