@@ -48,8 +48,8 @@ flap, along with whatever is joined to it or lies on it.
 
 ## The rules, and how they're kept
 
-**Proved,** for every list of folds and every album. A proof says nothing about a call that panics or
-never ends, or about what the page does with an answer.
+**Proved,** for every list of folds and every album. A proof says nothing about a call that panics
+or never ends, or about what the page does with an answer.
 
 - **Folding never adds or loses paper.** There are always 512 triangles, each at its full size, and
   no two in the same place on the same layer. Those that were joined stay joined. (paper.stet)
@@ -72,8 +72,8 @@ never ends, or about what the page does with an answer.
   (album.stet, dye.stet)
 - **Every child has two different parents, and a fold from each,** in a litter and in the album. In
   a litter, its back is its second parent's color, and its face isn't. (album.stet, breeding.stet)
-- **Two lists are mixed as a start of one, a stretch of the other and an end of the first.** That a
-  child is this mix, with at most one change, is only tested. (breeding.stet)
+- **Two lists are mixed as a start of one, a stretch of the other and an end of the first,** cut
+  short at twelve. That a child is this mix, or a mutation of it, is only tested. (breeding.stet)
 - **A ribbon goes to the first child bred that does its task,** and stays with it. That's judged by
   the child's scores, and measuring those is only tested. (ribbons.stet, colony.stet)
 - **The pond holds at most ten,** each once, and pressing a creature leaves the album as it was.
@@ -97,7 +97,8 @@ new pond. Its names and colors, and whether its ribbons were earned, are taken o
 - Measuring a shape, and the exact scores.
 - Life in the water: hopping, soaking, drying, drifting, catching crumbs, and standing still.
 - Mutations, twins, which children a litter favors, and when a litter changes.
-- That no fold made by hand is skipped, that a new name isn't in use, and that each ribbon can be won.
+- That no fold made by hand is skipped, that a new name isn't in use, and that each ribbon can be
+  won.
 - Dragging, saving, and two tabs at once. If two tabs save within a few milliseconds of each other,
   the browser may lose one change.
 
