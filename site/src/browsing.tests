@@ -43,3 +43,11 @@ pub fn breed(tab: BrowserTab, first: Str, second: Str, child: Str) {
   tab.type("Name", child)
   tab.click("Set afloat")
 }
+
+// What the card's two gauges say of this resident: how damp it is, and then how full.
+pub fn gauges_of(tab: BrowserTab, name: Str) -> List<Text> {
+  pick(tab, name)
+  ["Damp", "Belly"].map(
+    need => tab.attribute(css("[aria-label={need}]"), "aria-valuenow") else panic("it has no value")
+  )
+}

@@ -1,6 +1,6 @@
 import json
 import test_tabs { css, role, wait }
-import ./browsing { breed, open_pond, pick, residents }
+import ./browsing { breed, gauges_of, open_pond, pick, residents }
 
 with test_tabs
 
@@ -113,4 +113,37 @@ test "a tab that's out of sight doesn't undo the care that's given in another" {
   tab.close()
   wait(5s)
   expect browsing.status_of(open_pond(), "Skiff") == "Ready"
+}
+
+test "going back to an older tab doesn't undo the care that was given in another" {
+  (tab, older) = (open_pond(), open_pond())
+  older.hide()
+  pick(tab, "Skiff")
+  tab.click("Feed")
+  pick(tab, "Bun")
+  tab.click("Dry out")
+  wait(6s)
+  tab.close()
+  older.show()
+  wait(3s)
+  older.reload()
+  expect ["Skiff", "Bun"].map(name => browsing.status_of(older, name)) == ["Ready", "Ready"]
+}
+
+test "a meal outlasts a reload that comes straight after it" {
+  tab = open_pond()
+  pick(tab, "Skiff")
+  tab.click("Feed")
+  wait(1s)
+  tab.reload()
+  expect browsing.status_of(tab, "Skiff") == "Ready"
+}
+
+test "Undo brings a pressed creature back as damp and as fed as it was" {
+  tab = open_pond()
+  expect gauges_of(tab, "Bun") == ["80", "75"]
+  tab.click("Press into album")
+  wait(3s)
+  tab.click("Undo")
+  expect gauges_of(tab, "Bun") == ["80", "75"]
 }
