@@ -43,8 +43,10 @@ flap, along with whatever is joined to it or lies on it.
 - An ancestor's creases are the color of its paper, unless an older one in the same sheet has that.
 - Pairing leaves both parents hungry. The pond stands still while a dialog is open, or the page is
   out of sight.
-- Tabs share the album and the residents, and a birth leaves the parents hungry in all of them. But
-  each has its own water, so feeding or drying in one doesn't show in another that's already open.
+- Tabs share the album, the residents, and how damp and fed each one is. Where they swim and where
+  the crumbs lie is each tab's own, and isn't saved. So a reload takes a creature off the stone, as
+  dry as it had got.
+- A pressed creature comes back as damp and as fed as it left.
 
 ## The rules, and how they're kept
 

@@ -34,7 +34,7 @@ pub view Card(id: Id) {
     <div class="needs">
       <Need
         label="Damp"
-        percent={@state.wetness.to_int_clamped()}
+        percent={@state.gauges().damp}
         mark={condition.soggy_from}
         is_water={true}
         word={if @state.is_soggy() { "Soggy" } else { "Crisp" }}
@@ -44,7 +44,7 @@ pub view Card(id: Id) {
       </button>
       <Need
         label="Belly"
-        percent={@state.fullness.to_int_clamped()}
+        percent={@state.gauges().belly}
         mark={condition.fed_from}
         word={if @state.is_hungry() { "Hungry" } else { "Fed" }}
       />

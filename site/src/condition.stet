@@ -18,6 +18,13 @@ pub fn Condition.is_hungry(self) -> Bool { @fullness < fed_from }
 pub fn Condition.is_full(self) -> Bool { @fullness >= full_from }
 pub fn Condition.can_pair(self) -> Bool { not @is_soggy() and not @is_hungry() }
 
+// What a player sees of a condition, in whole percentages.
+pub data Gauges { damp: Int, belly: Int }
+
+pub fn Condition.gauges(self) -> Gauges {
+  Gauges { damp: @wetness.to_int_clamped(), belly: @fullness.to_int_clamped() }
+}
+
 pub fn Condition.soak(edit self, amount: F64) { @wetness = (@wetness + amount).clamp(0.0, 100.0) }
 pub fn Condition.eat_crumb(edit self) { @fill(crumb_worth) }
 pub fn Condition.digest(edit self, seconds: F64) { @fill(-0.2 * seconds) }

@@ -1,5 +1,6 @@
 // The page's state, and what a player can do to it.
 import storage
+import tab
 import widgets/toasts
 import ./colony { Colony }
 import ./condition { Condition }
@@ -14,8 +15,10 @@ import ./water
 
 live saved = storage.slot("colony", Colony())
 
-// These change all the time, so they're kept apart from the colony and saved every few seconds.
-live conditions = storage.slot("conditions", founders.first_conditions())
+// These change all the time, so they're kept apart from the colony. A pressed creature keeps its
+// own.
+live conditions =
+  storage.slot("conditions", founders.first_conditions(), on.outside_change: load_conditions())
 
 pub live family = @saved.value.album
 pub live creatures = @saved.value.album.creatures
@@ -42,40 +45,28 @@ pub var unfolding: Id? = none
 task stock_pond {
   restart on @residents, @creatures.size
 
-  tire_new_parents()
   @scene.keep_only(@residents)
   if @activity is some(:pairing(id)) and not @residents.has(id) { close_activity() }
   if @unfolding is some(id) and id >= @creatures.size { stop_unfolding() }
   for id in @residents {
     if @scene.find(id) is none {
       shape = traits.measure(@creatures[id].paper().scraps)
-      @scene.launch(id, shape, @conditions.value.get(id) else Condition {})
+      @scene.launch(id, shape, saved_condition(id))
     }
   }
 }
 
-// How much of the album this tab's water has caught up with.
-var births_seen: Size = 0
-
-// Each tab has its own water, so each makes the parents hungry, wherever their child was born.
-fn tire_new_parents() {
-  for newcomer in @creatures[min(@births_seen, @creatures.size)..] {
-    for parent in newcomer.parents { @scene.change(parent, it => it.condition.bear_child()) }
-  }
-
-  @births_seen = @creatures.size
-}
-
 // The pond waits while the player is busy with something else.
 task run_pond {
-  run while @activity is none and @unfolding is none
+  run while tab.visible and @activity is none and @unfolding is none
 
   var last_frame = await Window.next_frame()
   loop {
     now = await Window.next_frame()
 
-    // A hidden tab gets no frames, so a long gap counts as a short one.
+    // A device that's asleep gives no frames, so a long gap counts as a short one.
     @scene.advance(min(now - last_frame, 250.0) / 1000.0)
+    save_conditions()
     last_frame = now
   }
 }
@@ -110,7 +101,9 @@ pub fn launch(newcomer: Creature) -> Bool {
     return false
   }
 
-  tire_new_parents()
+  // A pond that this one replaced may have left a condition under the same id.
+  @conditions.change(it => it[id] = Condition {})
+  for parent in newcomer.parents { @scene.change(parent, it => it.condition.bear_child()) }
   save_conditions()
   @chosen = id
   @activity = none
@@ -149,16 +142,22 @@ pub fn lineage(member: Creature) -> Text {
 pub fn name_of(id: Id) -> Text { @creatures.get(id)?.name else "" }
 pub fn status_of(id: Id) -> Status { @scene.find(id)?.status() else :hungry }
 
-task keep_conditions {
-  loop {
-    await sleep(2s)
-    save_conditions()
+fn saved_condition(id: Id) -> Condition { @conditions.value.get(id) else Condition {} }
+
+// Takes what another tab has changed. Where the gauges agree, this tab's figures are the newer.
+fn load_conditions() {
+  for id in @residents {
+    state = saved_condition(id)
+    @scene.change(id, it => if it.condition.gauges() != state.gauges() { it.condition = state })
   }
 }
 
-// A hidden tab's pond is standing still, so it mustn't overwrite one that's being played.
+// A creature is saved as soon as one of its gauges moves, and only then. So a tab whose pond is
+// standing still never writes over one that's being played.
 fn save_conditions() {
-  if Window.is_visible() {
-    @conditions.set(Map.of(@scene.swimmers, it => (it.id, it.condition)))
-  }
+  changed = @scene.swimmers.filter(it => it.condition.gauges() != saved_condition(it.id).gauges())
+  if changed.is_empty() { return }
+  @conditions.change(all => {
+    for pet in changed { all[pet.id] = pet.condition }
+  })
 }
