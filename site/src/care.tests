@@ -3,17 +3,11 @@ import ./browsing { breed, gauges_of, open_pond, pick, status_of }
 
 with test_tabs
 
-table Pet | called: Str {
-  fed     | "Moss"
-  hungry  | "Skiff"
-  soggy   | "Bun"
-}
+// The first is ready, the second is hungry and the third is soggy.
+const pets: List<Text> = ["Moss", "Skiff", "Bun"]
 
 type Care = feed | dry | pair | neglect
 type Interruption = reload | other_tab | other_window | press_and_return
-type Ticks = Int where 0 <= it <= 15
-
-data Round { pet: Pet, care: Care, ticks: Ticks, interruption: Interruption }
 
 fn give(tab: BrowserTab, name: Str, care: Care) {
   pick(tab, name)
@@ -32,24 +26,20 @@ fn give(tab: BrowserTab, name: Str, care: Care) {
   }
 }
 
-fn all_gauges(tab: BrowserTab) -> List<List<Text>> {
-  Pet.all.map(pet => gauges_of(tab, pet.called))
-}
+fn all_gauges(tab: BrowserTab) -> List<List<Text>> { pets.map(name => gauges_of(tab, name)) }
 
-test "whatever interrupts the game, everyone is found as they were left" (
-  first: Round,
-  second: Round,
-  third: Round,
-) {
+test "whatever interrupts the game, everyone is found as they were left" {
   set_time_limit(3m)
+  care = each(Care.all)
+  interruption = each(Interruption.all)
+  pause = each(0s, 1400ms)
   var tab = open_pond(), other = open_pond()
-  for round in [first, second, third] {
-    name = round.pet.called
-    if round.interruption == :other_tab { other.hide() } else { other.show() }
-    give(tab, name, round.care)
-    wait(200ms * round.ticks)
+  for at, name in pets {
+    if interruption == :other_tab { other.hide() } else { other.show() }
+    give(tab, name, care)
+    wait(pause)
     left_as = all_gauges(tab)
-    match round.interruption {
+    match interruption {
       :reload => {
         tab.reload()
         expect all_gauges(tab) == left_as
@@ -63,10 +53,13 @@ test "whatever interrupts the game, everyone is found as they were left" (
         pick(tab, name)
         tab.click("Press into album")
         wait(3s)
+
+        // Otherwise it might land on a stray crumb in the other window, whose pond is running.
+        other.hide()
         tab.click("Album")
         tab.click("Return to pond: {name}")
         tab.click("Close")
-        expect gauges_of(tab, name) == left_as[Int(round.pet)]
+        expect gauges_of(tab, name) == left_as[at]
       }
     }
   }
