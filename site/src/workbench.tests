@@ -134,3 +134,12 @@ test "a lopsided shape is said to veer toward its heavy side" {
   place(tab, 0, 0, "Fold right")
   expect tab.is_visible("2.0 layers at the back, veers left")
 }
+
+test "a half-folded creature outlasts a reload" {
+  tab = open_workbench()
+  tab.click("Place a fold without dragging")
+  place(tab, 0, 0, "Fold up")
+  tab.reload()
+  tab.click("Fold your own")
+  expect tally(tab) == "1 of 12 folds"
+}
