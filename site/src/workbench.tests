@@ -143,3 +143,29 @@ test "a half-folded creature outlasts a reload" {
   tab.click("Fold your own")
   expect tally(tab) == "1 of 12 folds"
 }
+
+type Leaving = escape | reload | close_tab
+
+test "all that's made on the workbench is still there, however it's left" {
+  var tab = open_workbench()
+  tab.click("Place a fold without dragging")
+  place(tab, 0, 0, "Fold up")
+  place(tab, -6, 0, "Fold right")
+  tab.click("jade")
+  tab.type("Name", "Ray")
+  shown = scores(tab)
+  match each(Leaving.all) {
+    :escape => tab.press("escape")
+    :reload => tab.reload()
+    :close_tab => {
+      tab.close()
+      tab = open_pond()
+    }
+  }
+
+  tab.click("Fold your own")
+  expect (tally(tab), scores(tab), tab.value("Name")) == ("3 of 12 folds", shown, "Ray")
+  expect tab.attribute("jade", "aria-pressed") == "true"
+  tab.click("Undo")
+  expect tally(tab) == "1 of 12 folds"
+}
