@@ -1,4 +1,5 @@
 // A creature that the player is folding by hand.
+import json { Json }
 import ./creature { max_genes }
 import ./fold { Fold }
 import ./grid { Heading, Line, reach }
@@ -9,7 +10,8 @@ import ./vector { Vector }
 const shortest_drag = 1.5
 
 // Each move is one fold, or a fold and its twin, so that Undo takes back both.
-pub type Draft { moves: List<List<Fold>> = [] }
+pub type Draft { moves: List<List<Fold>> = [] } where moves.sum(move => move.size) <= max_genes
+pub Draft is Json
 
 pub fn Draft.new() -> Draft { Draft {} }
 pub fn Draft.folds(self) -> List<Fold> { @moves.flat_map(move => move) }

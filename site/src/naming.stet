@@ -4,15 +4,16 @@ import unicode
 import ./game
 import ./names
 
-// `obstacle` says why it can't be launched yet, whatever it's called.
-pub view LaunchForm(obstacle: Str? = none, on.launch: Text) {
-  var typed = names.unused(game.creatures, 1)[0]
-  live name = Text(unicode.trim(@typed))
+// A name is suggested until one has been typed. `obstacle` says why it can't be launched yet,
+// whatever it's called.
+pub view LaunchForm(typed: Text?, obstacle: Str? = none, on.rename: Text, on.launch: Text) {
+  live shown: Text = typed else names.unused(game.creatures, 1)[0]
+  live name = Text(unicode.trim(@shown))
   live objection = game.crowding() else names.objection(@name, game.creatures)
   live is_blocked = obstacle is not none or @objection is not none
 
   <form on.submit={if not @is_blocked { on.launch(@name) }}>
-    <label>"Name" <input value={edit @typed} autocomplete="off"/></label>
+    <label>"Name" <input value={@shown} on.input={on.rename(value)} autocomplete="off"/></label>
     <button class="primary" disabled={@is_blocked}>
       <Icon name={icons.sailboat}/>"Set afloat"
     </button>

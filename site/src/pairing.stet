@@ -63,6 +63,7 @@ view Candidate(id: Id) {
 
 view Litter(first: Id, second: Id) {
   var kept = 0
+  var name: Text? = none
 
   live children = breeding.litter(game.family, first, second)
 
@@ -79,7 +80,11 @@ view Litter(first: Id, second: Id) {
       </button>
     }
   </div>
-  <LaunchForm on.launch={_ = game.launch(Creature { ..@children[@kept], name: value })}/>
+  <LaunchForm
+    typed={@name}
+    on.rename={@name = value}
+    on.launch={_ = game.launch(Creature { ..@children[@kept], name: value })}
+  />
 }
 
 view Child(of: Creature) {

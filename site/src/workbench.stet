@@ -1,5 +1,7 @@
 // Lets the player fold a new founder from a plain square.
 import icons { Icon }
+import json { Json }
+import storage
 import ./creature { Creature, max_genes }
 import ./draft { Draft }
 import ./dye { Dye }
@@ -14,13 +16,17 @@ import ./talents { Talents }
 import ./traits
 import ./wording
 
-// These outlast the dialog, so that closing it by mistake loses nothing.
-var work = Draft()
-var color = Dye.blossom
+// What's on the bench is saved, so that closing the dialog or the page loses nothing.
+data Bench { work: Draft = Draft(), color: Dye = :blossom, name: Text? = none }
+Bench is Json
+
+live bench = storage.slot("bench", Bench {})
+live work = @bench.value.work
+live color = @bench.value.color
+live folds = @work.folds()
+
 var style = Style.over
 var is_mirrored = true
-
-live folds = @work.folds()
 
 table style_label(of: Style) -> Str {
   :over   => "Over"
@@ -37,7 +43,9 @@ fn tried(line: Line) -> (Draft, Text?) {
 }
 
 fn launch(name: Str) {
-  if game.launch(Creature.by_hand(name, @color, @folds)) { @work = Draft() }
+  if game.launch(Creature.by_hand(name, @color, @folds)) {
+    @bench.change(it => it = Bench { color: it.color })
+  }
 }
 
 pub view Workbench() {
@@ -50,12 +58,13 @@ pub view Workbench() {
   live complaint = if @attempt is some((_, why)) { why } else { @refusal }
 
   fn make_fold(line: Line) {
-    (@work, @refusal) = tried(line)
-    @aim = none
+    (next, why) = tried(line)
+    @bench.change(it => it.work = copy next)
+    (@aim, @refusal) = (none, why)
   }
 
   fn undo() {
-    @work.undo()
+    @bench.change(it => it.work.undo())
     (@aim, @refusal) = (none, none)
   }
 
@@ -87,7 +96,9 @@ pub view Workbench() {
         <ExactFold on.aim={@aim = value} on.make={make_fold(value)}/>
         <Talents of={traits.measure(@preview.scraps)}/>
         <LaunchForm
+          typed={@bench.value.name}
           obstacle={if @folds.is_empty() { "It needs at least one fold." } else { none }}
+          on.rename={@bench.change(it => it.name = copy value)}
           on.launch={launch(value)}
         />
       </div>
@@ -114,7 +125,7 @@ view Swatches() {
         aria-label={choice.name}
         aria-pressed={@color == choice}
         style.background-color="{choice.face_color(0)}"
-        on.click={@color = choice}
+        on.click={@bench.change(it => it.color = choice)}
       ></button>
     }
   </div>

@@ -1,5 +1,7 @@
+import json
 import test_tabs { BrowserTab, css, role }
 import ./browsing { open_pond, residents }
+import ./helpers
 
 with test_tabs
 
@@ -168,4 +170,26 @@ test "all that's made on the workbench is still there, however it's left" {
   expect tab.attribute("jade", "aria-pressed") == "true"
   tab.click("Undo")
   expect tally(tab) == "1 of 12 folds"
+}
+
+test "two tabs work on one sheet, and setting it afloat clears the bench in both" {
+  (tab, other) = (open_workbench(), open_workbench())
+  for each_tab in [tab, other] { each_tab.click("Place a fold without dragging") }
+  place(tab, 0, 0, "Fold up")
+  place(other, 0, -6, "Fold down")
+  other.type("Name", "Ray")
+  tab.click("Set afloat")
+  expect residents(tab).last() == "Ray" and tab.is_visible("Generation 1 · 2 folds")
+  expect (tally(other), other.value("Name")) == ("0 of 12 folds", "Tuck")
+}
+
+test "a saved sheet with more than twelve folds gives way to a fresh one" {
+  tab = open_workbench()
+  for (count, shown) in [(12, "12 of 12 folds"), (13, "0 of 12 folds")] {
+    move = json.encode(List.filled(count, helpers.fold_at(:over, 0, 0, :up)))
+    tab.store(:local, "bench", `{"work": {"moves": [MOVE]}}`.replace("MOVE", move))
+    tab.reload()
+    tab.click("Fold your own")
+    expect tally(tab) == shown
+  }
 }
