@@ -14,3 +14,12 @@ test "a name has to be there, short and new" {
   expect objection("a".repeat(21), family) == "Keep it to 20 letters."
   expect objection("MOSS", family) == "There's already a Moss."
 }
+
+test "a name isn't suggested if it's in use in small letters" {
+  expect unused([named("tuck")], 1) == ["Pleat"]
+}
+
+test "a name can't be invisible, or differ from another only by what's invisible" {
+  expect objection("\u{200b}", []) == "It needs a name."
+  expect objection("Tuck  2", [named("Tuck 2")]) == "There's already a Tuck 2."
+}
