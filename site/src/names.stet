@@ -9,17 +9,23 @@ const suggestions: List<Text> = [
   "Drizzle", "Kozo", "Nettle", "Doily", "Teal", "Parcel", "Sorrel", "Hiccup",
 ]
 
+// Names are the same if they differ only in case, in spacing or by characters that don't show.
+fn reading_of(name: Str) -> Text {
+  visible = unicode.split_where(name, unicode.is_default_ignorable).join("")
+  unicode.name_key(unicode.words(visible).join(" "))
+}
+
 // Some names that nobody has yet. Once the list is used up, it comes round again with a number.
 pub fn unused(creatures: [Creature], count: Size) -> List<Text> {
   claim result.size == count
 
-  taken = Set.of(creatures.map(it => it.name))
+  taken = Set.of(creatures.map(it => reading_of(it.name)))
   var found = List<Text>()
   var at = 0
   while found.size < count {
     (round, word) = (at / suggestions.size, suggestions[at % suggestions.size])
     name = if round == 0 { word } else { "{word} {round + 1}" }
-    if not taken.has(name) { found.push(name) }
+    if not taken.has(reading_of(name)) { found.push(name) }
     at += 1
   }
 
@@ -28,9 +34,9 @@ pub fn unused(creatures: [Creature], count: Size) -> List<Text> {
 
 // Creases are credited by name, so no two creatures may share one.
 pub fn objection(name: Str, creatures: [Creature]) -> Text? {
-  key = unicode.name_key(name)
+  key = reading_of(name)
   if key.is_empty() { return "It needs a name." }
   if name.char_count() > max_name_length { return "Keep it to {max_name_length} letters." }
-  namesake = try creatures.first_where(it => unicode.name_key(it.name) == key)
+  namesake = try creatures.first_where(it => reading_of(it.name) == key)
   "There's already a {namesake.name}."
 }
