@@ -193,3 +193,13 @@ test "a saved sheet with more than twelve folds gives way to a fresh one" {
     expect tally(tab) == shown
   }
 }
+
+test "a drag that's too far out is refused, and doesn't fold the paper somewhere else" {
+  tab = open_workbench()
+
+  // This throws the bottom corner far beyond the top of the square.
+  drag_on_mat(tab, (0.0, 0.0), (0.0, -16.0))
+  drag_on_mat(tab, (0.0, -31.0), (0.0, -23.0))
+  expect tally(tab) == "1 of 12 folds"
+  expect tab.is_visible("That fold is too far from where the square began.")
+}
