@@ -1,3 +1,4 @@
+import ./grid { Point }
 import ./helpers { NearFold, fold_at, folds_of }
 
 fn drag(x: F64, y: F64, to_x: F64, to_y: F64) -> Line? {
@@ -46,4 +47,17 @@ test "a draft has only folds that can be made" (near: List<NearFold>) {
   }
 
   expect paper.folded(draft.folds()).steps.all(step => step.outcome == :made)
+}
+
+type OnMat = Int where -40 <= it <= 40
+
+test "a drag's fold passes within half a cell of its middle" (
+  x: OnMat,
+  y: OnMat,
+  to_x: OnMat,
+  to_y: OnMat,
+) {
+  line = drag(F64(x), F64(y), F64(to_x), F64(to_y)) else return
+  (from, to) = (line.side_of(Point { x, y }), line.side_of(Point { x: to_x, y: to_y }))
+  expect from < to and (from + to).abs() <= 2
 }
