@@ -30,6 +30,8 @@ flap, along with whatever is joined to it or lies on it.
 ## What the brief left open
 
 - "Too many layers" is more than six, at any one place along the fold.
+- A fold's line has to pass within eight cells, across and down, of where the square's middle began.
+  Paper can be folded out beyond that, but a drag out there is refused.
 - A fold misses if all the paper is on one side of it.
 - **Hop** grows with the layers in the back half, and shrinks with the area. A lopsided creature
   veers to its heavy side. **Float** grows with the area, and slows soaking. **Catch** grows with

@@ -33,22 +33,30 @@ pub fn Draft.add(edit self, next: Fold, with_twin: Bool) -> Outcome {
   :made
 }
 
+// Paper can be folded out beyond the part of the table where a fold can be placed.
+pub type Aim = along(Line) | out_of_reach
+
 // The line that comes nearest to folding the paper at `from` onto `to`.
-pub fn line_between(from: Vector, to: Vector) -> Line? {
+pub fn aim_between(from: Vector, to: Vector) -> Aim? {
   if from.distance_to(to) < shortest_drag { return none }
   toward = Heading.up.turned(((to - from).bearing() / 45.0).round().to_int_clamped())
 
   // A cell is two units wide.
   middle = from.toward(to, 0.5) / 2.0
-  column = middle.x.floor().to_int_clamped(-reach, reach - 1)
-  row = middle.y.floor().to_int_clamped(-reach, reach - 1)
-  [(0, 0), (1, 0), (0, 1), (1, 1)]
-    .map(((right, down)) => Line { column: column + right, row: row + down, toward })
-    .min_by(line => misfit(line, middle))
+  level = (middle.x * F64(toward.dx) + middle.y * F64(toward.dy)).round().to_int_clamped()
+  nearest = lines_at(level, toward)
+    .min_by(line => middle.distance_to(Vector { x: F64(line.column), y: F64(line.row) }))
+  if nearest is some(line) { Aim.along(line) } else { Aim.out_of_reach }
 }
 
-// What matters most is how far the line passes from the point, and then how near its anchor is.
-fn misfit(line: Line, point: Vector) -> F64 {
-  gap = Vector { x: F64(line.column), y: F64(line.row) } - point
-  100.0 * (gap.x * F64(line.toward.dx) + gap.y * F64(line.toward.dy)).abs() + gap.length()
+// The one line that lies this far along the heading, with each anchor that it can have.
+fn lines_at(level: Int, toward: Heading) -> List<Line> {
+  var found = List<Line>()
+  for row in -reach..=reach {
+    for column in -reach..=reach {
+      if column * toward.dx + row * toward.dy == level { found.push(Line { column, row, toward }) }
+    }
+  }
+
+  found
 }

@@ -1,15 +1,16 @@
 import ./grid { Point }
 import ./helpers { NearFold, fold_at, folds_of }
 
-fn drag(x: F64, y: F64, to_x: F64, to_y: F64) -> Line? {
-  line_between(Vector { x, y }, Vector { x: to_x, y: to_y })
+fn drag(x: F64, y: F64, to_x: F64, to_y: F64) -> Aim? {
+  aim_between(Vector { x, y }, Vector { x: to_x, y: to_y })
 }
 
 test "a drag folds on the line halfway along it" {
-  expect drag(0.0, 16.0, 0.4, -15.5) == Line { column: 0, row: 0, toward: :up }
-  expect drag(-16.0, 0.0, -4.0, 1.0) == Line { column: -5, row: 0, toward: :right }
-  expect drag(-13.0, -2.0, -5.0, 5.0) == Line { column: -5, row: 1, toward: :down_right }
-  expect drag(500.0, 0.0, 400.0, 0.0) == Line { column: 8, row: 0, toward: :left }
+  expect drag(0.0, 16.0, 0.4, -15.5) == :along(Line { column: 0, row: 0, toward: :up })
+  expect drag(-16.0, 0.0, -4.0, 1.0) == :along(Line { column: -5, row: 0, toward: :right })
+  expect drag(-13.0, -2.0, -5.0, 5.0) == :along(Line { column: -5, row: 1, toward: :down_right })
+  expect drag(500.0, 0.0, 400.0, 0.0) == :out_of_reach
+  expect drag(-26.0, -2.0, -22.0, 2.0) == :along(Line { column: -8, row: -4, toward: :down_right })
   expect drag(3.0, 3.0, 3.5, 3.5) is none
 }
 
@@ -57,7 +58,10 @@ test "a drag's fold passes within half a cell of its middle" (
   to_x: OnMat,
   to_y: OnMat,
 ) {
-  line = drag(F64(x), F64(y), F64(to_x), F64(to_y)) else return
+  aim = drag(F64(x), F64(y), F64(to_x), F64(to_y))
+  expect (aim is none) == ((to_x - x).abs() <= 1 and (to_y - y).abs() <= 1)
+  if (x + to_x).abs() <= 32 and (y + to_y).abs() <= 32 { expect aim != :out_of_reach }
+  some(:along(line)) = aim else return
   (from, to) = (line.side_of(Point { x, y }), line.side_of(Point { x: to_x, y: to_y }))
   expect from < to and (from + to).abs() <= 2
 }

@@ -1,8 +1,7 @@
 // The mat on which the player folds paper by dragging it.
-import ./draft
+import ./draft { Aim }
 import ./dye { Dye }
 import ./figure { Figure }
-import ./grid { Line }
 import ./paper { Paper }
 import ./portrait { Layers }
 import ./stage
@@ -16,9 +15,9 @@ pub view FoldingMat(
   so_far: Paper,
   preview: Paper,
   color: Dye,
-  aim: Line?,
-  on.aim: Line?,
-  on.release: Line,
+  aim: Aim?,
+  on.aim: Aim?,
+  on.release: Aim,
 ) {
   var grip: Grip? = none
 
@@ -31,13 +30,13 @@ pub view FoldingMat(
     corner + Vector { x: event.x, y: event.y } * (F64(@frame.side) / event.width)
   }
 
-  fn line_to(event: PointerEvent) -> Line? { draft.line_between((try @grip).from, place_of(event)) }
+  fn aim_of(event: PointerEvent) -> Aim? { draft.aim_between((try @grip).from, place_of(event)) }
   fn is_gripping(event: PointerEvent) -> Bool { @grip?.pointer == event.id }
 
-  fn let_go(line: Line?) {
+  fn let_go(last: Aim?) {
     @grip = none
     on.aim(none)
-    if line is some(chosen) { on.release(chosen) }
+    if last is some(chosen) { on.release(chosen) }
   }
 
   <svg
@@ -50,8 +49,8 @@ pub view FoldingMat(
         @grip = Grip { pointer: event.id, from: place_of(event) }
       }
     }
-    on.pointermove={if is_gripping(event) { on.aim(line_to(event)) }}
-    on.pointerup={if is_gripping(event) { let_go(line_to(event)) }}
+    on.pointermove={if is_gripping(event) { on.aim(aim_of(event)) }}
+    on.pointerup={if is_gripping(event) { let_go(aim_of(event)) }}
     on.pointercancel={if is_gripping(event) { let_go(none) }}
   >
     <defs>
@@ -68,7 +67,7 @@ pub view FoldingMat(
     />
     if aim is not none { <path class="ghost-of" d={@before.silhouette}/> }
     <Layers shape={@after} mood={if preview.steps.is_empty() { none } else { :bright }}/>
-    if aim is some(line) { <path class="guide" d={stage.guide(line)}/> }
+    if aim is some(:along(line)) { <path class="guide" d={stage.guide(line)}/> }
     if aim is none and so_far.steps.is_empty() {
       <path class="arrow" d="M0 14Q5 6 0.6 -2M0.6 -2l-0.2 2M0.6 -2l1.9 0.8"/>
       <circle class="handle" cy="14" r="0.7"/>

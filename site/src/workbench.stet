@@ -3,7 +3,7 @@ import icons { Icon }
 import json { Json }
 import storage
 import ./creature { Creature, max_genes }
-import ./draft { Draft }
+import ./draft { Aim, Draft }
 import ./dye { Dye }
 import ./fold { Fold, Style }
 import ./folding_mat { FoldingMat }
@@ -34,10 +34,11 @@ table style_label(of: Style) -> Str {
   :flap   => "Top flap"
 }
 
-// The draft as it would be after a fold on this line, and what's wrong with that fold.
-fn tried(line: Line) -> (Draft, Text?) {
+// The draft as it would be after this fold, and what's wrong with the fold.
+fn tried(aim: Aim) -> (Draft, Text?) {
   var next = @work
   if next.is_full() { return (next, "A creature has {max_genes} folds at most.") }
+  :along(line) = aim else return (next, "That fold is too far from where the square began.")
   outcome = next.add(Fold { style: @style, line }, @is_mirrored)
   (next, wording.trouble(outcome).map(why => "That fold {why}."))
 }
@@ -49,16 +50,16 @@ fn launch(name: Str) {
 }
 
 pub view Workbench() {
-  var aim: Line? = none
+  var aim: Aim? = none
   var refusal: Text? = none
 
-  live attempt = @aim.map(line => tried(line))
+  live attempt = @aim.map(it => tried(it))
   live so_far = paper.folded(@folds)
   live preview = paper.folded(if @attempt is some((next, _)) { next.folds() } else { @folds })
   live complaint = if @attempt is some((_, why)) { why } else { @refusal }
 
-  fn make_fold(line: Line) {
-    (next, why) = tried(line)
+  fn make_fold(chosen: Aim) {
+    (next, why) = tried(chosen)
     @bench.change(it => it.work = copy next)
     (@aim, @refusal) = (none, why)
   }
@@ -145,12 +146,12 @@ view StylePicker() {
 }
 
 // Places a fold without dragging, which suits a keyboard.
-view ExactFold(on.aim: Line?, on.make: Line) {
+view ExactFold(on.aim: Aim?, on.make: Aim) {
   var line = Line { column: 0, row: 0, toward: :up }
 
   <details on.toggle={on.aim(none)}>
     <summary>"Place a fold without dragging"</summary>
-    <div class="exact" on.input={on.aim(@line)}>
+    <div class="exact" on.input={on.aim(:along(@line))}>
       <label>
         "Across" <input type="range" min={-reach} max={reach} value={edit @line.column}/>
       </label>
@@ -160,7 +161,7 @@ view ExactFold(on.aim: Line?, on.make: Line) {
           <option value={heading.name}>"Fold {heading.words}"</option>
         }
       </select>
-      <button on.click={on.make(@line)}>"Make this fold"</button>
+      <button on.click={on.make(:along(@line))}>"Make this fold"</button>
     </div>
   </details>
 }
