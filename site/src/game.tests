@@ -147,3 +147,13 @@ test "Undo brings a pressed creature back as damp and as fed as it was" {
   tab.click("Undo")
   expect gauges_of(tab, "Bun") == ["80", "75"]
 }
+
+test "a child that couldn't be saved at first is saved once there's room" {
+  tab = open_pond()
+  tab.set_storage_full(true)
+  breed(tab, "Moss", "Pinch", "Wren")
+  tab.set_storage_full(false)
+  wait(6s)
+  tab.reload()
+  expect residents(tab).last() == "Wren"
+}
