@@ -1,5 +1,5 @@
 import json
-import test_tabs { css, role, wait }
+import test_tabs { BrowserTab, css, role, wait }
 import ./browsing { breed, gauges_of, open_pond, pick, residents }
 
 with test_tabs
@@ -156,4 +156,40 @@ test "a child that couldn't be saved at first is saved once there's room" {
   wait(6s)
   tab.reload()
   expect residents(tab).last() == "Wren"
+}
+
+type Deed = press | feed | fold
+
+fn all_that_is_kept(tab: BrowserTab) -> List<Text> {
+  pond = residents(tab) + gauges_of(tab, "Skiff")
+  tab.click("Fold your own")
+  pond + tab.texts(css(".tally"))
+}
+
+test "whatever is done while storage is full is saved once there's room" {
+  tab = open_pond()
+  tab.set_storage_full(true)
+  match each(Deed.all) {
+    :press => tab.click("Press into album")
+    :feed => {
+      pick(tab, "Skiff")
+      tab.click("Feed")
+      wait(1s)
+    }
+    :fold => {
+      for target in ["Fold your own", "Place a fold without dragging", "Make this fold", "Close"] {
+        tab.click(target)
+      }
+    }
+  }
+
+  // The pond stands still behind the album, so no later change brings a save about.
+  tab.click("Album")
+  wait(6s)
+  tab.set_storage_full(false)
+  wait(6s)
+  tab.click("Close")
+  before = all_that_is_kept(tab)
+  tab.reload()
+  expect all_that_is_kept(tab) == before
 }
