@@ -48,6 +48,7 @@ flap, along with whatever is joined to it or lies on it.
 - Tabs share the album, the residents, and how damp and fed each one is. Where they swim and where
   the crumbs lie is each tab's own, and isn't saved. So a reload takes a creature off the stone, as
   dry as it had got.
+- If the browser has no room to save, the page says so, and tries again every five seconds.
 - No two creatures share a name. Case, spacing and invisible characters don't make a name new.
 - A half-folded founder is saved with its color and name, and is the same in every tab. Backing out
   of a pairing forgets the name that was typed.

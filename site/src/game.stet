@@ -161,3 +161,14 @@ fn save_conditions() {
     for pet in changed { all[pet.id] = pet.condition }
   })
 }
+
+// A slot doesn't try again by itself, if the browser had no room for it.
+task retry_saves {
+  run while @saved.has_failed or @conditions.has_failed
+
+  loop {
+    await sleep(5s)
+    @saved.change(_ => {})
+    @conditions.change(_ => {})
+  }
+}

@@ -25,6 +25,15 @@ live work = @bench.value.work
 live color = @bench.value.color
 live folds = @work.folds()
 
+task retry_save {
+  run while @bench.has_failed
+
+  loop {
+    await sleep(5s)
+    @bench.change(_ => {})
+  }
+}
+
 var style = Style.over
 var is_mirrored = true
 
