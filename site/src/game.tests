@@ -1,6 +1,7 @@
 import json
 import test_tabs { BrowserTab, css, role, wait }
 import ./browsing { breed, gauges_of, open_pond, pick, residents }
+import ./helpers
 
 with test_tabs
 
@@ -192,4 +193,15 @@ test "whatever is done while storage is full is saved once there's room" {
   before = all_that_is_kept(tab)
   tab.reload()
   expect all_that_is_kept(tab) == before
+}
+
+// That's what a tab sees if it and another both have a child at once, and the other's save wins.
+test "a creature that takes another's place in the save has the talents of its own shape" {
+  tab = open_pond()
+  breed(tab, "Moss", "Pinch", "Wren")
+  var theirs = Colony()
+  _ = theirs.welcome(Creature.by_hand("Half", :olive, [helpers.fold_at(:over, 0, 0, :up)]))
+  tab.store(:local, "colony", json.encode(theirs))
+  expect tab.texts(css("aside article h2")) == ["Half"]
+  expect tab.texts(css("aside .score")) == ["9", "88", "0"]
 }
