@@ -205,3 +205,25 @@ test "a creature that takes another's place in the save has the talents of its o
   expect tab.texts(css("aside article h2")) == ["Half"]
   expect tab.texts(css("aside .score")) == ["9", "88", "0"]
 }
+
+test "however another tab rewrites the save, each card is as it would be after a reload" {
+  tab = open_pond()
+  breed(tab, "Moss", "Pinch", "Wren")
+  var theirs = Colony()
+  for row in 0..each(0, 1, 2) {
+    _ = theirs.welcome(Creature.by_hand("Row {row}", :olive, [helpers.fold_at(:over, 0, row, :up)]))
+  }
+
+  if each(true, false) { theirs.press(0) }
+  tab.store(:local, "colony", json.encode(theirs))
+  shown = cards(tab)
+  tab.reload()
+  expect shown == cards(tab) and shown.size == theirs.residents.size
+}
+
+fn cards(tab: BrowserTab) -> List<Text> {
+  residents(tab).map(name => {
+    pick(tab, name)
+    tab.texts(css("aside article :is(h2, p, .score)")).join(" ")
+  })
+}
