@@ -43,15 +43,18 @@ pub var unfolding: Id? = none
 
 // The water and the dialogs follow the list of residents, which another tab may change too.
 task stock_pond {
-  restart on @residents, @creatures.size
+  restart on @residents, @creatures
 
   @scene.keep_only(@residents)
   if @activity is some(:pairing(id)) and not @residents.has(id) { close_activity() }
   if @unfolding is some(id) and id >= @creatures.size { stop_unfolding() }
   for id in @residents {
+    shape = traits.measure(@creatures[id].paper().scraps)
     if @scene.find(id) is none {
-      shape = traits.measure(@creatures[id].paper().scraps)
       @scene.launch(id, shape, saved_condition(id))
+    } else {
+      // If two tabs saved at once, this id may now be someone else's.
+      @scene.change(id, it => it.traits = shape)
     }
   }
 }
