@@ -85,7 +85,7 @@ or never ends, or about what the page does with an answer.
 - **A ribbon goes to the first child bred that does its task,** and stays with it. That's judged by
   the child's scores, and measuring those is only tested. (ribbons.stet, colony.stet)
 - **The pond holds at most ten,** each once, and pressing a creature leaves the album as it was.
-  (colony.stet)
+  Pressing one or bringing it back moves nobody else in or out. (colony.stet)
 - **Nobody dies** or changes shape as time passes in the water. (pond.stet)
 - **A creature is Ready just when it's dry, fed and not drying,** and one that bears a child is left
   hungry. That only those who are Ready can pair, and that both parents pay, is only tested.

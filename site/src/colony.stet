@@ -85,6 +85,7 @@ pub fn Colony.recall(edit self, id: Id) -> Bool {
   claim @album == old @album and @winners == old @winners and result == @residents.has(id)
   claim if id < @album.creatures.size and not old @is_full() { result }
   claim every other in old @residents { @residents.has(other) }
+  claim every other in @residents { other == id or (old @residents).has(other) }
 
   if @residents.has(id) { return true }
   if @is_full() or id >= @album.creatures.size { return false }
