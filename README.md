@@ -70,7 +70,7 @@ or never ends, or about what the page does with an answer.
   paper is left as it was. Any other fold moves just the paper that it lifts. (paper.stet)
 - **A flap is the top layer nearest to where the fold is placed,** with every layer that's joined to
   it or lies on it on the side that's lifted, and so on from those, and no others. So it never
-  passes through paper. (flap.stet, fold.stet)
+  passes through paper that lies on it. (flap.stet, fold.stet)
 - **Every crease belongs to exactly one step,** and no step has a crease where the paper is flat.
   Step N of a creature's paper is fold N of its list. (paper.stet, creature.stet)
 - **A fold is credited to the right creature:** its carrier or an ancestor, who has that very fold
@@ -78,8 +78,9 @@ or never ends, or about what the page does with an answer.
 - **Each step gets the color of its fold's author.** That's the color of the author's paper, unless
   an older author in the same sheet has the same paper. No two authors in a sheet share a color.
   (album.stet, dye.stet)
-- **Every child has two different parents, and a fold from each,** in a litter and in the album. In
-  a litter, its back is its second parent's color, and its face isn't. (album.stet, breeding.stet)
+- **Every child has two different parents, and a fold from each,** in a litter and in the album. That
+  fold may be one that's skipped. In a litter, its back is its second parent's color, and its face
+  isn't. (album.stet, breeding.stet)
 - **Two lists are mixed as a start of one, a stretch of the other and an end of the first,** cut
   short at twelve. That a child is this mix, or a mutation of it, is only tested. (breeding.stet)
 - **A ribbon goes to the first child bred that does its task,** and stays with it. That's judged by
@@ -100,6 +101,7 @@ new pond. Its names and colors, and whether its ribbons were earned, are taken o
 **Only tested:**
 
 - That a layer is one connected piece, so that a flap takes no stray paper, and its outline is exact.
+- That no paper passes through a bend.
 - What's drawn and written: each creature's picture, each stage of its unfolding, the marks on both
   kinds of skipped step, and that the creases, the key and the steps' rings show the proved colors.
 - Measuring a shape, and the exact scores.

@@ -1,5 +1,5 @@
 import ./fold { Style }
-import ./grid { Heading, Tile }
+import ./grid { Heading, Point, Tile }
 import ./helpers { NearFold, folds_of, fold_at, tight_roll }
 
 fn outcomes(folds: [Fold]) -> List<Outcome> { folded(folds).steps.map(step => step.outcome) }
@@ -128,4 +128,22 @@ test "unfolding passes back through every stage, and ends at the square" (near: 
   paper = folded(folds)
   expect paper.unfolded(0) == square
   for left in 0..=folds.size { expect paper.unfolded(left) == folded(folds[..left]).scraps }
+}
+
+// Each bend wraps round the layers between its two sides, so none of those may carry on past it.
+test "no paper passes through a bend" (near: List<NearFold>) {
+  scraps = folded(folds_of(near)).scraps
+  var seams_at = Map<(Point, Point), List<Seam>>()
+  for seam in seams {
+    seams_at.get_or_insert(place_of(seam, scraps), []).push(seam)
+  }
+
+  for bend in seams {
+    (one, other) = (scraps[bend.first], scraps[bend.second])
+    (low, high) = (min(one.layer, other.layer), max(one.layer, other.layer))
+    for seam in seams_at[place_of(bend, scraps)] {
+      sides = [scraps[seam.first], scraps[seam.second]]
+      expect sides.count(side => side.tile == one.tile and low < side.layer < high) != 1
+    }
+  }
 }
