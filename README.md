@@ -104,7 +104,7 @@ new pond. Its names and colors, and whether its ribbons were earned, are taken o
 - That no paper passes through a bend.
 - What's drawn and written: each creature's picture, each stage of its unfolding, the marks on both
   kinds of skipped step, and that the creases, the key and the steps' rings show the proved colors.
-- Measuring a shape, and the exact scores.
+- Measuring a shape, against a count of its tiles, and the exact scores.
 - Life in the water: hopping, soaking, drying, drifting, catching crumbs, and standing still.
 - Mutations, twins, which children a litter favors, and when a litter changes.
 - That no fold made by hand is skipped, that a new name isn't in use, and that each ribbon can be

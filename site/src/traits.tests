@@ -1,4 +1,5 @@
 import ./fold { Fold }
+import ./grid { Heading, Point }
 import ./helpers { NearFold, fold_at, folds_of }
 import ./paper
 
@@ -47,4 +48,45 @@ test "a mirror image has the same talents, and leans the other way" (near: List<
 test "the same spring takes a small creature further" {
   small = Traits { rear_tenths: 30, footprint: 125, nooks: 0, lean: 0 }
   expect (small.score(:hop), Traits { ..small, footprint: 250 }.score(:hop)) == (50, 20)
+}
+
+// This counts tiles one by one, and knows nothing of Outline's sums.
+fn counted(scraps: [Scrap]) -> Traits {
+  centers = scraps.map(scrap => center_of(scrap.tile.corners()))
+  corners = scraps.flat_map(scrap => scrap.tile.corners())
+  band = Heading.all.map(way => corners.map(it => 6 * (it.x * way.dx + it.y * way.dy)).sorted())
+
+  // The band can cut a tile in two, so this has a point in each half of a cell's four tiles.
+  halves = [(4, 1), (4, -1), (-4, 1), (-4, -1), (1, 4), (-1, 4), (1, -4), (-1, -4)]
+  var in_band = 0
+  for x in -79..80 by 2 {
+    for y in -79..80 by 2 {
+      in_band += halves.count(
+        ((dx, dy)) => Heading.all.all(
+          way => (6 * x + dx) * way.dx + (6 * y + dy) * way.dy > band[Int(way)][0]
+        )
+      )
+    }
+  }
+
+  middle_x = (band[Int(Heading.right)][0] - band[Int(Heading.left)][0]) / 2
+  middle_y = (band[Int(Heading.down)][0] - band[Int(Heading.up)][0]) / 2
+  rear = centers.filter(it => it.1 > middle_y)
+  excess = centers.count(it => it.0 > middle_x) - centers.count(it => it.0 < middle_x)
+  Traits {
+    rear_tenths: 10 * rear.size / Set.of(rear).size,
+    footprint: Set.of(centers).size,
+    nooks: in_band.ceil_div(2) - Set.of(centers).size,
+    lean: 100 * excess / 512,
+  }
+}
+
+// In sixths of a unit.
+fn center_of(corners: [Point]) -> (Int, Int) {
+  (2 * corners.sum(it => it.x), 2 * corners.sum(it => it.y))
+}
+
+test "a shape measures the same when its tiles are counted one by one" (near: List<NearFold>) {
+  scraps = paper.folded(folds_of(near)).scraps
+  expect measure(scraps) == counted(scraps)
 }
