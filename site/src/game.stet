@@ -171,7 +171,12 @@ task retry_saves {
 
   loop {
     await sleep(5s)
-    @saved.change(_ => {})
-    @conditions.change(_ => {})
+    if @saved.has_failed {
+      @saved.change(_ => {})
+    }
+
+    if @conditions.has_failed {
+      @conditions.change(_ => {})
+    }
   }
 }

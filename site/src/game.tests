@@ -227,3 +227,15 @@ fn cards(tab: BrowserTab) -> List<Text> {
     tab.texts(css("aside article :is(h2, p, .score)")).join(" ")
   })
 }
+
+test "trying another save again doesn't replace a damaged pond" {
+  tab = open_pond()
+  tab.store(:local, "colony", "damaged")
+  tab.reload()
+  tab.set_storage_full(true)
+  wait(1s)
+  tab.click("Album")
+  tab.set_storage_full(false)
+  wait(6s)
+  expect tab.stored(:local, "colony") == "damaged"
+}
