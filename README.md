@@ -20,6 +20,16 @@ only been tried in Chromium.
     stet prove
     stet release        # writes the site to site/dist
 
+## Questions for the owner
+
+- **Should a skipped fold count as inherited?** It does now. So about one child in seven has no crease
+  from one of its parents, and Patchwork and Heirloom can be won by folds that leave no crease.
+  Litters and ribbons could count just the folds that are made.
+- **Should folds reach further from the middle?** Paper that's been folded far out can't be folded
+  again there. Allowing it would make saves that an older version of the page can't read.
+- **Should a save that's been edited by hand be refused** for a blank or repeated name, or a ribbon
+  that wasn't earned? It loads now, since refusing it would cost the whole album.
+
 ## How the paper works
 
 The square is cut into 512 small triangles, and a fold runs along their edges: across, down or at
@@ -78,9 +88,9 @@ or never ends, or about what the page does with an answer.
 - **Each step gets the color of its fold's author.** That's the color of the author's paper, unless
   an older author in the same sheet has the same paper. No two authors in a sheet share a color.
   (album.stet, dye.stet)
-- **Every child has two different parents, and a fold from each,** in a litter and in the album. That
-  fold may be one that's skipped. In a litter, its back is its second parent's color, and its face
-  isn't. (album.stet, breeding.stet)
+- **Every child has two different parents, and a fold from each,** in a litter and in the album.
+  That fold may be one that's skipped. In a litter, its back is its second parent's color, and its
+  face isn't. (album.stet, breeding.stet)
 - **Two lists are mixed as a start of one, a stretch of the other and an end of the first,** cut
   short at twelve. That a child is this mix, or a mutation of it, is only tested. (breeding.stet)
 - **A ribbon goes to the first child bred that does its task,** and stays with it. That's judged by
