@@ -20,15 +20,12 @@ only been tried in Chromium.
     stet prove
     stet release        # writes the site to site/dist
 
-## Questions for the owner
+## What the owner has decided
 
-- **Should a skipped fold count as inherited?** It does now. So about one child in seven has no crease
-  from one of its parents, and Patchwork and Heirloom can be won by folds that leave no crease.
-  Litters and ribbons could count just the folds that are made.
-- **Should folds reach further from the middle?** Paper that's been folded far out can't be folded
-  again there. Allowing it would make saves that an older version of the page can't read.
-- **Should a save that's been edited by hand be refused** for a blank or repeated name, or a ribbon
-  that wasn't earned? It loads now, since refusing it would cost the whole album.
+- **A skipped fold is inherited, but earns no credit.** It stays in the list, is marked, and can be
+  handed down. Litters, ribbons and the key to a creature's creases count only the folds that are made.
+- **Folds keep their reach of eight cells.**
+- **A save with odd names or unearned ribbons still loads.**
 
 ## How the paper works
 
