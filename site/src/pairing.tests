@@ -1,5 +1,7 @@
 import test_tabs { css, role, wait }
-import ./browsing { breed, open_pond, pick, residents, status_of }
+import ./browsing { breed, open_pond, open_pond_with, pick, residents, status_of }
+import ./dye { Dye }
+import ./helpers { fold_at }
 
 with test_tabs
 
@@ -139,4 +141,46 @@ test "a litter counts a fold that's too thick as skipped" {
   tab.click("Set afloat")
   tab.click("Unfold")
   expect tab.texts(css(".steps em")) == List.filled(2, Text("Skipped: crosses more than 6 layers"))
+}
+
+test "each child of Moss and Pinch unfolds to show creases from both" {
+  tab = open_pond()
+  pick(tab, "Moss")
+  tab.click("Pair")
+  tab.click("With Pinch")
+  tab.click("Child {each(1..=3)}")
+  tab.click("Set afloat")
+  tab.click("Unfold")
+  for paper in [Dye.moss, :poppy] {
+    expect tab.count(css(".pattern .crease[stroke='{paper.ink}']")) > 0
+  }
+}
+
+test "if two can't both leave a crease, each child's card says whose is missing" {
+  half = fold_at(:over, 0, 0, :up)
+  tab = open_pond_with([
+    Creature.by_hand("Ray", :jade, [half]),
+    Creature.by_hand("Sam", :olive, [half]),
+  ])
+  for name in ["Ray", "Sam"] {
+    pick(tab, name)
+    tab.click("Feed")
+    wait(1s)
+  }
+
+  tab.click("Pair")
+  tab.click("With Ray")
+  warnings = tab.texts(css(".litter .missing"))
+  expect tab.count(css(".litter .choice")) == 3 and warnings.size == 3
+  kept = each(0..3)
+  tab.click("Child {kept + 1}")
+  tab.click("Set afloat")
+  expect residents(tab).last() == "Tuck"
+  tab.click("Unfold")
+  (made, skipped) = (tab.texts(css("li:not(.skipped) .source")), tab.texts(css(".skipped .source")))
+  (shown, missing) = if made.has("from Ray") { ("Ray", "Sam") } else { ("Sam", "Ray") }
+  expect made.has("from {shown}")
+    and skipped.has("from {missing}")
+    and not made.has("from {missing}")
+  expect warnings[kept] == "No crease from {missing}"
 }
