@@ -20,6 +20,17 @@ pub fn litter(family: Album, first: Id, second: Id) -> List<Creature> {
   claim result.size == litter_size
   claim every child in result { is_child_of(child, family.creatures, first, second) }
   claim every child in result { has_family_colors(child, family.creatures) }
+  claim result.all_distinct(child => child.genes)
+
+  // A child that lacks a parent's crease comes last, and only when no mix that has both is left
+  // out.
+  claim every at, child in result {
+    if not shows_both(child, first, second) {
+      (every later in at..result.size { not shows_both(result[later], first, second) })
+        and has_every_good_mix(result, family.creatures, first, second)
+        and has_every_good_mix(result, family.creatures, second, first)
+    }
+  }
 
   var rng = random.stream(family.creatures.size, (first + second).pow(2) + min(first, second))
   var seen = [first, second].map(parent => traits.measure(family.creatures[parent].paper().scraps))
@@ -60,6 +71,26 @@ pub spec fn is_child_of(child: Creature, elders: [Creature], first: Id, second: 
     and (child.parents == [first, second] or child.parents == [second, first])
     and takes_after(child.genes, first)
     and takes_after(child.genes, second)
+}
+
+pub spec fn shows_both(child: Creature, first: Id, second: Id) -> Bool {
+  child.has_crease_from(first) and child.has_crease_from(second)
+}
+
+// Each way to splice the father's list into the mother's that leaves a crease from both is here.
+pub spec fn has_every_good_mix(
+  children: [Creature],
+  elders: [Creature],
+  mother: Id,
+  father: Id,
+) -> Bool {
+  mothers = elders[mother].genes.map(gene => gene.handed_down(mother))
+  fathers = elders[father].genes.map(gene => gene.handed_down(father))
+  every mix: Creature {
+    if is_spliced(mix.genes, mothers, fathers) and shows_both(mix, mother, father) {
+      any child in children { child.genes == mix.genes }
+    }
+  }
 }
 
 // The second parent is the father. His color is on the child's back, and never on its face.

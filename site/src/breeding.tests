@@ -1,5 +1,8 @@
+import ./fold { Fold, Style }
 import ./founders { first_album }
-import ./helpers { NearFold, folds_of }
+import ./grid { Heading }
+import ./helpers { NearFold, fold_at, folds_of }
+import ./stage
 
 type Founder = Int where 0 <= it <= 5
 
@@ -8,6 +11,68 @@ fn is_symmetrical(child: Creature) -> Bool { traits.measure(child.paper().scraps
 test "a pair has the same litter whichever of them asks" (first: Founder, second: Founder) {
   if first == second { return }
   expect litter(first_album(), first, second) == litter(first_album(), second, first)
+}
+
+// The parents whose folds have left no line on the opened square.
+fn unseen_parents(child: Creature) -> List<Id> {
+  givers = stage.crease_pattern(child.paper()).filter_map(it => child.genes[it.step].parent())
+  child.parents.filter(parent => not givers.has(parent))
+}
+
+test "each of the first family's children has a crease from both parents" {
+  for second in 0..6 {
+    for first in 0..second {
+      expect litter(first_album(), first, second).all(child => unseen_parents(child).is_empty())
+    }
+  }
+}
+
+// Folds the paper in half along a line through its middle, and so leaves many later folds nothing
+// to cross.
+data Halving { style: Style, toward: Axis }
+type Axis = Heading where not it.is_diagonal()
+type Halvings = List<Halving> where 1 <= it.size <= 3
+
+// Tries every start, stretch and end.
+fn good_mixes(elders: [Creature], mother: Id, father: Id) -> Set<Genes> {
+  (mothers, fathers) = (elders[mother].genes, elders[father].genes)
+  var found = Set<Genes>()
+  for start in 1..=mothers.size {
+    for rest in start..=mothers.size {
+      for to in 1..=fathers.size {
+        for from in 0..to {
+          genes = mothers[..start].map(gene => gene.handed_down(mother))
+            + fathers[from..to].map(gene => gene.handed_down(father))
+            + mothers[rest..].map(gene => gene.handed_down(mother))
+          mix = Creature { ..elders[mother], parents: [mother, father], genes }
+          if unseen_parents(mix).is_empty() { found.add(genes) }
+        }
+      }
+    }
+  }
+
+  found
+}
+
+fn litter_of(lists: [List<Fold>]) -> (Album, List<Creature>) {
+  var family = Album()
+  for folds in lists { _ = family.add(Creature.by_hand("Elder", :moss, folds)) }
+  (family, litter(family, 0, 1))
+}
+
+test "a child lacks a parent's crease only if too few mixes have both, and then it comes last" (
+  first: Halvings,
+  second: Halvings,
+) {
+  set_time_limit(2m)
+  (family, born) =
+    litter_of([first, second].map(list => list.map(it => fold_at(it.style, 0, 0, it.toward))))
+  expect Set.of(born.map(child => child.genes)).size == 3
+  good = born.count(child => unseen_parents(child).is_empty())
+  expect born[..good].all(child => unseen_parents(child).is_empty())
+  if good < 3 {
+    expect good >= good_mixes(family.creatures, 0, 1).size + good_mixes(family.creatures, 1, 0).size
+  }
 }
 
 test "the first family's children differ from each other, and most are symmetrical" {
@@ -99,6 +164,8 @@ test "a line can be bred for forty generations" {
   }
 
   expect family.generations().last() == 42
+
+  expect family.creatures.all(member => unseen_parents(member).is_empty())
 
   // It hasn't dwindled into wads of one color.
   latest = family.creatures[36..]

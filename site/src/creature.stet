@@ -62,3 +62,8 @@ pub fn Creature.paper(self) -> Paper {
 pub fn Creature.folds_from(self, parent: Id?) -> Int {
   @genes.count(gene => gene.parent() == parent)
 }
+
+// A fold that it took from this parent has left a crease in its paper.
+pub spec fn Creature.has_crease_from(self, parent: Id) -> Bool {
+  any at, step in @paper().steps { @genes[at].parent() == parent and not step.creases.is_empty() }
+}
