@@ -47,8 +47,11 @@ flap, along with whatever is joined to it or lies on it.
   first's, up to twelve in all. It may alter, add or drop a fold. One that it alters or adds is its
   own, and has its color. A fold and the mirror image that follows it usually travel together.
 - A child's back is the color of the parent that's named second, and its face is usually the first's.
-- A litter favors children that have limbs and few skipped folds. A pair's litter stays the same
-  until someone new joins the album.
+- A litter has three children with different lists, each with a crease from both parents. Others
+  fill it only if no start, stretch and end of the two lists gives three such children. Those come
+  last, and their cards say whose crease is missing.
+- A litter favors children that have limbs and few skipped folds, and failing that, shapes that
+  differ. A pair's litter stays the same until someone new joins the album.
 - An ancestor's creases are the color of its paper, unless an older one in the same sheet has that.
 - Pairing leaves both parents hungry. The pond stands still while a dialog is open, or the page is
   out of sight.
@@ -79,6 +82,7 @@ or never ends, or about what the page does with an answer.
   it or lies on it on the side that's lifted, and so on from those, and no others. So it never
   passes through paper that lies on it. (flap.stet, fold.stet)
 - **Every crease belongs to exactly one step,** and no step has a crease where the paper is flat.
+  A step leaves a crease just when its fold is made.
   Step N of a creature's paper is fold N of its list. (paper.stet, creature.stet)
 - **A fold is credited to the right creature:** its carrier or an ancestor, who has that very fold
   and didn't inherit it. (album.stet)
@@ -86,8 +90,11 @@ or never ends, or about what the page does with an answer.
   an older author in the same sheet has the same paper. No two authors in a sheet share a color.
   (album.stet, dye.stet)
 - **Every child has two different parents, and a fold from each,** in a litter and in the album.
-  That fold may be one that's skipped. In a litter, its back is its second parent's color, and its
-  face isn't. (album.stet, breeding.stet)
+  In a litter, its back is its second parent's color, and its face isn't. (album.stet, breeding.stet)
+- **A litter's three children have different lists, and a crease from each parent if they can.** One
+  that lacks a crease comes last, and only when every mix that has both is in the litter already.
+  The parents that it's said to lack are just those who left it no crease. That its card shows them
+  is only tested. (breeding.stet, creature.stet)
 - **Two lists are mixed as a start of one, a stretch of the other and an end of the first,** cut
   short at twelve. That a child is this mix, or a mutation of it, is only tested. (breeding.stet)
 - **A ribbon goes to the first child bred that does its task,** and stays with it. That's judged by

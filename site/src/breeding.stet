@@ -1,15 +1,17 @@
 // Mixes the folding lists of two parents.
 import random { Rng }
 import ./album { Album, is_descended, takes_after }
-import ./creature { Creature, Gene, Genes, Id, max_genes }
+import ./creature { Creature, Gene, Genes, Id, has_crease_from, max_genes }
 import ./dye { Dye }
 import ./mutation
 import ./traits { Traits }
 
 pub const litter_size = 3
 
-// How many children are tried, at most, to find a litter that's worth choosing from.
-const max_tries = 40
+// How many children are tried, at most, to find a litter that's worth choosing from, and how many
+// to find one whose shapes at least differ.
+const choosy_tries = 40
+const max_tries = 200
 
 const least_nooks = 16
 
@@ -25,44 +27,123 @@ pub fn litter(family: Album, first: Id, second: Id) -> List<Creature> {
   // A child that lacks a parent's crease comes last, and only when no mix that has both is left
   // out.
   claim every at, child in result {
-    if not shows_both(child, first, second) {
-      (every later in at..result.size { not shows_both(result[later], first, second) })
+    if not shows_both(child.genes, first, second) {
+      (every later in at..result.size { not shows_both(result[later].genes, first, second) })
         and has_every_good_mix(result, family.creatures, first, second)
         and has_every_good_mix(result, family.creatures, second, first)
     }
   }
 
-  var rng = random.stream(family.creatures.size, (first + second).pow(2) + min(first, second))
-  var seen = [first, second].map(parent => traits.measure(family.creatures[parent].paper().scraps))
-  var children = List<Creature>()
-  var tries = 0
-  while children.size < litter_size {
-    (mother, father) = if rng.chance(0.5) {
-      (min(first, second), max(first, second))
-    } else {
-      (max(first, second), min(first, second))
-    }
+  elders = family.creatures
+  (older, younger) = (min(first, second), max(first, second))
+  var rng = random.stream(elders.size, (first + second).pow(2) + older)
+  parent_shapes = [first, second].map(parent => traits.measure(elders[parent].paper().scraps))
+  var children = List<Creature>(), shapes = List<Traits>()
+  for tries in 1..=max_tries {
+    invariant children.size < litter_size and are_siblings(children, elders, older, younger)
+    invariant every child in children { shows_both(child.genes, first, second) }
 
-    child = breed(family.creatures, mother, father, edit rng)
-    tries += 1
-    if tries > max_tries or stands_out(child, edit seen) { children.push(child) }
+    child = breed_either_way(elders, older, younger, edit rng)
+    if is_new(child.genes, children)
+        and shows_both(child.genes, first, second)
+        and is_favored(child, tries, parent_shapes, edit shapes) {
+      children.push(child)
+      if children.size == litter_size { return children }
+    }
   }
 
+  // Chance can overlook the few mixes that have a crease from each parent, so all are tried.
+  add_good_mixes(edit children, elders, older, younger, edit rng)
+  add_good_mixes(edit children, elders, younger, older, edit rng)
+
+  // Any two lists have many mutations, so this soon finds enough that differ.
+  var tries = 0
+  spec good = children
+  prove good.size == litter_size
+    or has_every_good_mix(good, elders, older, younger)
+      and has_every_good_mix(good, elders, younger, older)
+  prove every child in good { shows_both(child.genes, first, second) }
+  while children.size < litter_size {
+    invariant children.size <= litter_size and are_siblings(children, elders, older, younger)
+    invariant every child in good { children.has(child) }
+    invariant if good.size == litter_size { children == good }
+
+    child = breed_either_way(elders, older, younger, edit rng)
+    tries += 1
+    if is_new(child.genes, children)
+        and (tries > max_tries or is_favored(child, tries, parent_shapes, edit shapes)) {
+      children.push(child)
+    }
+  }
+
+  children.sort_by(child => not shows_both(child.genes, first, second))
+  prove every child in good { children.has(child) }
+  prove if good.size == litter_size {
+    every child in children { shows_both(child.genes, first, second) }
+  }
+
+  prove good.size == litter_size or has_every_good_mix(children, elders, older, younger)
+  prove good.size == litter_size or has_every_good_mix(children, elders, younger, older)
   children
 }
 
+spec fn are_siblings(children: [Creature], elders: [Creature], first: Id, second: Id) -> Bool {
+  children.all_distinct(child => child.genes) and every child in children {
+    is_child_of(child, elders, first, second) and has_family_colors(child, elders)
+  }
+}
+
+fn is_new(genes: [Gene], siblings: [Creature]) -> Bool {
+  siblings.all(sibling => sibling.genes != genes)
+}
+
 // A child is worth showing if most of its folds work, it has something like limbs, and its shape is
-// unlike its parents' and its siblings'. Without this, a line soon dwindles into wads of paper.
-fn stands_out(child: Creature, edit seen: List<Traits>) -> Bool {
+// unlike its parents' and its siblings'. Without this, a line soon dwindles into wads of paper. If
+// such children are scarce, it only has to be unlike its siblings.
+fn is_favored(child: Creature, tries: Int, parents: [Traits], edit siblings: List<Traits>) -> Bool {
   folded = child.paper()
   shape = traits.measure(folded.scraps)
   skipped = folded.steps.count(step => step.outcome != :made)
-  if 3 * skipped > folded.steps.size or shape.nooks < least_nooks or seen.has(shape) {
-    return false
+  stands_out =
+    3 * skipped <= folded.steps.size and shape.nooks >= least_nooks and not parents.has(shape)
+  if siblings.has(shape) or (tries <= choosy_tries and not stands_out) { return false }
+  siblings.push(shape)
+  true
+}
+
+// Adds the mixes that have a crease from each parent, until the litter is full.
+fn add_good_mixes(
+  edit children: List<Creature>,
+  elders: [Creature],
+  mother: Id,
+  father: Id,
+  edit rng: Rng,
+) {
+  require mother < elders.size and father < elders.size and mother != father
+  proved require children.size <= litter_size and are_siblings(children, elders, mother, father)
+  claim children.size <= litter_size and are_siblings(children, elders, mother, father)
+  claim every child in old children { children.has(child) }
+  claim every child in children {
+    (old children).has(child) or shows_both(child.genes, mother, father)
   }
 
-  seen.push(shape)
-  true
+  claim children.size >= old children.size
+  claim children.size == litter_size or has_every_good_mix(children, elders, mother, father)
+
+  (mothers, fathers) = (legacy(elders, mother), legacy(elders, father))
+  mixes = every_splice(mothers, fathers)
+  for at, genes in mixes {
+    invariant every mix in mixes[..at] {
+      if shows_both(mix, mother, father) {
+        any child in children { child.genes == mix }
+      }
+    }
+
+    if children.size == litter_size { return }
+    if is_new(genes, children) and shows_both(genes, mother, father) {
+      children.push(child_of(elders, mother, father, genes, edit rng))
+    }
+  }
 }
 
 // The album will take this child, and it has at least one fold from each of these parents.
@@ -73,8 +154,13 @@ pub spec fn is_child_of(child: Creature, elders: [Creature], first: Id, second: 
     and takes_after(child.genes, second)
 }
 
-pub spec fn shows_both(child: Creature, first: Id, second: Id) -> Bool {
-  child.has_crease_from(first) and child.has_crease_from(second)
+// Whether this list leaves a crease from each of these parents.
+pub fn shows_both(genes: Genes, first: Id, second: Id) -> Bool {
+  claim result == (has_crease_from(genes, first) and has_crease_from(genes, second))
+  claim if result { takes_after(genes, first) and takes_after(genes, second) }
+
+  creased = creature.made(genes)
+  takes_after(creased, first) and takes_after(creased, second)
 }
 
 // Each way to splice the father's list into the mother's that leaves a crease from both is here.
@@ -84,11 +170,10 @@ pub spec fn has_every_good_mix(
   mother: Id,
   father: Id,
 ) -> Bool {
-  mothers = elders[mother].genes.map(gene => gene.handed_down(mother))
-  fathers = elders[father].genes.map(gene => gene.handed_down(father))
-  every mix: Creature {
-    if is_spliced(mix.genes, mothers, fathers) and shows_both(mix, mother, father) {
-      any child in children { child.genes == mix.genes }
+  every mix: Genes {
+    if is_spliced(mix, legacy(elders, mother), legacy(elders, father))
+        and shows_both(mix, mother, father) {
+      any child in children { child.genes == mix }
     }
   }
 }
@@ -101,23 +186,45 @@ pub spec fn has_family_colors(child: Creature, elders: [Creature]) -> Bool {
     and child.face != child.back
 }
 
+fn breed_either_way(elders: [Creature], older: Id, younger: Id, edit rng: Rng) -> Creature {
+  require older < younger < elders.size
+  claim is_child_of(result, elders, older, younger) and has_family_colors(result, elders)
+
+  (mother, father) = if rng.chance(0.5) { (older, younger) } else { (younger, older) }
+  breed(elders, mother, father, edit rng)
+}
+
 fn breed(elders: [Creature], mother: Id, father: Id, edit rng: Rng) -> Creature {
   require mother < elders.size and father < elders.size and mother != father
   claim is_child_of(result, elders, mother, father) and has_family_colors(result, elders)
 
-  mixed = splice(
-    elders[mother].genes.map(gene => gene.handed_down(mother)),
-    elders[father].genes.map(gene => gene.handed_down(father)),
-    edit rng,
-  )
+  mixed = splice(legacy(elders, mother), legacy(elders, father), edit rng)
   mutated = mutation.mutate(mixed, edit rng)
   is_kept = rng.chance(0.6) and takes_after(mutated, mother) and takes_after(mutated, father)
+  child_of(elders, mother, father, if is_kept { mutated } else { mixed }, edit rng)
+}
+
+// A parent's list, as its children get it.
+fn legacy(elders: [Creature], parent: Id) -> List<Gene> {
+  elders[parent].genes.map(gene => gene.handed_down(parent))
+}
+
+fn child_of(elders: [Creature], mother: Id, father: Id, genes: Genes, edit rng: Rng) -> Creature {
+  require mother < elders.size and father < elders.size and mother != father
+  proved require takes_after(genes, mother) and takes_after(genes, father)
+  proved require every gene in genes {
+    gene.origin == :own or legacy(elders, mother).has(gene) or legacy(elders, father).has(gene)
+  }
+
+  claim result.genes == genes
+  claim is_child_of(result, elders, mother, father) and has_family_colors(result, elders)
+
   Creature {
     name: "",
     face: face_for(elders[mother].face, elders[father].face, edit rng),
     back: elders[father].face,
     parents: [mother, father],
-    genes: if is_kept { mutated } else { mixed },
+    genes,
   }
 }
 
@@ -143,10 +250,68 @@ fn splice(mothers: [Gene], fathers: [Gene], edit rng: Rng) -> Genes {
   from = mutation.cut_before(fathers, min(start_size, fathers.size - 1))
   to = mutation.cut_after(fathers, rng.between(from + 1, fathers.size))
   rest = mutation.cut_after(mothers, min(max(to, start_size), mothers.size))
-  genes = mothers[..start_size] + fathers[from..to] + mothers[rest..]
-  prove genes[..min(genes.size, max_genes)]
-    == first_twelve(mothers[..start_size] + fathers[from..to] + mothers[rest..])
+  spliced(mothers, fathers, start_size, from, to, rest)
+}
+
+fn spliced(
+  mothers: [Gene],
+  fathers: [Gene],
+  start: Size,
+  from: Size,
+  to: Size,
+  rest: Size,
+) -> Genes {
+  require 1 <= start <= rest <= mothers.size and from < to <= fathers.size
+  claim result == first_twelve(mothers[..start] + fathers[from..to] + mothers[rest..])
+
+  genes = mothers[..start] + fathers[from..to] + mothers[rest..]
   genes[..min(genes.size, max_genes)]
+}
+
+// Every way to cut the two lists, even those that `splice` never takes.
+fn every_splice(mothers: [Gene], fathers: [Gene]) -> List<Genes> {
+  claim every genes in result {
+    every gene in genes { mothers.has(gene) or fathers.has(gene) }
+  }
+
+  claim every genes: Genes {
+    if is_spliced(genes, mothers, fathers) { result.has(genes) }
+  }
+
+  stretches = ordered_pairs(0, fathers.size).filter(((from, to)) => from < to)
+  ends = ordered_pairs(1, mothers.size)
+  var found = List<Genes>()
+  for at, (start, rest) in ends {
+    invariant every (kept, resumed) in ends[..at] {
+      every (from, to) in stretches {
+        any genes in found {
+          genes == first_twelve(mothers[..kept] + fathers[from..to] + mothers[resumed..])
+        }
+      }
+    }
+
+    for (from, to) in stretches { found.push(spliced(mothers, fathers, start, from, to, rest)) }
+  }
+
+  found
+}
+
+fn ordered_pairs(low: Size, high: Size) -> List<(Size, Size)> {
+  claim every (a, b) in result { low <= a <= b <= high }
+  claim every a in low..=high {
+    every b in a..=high { result.has((a, b)) }
+  }
+
+  var found = List<(Size, Size)>()
+  for a in low..=high {
+    invariant every earlier in low..a {
+      every b in earlier..=high { found.has((earlier, b)) }
+    }
+
+    found.extend(List.filled_by(high - a + 1, gap => (a, a + gap)))
+  }
+
+  found
 }
 
 // A start of one list, a stretch of the other and an end of the first, cut short at twelve folds.

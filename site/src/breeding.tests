@@ -75,6 +75,23 @@ test "a child lacks a parent's crease only if too few mixes have both, and then 
   }
 }
 
+test "mixes that chance would never try are found, before any child that lacks a crease" {
+  half = fold_at(:over, 0, 0, :up)
+
+  // Each one's second fold misses once the other has begun, but their first folds cross.
+  crossing: List<List<Fold>> = [
+    [half, fold_at(:over, 5, 0, :left)],
+    [fold_at(:over, 0, 0, :left), fold_at(:over, 0, 5, :up)],
+  ]
+  expect litter_of(crossing).1.map(child => unseen_parents(child).size) == [0, 0, 0]
+
+  // `half` only meets the paper once both of the other's folds are made.
+  rolled: List<Fold> = [fold_at(:over, 0, 0, :down), fold_at(:over, 0, 2, :up)]
+  born = litter_of([[half], rolled]).1
+  expect born.map(child => unseen_parents(child).size) == [0, 1, 1]
+  expect born[0].genes.map(gene => gene.fold) == rolled + [half]
+}
+
 test "the first family's children differ from each other, and most are symmetrical" {
   family = first_album()
   var children = List<Creature>()

@@ -28,8 +28,8 @@ pub fn status_of(tab: BrowserTab, name: Str) -> Text {
 
 pub fn pick(tab: BrowserTab, name: Str) { tab.click(css(".roster [aria-label='{name}']")) }
 
-// Feeds and pairs two residents, and keeps their first child.
-pub fn breed(tab: BrowserTab, first: Str, second: Str, child: Str) {
+// Feeds and pairs two residents, and keeps their first child unless `kept` names another.
+pub fn breed(tab: BrowserTab, first: Str, second: Str, child: Str, kept: Int = 1) {
   for parent in [second, first] {
     pick(tab, parent)
     if status_of(tab, parent) == "Hungry" {
@@ -40,6 +40,7 @@ pub fn breed(tab: BrowserTab, first: Str, second: Str, child: Str) {
 
   tab.click("Pair")
   tab.click("With {second}")
+  tab.click("Child {kept}")
   tab.type("Name", child)
   tab.click("Set afloat")
 }

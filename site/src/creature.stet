@@ -63,7 +63,36 @@ pub fn Creature.folds_from(self, parent: Id?) -> Int {
   @genes.count(gene => gene.parent() == parent)
 }
 
-// A fold that it took from this parent has left a crease in its paper.
-pub spec fn Creature.has_crease_from(self, parent: Id) -> Bool {
-  any at, step in @paper().steps { @genes[at].parent() == parent and not step.creases.is_empty() }
+// One of the folds that came from this parent leaves a crease in the paper.
+pub spec fn has_crease_from(genes: Genes, parent: Id) -> Bool {
+  any at, step in paper.folded(genes.map(gene => gene.fold)).steps {
+    genes[at].parent() == parent and not step.creases.is_empty()
+  }
+}
+
+// The genes whose folds are made. The others are inherited just the same, but earn no credit.
+pub fn made(genes: Genes) -> List<Gene> {
+  spec steps = paper.folded(genes.map(gene => gene.fold)).steps
+  claim every gene in result {
+    any at, step in steps { genes[at] == gene and not step.creases.is_empty() }
+  }
+
+  claim every at, step in steps { step.creases.is_empty() or result.has(genes[at]) }
+
+  var found = List<Gene>()
+  for at, step in paper.folded(genes.map(gene => gene.fold)).steps {
+    if step.outcome == :made { found.push(genes[at]) }
+  }
+
+  found
+}
+
+// The parents that have left no crease in its paper.
+pub fn Creature.missing_parents(self) -> List<Id> {
+  claim every parent: Id {
+    result.has(parent) == (@parents.has(parent) and not has_crease_from(@genes, parent))
+  }
+
+  creased = made(@genes)
+  @parents.filter(parent => not creased.any(gene => gene.parent() == parent))
 }

@@ -95,6 +95,9 @@ view Child(of: Creature) {
   <div class="facts">
     <Talents of={traits.measure(@whole.scraps)} is_brief={true}/>
     <p class="shares">{shares(of, @skipped)}</p>
+    for parent in of.missing_parents() {
+      <p class="missing danger">"No crease from {game.name_of(parent)}"</p>
+    }
   </div>
 }
 

@@ -1,7 +1,7 @@
 import test_tabs { css, role, wait }
 import ./browsing { breed, open_pond, open_pond_with, pick, residents, status_of }
 import ./dye { Dye }
-import ./helpers { fold_at }
+import ./helpers { fold_at, tight_roll }
 
 with test_tabs
 
@@ -131,7 +131,8 @@ test "a litter says how many of a child's folds are skipped" {
 }
 
 test "a litter counts a fold that's too thick as skipped" {
-  tab = open_pond()
+  // Nobody in a new pond's litters has such a fold, so a newcomer changes them.
+  tab = open_pond_with([Creature.by_hand("Roll", :jade, tight_roll())])
   pick(tab, "Bun")
   tab.click("Dry out")
   wait(6s)
@@ -183,4 +184,23 @@ test "if two can't both leave a crease, each child's card says whose is missing"
     and skipped.has("from {missing}")
     and not made.has("from {missing}")
   expect warnings[kept] == "No crease from {missing}"
+}
+
+test "no card in a new pond's litters says that a crease is missing" {
+  tab = open_pond()
+  all_fed = List.filled_by(6, id => `[ID, {"fullness": 80}]`.replace("ID", "{id}"))
+  tab.store(:local, "conditions", "[{all_fed.join(",")}]")
+  tab.reload()
+  names = residents(tab)
+  for at in 1..6 {
+    pick(tab, names[at])
+    tab.click("Pair")
+    for partner in names[..at] {
+      tab.click("With {partner}")
+      expect tab.count(css(".litter .choice")) == 3
+      expect not tab.has_text(css(".litter"), "No crease from")
+    }
+
+    tab.click("Close")
+  }
 }

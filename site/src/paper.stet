@@ -32,6 +32,8 @@ pub type Paper {
   claim every seam in seams {
     @steps.count(step => step.creases.has(seam)) == if is_bent(seam, @scraps) { 1 } else { 0 }
   }
+  // A step leaves a crease just when its fold is made.
+  claim every step in @steps { (step.outcome == :made) == not step.creases.is_empty() }
   // The paper began as the square, and opening each step leads back to the stage before it.
   claim @stages.size == @steps.size + 1 and @stages[0] == square and @stages[@steps.size] == @scraps
   claim every stage in @stages { stage.size == scrap_count }

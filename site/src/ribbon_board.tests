@@ -5,9 +5,9 @@ test "a ribbon is announced, and stays with its first winner" with test_tabs {
   tab = open_pond()
   expect tab.is_visible("0 of 8 won") and tab.count(css(".won")) == 0
 
-  // This child scores 91 for hop, and next to nothing otherwise.
-  breed(tab, "Pinch", "Moss", "Wren")
-  expect tab.texts(css("aside .score")) == ["91", "8", "10"]
+  // This child scores 100 for hop, and too little otherwise for any other ribbon.
+  breed(tab, "Stilts", "Moss", "Wren", kept: 3)
+  expect tab.texts(css("aside .score")) == ["100", "4", "45"]
   expect tab.is_visible("Wren is afloat, and wins 2 ribbons: Firstborn, Spring heels.")
   breed(tab, "Pip", "Moss", "Lark")
   tab.reload()
