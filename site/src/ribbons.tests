@@ -1,5 +1,6 @@
 import ./breeding
 import ./creature { Creature, Gene }
+import ./fold { Fold }
 import ./helpers { fold_at }
 
 fn with_newcomer(take family: Album, newcomer: Creature) -> (Album, List<Ribbon>) {
@@ -47,4 +48,46 @@ fn promise(family: Album, child: Creature, won: Set<Ribbon>) -> (Int, Int) {
   shape = traits.measure(child.paper().scraps)
   new_ribbons = with_newcomer(family, child).1.count(ribbon => not won.has(ribbon))
   (new_ribbons, Talent.all.map(talent => shape.score(talent)).min() else 0)
+}
+
+// Each part names a parent, and the place of a fold in that parent's list.
+fn child_from(family: Album, parts: [(Id, Int)]) -> Creature {
+  genes = parts.map(((parent, at)) => family.creatures[parent].genes[at].handed_down(parent))
+  first = parts[0].0
+  second = parts.first_where(it => it.0 != first)?.0 else panic("it has one parent")
+  Creature { name: "Kid", face: :moss, back: :jade, parents: [first, second], genes }
+}
+
+test "Heirloom needs a crease that the player made, and not just a fold in the list" {
+  (moss, ray) = (0, 6)
+  (family, _) = with_newcomer(
+    founders.first_album(),
+    Creature.by_hand("Ray", :jade, [fold_at(:over, 0, 0, :up)]),
+  )
+
+  // Moss's first fold is the same as Ray's, so whichever comes second misses.
+  expect not with_newcomer(family, child_from(family, [(moss, 0), (ray, 0), (moss, 1)])).1
+    .has(:heirloom)
+  expect with_newcomer(family, child_from(family, [(ray, 0), (moss, 1)])).1.has(:heirloom)
+}
+
+// Adds a founder for each fold, and breeds them all into one list. Gives the album before the last
+// child joins it, and that child.
+fn one_author_each(folds: [Fold]) -> (Album, Creature) {
+  var family = founders.first_album()
+  var line = Creature.by_hand("Kid", :jade, folds[..1])
+  for next in folds[1..] {
+    mother = family.add(line) else panic("it was refused")
+    father = family.add(Creature.by_hand("Kid", :jade, [next])) else panic("it was refused")
+    line = child_from(family, List.filled_by(line.genes.size, at => (mother, at)) + [(father, 0)])
+  }
+
+  (family, line)
+}
+
+test "Patchwork needs creases by five creatures, and not just their folds in the list" {
+  for (rows, wins) in [([7, 6, 6, 5, 4], false), ([7, 6, 5, 4, 3], true)] {
+    (family, child) = one_author_each(rows.map(row => fold_at(:over, 0, row, :up)))
+    expect with_newcomer(family, child).1.has(:patchwork) == wins
+  }
 }
