@@ -82,6 +82,12 @@ pub spec fn Album.has_fold_by(self, id: Id, author: Id) -> Bool {
   any gene in @creatures[id].genes { gene.author(id) == author }
 }
 
+pub spec fn Album.has_crease_by(self, id: Id, author: Id) -> Bool {
+  any at, step in @creatures[id].paper().steps {
+    @creatures[id].genes[at].author(id) == author and not step.creases.is_empty()
+  }
+}
+
 // The color of each author's creases in this creature. An author gets the color of its own paper,
 // unless an older one has that already.
 pub fn Album.inks(self, id: Id) -> Map<Id, Dye> {

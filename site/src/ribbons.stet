@@ -52,10 +52,10 @@ pub spec fn does_task(ribbon: Ribbon, family: Album, id: Id) -> Bool {
     :paper_boat => float >= 85
     :crumb_net => snag >= 85
     :all_rounder => hop >= 45 and float >= 45 and snag >= 45
-    :patchwork => family.authors(id).size >= 5
+    :patchwork => family.authors(id).count(author => family.has_crease_by(id, author)) >= 5
     :old_family => family.generations()[id] >= 7
     :heirloom => any author in 6..family.creatures.size {
-      family.creatures[author].parents.is_empty() and family.has_fold_by(id, author)
+      family.creatures[author].parents.is_empty() and family.has_crease_by(id, author)
     }
   }
 }
