@@ -97,8 +97,9 @@ or never ends, or about what the page does with an answer.
   is only tested. (breeding.stet, creature.stet)
 - **Two lists are mixed as a start of one, a stretch of the other and an end of the first,** cut
   short at twelve. That a child is this mix, or a mutation of it, is only tested. (breeding.stet)
-- **A ribbon goes to the first child bred that does its task,** and stays with it. That's judged by
-  the child's scores, and measuring those is only tested. (ribbons.stet, colony.stet)
+- **A ribbon goes to the first child bred that does its task,** and stays with it. Patchwork and
+  Heirloom count only the folds that leave a crease. Others are judged by the child's scores, and
+  measuring those is only tested. (ribbons.stet, colony.stet)
 - **The pond holds at most ten,** each once, and pressing a creature leaves the album as it was.
   Pressing one or bringing it back moves nobody else in or out. (colony.stet)
 - **Nobody dies** or changes shape as time passes in the water. (pond.stet)

@@ -82,6 +82,16 @@ pub spec fn Album.has_fold_by(self, id: Id, author: Id) -> Bool {
   any gene in @creatures[id].genes { gene.author(id) == author }
 }
 
+// Those of its authors who have a fold that's made, and so a crease in its paper.
+pub fn Album.crease_authors(self, id: Id) -> List<Id> {
+  require id < @creatures.size
+  claim every author: Id { result.has(author) == @has_crease_by(id, author) }
+  claim result.all_distinct(author => author)
+
+  creased = creature.made(@creatures[id].genes)
+  @authors(id).filter(author => creased.any(gene => gene.author(id) == author))
+}
+
 pub spec fn Album.has_crease_by(self, id: Id, author: Id) -> Bool {
   any at, step in @creatures[id].paper().steps {
     @creatures[id].genes[at].author(id) == author and not step.creases.is_empty()

@@ -1,5 +1,9 @@
+import json
 import test_tabs { css }
 import ./browsing { breed, open_pond }
+import ./colony { Colony }
+import ./creature { Creature, Gene }
+import ./helpers { fold_at }
 
 test "a ribbon is announced, and stays with its first winner" with test_tabs {
   tab = open_pond()
@@ -24,8 +28,37 @@ test "the board says what each ribbon takes" with test_tabs {
     "Paper boat Float 85 or more",
     "Crumb net Catch 85 or more",
     "All-rounder 45 or more in all three",
-    "Patchwork folds by 5 creatures",
+    "Patchwork creases by 5 creatures",
     "Old family generation 7",
-    "Heirloom a fold that you made",
+    "Heirloom a crease that you made",
   ]
+}
+
+test "a child in an old save keeps the Heirloom that it won by a skipped fold" with test_tabs {
+  var saved = Colony()
+  ray = Creature.by_hand("Ray", :jade, [fold_at(:over, 0, 0, :up)])
+  moss = saved.album.creatures[0].genes.map(gene => gene.handed_down(0))
+  genes: List<Gene> = [moss[0], ray.genes[0].handed_down(6), moss[1]]
+  for newcomer in [ray, Creature { ..ray, name: "Kid", parents: [0, 6], genes }] {
+    _ = saved.welcome(newcomer)
+  }
+
+  expect not saved.winners.has(:heirloom)
+  tab = open_pond()
+  tab.store(
+    :local,
+    "colony",
+    json.encode(saved).replace(`"winners":[`, `"winners":[["heirloom",7],`),
+  )
+  tab.reload()
+  expect tab.count(css(".alert")) == 0 and tab.texts(css("aside .score")) == ["0", "100", "64"]
+
+  // A later child has a crease of Ray's, and comes too late.
+  breed(tab, "Ray", "Moss", "Wren")
+  expect browsing.residents(tab).last() == "Wren"
+  expect tab.texts(css(".won")).last() == "Heirloom won by Kid"
+  browsing.pick(tab, "Kid")
+  tab.click("Unfold")
+  expect tab.texts(css(".instruction")) == ["Fold up", "Fold up", "Top flap down"]
+  expect tab.texts(css(".skipped .source")) == ["from Ray"]
 }

@@ -11,9 +11,9 @@ pub table Ribbon | title: Str     | task: Str {
   paper_boat     | "Paper boat"   | "Float 85 or more"
   crumb_net      | "Crumb net"    | "Catch 85 or more"
   all_rounder    | "All-rounder"  | "45 or more in all three"
-  patchwork      | "Patchwork"    | "folds by 5 creatures"
+  patchwork      | "Patchwork"    | "creases by 5 creatures"
   old_family     | "Old family"   | "generation 7"
-  heirloom       | "Heirloom"     | "a fold that you made"
+  heirloom       | "Heirloom"     | "a crease that you made"
 }
 
 pub Ribbon is Json
@@ -29,7 +29,7 @@ pub fn deserved(family: Album, id: Id) -> List<Ribbon> {
   member = family.creatures[id]
   if member.parents.is_empty() or id < founders.first_family_size { return [] }
   shape = traits.measure(member.paper().scraps)
-  authors = family.authors(id)
+  authors = family.crease_authors(id)
   Ribbon.all.filter(ribbon => match ribbon {
     :firstborn => true
     :spring_heels => shape.score(:hop) >= 85
@@ -52,7 +52,7 @@ pub spec fn does_task(ribbon: Ribbon, family: Album, id: Id) -> Bool {
     :paper_boat => float >= 85
     :crumb_net => snag >= 85
     :all_rounder => hop >= 45 and float >= 45 and snag >= 45
-    :patchwork => family.authors(id).count(author => family.has_crease_by(id, author)) >= 5
+    :patchwork => family.crease_authors(id).size >= 5
     :old_family => family.generations()[id] >= 7
     :heirloom => any author in 6..family.creatures.size {
       family.creatures[author].parents.is_empty() and family.has_crease_by(id, author)
