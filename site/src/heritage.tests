@@ -1,6 +1,7 @@
 import test_tabs { BrowserTab, css }
 import ./browsing { open_pond, open_pond_with }
 import ./founders { first_album }
+import ./helpers { fold_at }
 
 with test_tabs
 
@@ -53,4 +54,14 @@ test "of two ancestors with the same paper, the older keeps its color, even if i
   tab.click(css(".ancestors button", text: "Pinch"))
   expect tab.is_visible("Unfolding Pinch")
   expect_key(tab, [("Pinch itself", :poppy)])
+}
+
+test "the key credits no crease to an ancestor whose only fold is skipped" {
+  ray = Creature.by_hand("Ray", :jade, [fold_at(:over, 0, 0, :up)])
+  moss = first_album().creatures[0].genes.map(gene => gene.handed_down(0))
+  genes: List<Gene> = [moss[0], ray.genes[0].handed_down(6), moss[1]]
+  tab = open_pond_with([ray, Creature { ..ray, name: "Kid", parents: [0, 6], genes }])
+  tab.click("Unfold")
+  expect tab.texts(css(".ancestors small")) == ["2 steps", "no crease, 1 skipped"]
+  expect_key(tab, [("Moss", :moss), ("Ray", :jade)])
 }

@@ -35,7 +35,7 @@ test "the steps say what came from each parent, and which was skipped" {
     == List.filled(3, Text("from Pinch")) + List.filled(3, Text("from Stilts")) + ["new in Pip"]
   expect tab.texts(css(".skipped .count")) == ["6"]
   expect tab.texts(css(".skipped em")) == ["Skipped: misses the paper"]
-  expect tab.texts(css(".ancestors small")) == ["3 steps", "3 steps", "1 step"]
+  expect tab.texts(css(".ancestors small")) == ["3 steps", "2 steps, 1 skipped", "1 step"]
 }
 
 // Its step 7 crosses seven layers, step 8 misses, and step 9 is made.
