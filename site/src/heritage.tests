@@ -1,7 +1,7 @@
 import test_tabs { BrowserTab, css }
 import ./browsing { open_pond, open_pond_with }
 import ./founders { first_album }
-import ./helpers { fold_at }
+import ./helpers { NearFold, fold_at, folds_of, tight_roll }
 
 with test_tabs
 
@@ -64,4 +64,37 @@ test "the key credits no crease to an ancestor whose only fold is skipped" {
   tab.click("Unfold")
   expect tab.texts(css(".ancestors small")) == ["2 steps", "no crease, 1 skipped"]
   expect_key(tab, [("Moss", :moss), ("Ray", :jade)])
+}
+
+type Few = List<NearFold> where 1 <= it.size <= 3
+
+test "the key counts the creases that are drawn in each color, and the rest as skipped" (
+  middle: Few,
+  own: Few,
+  is_thick: Bool,
+) {
+  set_time_limit(3m)
+
+  // After the roll, folds are often too thick. Otherwise Ray has one fold twice, and the second
+  // misses.
+  start = if is_thick { tight_roll() } else { List.filled(2, fold_at(:over, 0, 0, :up)) }
+  ray = Creature.by_hand("Ray", :jade, start)
+  sam = Creature.by_hand("Sam", :honey, folds_of(middle))
+  genes = ray.genes.map(gene => gene.handed_down(6))
+    + sam.genes.map(gene => gene.handed_down(7))
+    + folds_of(own).map(it => Gene { fold: it, origin: :own })
+  tab = open_pond_with([
+    ray,
+    sam,
+    Creature { ..ray, name: "Kid", face: :poppy, parents: [6, 7], genes },
+  ])
+  tab.click("Unfold")
+  rows = [(Dye.jade, start.size), (Dye.honey, middle.size), (Dye.poppy, own.size)].map(
+    ((color, folds)) => {
+      drawn = tab.count(css(".pattern .crease[stroke='{color.ink}']"))
+      (if drawn == 0 { "no crease" } else { drawn.with_noun("step", "steps") })
+        + if drawn < folds { ", {folds - drawn} skipped" } else { "" }
+    }
+  )
+  expect tab.texts(css(".ancestors small")) == rows
 }
