@@ -119,6 +119,7 @@ new pond. Its names and colors, and whether its ribbons were earned, are taken o
 - That no paper passes through a bend.
 - What's drawn and written: each creature's picture, each stage of its unfolding, the marks on both
   kinds of skipped step, and that the creases, the key and the steps' rings show the proved colors.
+- That the key counts each ancestor's creases, and then its skipped steps.
 - Measuring a shape, against a count of its tiles, and the exact scores.
 - Life in the water: hopping, soaking, drying, drifting, catching crumbs, and standing still.
 - Mutations, twins, which children a litter favors, and when a litter changes.

@@ -22,10 +22,14 @@ pub view Parents(member: Creature) {
 }
 
 pub view Ancestors(id: Id, member: Creature, inks: Map<Id, Dye>) {
+  live creased = creature.made(member.genes)
+
   <div class="ancestors">
     <h3>"Creases introduced by"</h3>
     <ul>
       for author, color in inks {
+        made = @creased.count(gene => gene.author(id) == author)
+        skipped = member.genes.count(gene => gene.author(id) == author) - made
         <li>
           <i style.background-color={color.ink}></i>
           if author == id {
@@ -33,13 +37,16 @@ pub view Ancestors(id: Id, member: Creature, inks: Map<Id, Dye>) {
           } else {
             <button class="link" on.click={game.unfold(author)}>{game.name_of(author)}</button>
           }
-          <small>
-            {member.genes.count(gene => gene.author(id) == author).with_noun("step", "steps")}
-          </small>
+          <small>{credit(made, skipped)}</small>
         </li>
       }
     </ul>
   </div>
+}
+
+fn credit(made: Int, skipped: Int) -> Text {
+  (if made == 0 { "no crease" } else { made.with_noun("step", "steps") })
+    + if skipped > 0 { ", {skipped} skipped" } else { "" }
 }
 
 // `current` and the choice count the steps from 1.
