@@ -11,10 +11,14 @@ fn open_workbench() -> BrowserTab {
   tab
 }
 
-fn place(tab: BrowserTab, column: Int, row: Int, direction: Str) {
+fn preview(tab: BrowserTab, column: Int, row: Int, direction: Str) {
   tab.type("Across", "{column}")
   tab.type("Down", "{row}")
   tab.type("Direction", direction)
+}
+
+fn place(tab: BrowserTab, column: Int, row: Int, direction: Str) {
+  preview(tab, column, row, direction)
   tab.click("Make this fold")
 }
 
@@ -202,4 +206,46 @@ test "a drag that's too far out is refused, and doesn't fold the paper somewhere
   drag_on_mat(tab, (0.0, -31.0), (0.0, -23.0))
   expect tally(tab) == "1 of 12 folds"
   expect tab.is_visible("That fold is too far from where the square began.")
+}
+
+// Sets it afloat, and gives its card's scores and then its steps.
+fn set_afloat(tab: BrowserTab) -> (List<Text>, List<Text>) {
+  tab.click("Set afloat")
+  card = tab.texts(css("aside .score"))
+  tab.click("Unfold")
+  steps = tab.texts(css(".instruction"))
+  tab.click("Close")
+  (card, steps)
+}
+
+test "a fold that's being previewed is set afloat with the rest" {
+  tab = open_workbench()
+  tab.click("Place a fold without dragging")
+  tab.click("Make this fold")
+  tab.click("Top flap")
+  preview(tab, 0, -2, "Fold down")
+  expect scores(tab) == ["5", "100", "85"]
+  (card, steps) = set_afloat(tab)
+  expect card == ["5", "100", "85"] and steps == ["Fold up", "Top flap down"]
+  tab.click("Fold your own")
+  expect tally(tab) == "0 of 12 folds" and scores(tab) == ["0", "100", "0"]
+}
+
+test "a first fold can be set afloat from its preview, with its twin" {
+  tab = open_workbench()
+  tab.click("Place a fold without dragging")
+  preview(tab, 0, 8, "Fold up")
+  expect tab.is_disabled("Set afloat") and tab.is_visible("It needs at least one fold.")
+  preview(tab, -5, 0, "Fold right")
+  expect set_afloat(tab).1 == ["Fold right", "Fold left"]
+}
+
+test "a previewed fold that would be refused is left out" {
+  tab = open_workbench()
+  tab.click("Place a fold without dragging")
+  place(tab, 0, 0, "Fold up")
+  tab.type("Down", "5")
+  expect tab.is_visible("That fold misses the paper.")
+  (card, steps) = set_afloat(tab)
+  expect card == ["9", "88", "0"] and steps == ["Fold up"]
 }
