@@ -249,3 +249,54 @@ test "a previewed fold that would be refused is left out" {
   (card, steps) = set_afloat(tab)
   expect card == ["9", "88", "0"] and steps == ["Fold up"]
 }
+
+type Beginning = blank | halved | rolled | eleven_folds | full
+type Ending = previewed | made | undone | restyled | twin_toggled | sliders_closed
+
+fn begin(tab: BrowserTab, beginning: Beginning) {
+  narrowing = [7, 6, 5, 4, 3, -7, -6, -5, -4, -3].map(
+    row => helpers.fold_at(:over, 0, row, if row > 0 { :up } else { :down })
+  ) + [helpers.fold_at(:over, -7, 0, :right), helpers.fold_at(:over, 7, 0, :left)]
+  done: List<Fold> = match beginning {
+    :blank => []
+    :halved => [helpers.fold_at(:over, 0, 0, :up)]
+    :rolled => helpers.tight_roll()
+    :eleven_folds => narrowing[..11]
+    :full => narrowing
+  }
+
+  moves = json.encode(done.map(it => List.filled(1, it)))
+  tab.store(:local, "bench", `{"work": {"moves": MOVES}}`.replace("MOVES", moves))
+}
+
+// The paths and colors of the picture at `place`, from the bottom layer up.
+fn picture(tab: BrowserTab, place: Str) -> List<(Text?, Text?)> {
+  List.filled_by(tab.count(css("{place} .patch")), at => {
+    patch = css("{place} :nth-child({at + 1} of .patch)")
+    (tab.attribute(patch, "d"), tab.attribute(patch, "fill"))
+  })
+}
+
+test "whatever state the mat is in, the creature that's set afloat is the one that it shows" {
+  set_time_limit(3m)
+  tab = open_workbench()
+  begin(tab, each(Beginning.all))
+  tab.click("Place a fold without dragging")
+  preview(tab, -5, 0, "Fold right")
+  match each(Ending.all) {
+    :previewed => {}
+    :made => tab.click("Make this fold")
+    :undone => if tab.is_enabled("Undo") { tab.click("Undo") }
+    :restyled => tab.click("Behind")
+    :twin_toggled => tab.click("Both sides")
+    :sliders_closed => tab.click("Place a fold without dragging")
+  }
+
+  // The plain square has no face, and is the only thing that can't be set afloat.
+  expect tab.is_enabled("Set afloat") == (tab.count(css(".mat .eye")) > 0)
+  if tab.is_disabled("Set afloat") { return }
+  shown = (picture(tab, ".mat"), scores(tab))
+  tab.click("Set afloat")
+  expect residents(tab).last() == "Tuck"
+  expect (picture(tab, "aside .frame"), tab.texts(css("aside .score"))) == shown
+}
