@@ -62,6 +62,8 @@ flap, along with whatever is joined to it or lies on it.
 - No two creatures share a name. Case, spacing and invisible characters don't make a name new.
 - A half-folded founder is saved with its color and name, and is the same in every tab. Backing out
   of a pairing forgets the name that was typed.
+- Set afloat takes the creature that the mat shows. That includes a fold that's only being previewed,
+  with its twin, unless the fold would be refused.
 - A pressed creature comes back as damp and as fed as it left.
 
 ## The rules, and how they're kept
@@ -125,6 +127,7 @@ new pond. Its names and colors, and whether its ribbons were earned, are taken o
 - Mutations, twins, which children a litter favors, and when a litter changes.
 - That no fold made by hand is skipped, that a new name isn't in use, and that each ribbon can be
   won.
+- That the creature that's set afloat has the picture and the scores that the mat showed.
 - Dragging, saving, and two tabs at once. If two tabs save within a few milliseconds of each other,
   the browser may lose one change.
 

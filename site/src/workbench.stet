@@ -52,8 +52,8 @@ fn tried(aim: Aim) -> (Draft, Text?) {
   (next, wording.trouble(outcome).map(why => "That fold {why}."))
 }
 
-fn launch(name: Str) {
-  if game.launch(Creature.by_hand(name, @color, @folds)) {
+fn launch(name: Str, shown: [Fold]) {
+  if game.launch(Creature.by_hand(name, @color, shown)) {
     @bench.change(it => it = Bench { color: it.color })
   }
 }
@@ -64,7 +64,10 @@ pub view Workbench() {
 
   live attempt = @aim.map(it => tried(it))
   live so_far = paper.folded(@folds)
-  live preview = paper.folded(if @attempt is some((next, _)) { next.folds() } else { @folds })
+
+  // The folds that the mat shows, which are also the ones that are scored and set afloat.
+  live shown = if @attempt is some((next, _)) { next.folds() } else { @folds }
+  live preview = paper.folded(@shown)
   live complaint = if @attempt is some((_, why)) { why } else { @refusal }
 
   fn make_fold(chosen: Aim) {
@@ -107,9 +110,9 @@ pub view Workbench() {
         <Talents of={traits.measure(@preview.scraps)}/>
         <LaunchForm
           typed={@bench.value.name}
-          obstacle={if @folds.is_empty() { "It needs at least one fold." } else { none }}
+          obstacle={if @shown.is_empty() { "It needs at least one fold." } else { none }}
           on.rename={@bench.change(it => it.name = copy value)}
-          on.launch={launch(value)}
+          on.launch={launch(value, @shown)}
         />
       </div>
     </div>
