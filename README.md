@@ -121,6 +121,7 @@ new pond. Its names and colors, and whether its ribbons were earned, are taken o
 - That no paper passes through a bend.
 - What's drawn and written: each creature's picture, each stage of its unfolding, the marks on both
   kinds of skipped step, and that the creases, the key and the steps' rings show the proved colors.
+- That a skipped step is struck through and has a dotted ring, and that its line is dashed.
 - That the key counts each ancestor's creases, and then its skipped steps.
 - Measuring a shape, against a count of its tiles, and the exact scores.
 - Life in the water: hopping, soaking, drying, drifting, catching crumbs, and standing still.
@@ -131,8 +132,9 @@ new pond. Its names and colors, and whether its ribbons were earned, are taken o
 - Dragging, saving, and two tabs at once. If two tabs save within a few milliseconds of each other,
   the browser may lose one change.
 
-**Neither:** the style sheets, apart from fitting a phone. The tests see that a skipped step has its
-marks, but not that those look struck through or dashed.
+**Neither:** the style sheets, apart from fitting a phone and marking a skipped step. For those marks,
+the tests read the rules and see that they match the right elements. They can't see the pixels, or a
+stronger rule that overrides one.
 
 ## The code
 

@@ -2,8 +2,11 @@ import test_tabs { BrowserTab, css }
 import ./browsing { open_pond, open_pond_with }
 import ./founders { first_album }
 import ./helpers { NearFold, fold_at, folds_of, tight_roll }
+import ./styles { style_of }
 
 with test_tabs
+
+const style_sheet: [u8] = embed "heritage.css"
 
 // The browser gives a style's color in decimal.
 fn rgb(color: Dye) -> Text {
@@ -97,4 +100,15 @@ test "the key counts the creases that are drawn in each color, and the rest as s
     }
   )
   expect tab.texts(css(".ancestors small")) == rows
+}
+
+test "a skipped step is struck through and has a dotted ring, and no other step is" {
+  tab = open_pond()
+  tab.click("Unfold")
+  for step in 1..=7 {
+    words = style_of(tab, style_sheet, ".steps li:nth-child({step}) .instruction")
+    ring = style_of(tab, style_sheet, ".steps li:nth-child({step}) .count")
+    expect (words.get("text-decoration") == "line-through") == (step == 6)
+    expect (ring.get("border-style") == "dotted") == (step == 6)
+  }
 }

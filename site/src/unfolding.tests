@@ -3,8 +3,11 @@ import ./browsing { breed, open_pond, open_pond_with }
 import ./dye { Dye }
 import ./founders
 import ./helpers { fold_at, tight_roll }
+import ./styles { style_of }
 
 with test_tabs
+
+const style_sheet: [u8] = embed "unfolding.css"
 
 const square = "M0 -16L16 0L0 16L-16 0Z"
 
@@ -79,6 +82,14 @@ test "either kind of skipped fold is drawn as a dashed line, where it would have
     tab.type("Steps folded", "{step}")
     expect tab.count(css(".skipped-line")) == 0 and tab.count(css(".flap .piece")) > 0
   }
+}
+
+test "a skipped fold's line has a stroke to show it, and dashes" {
+  tab = unfold_pip()
+  tab.type("Steps folded", "6")
+  line = style_of(tab, style_sheet, ".table .skipped-line")
+  expect line.get("stroke") == "#a23b2a" and line.get("stroke-width") == "0.2"
+  expect line.get("stroke-dasharray") == "0.7 0.5"
 }
 
 test "each crease has its author's color, and a skipped step has no crease" {
