@@ -49,7 +49,8 @@ flap, along with whatever is joined to it or lies on it.
 - A child's back is the color of the parent that's named second, and its face is usually the first's.
 - A litter has three children with different lists, each with a crease from both parents. Others
   fill it only if no start, stretch and end of the two lists gives three such children. Those come
-  last, and their cards say whose crease is missing.
+  last, and their cards say whose crease is missing. Ruling out every mix takes a moment for short
+  lists, and up to eight seconds for two of twelve folds that never meet each other's paper.
 - A litter favors children that have limbs and few skipped folds, and failing that, shapes that
   differ. A pair's litter stays the same until someone new joins the album.
 - An ancestor's creases are the color of its paper, unless an older one in the same sheet has that.
@@ -84,8 +85,8 @@ or never ends, or about what the page does with an answer.
   it or lies on it on the side that's lifted, and so on from those, and no others. So it never
   passes through paper that lies on it. (flap.stet, fold.stet)
 - **Every crease belongs to exactly one step,** and no step has a crease where the paper is flat.
-  A step leaves a crease just when its fold is made.
-  Step N of a creature's paper is fold N of its list. (paper.stet, creature.stet)
+  A step leaves a crease just when its fold is made. Step N of a creature's paper is fold N of its
+  list. (paper.stet, creature.stet)
 - **A fold is credited to the right creature:** its carrier or an ancestor, who has that very fold
   and didn't inherit it. (album.stet)
 - **Each step gets the color of its fold's author.** That's the color of the author's paper, unless

@@ -89,6 +89,9 @@ pub fn Album.crease_authors(self, id: Id) -> List<Id> {
   claim result.all_distinct(author => author)
 
   creased = creature.made(@creatures[id].genes)
+
+  // Without this step, the proof needs a long search.
+  prove every gene in creased { @has_crease_by(id, gene.author(id)) }
   @authors(id).filter(author => creased.any(gene => gene.author(id) == author))
 }
 

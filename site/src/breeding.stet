@@ -24,8 +24,7 @@ pub fn litter(family: Album, first: Id, second: Id) -> List<Creature> {
   claim every child in result { has_family_colors(child, family.creatures) }
   claim result.all_distinct(child => child.genes)
 
-  // A child that lacks a parent's crease comes last, and only when no mix that has both is left
-  // out.
+  // A child that lacks a parent's crease comes last, and never in place of a mix that has both.
   claim every at, child in result {
     if not shows_both(child.genes, first, second) {
       (every later in at..result.size { not shows_both(result[later].genes, first, second) })
@@ -56,13 +55,14 @@ pub fn litter(family: Album, first: Id, second: Id) -> List<Creature> {
   add_good_mixes(edit children, elders, older, younger, edit rng)
   add_good_mixes(edit children, elders, younger, older, edit rng)
 
-  // Any two lists have many mutations, so this soon finds enough that differ.
-  var tries = 0
   spec good = children
   prove good.size == litter_size
     or has_every_good_mix(good, elders, older, younger)
       and has_every_good_mix(good, elders, younger, older)
   prove every child in good { shows_both(child.genes, first, second) }
+
+  // Others fill any room that's left. Any two lists have many mutations, so enough soon differ.
+  var tries = 0
   while children.size < litter_size {
     invariant children.size <= litter_size and are_siblings(children, elders, older, younger)
     invariant every child in good { children.has(child) }
@@ -170,9 +170,10 @@ pub spec fn has_every_good_mix(
   mother: Id,
   father: Id,
 ) -> Bool {
+  mothers = elders[mother].genes.map(gene => gene.handed_down(mother))
+  fathers = elders[father].genes.map(gene => gene.handed_down(father))
   every mix: Genes {
-    if is_spliced(mix, legacy(elders, mother), legacy(elders, father))
-        and shows_both(mix, mother, father) {
+    if is_spliced(mix, mothers, fathers) and shows_both(mix, mother, father) {
       any child in children { child.genes == mix }
     }
   }

@@ -1,7 +1,8 @@
-// A test can't ask the browser for a computed style. So this reads a sheet's rules, and asks the page
-// which of them match. A later rule wins, whatever its specificity, and media queries are left out.
-import html/css_syntax
+// A test can't ask the browser for a computed style. So this reads a sheet's rules, and asks the
+// page which of them match. A later rule wins, whatever its specificity, and media queries are left
+// out.
 import test_tabs { BrowserTab, css }
+import html/css_syntax
 
 // What the sheet declares for the one element that `target` selects.
 pub fn style_of(tab: BrowserTab, sheet: [u8], target: Str) -> Map<Text, Text> {
