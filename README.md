@@ -8,6 +8,8 @@ of up to twelve straight folds, and its shape is whatever those folds really mak
 - **Pair** two that are dry and fed, and keep one of their three children. There are eight ribbons
   to breed for.
 - **Unfold** anyone step by step. Each crease has the color of the ancestor who introduced it.
+- **Fold it for real** from any unfolding. That opens a craft sheet to print, with a square to cut
+  out and a diagram for each step.
 - **Fold your own** founder by dragging the paper, and breed its folds into the family.
 - **The album** lists everyone there has been. The pond holds ten, so press some into the album to
   make room. They can come back.
@@ -66,6 +68,30 @@ flap, along with whatever is joined to it or lies on it.
 - Set afloat takes the creature that the mat shows. That includes a fold that's only being previewed,
   with its twin, unless the fold would be refused.
 - A pressed creature comes back as damp and as fed as it left.
+
+## The craft sheet
+
+These must always hold:
+
+- Someone who follows the sheet with real paper gets the creature that's in the pond: the same
+  outline, with its layers in the same order.
+- Every crease is on the square exactly once, and is marked mountain or valley just as the finished
+  paper is bent there.
+- Looking at a sheet or printing it never changes a creature, the album or a ribbon.
+
+And it works like this:
+
+- The square's side is 12, 15 or 18 cm. It starts at 15, and the choice is saved, for every creature
+  and every tab. Measurements are to the nearest millimeter, and a half rounds up.
+- The square shows the face side, with the "top" corner at its upper left. A valley is dashed and a
+  mountain is dash-dot. Each made step is numbered on its longest crease, and on any other long one.
+- A caption's layers are the most that the fold creases at one place. Its distance runs at right
+  angles from the line to the farthest paper that moves. A skipped step has only its reason.
+- The paper that moves is hatched. A flap that leaves paper lying under it is drawn a little askew,
+  to show that paper, and its diagram says so. A fold that's too small to follow gets a close-up.
+- In print, on A4 or Letter, the square has the first page to itself, at its true size and with a
+  5 cm ruler. The diagrams take two more at most.
+- The unfolding pauses while its sheet is open.
 
 ## The rules, and how they're kept
 
