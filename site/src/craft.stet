@@ -1,0 +1,66 @@
+// What someone with real paper needs to know to make each fold.
+import ./fold { Fold }
+import ./grid { Line, Point }
+import ./paper { Paper }
+import ./ruler { Length }
+import ./sheet { Scrap, Seam, place_of, scrap_count }
+
+// A fold that's made, and the paper as it lies just before. `is_moving` has an entry for each
+// scrap.
+pub data Move { fold: Fold, scraps: List<Scrap>, is_moving: List<Bool>, creases: List<Seam> }
+  where scraps.size == scrap_count and is_moving.size == scrap_count
+
+// Step `at` of the paper, counting from 0, or none if it's skipped.
+pub fn move_at(whole: Paper, at: Size) -> Move? {
+  require at < whole.steps.size
+
+  step = whole.steps[at]
+  if step.outcome != :made { return none }
+  Move {
+    fold: step.fold,
+    scraps: whole.unfolded(at),
+    is_moving: whole.unfolded(at + 1).map(scrap => step.has_moved(scrap.layer)),
+    creases: step.creases,
+  }
+}
+
+pub fn Move.moving(self) -> List<Scrap> { @part(true) }
+pub fn Move.staying(self) -> List<Scrap> { @part(false) }
+
+fn Move.part(self, is_moving: Bool) -> List<Scrap> {
+  var found = List<Scrap>()
+  for i, scrap in @scraps {
+    if @is_moving[i] == is_moving { found.push(scrap) }
+  }
+
+  found
+}
+
+// Where the fold creases paper. A place is listed once for each layer that's creased there.
+pub fn Move.places(self) -> List<(Point, Point)> { @creases.map(seam => place_of(seam, @scraps)) }
+
+// The most layers that it creases at any one place.
+pub fn Move.layers(self) -> Int {
+  places = @places()
+  places.map(place => places.count(other => other == place)).max() else panic("it has no crease")
+}
+
+// Of the paper that moves, the points that are farthest from the line.
+pub fn Move.tips(self) -> List<Point> {
+  corners = @moving().flat_map(scrap => scrap.tile.corners())
+  farthest = corners.map(corner => @fold.line.side_of(corner)).min() else panic("nothing moves")
+  corners.filter(corner => @fold.line.side_of(corner) == farthest)
+}
+
+// How far the paper that moves reaches from the line.
+pub fn Move.distance(self) -> Length { distance_from(@fold.line, @tips()[0]) }
+
+fn distance_from(line: Line, point: Point) -> Length {
+  // Across a slanting line, `side_of` is the distance times the root of two.
+  side = line.side_of(point)
+  if line.toward.is_diagonal() {
+    Length { doubled_square: side * side }
+  } else {
+    Length.of_units(side)
+  }
+}
