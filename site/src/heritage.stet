@@ -71,7 +71,7 @@ pub view Steps(id: Id, member: Creature, steps: [Step], inks: [Dye], current: In
   </ol>
 }
 
-fn source(gene: Gene, carrier: Id) -> Text {
+pub fn source(gene: Gene, carrier: Id) -> Text {
   author = game.name_of(gene.author(carrier))
   parent = gene.parent() else return "new in {author}"
   if parent == gene.author(carrier) {

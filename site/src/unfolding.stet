@@ -1,5 +1,6 @@
 // Opens a creature step by step, with each crease in the color of the ancestor who introduced it.
 import icons { Icon }
+import ./craft_sheet { CraftSheet }
 import ./creature { Creature, Id }
 import ./figure { Figure }
 import ./game
@@ -13,11 +14,18 @@ import ./stage_view { Colors, FoldingPaper, Pattern }
 import ./wording
 
 pub view Unfolding(id: Id, member: Creature) {
+  var is_crafting = false
+
   live whole = member.paper()
   live inks = game.family.inks(id)
   live step_inks = game.family.step_inks(id)
   live pattern = stage.crease_pattern(@whole)
   live head = playhead(member.genes.size)
+
+  fn open_craft_sheet() {
+    @head.hold_at(@head.position)
+    @is_crafting = true
+  }
 
   <Panel title="Unfolding {member.name}" on.close={game.stop_unfolding()}>
     <div class="unfolding">
@@ -31,6 +39,9 @@ pub view Unfolding(id: Id, member: Creature) {
         <Controls head={@head} step_count={member.genes.size}/>
       </div>
       <div class="record">
+        <button on.click={open_craft_sheet()}>
+          <Icon name={icons.scissors}/>"Fold it for real"
+        </button>
         <Parents member={member}/>
         <div class="key">
           <Pattern creases={@pattern} inks={@step_inks} current={@head.current - 1}/>
@@ -47,6 +58,7 @@ pub view Unfolding(id: Id, member: Creature) {
       </div>
     </div>
   </Panel>
+  if @is_crafting { <CraftSheet id={id} member={member} on.close={@is_crafting = false}/> }
 }
 
 view Table(whole: Paper, colors: Colors, position: F64, current: Int) {

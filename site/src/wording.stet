@@ -1,6 +1,9 @@
 // The words for folds, and for what became of them.
+import ./craft { Move }
 import ./fold { Fold }
+import ./outline { Outline }
 import ./paper { Outcome, max_layers }
+import ./ruler { Length, Side }
 
 pub fn instruction(step: Fold) -> Text {
   way = step.line.toward.words
@@ -18,4 +21,16 @@ pub fn trouble(outcome: Outcome) -> Text? {
     :missed => "misses the paper"
     :too_thick => "crosses more than {max_layers} layers"
   }
+}
+
+pub fn measurement(length: Length, side: Side) -> Text { "{length.millimeters(side)} mm" }
+
+pub fn caption(move: Move, side: Side) -> Text {
+  layers = move.layers().with_noun("layer", "layers")
+  "{instruction(move.fold)}. {layers}, {measurement(move.distance(), side)}."
+}
+
+pub fn extent(shape: Outline, side: Side) -> Text {
+  (width, height) = (Length.of_units(shape.width()), Length.of_units(shape.height()))
+  "{measurement(width, side)} wide, {measurement(height, side)} tall."
 }

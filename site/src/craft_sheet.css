@@ -1,0 +1,9 @@
+.tools { margin-bottom: 0.8rem; }
+
+.diagrams { display: grid; grid-template-columns: repeat(auto-fill, minmax(min(100%, 20rem), 1fr)); gap: 1rem 1.5rem; margin: 0; padding: 0; list-style: none; }
+.diagrams li { display: flex; flex-direction: column; margin: 0; padding-top: 0.5em; border-top: 1px solid #cfc6b4; }
+.words { display: flex; flex-wrap: wrap; gap: 0 0.5em; align-items: baseline; line-height: 1.25; }
+.numeral { font: 700 1.4em / 1 var(--font-heading); }
+.says { margin: 0; }
+.whose { margin-inline-start: auto; color: #5c5548; font-size: 0.8em; overflow-wrap: anywhere; }
+.passed { color: #5c5548; font-style: italic; }
