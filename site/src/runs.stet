@@ -1,0 +1,50 @@
+// Joins the short edges of tiles into straight lines, so that dashes can run evenly along them.
+import ./grid { Point }
+
+// An edge of a tile. It points down, or to the right if it's level.
+pub data Span { from: Point, to: Point }
+
+pub fn Span.new(ends: (Point, Point)) -> Span {
+  (one, other) = ends
+  if (one.y, one.x) < (other.y, other.x) {
+    Span { from: one, to: other }
+  } else {
+    Span { from: other, to: one }
+  }
+}
+
+fn Span.stride(self) -> (Int, Int) { (@to.x - @from.x, @to.y - @from.y) }
+
+// Spans that are on one line come together in this order, each after the one that it continues.
+fn Span.order(self) -> (Int, Int, Int, Int, Int) {
+  (dx, dy) = @stride()
+  (dx, dy, @from.x * dy - @from.y * dx, @from.y, @from.x)
+}
+
+fn Span.continues(self, earlier: Span) -> Bool {
+  @from == earlier.to and @stride() == earlier.stride()
+}
+
+// Spans that lie end to end in a straight line.
+pub data Run { spans: List<Span> } where spans.size > 0
+
+pub fn Run.from(self) -> Point { @spans[0].from }
+pub fn Run.to(self) -> Point { @spans[@spans.size - 1].to }
+pub fn Run.length(self) -> F64 { F64(@to().x - @from().x).hypot(F64(@to().y - @from().y)) }
+pub fn Run.path(self) -> Text { "M{@from().x} {@from().y}L{@to().x} {@to().y}" }
+
+pub fn joined(spans: [Span]) -> List<Run> {
+  var found = List<Run>()
+  var open = List<Span>()
+  for span in spans.sorted_by(it => it.order()) {
+    if open.last() is some(latest) and not span.continues(latest) {
+      found.push(Run { spans: open })
+      open = []
+    }
+
+    open.push(span)
+  }
+
+  if not open.is_empty() { found.push(Run { spans: open }) }
+  found
+}
