@@ -2,6 +2,7 @@
 import storage
 import ./craft
 import ./creature { Creature, Id }
+import ./cutout_view { Cutout }
 import ./figure
 import ./heritage
 import ./panel { Panel }
@@ -34,7 +35,10 @@ pub view CraftSheet(id: Id, member: Creature, on.close) {
           }
         </div>
       </div>
-      <Diagrams id={id} member={member} whole={@whole} side={@size.value}/>
+      <div class="pages">
+        <Cutout id={id} member={member} whole={@whole} side={@size.value}/>
+        <Diagrams id={id} member={member} whole={@whole} side={@size.value}/>
+      </div>
     </div>
   </Panel>
 }

@@ -21,7 +21,7 @@ pub view Parents(member: Creature) {
   </div>
 }
 
-pub view Ancestors(id: Id, member: Creature, inks: Map<Id, Dye>) {
+pub view Ancestors(id: Id, member: Creature, inks: Map<Id, Dye>, has_links: Bool = true) {
   live creased = creature.made(member.genes)
 
   <div class="ancestors">
@@ -34,8 +34,10 @@ pub view Ancestors(id: Id, member: Creature, inks: Map<Id, Dye>) {
           <i style.background-color={color.ink}></i>
           if author == id {
             <span>"{member.name} itself"</span>
-          } else {
+          } else if has_links {
             <button class="link" on.click={game.unfold(author)}>{game.name_of(author)}</button>
+          } else {
+            <span>{game.name_of(author)}</span>
           }
           <small>{credit(made, skipped)}</small>
         </li>
