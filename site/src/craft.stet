@@ -1,6 +1,6 @@
 // What someone with real paper needs to know to make each fold.
 import ./fold { Fold }
-import ./grid { Line, Point }
+import ./grid { Edge, Line, Point, Tile }
 import ./paper { Paper }
 import ./ruler { Length }
 import ./sheet { Scrap, Seam, place_of, scrap_count }
@@ -34,6 +34,24 @@ fn Move.part(self, is_moving: Bool) -> List<Scrap> {
   }
 
   found
+}
+
+// Whether any paper stays flat under that which moves.
+pub fn Move.leaves_paper_under(self) -> Bool {
+  lifted = Set.of(@moving().map(scrap => scrap.tile))
+  @staying().any(scrap => lifted.has(scrap.tile))
+}
+
+// The edges where the paper that stays comes to an end, out of sight under that which moves.
+pub fn Move.hidden_edges(self) -> List<(Point, Point)> {
+  resting = Set.of(@staying().map(scrap => scrap.tile))
+  lifted = @moving().map(scrap => scrap.tile)
+  overhanging = Set.of(edges_of(lifted.filter(tile => not resting.has(tile))))
+  edges_of(lifted.filter(tile => resting.has(tile))).filter(edge => overhanging.has(edge))
+}
+
+fn edges_of(tiles: [Tile]) -> List<(Point, Point)> {
+  tiles.flat_map(tile => Edge.all.map(edge => tile.ends_of(edge)))
 }
 
 // Where the fold creases paper. A place is listed once for each layer that's creased there.

@@ -1,14 +1,10 @@
 // A sheet to print, with all that it takes to fold a creature from real paper.
 import storage
-import ./craft
 import ./creature { Creature, Id }
 import ./cutout_view { Cutout }
-import ./figure
-import ./heritage
+import ./diagram_view { Diagrams }
 import ./panel { Panel }
-import ./paper { Paper }
 import ./ruler { Side }
-import ./wording
 
 live size = storage.slot("craft-size", Side.medium)
 
@@ -41,28 +37,4 @@ pub view CraftSheet(id: Id, member: Creature, on.close) {
       </div>
     </div>
   </Panel>
-}
-
-view Diagrams(id: Id, member: Creature, whole: Paper, side: Side) {
-  live moves = List.filled_by(whole.steps.size, at => craft.move_at(whole, at))
-  live outline = figure.outline_of(figure.facets(whole.scraps))
-
-  <ol class="diagrams" aria-label="Diagrams">
-    for at, step in whole.steps key at {
-      if @moves[at] is some(move) {
-        <li>
-          <div class="words">
-            <b class="numeral">{at + 1}</b>
-            <p class="says">{wording.caption(move, side)}</p>
-            <small class="whose">{heritage.source(member.genes[at], id)}</small>
-          </div>
-        </li>
-      } else if wording.trouble(step.outcome) is some(why) {
-        <li class="passed"><p class="says">"Step {at + 1} is skipped: {why}."</p></li>
-      }
-    }
-    <li class="finished">
-      <div class="words"><p class="says">{wording.extent(@outline, side)}</p></div>
-    </li>
-  </ol>
 }

@@ -58,7 +58,9 @@ pub view Unfolding(id: Id, member: Creature) {
       </div>
     </div>
   </Panel>
-  if @is_crafting { <CraftSheet id={id} member={member} on.close={@is_crafting = false}/> }
+  if @is_crafting {
+    <CraftSheet id={id} member={member} on.close={@is_crafting = false}/>
+  }
 }
 
 view Table(whole: Paper, colors: Colors, position: F64, current: Int) {
