@@ -22,6 +22,16 @@ const flap_skew = 0.17
 // An arrow bows out by this much of the distance from the tip to the line.
 const bow = 0.4
 
+// A fold is hard to follow if its tip is nearer to the line than this, or its line is shorter.
+const least_reach = 7.0
+const least_line = 4.5
+
+// A close-up makes it this large.
+const enlarged = 11.0
+
+pub const close_up_radius = 22.0
+pub const close_up_middle = Vector { x: 67.0, y: 27.0 }
+
 // One layer of paper, or the part of it that moves or stays.
 pub data Leaf { key layer: Int, corners: List<Vector> }
 
@@ -97,21 +107,58 @@ fn middle_of(line: Run) -> Vector { place(line.from()).toward(place(line.to()), 
 fn dot(one: Vector, other: Vector) -> F64 { one.x * other.x + one.y * other.y }
 fn direction(heading: Heading) -> Vector { Vector.along(45.0 * F64(Int(heading)), 1.0) }
 
-// Each diagram is as large as it can be, so the scale grows as the paper is folded smaller.
-pub fn Diagram.lens(self) -> Lens {
+// A round window on part of the paper, to the right of the whole. The arrow and the measure are
+// drawn in it if `has_arrow`.
+pub data CloseUp { lens: Lens, has_arrow: Bool }
+
+pub data Layout { whole: Lens, close_up: CloseUp? }
+
+// Each diagram is as large as it can be, so the scale grows as the paper is folded smaller. A fold
+// that's still too small gets a close-up.
+pub fn Diagram.layout(self) -> Layout {
   places = (@staying + @moving).flat_map(leaf => leaf.corners) + [@foot, @crest, @landing]
-  fit(places, size, @toward)
+  alone = fit(places, size, @toward)
+  (reach, line) = (@tip.distance_to(@foot), longest(@lines))
+  if reach * alone.scale >= least_reach and line.length() * alone.scale >= least_line {
+    return Layout { whole: alone, close_up: none }
+  }
+
+  // The whole keeps its arrow if it's only the line that's too small.
+  room = Vector { x: close_up_middle.x - close_up_radius - 1.0, y: size.y }
+  has_arrow = reach * fit(places, room, @toward).scale < least_reach
+  window = Lens {
+    focus: if has_arrow { @foot.toward(@tip, 0.2) } else { middle_of(line) },
+    middle: close_up_middle,
+    scale: enlarged / if has_arrow { reach } else { line.length() },
+  }
+
+  // A ring on the whole shows where the window is.
+  ring = Vector { x: 1.0, y: 1.0 } * close_up_radius / window.scale
+  ringed = places + [window.focus - ring, window.focus + ring]
+  Layout {
+    whole: fit(ringed, room, if has_arrow { none } else { @toward }),
+    close_up: CloseUp { lens: window, has_arrow },
+  }
 }
 
-// This leaves room for a label beyond the tip.
-fn fit(places: [Vector], room: Vector, toward: Heading) -> Lens {
-  label = Vector { x: label_size.x * F64(toward.dx), y: label_size.y * F64(toward.dy) }
+// The lens that the arrow and the measure are drawn by.
+pub fn Layout.arrow_lens(self) -> Lens {
+  if @close_up is some(window) and window.has_arrow { window.lens } else { @whole }
+}
+
+// Given a fold's heading, this leaves room for a label beyond its tip.
+fn fit(places: [Vector], room: Vector, toward: Heading?) -> Lens {
+  label = toward.map(label_along) else Vector {}
   left = Vector {
     x: room.x - label.x.abs() - 2.0 * margin,
     y: room.y - label.y.abs() - 2.0 * margin,
   }
 
   Lens.fitting(places, (room + label) / 2.0, left)
+}
+
+fn label_along(heading: Heading) -> Vector {
+  Vector { x: label_size.x * F64(heading.dx), y: label_size.y * F64(heading.dy) }
 }
 
 // These are in the picture. A measure is a line with a tick across each end, and a label.
@@ -124,8 +171,7 @@ pub fn Diagram.measure(self, by: Lens) -> Measure {
     return Measure { from, to, label: from.toward(to, 0.4) }
   }
 
-  beyond = Vector { x: label_size.x * F64(@toward.dx), y: label_size.y * F64(@toward.dy) }
-  Measure { from, to, label: to - beyond / 2.0 - direction(@toward) }
+  Measure { from, to, label: to - label_along(@toward) / 2.0 - direction(@toward) }
 }
 
 // An arrow's shaft is a curve that's pulled toward `pull`, and its head points along `bearing`.

@@ -93,11 +93,15 @@ test "nothing is cut off" (near: List<NearFold>) {
   whole = paper.folded(folds_of(near))
   for at in 0..whole.steps.size {
     plan = Diagram(craft.move_at(whole, at) else continue)
-    by = plan.lens()
+    layout = plan.layout()
+    right = if layout.close_up is none { size.x } else { close_up_middle.x - close_up_radius }
     for leaf in plan.staying + plan.moving {
-      expect leaf.corners.all(it => is_in_picture(by.show(it)))
+      expect leaf.corners
+        .map(it => layout.whole.show(it))
+        .all(it => is_in_picture(it) and it.x < right)
     }
 
+    by = layout.arrow_lens()
     expect_in_picture(plan.measure(by))
     arrow = plan.arrow(by)
     for tenth in 0..=10 {
@@ -110,4 +114,28 @@ test "nothing is cut off" (near: List<NearFold>) {
   finish = Finish(figure.facets(whole.scraps), Figure(whole.scraps, :moss, :moss))
   expect finish.leaves.all(leaf => leaf.corners.all(it => is_in_picture(finish.lens.show(it))))
   for measure in [finish.width, finish.height] { expect_in_picture(measure) }
+}
+
+test "Moss's two tiny folds get a close-up, and its others don't need one" {
+  moss = first_album().creatures[0].paper()
+  expect List.filled_by(8, at => diagram_at(moss, at).layout().close_up?.has_arrow)
+    == [none, none, none, none, none, true, true, none]
+}
+
+test "a short line gets a close-up, and the arrow stays on the whole if it's long" {
+  // All but the bottom corner is lifted.
+  layout = last_diagram([fold_at(:over, 0, 7, :down)]).layout()
+  expect layout.close_up?.has_arrow == false and layout.arrow_lens() == layout.whole
+}
+
+test "every fold is drawn large enough to follow" (near: List<NearFold>) {
+  whole = paper.folded(folds_of(near))
+  for at in 0..whole.steps.size {
+    plan = Diagram(craft.move_at(whole, at) else continue)
+    layout = plan.layout()
+    measure = plan.measure(layout.arrow_lens())
+    expect measure.from.distance_to(measure.to) >= 7.0
+    closest = max(layout.whole.scale, layout.close_up?.lens.scale else 0.0)
+    expect longest(plan.lines).length() * closest >= 4.0
+  }
 }

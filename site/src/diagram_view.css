@@ -10,6 +10,7 @@
 .signs li { display: flex; gap: 0.5em; align-items: center; margin: 0; }
 .signs svg { flex: none; height: 1.6em; }
 
+.stencils { display: block; width: 0; height: 0; }
 .picture { display: block; width: 100%; }
 path { stroke-linejoin: round; }
 .leaf { stroke: #1d1a15; stroke-width: 0.2; }
@@ -19,6 +20,8 @@ path { stroke-linejoin: round; }
 .x-ray { stroke: #1d1a15; stroke-width: 0.45; stroke-dasharray: 0 0.9; stroke-linecap: round; }
 .halo { fill: none; stroke: white; stroke-width: 1; }
 .fold-line { stroke: #1d1a15; stroke-width: 0.42; }
+.ring { fill: none; stroke: #6f675a; stroke-width: 0.2; }
+.ring.window { stroke-width: 0.35; }
 
 .arrow path { stroke: #1d1a15; stroke-width: 0.4; }
 .arrow .shaft { fill: none; }

@@ -3,7 +3,9 @@ import ./craft { Move }
 import ./creature { Creature, Id }
 import ./cutout { Bend }
 import ./dashes { Dashes }
-import ./diagram { Arrow, Diagram, Finish, Leaf, Measure, label_size, size }
+import ./diagram {
+  Arrow, Diagram, Finish, Leaf, Measure, close_up_middle, close_up_radius, label_size, size,
+}
 import ./figure { Figure }
 import ./heritage
 import ./lens { Lens, spelled, through }
@@ -18,6 +20,7 @@ pub view Diagrams(id: Id, member: Creature, whole: Paper, side: Side) {
   live moves = List.filled_by(whole.steps.size, at => craft.move_at(whole, at))
 
   <section aria-label="Diagrams">
+    <Stencils/>
     <Signs/>
     <ol class="diagrams">
       for at, step in whole.steps key at {
@@ -38,7 +41,24 @@ pub view Diagrams(id: Id, member: Creature, whole: Paper, side: Side) {
   </section>
 }
 
-// The legend. Every diagram uses its hatching.
+// What every diagram refers to.
+view Stencils() {
+  <svg class="stencils" aria-hidden="true">
+    <pattern
+      id="hatching"
+      width="1.1"
+      height="1.1"
+      patternUnits="userSpaceOnUse"
+      patternTransform="rotate(22.5)"
+    >
+      <path class="hatching" d="M0.55 0V1.1"/>
+    </pattern>
+    <clipPath id="close-up">
+      <circle cx={close_up_middle.x} cy={close_up_middle.y} r={close_up_radius}/>
+    </clipPath>
+  </svg>
+}
+
 view Signs() {
   sample = Arrow {
     from: Vector { x: 15.0, y: 4.5 },
@@ -50,15 +70,6 @@ view Signs() {
   <ul class="signs">
     <li>
       <svg viewBox="0 0 9 6" aria-hidden="true">
-        <pattern
-          id="hatching"
-          width="1.1"
-          height="1.1"
-          patternUnits="userSpaceOnUse"
-          patternTransform="rotate(22.5)"
-        >
-          <path class="hatching" d="M0.55 0V1.1"/>
-        </pattern>
         <path class="leaf" d="M0.5 1h8v4h-8Z" fill="url(#hatching)"/>
       </svg>
       "Paper that moves"
@@ -81,7 +92,8 @@ view Signs() {
 
 view Step(number: Int, move: Move, source: Str, member: Creature, side: Side) {
   live plan = Diagram(move)
-  live by = @plan.lens()
+  live layout = @plan.layout()
+  live by = @layout.arrow_lens()
 
   <li data-step={number}>
     <div class="words">
@@ -90,7 +102,11 @@ view Step(number: Int, move: Move, source: Str, member: Creature, side: Side) {
       <small class="whose">{source}</small>
     </div>
     <svg class="picture" viewBox="0 0 {spelled(size)}" role="img" aria-label="Diagram {number}">
-      <Scene plan={@plan} by={@by} member={member}/>
+      if @layout.close_up is some(window) {
+        <Magnified plan={@plan} whole={@layout.whole} window={window.lens} member={member}/>
+      } else {
+        <Scene plan={@plan} by={@layout.whole} member={member}/>
+      }
       <Measured measure={@plan.measure(@by)} length={move.distance()} side={side}/>
       <FoldArrow arrow={@plan.arrow(@by)} bend={@plan.bend}/>
     </svg>
@@ -98,6 +114,22 @@ view Step(number: Int, move: Move, source: Str, member: Creature, side: Side) {
       <small class="tip">"Lift only the hatched flap, and leave the paper under it flat."</small>
     }
   </li>
+}
+
+// A line leads from a ring on the whole to the window. It passes under the paper, so that it can't
+// be taken for an edge.
+view Magnified(plan: Diagram, whole: Lens, window: Lens, member: Creature) {
+  live ring = whole.show(window.focus)
+  live radius = close_up_radius * whole.scale / window.scale
+  live way = (window.middle - @ring) / window.middle.distance_to(@ring)
+
+  <path class="ring" d={through([@ring + @way * @radius, window.middle - @way * close_up_radius])}/>
+  <Scene plan={plan} by={whole} member={member}/>
+  <circle class="ring" cx={@ring.x} cy={@ring.y} r={@radius}/>
+  <g class="close-up" clip-path="url(#close-up)">
+    <Scene plan={plan} by={window} member={member}/>
+  </g>
+  <circle class="ring window" cx={window.middle.x} cy={window.middle.y} r={close_up_radius}/>
 }
 
 view Scene(plan: Diagram, by: Lens, member: Creature) {

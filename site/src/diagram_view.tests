@@ -71,7 +71,7 @@ test "each of Pip's diagrams draws its layers in order, with its lines and hidde
   pip = first_album().creatures[5].paper()
   for at in 0..7 {
     plan = Diagram(craft.move_at(pip, at) else continue)
-    by = plan.lens()
+    by = plan.layout().whole
     expect count_in(tab, at + 1, ".staying > {in_order(plan.staying, by)}") == 1
     expect count_in(tab, at + 1, ".moving > {in_order(plan.moving, by)}") == 1
     for line in plan.lines {
@@ -82,6 +82,20 @@ test "each of Pip's diagrams draws its layers in order, with its lines and hidde
       expect count_in(tab, at + 1, ".x-ray[d='{by.line(edge)}']") == 1
     }
   }
+}
+
+test "a small fold is drawn twice, on the whole paper and in a close-up that has the arrow" {
+  tab = rolled_childs_sheet()
+  for step in 1..=6 {
+    expect count_in(tab, step, ".close-up .fold-line") == 1
+      and count_in(tab, step, ".fold-line") == 2
+    expect count_in(tab, step, ".arrow") == 1
+  }
+
+  expect count_in(tab, 8, ".close-up") == 0
+  window = tab.bounding_box(css("[data-step='1'] .window"))
+  rule = tab.bounding_box(css("[data-step='1'] .rule"))
+  expect rule.overlaps(window) and rule.height > window.height / 5.0
 }
 
 test "the finished creature has the pond's layers, and its eyes" {
