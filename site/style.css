@@ -22,3 +22,15 @@ h1, h2, h3 { font-family: var(--font-heading); }
 @media (prefers-reduced-motion: reduce) {
   * { animation: none !important; }
 }
+
+/* While a craft sheet is open, it's all that's printed. It's made for 184 by 254 mm, which both A4
+   and Letter have room for. */
+@page craft { margin: 12mm; }
+
+@media print {
+  html:has(.craft) { page: craft; }
+  html:has(.craft), body:has(.craft) { background: none; }
+  body .page:has(.craft) { max-width: none; margin: 0; padding: 0; }
+  .page:has(.craft) > :not(:has(.craft)), .page:has(.craft) .toasts, .page .panel:has(.craft) > .title { display: none; }
+  .page .panel:has(.craft) { display: block; width: 100%; max-height: none; margin: 0; padding: 0; border: 0; border-radius: 0; overflow: visible; background: none; box-shadow: none; animation: none; transition: none; }
+}

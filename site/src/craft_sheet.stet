@@ -1,4 +1,5 @@
 // A sheet to print, with all that it takes to fold a creature from real paper.
+import icons { Icon }
 import storage
 import ./creature { Creature, Id }
 import ./cutout_view { Cutout }
@@ -30,6 +31,9 @@ pub view CraftSheet(id: Id, member: Creature, on.close) {
             </button>
           }
         </div>
+        <button class="primary end" on.click={Window.print()}>
+          <Icon name={icons.printer}/>"Print"
+        </button>
       </div>
       <div class="pages">
         <Cutout id={id} member={member} whole={@whole} side={@size.value}/>

@@ -1,6 +1,8 @@
-import test_tabs { BrowserTab, css, open_tab, role, wait }
+import test_tabs { BrowserTab, css, role, wait }
 import ./browsing { breed, open_pond, pick, residents }
-import ./crafting { open_sheet, pips_sheet, quartered, rolled_childs_sheet, sheet_for, turned_down }
+import ./crafting {
+  longest_sheet, open_sheet, pips_sheet, quartered, rolled_childs_sheet, sheet_for, turned_down,
+}
 
 with test_tabs
 
@@ -148,4 +150,65 @@ test "the pond stands still, and nothing in it changes" {
     wait(20s)
     expect state_of(tab) == before
   }
+}
+
+test "the longest sheet fits a phone at each size, and no number covers another" {
+  tab = longest_sheet()
+  tab.resize(360, 740)
+  for side in Side.all {
+    tab.click("{side.centimeters} cm")
+    for box in ["html", "dialog:has(.craft)", ".craft .pages"] {
+      expect not tab.overflows_horizontally(css(box))
+    }
+
+    for box in tab.bounding_boxes(css(".craft :is(.plan, .picture, p, small, button, li)")) {
+      expect box.x >= 0.0 and box.x + box.width <= 360.0
+    }
+
+    numbers = tab.bounding_boxes(css(".plan .number"))
+    expect numbers.size >= 12
+    for at, number in numbers {
+      expect not numbers[..at].any(other => other.overlaps(number))
+    }
+  }
+}
+
+test "the largest square shrinks to fit a window of any width" {
+  tab = longest_sheet()
+  tab.click("18 cm")
+  for width in [320, 600, 900, 1400] {
+    tab.resize(width, 740)
+    expect not tab.overflows_horizontally(css(".craft .pages"))
+    expect not tab.overflows_horizontally(css("dialog:has(.craft)"))
+  }
+}
+
+// test/printing.py checks how it's split into pages.
+test "in print it has every diagram and the finished creature, and no pond or buttons" {
+  tab = longest_sheet()
+  tab.resize(360, 740)
+  tab.click("18 cm")
+  unwanted = ["button", ".pet", "header", ".unfolding", ".title"].map(it => css(it))
+  expect unwanted.all(it => tab.is_visible(it))
+  tab.set_printing(true)
+  expect not unwanted.any(it => tab.is_visible(it))
+  expect tab.bounding_boxes(css(".picture")).size == 13 and tab.is_visible(css(".finished .eye"))
+
+  // There are 96 pixels to the inch.
+  for (target, millimeters) in [(".edge", 180), (".ruler", 50)] {
+    expect (tab.bounding_box(css(target)).width * 25.4 / 96.0).round() == F64(millimeters)
+  }
+}
+
+test "neither the album nor a toast is printed with a sheet, and printing changes nothing" {
+  tab = open_pond()
+  tab.click("Press into album")
+  for button in ["Album", "Unfold Pip", "Fold it for real"] { tab.click(button) }
+  expect tab.is_visible(css(".toast")) and tab.bounding_boxes(css("dialog")).size == 3
+  before = state_of(tab)
+  tab.set_printing(true)
+  expect not tab.is_visible(css(".toast")) and tab.bounding_boxes(css("dialog")).size == 1
+  expect not tab.is_visible(css("button")) and tab.is_visible(css(".plan"))
+  tab.set_printing(false)
+  expect state_of(tab) == before and tab.is_visible("Print")
 }

@@ -3,6 +3,7 @@ import test_tabs { BrowserTab }
 import ./browsing { open_pond, open_pond_with }
 import ./creature { Creature }
 import ./fold { Fold, Style }
+import ./founders { first_album }
 import ./helpers { fold_at, tight_roll }
 
 // Opens the sheet of whoever is on the card.
@@ -43,4 +44,15 @@ pub fn rolled_childs_sheet() -> BrowserTab {
     Creature.by_hand("Trim", :honey, [fold_at(:over, 0, 0, :right), fold_at(:over, 0, -4, :down)])
   genes = roll.genes.map(gene => gene.handed_down(6)) + trim.genes.map(gene => gene.handed_down(7))
   sheet_among([roll, trim, Creature { ..roll, name: "Wad", parents: [6, 7], genes }])
+}
+
+// It has Moss's eight folds and four more, which are all made, and the widest name that's allowed.
+pub fn longest_sheet() -> BrowserTab {
+  folds = first_album().creatures[0].genes.map(gene => gene.fold) + [
+    fold_at(:flap, 0, -1, :down),
+    fold_at(:behind, 0, 4, :up),
+    fold_at(:behind, -4, 2, :right),
+    fold_at(:behind, 4, 2, :left),
+  ]
+  sheet_among([Creature.by_hand("W".repeat(20), :indigo, folds)])
 }

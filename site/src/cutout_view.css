@@ -1,7 +1,7 @@
-.cutout { display: grid; grid-template-columns: minmax(0, 1fr); gap: 0.6em 1.5em; }
+.cutout { display: grid; grid-template-columns: minmax(0, 1fr); gap: 0.6em 1.5em; overflow-wrap: anywhere; }
 p { margin: 0; }
 
-.about { display: flex; flex-wrap: wrap; gap: 0.1em 1em; align-items: baseline; overflow-wrap: anywhere; }
+.about { display: flex; flex-wrap: wrap; gap: 0.1em 1em; align-items: baseline; }
 .name { width: 100%; margin: 0; font-size: 1.8em; line-height: 1.15; }
 .colors { display: flex; flex-wrap: wrap; gap: 0 1em; }
 .colors i { display: inline-block; width: 0.9em; height: 0.9em; margin-inline-end: 0.35em; border: 1px solid #5c5548; vertical-align: -0.1em; }
@@ -24,4 +24,15 @@ p { margin: 0; }
 @media screen and (min-width: 56rem) {
   .cutout { grid-template: auto 1fr / auto minmax(17rem, 1fr); }
   .plan { grid-area: 1 / 1 / 3; }
+}
+
+/* The square keeps its size. What's round it is small, so that the largest fits with twelve ancestors. */
+@media print {
+  .cutout { gap: 2mm; break-after: page; }
+  .name { width: auto; font-size: 16pt; }
+  .plan { max-width: none; break-inside: avoid; }
+  .notes { gap: 1.5mm; font-size: 8.5pt; }
+  .notes :global(.ancestors h3) { margin: 0; font-size: 10pt; }
+  .notes :global(.ancestors ul) { display: flex; flex-wrap: wrap; gap: 0 1.5em; font-size: 7.5pt; }
+  .notes :global(.ancestors small) { font-size: 1em; }
 }

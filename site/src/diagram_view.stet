@@ -46,12 +46,14 @@ view Stencils() {
   <svg class="stencils" aria-hidden="true">
     <pattern
       id="hatching"
-      width="1.1"
-      height="1.1"
+      width="1.4"
+      height="1.4"
       patternUnits="userSpaceOnUse"
       patternTransform="rotate(22.5)"
     >
-      <path class="hatching" d="M0.55 0V1.1"/>
+      <path class="hatching" d="M0.5 0V1.4"/>
+      // This shows on dark paper.
+      <path class="hatching glint" d="M0.75 0V1.4"/>
     </pattern>
     <clipPath id="close-up">
       <circle cx={close_up_middle.x} cy={close_up_middle.y} r={close_up_radius}/>
