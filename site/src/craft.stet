@@ -13,6 +13,23 @@ pub data Move { fold: Fold, scraps: List<Scrap>, is_moving: List<Bool>, creases:
 // Step `at` of the paper, counting from 0, or none if it's skipped.
 pub fn move_at(whole: Paper, at: Size) -> Move? {
   require at < whole.steps.size
+  claim (result is none) == whole.steps[at].creases.is_empty()
+
+  // It shows the paper as the steps before it leave it. Swinging just the paper that it picks out
+  // over its line, and laying it against the rest, leaves the paper as the next step finds it.
+  claim if result is some(move) {
+    move.fold == whole.steps[at].fold
+      and move.creases == whole.steps[at].creases
+      and move.scraps == whole.unfolded(at)
+      and every i, scrap in whole.unfolded(at + 1) {
+        move.fold.carries(move.scraps[i], scrap, move.is_moving[i], whole.steps[at].surface)
+      }
+  }
+
+  // Passing over a skipped step loses nothing.
+  claim if result is none and whole.unfolded(at) returns before {
+    if whole.unfolded(at + 1) returns after { after == before }
+  }
 
   step = whole.steps[at]
   if step.outcome != :made { return none }
@@ -28,6 +45,11 @@ pub fn Move.moving(self) -> List<Scrap> { @part(true) }
 pub fn Move.staying(self) -> List<Scrap> { @part(false) }
 
 fn Move.part(self, is_moving: Bool) -> List<Scrap> {
+  claim every i, scrap in @scraps { @is_moving[i] != is_moving or result.has(scrap) }
+  claim every kept in result {
+    any i, scrap in @scraps { @is_moving[i] == is_moving and scrap == kept }
+  }
+
   var found = List<Scrap>()
   for i, scrap in @scraps {
     if @is_moving[i] == is_moving { found.push(scrap) }
@@ -59,12 +81,31 @@ pub fn Move.places(self) -> List<(Point, Point)> { @creases.map(seam => place_of
 
 // The most layers that it creases at any one place.
 pub fn Move.layers(self) -> Int {
+  claim every seam in @creases { @layers_at(seam) <= result }
+  claim any seam in @creases { @layers_at(seam) == result }
+
   places = @places()
   places.map(place => places.count(other => other == place)).max() else panic("it has no crease")
 }
 
+spec fn Move.layers_at(self, seam: Seam) -> Int {
+  @creases.count(other => place_of(other, @scraps) == place_of(seam, @scraps))
+}
+
 // Of the paper that moves, the points that are farthest from the line.
 pub fn Move.tips(self) -> List<Point> {
+  claim not result.is_empty()
+  claim every tip in result {
+    (any i, scrap in @scraps { @is_moving[i] and scrap.tile.corners().has(tip) })
+      and every i, scrap in @scraps {
+        if @is_moving[i] {
+          every corner in scrap.tile.corners() {
+            @fold.line.side_of(tip) <= @fold.line.side_of(corner)
+          }
+        }
+      }
+  }
+
   corners = @moving().flat_map(scrap => scrap.tile.corners())
   farthest = corners.map(corner => @fold.line.side_of(corner)).min() else panic("nothing moves")
   corners.filter(corner => @fold.line.side_of(corner) == farthest)

@@ -2,7 +2,9 @@
 import ./grid { Point }
 import ./paper { Paper }
 import ./runs { Run, Span }
-import ./sheet { Scrap, Seam, is_face_up, place_of, scrap_count, seams, square }
+import ./sheet {
+  Scrap, Seam, has_face_inside, is_bent, is_face_up, place_of, scrap_count, seams, square,
+}
 
 // A crease with at least this many spans has room for a number, without losing its dashes.
 const roomy = 4
@@ -23,8 +25,27 @@ pub data Mark { step: Size, bend: Bend, creases: List<Seam> }
 
 // Each step has two marks, which may be empty.
 pub fn marks(whole: Paper) -> List<Mark> {
+  // Every crease is in exactly one mark, and nothing is marked where the paper is flat.
+  claim every seam in seams {
+    result.count(mark => mark.creases.has(seam)) == if is_bent(seam, whole.scraps) { 1 } else { 0 }
+  }
+
+  // It's marked with the step that made it, and just as the finished paper is bent there.
+  claim every mark in result {
+    mark.step < whole.steps.size and every seam in mark.creases {
+      seams.has(seam)
+        and whole.steps[mark.step].creases.has(seam)
+        and (mark.bend == :valley) == has_face_inside(seam, whole.scraps)
+    }
+  }
+
   var found = List<Mark>()
   for step in 0..whole.steps.size {
+    invariant every seam in seams {
+      found.count(mark => mark.creases.has(seam))
+        == whole.steps[..step].count(done => done.creases.has(seam))
+    }
+
     found.push(mark_for(whole, step, :valley))
     found.push(mark_for(whole, step, :mountain))
   }
@@ -43,6 +64,12 @@ fn mark_for(whole: Paper, step: Size, bend: Bend) -> Mark {
 
 // The lines to draw, where they lie on the opened square.
 pub fn Mark.lines(self) -> List<Run> {
+  claim is_permutation(
+    result.flat_map(run => run.spans),
+    @creases.map(seam => Span(place_of(seam, square))),
+  )
+  claim every run in result { runs.is_straight(run.spans) }
+
   runs.joined(@creases.map(seam => Span(place_of(seam, square))))
 }
 

@@ -5,6 +5,8 @@ import ./grid { Point }
 pub data Span { from: Point, to: Point }
 
 pub fn Span.new(ends: (Point, Point)) -> Span {
+  claim (result.from, result.to) == ends or (result.to, result.from) == ends
+
   (one, other) = ends
   if (one.y, one.x) < (other.y, other.x) {
     Span { from: one, to: other }
@@ -33,10 +35,26 @@ pub fn Run.to(self) -> Point { @spans[@spans.size - 1].to }
 pub fn Run.length(self) -> F64 { F64(@to().x - @from().x).hypot(F64(@to().y - @from().y)) }
 pub fn Run.path(self) -> Text { "M{@from().x} {@from().y}L{@to().x} {@to().y}" }
 
+pub spec fn is_straight(spans: [Span]) -> Bool {
+  every later in 1..spans.size {
+    (one, next) = (spans[later - 1], spans[later])
+    next.from == one.to
+      and next.to.x - next.from.x == one.to.x - one.from.x
+      and next.to.y - next.from.y == one.to.y - one.from.y
+  }
+}
+
 pub fn joined(spans: [Span]) -> List<Run> {
+  // Each span is in just one run, which has no gap or corner.
+  claim is_permutation(result.flat_map(run => run.spans), spans)
+  claim every run in result { is_straight(run.spans) }
+
   var found = List<Run>()
   var open = List<Span>()
-  for span in spans.sorted_by(it => it.order()) {
+  ordered = spans.sorted_by(it => it.order())
+  for at, span in ordered {
+    invariant found.flat_map(run => run.spans) + open == ordered[..at]
+
     if open.last() is some(latest) and not span.continues(latest) {
       found.push(Run { spans: open })
       open = []

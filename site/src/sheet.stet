@@ -42,6 +42,14 @@ pub spec fn is_bent(seam: Seam, scraps: [Scrap]) -> Bool {
   scraps[seam.first].layer != scraps[seam.second].layer
 }
 
+// At this bend, the side that's underneath faces up and the other faces down, so their faces meet.
+pub spec fn has_face_inside(seam: Seam, scraps: [Scrap]) -> Bool {
+  require scraps.size == scrap_count
+
+  (first, second) = (scraps[seam.first].layer, scraps[seam.second].layer)
+  if first < second { is_face_up(first) } else { is_face_up(second) }
+}
+
 // The two scraps still meet along the seam. If it's bent, one lies on the other.
 pub spec fn is_joined(seam: Seam, scraps: [Scrap]) -> Bool {
   require scraps.size == scrap_count
