@@ -1,5 +1,5 @@
 // What someone with real paper needs to know to make each fold.
-import ./fold { Fold }
+import ./fold { Fold, is_bent_by }
 import ./grid { Edge, Line, Point, Tile }
 import ./paper { Paper }
 import ./ruler { Length }
@@ -24,6 +24,11 @@ pub fn move_at(whole: Paper, at: Size) -> Move? {
       and every i, scrap in whole.unfolded(at + 1) {
         move.fold.carries(move.scraps[i], scrap, move.is_moving[i], whole.steps[at].surface)
       }
+  }
+
+  // Each crease that it makes is bent that same way in the finished paper, and so on the square.
+  claim if result is some(move) {
+    every seam in move.creases { is_bent_by(move.fold, seam, move.scraps, whole.scraps) }
   }
 
   // Passing over a skipped step loses nothing.
@@ -115,7 +120,10 @@ pub fn Move.tips(self) -> List<Point> {
 pub fn Move.distance(self) -> Length { distance_from(@fold.line, @tips()[0]) }
 
 fn distance_from(line: Line, point: Point) -> Length {
-  // Across a slanting line, `side_of` is the distance times the root of two.
+  // `side_of` is the distance times the length of the heading.
+  spec squared_heading = line.toward.dx * line.toward.dx + line.toward.dy * line.toward.dy
+  claim result.doubled_square * squared_heading == 2 * line.side_of(point) * line.side_of(point)
+
   side = line.side_of(point)
   if line.toward.is_diagonal() {
     Length { doubled_square: side * side }

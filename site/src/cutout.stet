@@ -30,6 +30,10 @@ pub fn marks(whole: Paper) -> List<Mark> {
     result.count(mark => mark.creases.has(seam)) == if is_bent(seam, whole.scraps) { 1 } else { 0 }
   }
 
+  claim every mark in result {
+    every seam in mark.creases { mark.creases.count_of(seam) == seams.count_of(seam) }
+  }
+
   // It's marked with the step that made it, and just as the finished paper is bent there.
   claim every mark in result {
     mark.step < whole.steps.size and every seam in mark.creases {

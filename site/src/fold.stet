@@ -2,7 +2,9 @@
 import json { Json }
 import ./flap
 import ./grid { Line }
-import ./sheet { Scrap, Seam, is_bent, is_joined, is_whole, scrap_count, seams }
+import ./sheet {
+  Scrap, Seam, has_face_inside, is_bent, is_face_up, is_joined, is_whole, scrap_count, seams,
+}
 
 part proofs/fold
 
@@ -128,4 +130,50 @@ pub spec fn bends_only_if_parted(
   } else {
     is_bent(seam, after) and not is_bent(seam, before)
   }
+}
+
+// The seam is bent `now` as this fold would bend it, from where it lay `before`. A fold in front
+// closes the side that was showing, and a fold behind closes the other.
+pub spec fn is_bent_by(fold: Fold, seam: Seam, before: [Scrap], now: [Scrap]) -> Bool {
+  before.size == scrap_count
+    and now.size == scrap_count
+    and is_turned_back(seam, now)
+    and has_face_inside(seam, now)
+      == (is_face_up(before[seam.first].layer) != (fold.style == :behind))
+}
+
+// One side of the seam is face up, and the other is face down.
+pub spec fn is_turned_back(seam: Seam, scraps: [Scrap]) -> Bool {
+  require scraps.size == scrap_count
+
+  is_face_up(scraps[seam.first].layer) != is_face_up(scraps[seam.second].layer)
+}
+
+pub spec fn keeps_bend(seam: Seam, before: [Scrap], after: [Scrap]) -> Bool {
+  require before.size == scrap_count and after.size == scrap_count
+
+  if is_turned_back(seam, before) {
+    is_turned_back(seam, after) and has_face_inside(seam, after) == has_face_inside(seam, before)
+  }
+}
+
+// Turning both sides of a bend over swaps which is underneath, and which faces up. So the same
+// side of the paper stays inside it.
+pub proof fn bends_as_it_folds(
+  fold: Fold,
+  seam: Seam,
+  before: [Scrap],
+  after: [Scrap],
+  is_lifted: [Bool],
+  surface: Int,
+) {
+  require before.size == scrap_count and after.size == scrap_count and is_lifted.size == scrap_count
+  require bends_only_if_parted(seam, before, after, is_lifted)
+  require every i in [seam.first, seam.second] {
+    not fold.is_beyond(before[i].layer, surface)
+      and fold.carries(before[i], after[i], is_lifted[i], surface)
+  }
+
+  claim keeps_bend(seam, before, after)
+  claim is_lifted[seam.first] == is_lifted[seam.second] or is_bent_by(fold, seam, before, after)
 }

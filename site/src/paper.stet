@@ -1,5 +1,5 @@
 // Folding a sheet step by step, and unfolding it again.
-import ./fold { Fold, can_lift }
+import ./fold { Fold, bends_only_if_parted, can_lift, is_bent_by }
 import ./grid { Line }
 import ./sheet { Scrap, Seam, is_bent, is_joined, is_whole, place_of, scrap_count, seams, square }
 
@@ -37,6 +37,8 @@ pub type Paper {
   // The paper began as the square, and opening each step leads back to the stage before it.
   claim @stages.size == @steps.size + 1 and @stages[0] == square and @stages[@steps.size] == @scraps
   claim every stage in @stages { stage.size == scrap_count }
+  // A crease stays bent the way that its step bent it, whatever is folded afterward.
+  claim are_bent_as_made(@steps, @stages, @scraps)
   claim every at, step in @steps {
     every i, closed in @stages[at + 1] {
       step.fold.carries(closed, @stages[at][i], step.has_moved(closed.layer), step.surface)
@@ -86,11 +88,27 @@ pub fn Paper.fold(edit self, next: Fold) -> Step {
   proof parts_nothing_only_from_one_side(is_lifted, @scraps, next.line)
   surface = next.surface(@scraps)
   outcome = judge(parted, @scraps)
+  spec before = @scraps
   if outcome == :made { next.make(edit @scraps, is_lifted, surface) }
   step = Step { fold: next, outcome, surface, creases: if outcome == :made { parted } else { [] } }
+  prove every i, closed in @scraps {
+    step.fold.carries(closed, before[i], step.has_moved(closed.layer), step.surface)
+  }
+
+  proof bends_stay(@steps, @stages, step, before, @scraps, is_lifted)
   @steps.push(step)
   @stages = proof_only(@stages + [@scraps])
   step
+}
+
+pub spec fn are_bent_as_made(steps: [Step], stages: [List<Scrap>], now: [Scrap]) -> Bool {
+  opaque
+
+  stages.size == steps.size + 1 and every at, step in steps {
+    every seam in step.creases {
+      seams.has(seam) and is_bent_by(step.fold, seam, stages[at], now)
+    }
+  }
 }
 
 // The paper may touch the line, but doesn't reach across it.
