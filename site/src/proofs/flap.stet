@@ -44,8 +44,6 @@ proof fn next_is_tied_down(
 
   require if tops.get(next.tile) is some(top) { ties.has(Tie { held: top, dragged: next.layer }) }
   claim is_tied_down(next, ties, scraps)
-
-  if tops.get(next.tile) is some(top) { prove done.has(Scrap { tile: next.tile, layer: top }) }
 }
 
 // The ties lead up through a stack one layer at a time, so all that's above a held layer is held.
