@@ -18,7 +18,7 @@ It's all saved in the browser. The page is written in Stet, whose pages are expe
 only been tried in Chromium.
 
     stet run --watch    # serves it at http://127.0.0.1:8080
-    stet test
+    stet test --scripts # the script needs Python and Chromium
     stet prove
     stet release        # writes the site to site/dist
 
@@ -87,10 +87,12 @@ And it works like this:
   mountain is dash-dot. Each made step is numbered on its longest crease, and on any other long one.
 - A caption's layers are the most that the fold creases at one place. Its distance runs at right
   angles from the line to the farthest paper that moves. A skipped step has only its reason.
-- The paper that moves is hatched. A flap that leaves paper lying under it is drawn a little askew,
-  to show that paper, and its diagram says so. A fold that's too small to follow gets a close-up.
-- In print, on A4 or Letter, the square has the first page to itself, at its true size and with a
-  5 cm ruler. The diagrams take two more at most.
+- The paper that moves is hatched. If a flap leaves paper lying under it, its diagram says so, and
+  dots in that paper's hidden edges. Where there are none to dot, the flap is drawn a little askew.
+- Each diagram has its own scale, and a fold that's still too small to follow gets a close-up.
+- In print, on A4 or Letter held upright, the square has the first page to itself, at its true size
+  and with a 5 cm ruler. The diagrams take two more at most. A browser's own settings for scale and
+  margins can override that, which is what the ruler is for.
 - The unfolding pauses while its sheet is open.
 
 ## The rules, and how they're kept
@@ -137,6 +139,18 @@ or never ends, or about what the page does with an answer.
   (swimmer.stet, condition.stet)
 - **No score falls** as its creature gains layers at the back for Hop, area for Float or nooks for
   Catch, and Hop never rises with the area. (traits.stet)
+- **A craft sheet's steps lead from the square to the creature.** Each has the paper as the steps
+  before it leave it, and swinging just the paper that it picks out over its line gives the next.
+  A step is left out just when it leaves no crease, and then the paper is as it was. Drawing those
+  steps is only tested. (craft.stet, paper.stet)
+- **Every crease is in exactly one of the square's marks,** with the step that made it, and nothing
+  is marked where the paper is flat. It's a valley just when the finished paper has its face inside
+  that bend, which is also the way that its step's fold bends it. A mark's lines are straight, and
+  have just its creases. This takes even layers to lie face up, which is only tested, as is drawing
+  the lines. (cutout.stet, runs.stet, craft.stet)
+- **A step's layers are the most that it creases at one place,** and its tip is as far from the line
+  as any paper that moves. A length is rounded to the nearest millimeter. Putting those together in
+  a caption, and the creature's width and height, are only tested. (craft.stet, ruler.stet)
 
 **Checked whenever a save is read:** each child's parents, who is credited with each fold, the limit
 of ten, and that every resident and winner is in the album. A save that fails gets a warning and a
@@ -156,12 +170,18 @@ new pond. Its names and colors, and whether its ribbons were earned, are taken o
 - That no fold made by hand is skipped, that a new name isn't in use, and that each ribbon can be
   won.
 - That the creature that's set afloat has the picture and the scores that the mat showed.
+- That the square isn't mirrored, has its ancestors' colors, and has a number for each made step
+  that covers no other.
+- That a diagram has all of the paper, isn't cut off, and is large enough to follow.
+- That opening or printing a craft sheet changes nothing that's saved, apart from the size.
+- Printing. test/printing.py measures Chromium's PDFs, on A4 and Letter. Nobody has put a sheet
+  through a printer, or folded one.
 - Dragging, saving, and two tabs at once. If two tabs save within a few milliseconds of each other,
   the browser may lose one change.
 
-**Neither:** the style sheets, apart from fitting a phone and marking a skipped step. For those marks,
-the tests read the rules and see that they match the right elements. They can't see the pixels, or a
-stronger rule that overrides one.
+**Neither:** the style sheets, apart from fitting a phone, printing and marking a skipped step. For
+those marks, the tests read the rules and see that they match the right elements. They can't see the
+pixels, or a stronger rule that overrides one.
 
 ## The code
 
@@ -173,6 +193,7 @@ It's all in site/src. The rules have no vars or views.
 | creature, album, breeding, mutation, founders, names, colony, ribbons, draft | Keep the family |
 | outline, traits, condition, swimmer, pond, water | Turn a shape into behavior |
 | figure, stage, dye, wording | Work out what to draw and say |
+| craft, ruler, cutout, runs, diagram, lens | Work out the craft sheet |
 | game | Holds the page's state, and saves it |
 | proofs/ | Hold the lemmas that the rules rest on |
 | app, and the rest | Draw the page |
