@@ -107,6 +107,14 @@ fn middle_of(line: Run) -> Vector { place(line.from()).toward(place(line.to()), 
 fn dot(one: Vector, other: Vector) -> F64 { one.x * other.x + one.y * other.y }
 fn direction(heading: Heading) -> Vector { Vector.along(45.0 * F64(Int(heading)), 1.0) }
 
+// The tip may overhang the end of the fold's line. Then this is that end, which a hairline joins to
+// the foot of the measure.
+pub fn Diagram.overhung_end(self) -> Vector? {
+  ends = @lines.map(line => (place(line.from()), place(line.to())))
+  if ends.any(((from, to)) => dot(from - @foot, to - @foot) < 0.001) { return none }
+  ends.flat_map(((from, to)) => [from, to]).min_by(end => end.distance_to(@foot))
+}
+
 // A round window on part of the paper, to the right of the whole. The arrow and the measure are
 // drawn in it if `has_arrow`.
 pub data CloseUp { lens: Lens, has_arrow: Bool }

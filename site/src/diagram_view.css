@@ -22,6 +22,7 @@ path { stroke-linejoin: round; }
 .x-ray { stroke: #1d1a15; stroke-width: 0.45; stroke-dasharray: 0 0.9; stroke-linecap: round; }
 .halo { fill: none; stroke: white; stroke-width: 1; }
 .fold-line { stroke: #1d1a15; stroke-width: 0.42; }
+.hairline { stroke: #5b7bab; stroke-width: 0.15; }
 .ring { fill: none; stroke: #6f675a; stroke-width: 0.2; }
 .ring.window { stroke-width: 0.35; }
 

@@ -143,6 +143,9 @@ view Scene(plan: Diagram, by: Lens, member: Creature) {
   <g class="moving"><Leaves leaves={plan.moving} by={by} member={member}/></g>
   <path class="hatched" d={@lifted} fill="url(#hatching)"/>
   for i, edge in plan.hidden key i { <path class="x-ray" d={by.line(edge)}/> }
+  if plan.overhung_end() is some(end) {
+    <path class="hairline" d={through([by.show(end), by.show(plan.foot)])}/>
+  }
   for i, line in plan.lines key i {
     path = by.line(line)
     <path class="halo" d={path}/>

@@ -3,6 +3,7 @@ import ./browsing { open_pond, pick }
 import ./crafting { open_sheet, pips_sheet, rolled_childs_sheet, sheet_for, turned_down }
 import ./dye { Dye }
 import ./founders { first_album }
+import ./helpers { fold_at }
 
 with test_tabs
 
@@ -96,6 +97,18 @@ test "a small fold is drawn twice, on the whole paper and in a close-up that has
   window = tab.bounding_box(css("[data-step='1'] .window"))
   rule = tab.bounding_box(css("[data-step='1'] .rule"))
   expect rule.overlaps(window) and rule.height > window.height / 5.0
+}
+
+test "a measure that falls past the end of the line is joined to it" {
+  expect pips_sheet().count(css(".hairline")) == 0
+
+  // The second fold hangs a leg down to (-8, 8), and the third's line starts at (-4, -4).
+  folds = [
+    fold_at(:over, 0, 0, :up), fold_at(:over, -4, 0, :down_right), fold_at(:over, 0, -2, :up),
+  ]
+  by = Diagram(craft.move_at(paper.folded(folds), 2) else panic("it's skipped")).layout().whole
+  expect sheet_for(folds).attribute(css("[data-step='3'] .hairline"), "d")
+    == through([-4.0, -8.0].map(x => by.show(Vector { x, y: -4.0 })))
 }
 
 test "the finished creature has the pond's layers, and its eyes" {
