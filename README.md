@@ -11,8 +11,9 @@ of up to twelve straight folds, and its shape is whatever those folds really mak
 - **Fold it for real** from any unfolding. That opens a craft sheet to print, with a square to cut
   out and a diagram for each step.
 - **Fold your own** founder by dragging the paper, and breed its folds into the family.
-- **The album** lists everyone there has been. The pond holds ten, so press some into the album to
+- **The album** lists everyone you've kept. The pond holds ten, so press some into the album to
   make room. They can come back.
+- **Let go** of a pressed creature, and it leaves the album for good.
 
 It's all saved in the browser. The page is written in Stet, whose pages are experimental, and it has
 only been tried in Chromium.
@@ -62,12 +63,35 @@ flap, along with whatever is joined to it or lies on it.
   the crumbs lie is each tab's own, and isn't saved. So a reload takes a creature off the stone, as
   dry as it had got.
 - If the browser has no room to save, the page says so, and tries again every five seconds.
-- No two creatures share a name. Case, spacing and invisible characters don't make a name new.
+- No two creatures in the album share a name. Case, spacing and invisible characters don't make a
+  name new.
 - A half-folded founder is saved with its color and name, and is the same in every tab. Backing out
   of a pairing forgets the name that was typed.
 - Set afloat takes the creature that the mat shows. That includes a fold that's only being previewed,
   with its twin, unless the fold would be refused.
 - A pressed creature comes back as damp and as fed as it left.
+
+## Letting go
+
+These must always hold:
+
+- A creature is let go only while it's pressed, and only when the player has said yes to that very
+  creature.
+- One that has been let go never comes back to the pond or the album's list, in any tab or after a
+  reload.
+
+And it works like this:
+
+- The question shows the creature, and Keep has the focus. It closes if another tab returns that
+  creature to the pond or lets it go. Its unfolding and craft sheet close once it's gone.
+- There's no undo, so an Undo that's still on offer for pressing it goes too.
+- If the browser can't save, the creature stays in the album, and the page says so.
+- Its descendants and its ribbons don't change. It's still named as a parent, as the author of its
+  creases and as a winner, but it can't be unfolded from there. So its record stays in the save, and
+  a search for its name still finds its children.
+- Its name is free again, and a newcomer who takes it gets nothing else of the old one's. From then
+  on the old one is written with a number, as in "Child of Pinch the 1st and Stilts".
+- An empty album says so, and stays empty until the player folds someone.
 
 ## The craft sheet
 
