@@ -3,5 +3,5 @@
 .heading div { display: grid; white-space: normal; }
 b { font: 700 1.1rem var(--font-heading); }
 small { color: var(--muted-foreground); font-weight: 400; }
-.actions { display: flex; flex-wrap: wrap; gap: 0.4rem; justify-content: end; }
+.actions { display: flex; flex-wrap: wrap; gap: 0.4rem; }
 .move { min-width: 8.5rem; }

@@ -1,7 +1,8 @@
-// Lists every creature that there has been, in the pond or out of it.
+// Lists every creature that hasn't been let go, in the pond or out of it.
 import fields { Fields }
 import extra/data_table { DataTable }
-import ./creature { Id }
+import ./creature { Creature, Id }
+import ./farewell { Farewell }
 import ./game
 import ./panel { Panel }
 import ./portrait { Portrait }
@@ -26,14 +27,16 @@ fn entry_for(id: Id) -> Entry {
 }
 
 pub view AlbumView() {
-  live newest_first = List.filled_by(game.creatures.size, id => entry_for(id)).reversed()
+  var asking_about: (Id, Creature)? = none
+
+  live newest_first = game.listed.map(id => entry_for(id)).reversed()
   live columns = [
     data_table.column("name", "Creature", also_shows: ["parents"]),
     data_table.column("generation", "Generation", searchable: false),
     data_table.column("hop", "Hop", searchable: false),
     data_table.column("float", "Float", searchable: false),
     data_table.column("snag", "Catch", searchable: false),
-    data_table.actions_column("Actions", width: 290),
+    data_table.actions_column("Actions", width: 310),
   ]
   live table = data_table.table(@newest_first, entry => "{entry.id}", @columns)
 
@@ -46,12 +49,18 @@ pub view AlbumView() {
       view cell(entry, field) {
         match field {
           "name" => <Heading entry={entry}/>
-          "actions" => <Actions entry={entry}/>
+          "actions" => <Actions
+            entry={entry}
+            on.let_go={@asking_about = (entry.id, game.creatures[entry.id])}
+          />
           else => "{@table.cell_text(entry, field)}"
         }
       }
     </DataTable>
   </Panel>
+  if @asking_about is some((id, member)) {
+    <Farewell id={id} member={member} on.close={@asking_about = none}/>
+  }
 }
 
 view Heading(entry: Entry) {
@@ -63,7 +72,7 @@ view Heading(entry: Entry) {
   </div>
 }
 
-view Actions(entry: Entry) {
+view Actions(entry: Entry, on.let_go) {
   live is_resident = game.residents.has(entry.id)
   live move = if @is_resident { "Press into album" } else { "Return to pond" }
 
@@ -80,5 +89,10 @@ view Actions(entry: Entry) {
     >
       {@move}
     </button>
+    if not @is_resident {
+      <button class="small" aria-label="Let go: {entry.name}" on.click={on.let_go()}>
+        "Let go"
+      </button>
+    }
   </div>
 }

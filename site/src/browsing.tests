@@ -52,3 +52,17 @@ pub fn gauges_of(tab: BrowserTab, name: Str) -> List<Text> {
     need => tab.attribute(css("[aria-label={need}]"), "aria-valuenow") else panic("it has no value")
   )
 }
+
+// The names in the open album's list.
+pub fn listed(tab: BrowserTab) -> List<Text> { tab.texts(css("tbody b")) }
+
+// Presses a resident in the open album, and brings up the question.
+pub fn ask_about(tab: BrowserTab, name: Str) {
+  tab.click("Press into album: {name}")
+  tab.click("Let go: {name}")
+}
+
+pub fn let_go(tab: BrowserTab, name: Str) {
+  ask_about(tab, name)
+  tab.click(css(".farewell button", text: "Let go"))
+}

@@ -24,6 +24,8 @@ pub live family = @saved.value.album
 pub live creatures = @saved.value.album.creatures
 pub live generations = @family.generations()
 pub live residents = @saved.value.residents
+pub live gone = @saved.value.gone
+pub live listed = @saved.value.listed()
 pub live is_save_unreadable = @saved.is_unreadable
 pub live winners = @saved.value.winners
 
@@ -135,6 +137,12 @@ pub fn recall(id: Id) {
   } else {
     toasts.show("There's no room in the pond for {name_of(id)}.", kind: :warning)
   }
+}
+
+pub fn can_let_go(id: Id, shown: Creature) -> Bool { @saved.value.can_let_go(id, shown) }
+
+pub fn let_go(id: Id, shown: Creature) {
+  if @saved.change(it => it.let_go(id, shown)) { toasts.show("{shown.name} has drifted away.") }
 }
 
 pub fn lineage(member: Creature) -> Text {

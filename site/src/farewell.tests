@@ -1,0 +1,212 @@
+import json
+import test_tabs { BrowserTab, css, role, wait }
+import ./browsing { ask_about, let_go, listed, open_pond, open_pond_with, residents }
+import ./colony { Colony }
+import ./helpers { fold_at }
+
+with test_tabs
+
+const all_but_moss: List<Text> = ["Pip", "Stilts", "Bun", "Skiff", "Pinch"]
+
+fn open_album() -> BrowserTab {
+  tab = open_pond()
+  tab.click("Album")
+  tab
+}
+
+fn is_asking(tab: BrowserTab) -> Bool { tab.count(css(".farewell")) > 0 }
+fn say_yes(tab: BrowserTab) { tab.click(css(".farewell button", text: "Let go")) }
+fn halved(name: Str) -> Creature { Creature.by_hand(name, :jade, [fold_at(:over, 0, 0, :up)]) }
+
+// Folds the square in half on the mat, and gives it a name.
+fn fold_in_half(tab: BrowserTab, name: Str) {
+  for target in ["Fold your own", "Over", "Place a fold without dragging"] { tab.click(target) }
+  tab.type("Across", "0")
+  tab.type("Down", "0")
+  tab.type("Direction", "Fold up")
+  tab.click("Make this fold")
+  tab.type("Name", name)
+}
+
+test "only a pressed creature has the button" {
+  tab = open_album()
+  buttons = css("tbody button", text: "Let go")
+  expect tab.count(buttons) == 0
+  tab.click("Press into album: Moss")
+  expect tab.count(buttons) == 1
+  expect tab.texts(css("tbody tr:last-child button")) == ["Unfold", "Return to pond", "Let go"]
+  tab.click("Return to pond: Moss")
+  expect tab.count(buttons) == 0
+}
+
+test "the question names and shows the creature, and Keep has the focus" {
+  tab = open_album()
+  tab.click("Press into album: Skiff")
+  ask_about(tab, "Moss")
+  expect tab.texts(css(".farewell h2")) == ["Let Moss go for good?"]
+  expect tab.texts(css(".farewell footer button")) == ["Let go", "Keep"] and tab.is_focused("Keep")
+  expect tab.attribute(css(".farewell .shadow"), "d")
+    == tab.attribute(css("tbody tr:last-child .shadow"), "d")
+}
+
+test "Keep and Escape go back to the album with nothing changed" {
+  tab = open_album()
+  tab.click("Press into album: Moss")
+  before = tab.stored(:local, "colony")
+  for key in [none, some("escape"), some("enter")] {
+    tab.click("Let go: Moss")
+    expect is_asking(tab)
+    if key is some(pressed) { tab.press(pressed) } else { tab.click("Keep") }
+    expect not is_asking(tab) and tab.is_focused("Let go: Moss")
+    expect listed(tab) == all_but_moss + ["Moss"] and tab.stored(:local, "colony") == before
+  }
+
+  tab.click("Return to pond: Moss")
+  expect residents(tab).has("Moss")
+}
+
+test "one that's let go leaves the list, the count and the search, for good" {
+  tab = open_album()
+  let_go(tab, "Moss")
+  expect tab.is_visible("Moss has drifted away.") and not is_asking(tab)
+  expect listed(tab) == all_but_moss and tab.is_visible("1–5 of 5")
+  expect tab.has_text(css(".about"), "The pond has 5 of its 10 places filled.")
+  tab.type("Search", "Moss")
+  wait(1s)
+  expect listed(tab).is_empty()
+  tab.reload()
+  tab.click("Album")
+  expect listed(tab) == all_but_moss and not residents(tab).has("Moss")
+}
+
+test "the search stays, and a twin of the one that's let go can still return" {
+  tab = open_pond()
+  for name in ["Wren", "Wren Two"] {
+    fold_in_half(tab, name)
+    tab.click("Set afloat")
+  }
+
+  for target in ["Album", "Press into album: Wren", "Press into album: Wren Two"] {
+    tab.click(target)
+  }
+
+  tab.type("Search", "Wren")
+  wait(1s)
+  tab.click("Let go: Wren")
+  say_yes(tab)
+  expect tab.value("Search") == "Wren" and listed(tab) == ["Wren Two"]
+  tab.click("Return to pond: Wren Two")
+  expect residents(tab)[6..] == ["Wren Two"]
+}
+
+test "the album keeps its order, and the others keep their scores" {
+  tab = open_album()
+  tab.click("Hop")
+  let_go(tab, "Bun")
+  expect listed(tab) == ["Pinch", "Moss", "Skiff", "Pip", "Stilts"]
+  expect tab.texts(css("tbody td:nth-child(3)")) == ["13", "23", "28", "35", "56"]
+}
+
+test "letting go of the only one on the last page shows the page before" {
+  var saved = Colony()
+  for number in 0..20 {
+    saved.press(saved.welcome(halved("Dud {number}")) else panic("it was refused"))
+  }
+
+  tab = open_pond()
+  tab.store(:local, "colony", json.encode(saved))
+  tab.click("Album")
+  tab.click("Next page")
+  let_go(tab, "Moss")
+  expect listed(tab).size == 25
+}
+
+test "the question closes if another tab returns the creature, and doesn't come back" {
+  (tab, other) = (open_album(), open_album())
+  ask_about(tab, "Skiff")
+  other.click("Return to pond: Skiff")
+  expect not is_asking(tab) and listed(tab).size == 6
+  expect residents(tab).has("Skiff") and residents(other).has("Skiff")
+  other.click("Press into album: Skiff")
+  expect not is_asking(tab)
+}
+
+test "the question closes if another tab lets that creature go, and stays for any other" {
+  (tab, other) = (open_album(), open_album())
+  ask_about(tab, "Skiff")
+  let_go(other, "Bun")
+  expect tab.texts(css(".farewell h2")) == ["Let Skiff go for good?"]
+  other.click("Let go: Skiff")
+  say_yes(other)
+  expect not is_asking(tab) and listed(tab) == ["Pip", "Stilts", "Pinch", "Moss"]
+}
+
+test "a yes doesn't count if the creature has returned, or its id is now someone else's" {
+  tab = open_pond_with([halved("Wren")])
+  tab.click("Album")
+  ask_about(tab, "Wren")
+  var theirs = Colony()
+  newcomer = each("Wren", "Lark")
+  _ = theirs.welcome(halved(newcomer))
+  if newcomer == "Lark" { theirs.press(6) }
+  is_heard = each(true, false)
+  tab.store(:local, "colony", json.encode(theirs), is_heard: is_heard)
+  if not is_heard { say_yes(tab) }
+  expect not is_asking(tab) and not tab.is_visible("Wren has drifted away.")
+  expect listed(tab)[0] == newcomer and tab.stored(:local, "colony") == json.encode(theirs)
+}
+
+test "the second half of a double click isn't a yes" {
+  tab = open_album()
+
+  // At this size, the answer appears just where the album's button was.
+  tab.resize(410, 530)
+  tab.click("Press into album: Pip")
+  button = tab.bounding_box("Let go: Pip")
+  tab.double_click("Let go: Pip")
+  expect is_asking(tab) and listed(tab).size == 6
+  yes = tab.bounding_box(css(".farewell .danger"))
+  expect yes.x < button.x + button.width / 2.0 < yes.x + yes.width
+  expect yes.y < button.y + button.height / 2.0 < yes.y + yes.height
+}
+
+test "the keyboard still works in the album after letting go" {
+  tab = open_album()
+  ask_about(tab, "Bun")
+  tab.press("shift+tab")
+  tab.press("enter")
+  expect not listed(tab).has("Bun") and tab.count(css(".panel:focus-within")) == 1
+  tab.press("escape")
+  expect tab.count(role(:dialog)) == 0
+}
+
+test "the album and the question fit a phone, with the widest name" {
+  name = "W".repeat(20)
+  tab = open_pond()
+  tab.resize(360, 740)
+  fold_in_half(tab, name)
+  tab.click("Set afloat")
+  tab.click("Album")
+  ask_about(tab, name)
+  for part in ["html", ".panel", ".panel table", ".farewell"] {
+    expect not tab.overflows_horizontally(css(part))
+  }
+
+  for part in [
+    "[aria-label^='Let go:']",
+    ".farewell h2",
+    ".farewell .danger",
+    ".farewell footer :last-child",
+  ] {
+    box = tab.bounding_box(css(part))
+    expect box.x >= 0.0
+      and box.x + box.width <= 360.0
+      and box.y >= 0.0
+      and box.y + box.height <= 740.0
+  }
+
+  tab.click("Keep")
+  tab.click("Let go: {name}")
+  say_yes(tab)
+  expect listed(tab) == all_but_moss + ["Moss"]
+}
