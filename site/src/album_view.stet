@@ -45,7 +45,11 @@ pub view AlbumView() {
       "The pond has {game.residents.size} of its {colony.max_residents} places filled. "
       "A creature that's pressed into the album keeps its creases, and can return whenever there's room."
     </p>
-    <DataTable table={@table} label="Creatures">
+    <DataTable
+      table={@table}
+      label="Creatures"
+      empty="The album is empty. Fold your own to start a new family."
+    >
       view cell(entry, field) {
         match field {
           "name" => <Heading entry={entry}/>

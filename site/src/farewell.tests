@@ -2,6 +2,7 @@ import json
 import test_tabs { BrowserTab, css, role, wait }
 import ./browsing { ask_about, let_go, listed, open_pond, open_pond_with, residents }
 import ./colony { Colony }
+import ./founders
 import ./helpers { fold_at }
 
 with test_tabs
@@ -209,4 +210,94 @@ test "the album and the question fit a phone, with the widest name" {
   tab.click("Let go: {name}")
   say_yes(tab)
   expect listed(tab) == all_but_moss + ["Moss"]
+}
+
+test "another tab's unfolding and craft sheet close, and its album follows" {
+  (tab, other) = (open_album(), open_album())
+  tab.click("Press into album: Skiff")
+  other.click("Unfold Skiff")
+  if each(true, false) { other.click("Fold it for real") }
+  dialogs = other.count(css("dialog"))
+  let_go(tab, "Bun")
+  expect other.count(css("dialog")) == dialogs > 1
+  tab.click("Let go: Skiff")
+  say_yes(tab)
+  expect other.texts(css("dialog h2")) == ["Family album"]
+  expect listed(other) == ["Pip", "Stilts", "Pinch", "Moss"]
+
+  // Nothing is left open to hold the pond still.
+  other.click("Close")
+  place = other.attribute(css(".pet[data-name=Moss]"), "transform")
+  wait(8s)
+  expect other.attribute(css(".pet[data-name=Moss]"), "transform") != place
+}
+
+test "the Undo for pressing it goes with it, and another's stays" {
+  tab = open_pond()
+  for name in ["Bun", "Moss"] {
+    browsing.pick(tab, name)
+    tab.click("Press into album")
+  }
+
+  expect tab.is_visible("Moss is pressed in the album.")
+  other = if each(true, false) { tab } else { open_pond() }
+  other.click("Album")
+  other.click("Let go: Moss")
+  say_yes(other)
+  wait(1s)
+  expect not tab.is_visible("Moss is pressed in the album.")
+  tab.click("Undo")
+  expect residents(tab) == ["Pinch", "Skiff", "Stilts", "Pip", "Bun"]
+}
+
+test "a tab that hasn't heard can't bring it back, whatever it saves" {
+  tab = open_pond()
+  browsing.pick(tab, "Moss")
+  for target in ["Press into album", "Album"] { tab.click(target) }
+  var theirs = Colony()
+  theirs.press(0)
+  expect theirs.let_go(0, founders.first_album().creatures[0])
+  tab.store(:local, "colony", json.encode(theirs), is_heard: false)
+  target = each("Undo", "Return to pond: Moss", "Press into album: Bun")
+  tab.click(target)
+  expect tab.is_visible("Moss has drifted away.") == (target != "Press into album: Bun")
+  expect listed(tab) == all_but_moss and not residents(tab).has("Moss")
+  tab.reload()
+  tab.click("Album")
+  expect listed(tab) == all_but_moss
+}
+
+fn pips_heritage(tab: BrowserTab) -> List<Text> {
+  tab.texts(css(":is(.lineage, .folds, .source, .ancestors li)")) + List.filled_by(
+    7,
+    at => tab.attribute(css(".steps li:nth-child({at + 1}) .count"), "style")
+      else panic("it has no color"),
+  )
+}
+
+test "a parent that has gone keeps its credit, and can't be unfolded" {
+  (tab, other) = (open_album(), open_pond())
+  other.click("Unfold")
+  before = pips_heritage(other)
+  let_go(tab, "Pinch")
+  expect pips_heritage(other) == before and before.has("from Pinch")
+  expect other.texts(css(".parent"))
+    == ["3 folds from Pinch, who has drifted away", "3 folds from Stilts"]
+  expect other.texts(css(".parents button b")) == ["Stilts"]
+  expect other.texts(css(".ancestors button")) == ["Stilts"]
+  tab.type("Search", "Pinch")
+  wait(1s)
+  expect listed(tab) == ["Pip"]
+}
+
+test "an empty album says so, stays empty, and takes a new founder" {
+  tab = open_album()
+  for name in all_but_moss + ["Moss"] { let_go(tab, name) }
+  expect tab.is_visible("The album is empty. Fold your own to start a new family.")
+  tab.reload()
+  expect tab.is_visible("The pond and the album are empty. Fold your own to start a new family.")
+  fold_in_half(tab, "Wren")
+  tab.click("Set afloat")
+  tab.click("Album")
+  expect listed(tab) == ["Wren"] and residents(tab) == ["Wren"]
 }

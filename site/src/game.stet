@@ -45,11 +45,11 @@ pub var unfolding: Id? = none
 
 // The water and the dialogs follow the list of residents, which another tab may change too.
 task stock_pond {
-  restart on @residents, @creatures
+  restart on @residents, @creatures, @listed
 
   @scene.keep_only(@residents)
   if @activity is some(:pairing(id)) and not @residents.has(id) { close_activity() }
-  if @unfolding is some(id) and id >= @creatures.size { stop_unfolding() }
+  if @unfolding is some(id) and not @listed.has(id) { stop_unfolding() }
   for id in @residents {
     shape = traits.measure(@creatures[id].paper().scraps)
     if @scene.find(id) is none {
@@ -128,12 +128,23 @@ pub action press_with_undo(id: Id) {
   overlap if running
 
   press(id)
-  if await toasts.show_with_button("{name_of(id)} is pressed in the album.", "Undo") { recall(id) }
+
+  // The offer is withdrawn if the creature is let go meanwhile.
+  wants_undo = await race(
+    () => await toasts.show_with_button("{name_of(id)} is pressed in the album.", "Undo"),
+    () => {
+      await until @gone.has(id)
+      false
+    },
+  )
+  if wants_undo { recall(id) }
 }
 
 pub fn recall(id: Id) {
   if @saved.change(it => it.recall(id)) {
     @chosen = id
+  } else if @gone.has(id) {
+    toasts.show("{name_of(id)} has drifted away.", kind: :warning)
   } else {
     toasts.show("There's no room in the pond for {name_of(id)}.", kind: :warning)
   }

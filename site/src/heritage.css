@@ -1,5 +1,5 @@
 .parents { display: grid; grid-auto-flow: column; grid-auto-columns: minmax(0, 1fr); gap: 0.5rem; }
-.parents button { display: grid; grid-template-columns: 3.2rem minmax(0, 1fr); gap: 0.5rem; align-items: center; padding: 0.15rem 0.5rem; border-radius: 12px; background: var(--table); text-align: start; overflow-wrap: anywhere; }
+.parent { display: grid; grid-template-columns: 3.2rem minmax(0, 1fr); gap: 0.5rem; align-items: center; padding: 0.15rem 0.5rem; border-radius: 12px; background: var(--table); text-align: start; overflow-wrap: anywhere; }
 .parents button:hover { background: var(--groove); }
 .parents p { margin: 0; padding: 0.8rem; border-radius: 12px; background: var(--table); }
 

@@ -10,15 +10,26 @@ pub view Parents(member: Creature) {
   <div class="parents">
     for id in member.parents {
       parent = game.creatures.get(id) else continue
-      <button class="plain" aria-label="Unfold {parent.name}" on.click={game.unfold(id)}>
-        <Portrait of={parent}/>
-        <span>"{member.folds_from(id).with_noun("fold", "folds")} from " <b>{parent.name}</b></span>
-      </button>
+      if game.gone.has(id) {
+        <div class="parent"><Share child={member} id={id} parent={parent}/></div>
+      } else {
+        <button class="plain parent" aria-label="Unfold {parent.name}" on.click={game.unfold(id)}>
+          <Share child={member} id={id} parent={parent}/>
+        </button>
+      }
     }
     if member.parents.is_empty() {
       <p>"{member.name} was folded by hand, so every crease is its own."</p>
     }
   </div>
+}
+
+view Share(child: Creature, id: Id, parent: Creature) {
+  <Portrait of={parent}/>
+  <span>
+    "{child.folds_from(id).with_noun("fold", "folds")} from " <b>{parent.name}</b>
+    if game.gone.has(id) { ", who has drifted away" }
+  </span>
 }
 
 pub view Ancestors(id: Id, member: Creature, inks: Map<Id, Dye>, has_links: Bool = true) {
@@ -34,7 +45,7 @@ pub view Ancestors(id: Id, member: Creature, inks: Map<Id, Dye>, has_links: Bool
           <i style.background-color={color.ink}></i>
           if author == id {
             <span>"{member.name} itself"</span>
-          } else if has_links {
+          } else if has_links and not game.gone.has(author) {
             <button class="link" on.click={game.unfold(author)}>{game.name_of(author)}</button>
           } else {
             <span>{game.name_of(author)}</span>
