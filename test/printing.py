@@ -50,6 +50,14 @@ def crowded_colony():
     return dict(album=dict(creatures=creatures), residents=[child], winners=[])
 
 
+def with_ancestors_replaced(colony):
+    """Every ancestor has been let go and has a namesake, which makes its name longer still."""
+    creatures = colony["album"]["creatures"]
+    ancestors = creatures[:-1]
+    namesakes = [dict(creatures[0], name=it["name"]) for it in ancestors]
+    return dict(colony, album=dict(creatures=creatures + namesakes), gone=list(range(len(ancestors))))
+
+
 class Browser:
     """One tab of Chromium, which is driven through its debugging pipe."""
 
@@ -193,6 +201,13 @@ def check_site(browser, address):
     browser.click("Fold it for real")
     for side in [120, 180]:
         check(browser, "crowded", side, diagrams=12, page_count=3)
+
+    browser.run(f"localStorage.colony = {json.dumps(json.dumps(with_ancestors_replaced(crowded_colony())))}")
+    browser.ask("Page.reload")
+    browser.wait_for('document.body.textContent.includes("the 1st")')
+    browser.click("Unfold")
+    browser.click("Fold it for real")
+    check(browser, "replaced", 180, diagrams=12, page_count=3)
 
 
 class Files(http.server.SimpleHTTPRequestHandler):

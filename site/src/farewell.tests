@@ -301,3 +301,42 @@ test "an empty album says so, stays empty, and takes a new founder" {
   tab.click("Album")
   expect listed(tab) == ["Wren"] and residents(tab) == ["Wren"]
 }
+
+test "its name is free again, and whoever takes it starts afresh" {
+  tab = open_album()
+  tab.click("Press into album: Bun")
+  tab.click("Close")
+  fold_in_half(tab, "bun")
+  expect tab.is_visible("There's already a Bun.")
+  for target in ["Close", "Album", "Let go: Bun"] { tab.click(target) }
+  say_yes(tab)
+  for target in ["Close", "Fold your own"] { tab.click(target) }
+  tab.type("Name", "Bun")
+  tab.click("Set afloat")
+  expect tab.texts(css("aside article :is(h2, .folds, .score, .need span)"))
+    == ["Bun", "Generation 1 · 1 fold", "9", "88", "0", "Crisp", "Hungry"]
+  tab.click("Album")
+  expect listed(tab) == ["Bun", "Pip", "Stilts", "Skiff", "Pinch", "Moss"]
+}
+
+test "a newcomer gets none of its namesake's children, creases or ribbons" {
+  tab = open_pond()
+  browsing.breed(tab, "Moss", "Stilts", "Wren")
+  tab.click("Album")
+  for name in ["Pinch", "Wren"] { let_go(tab, name) }
+  tab.click("Close")
+  expect tab.texts(css(".won"))[0] == "Firstborn won by Wren"
+  for name in ["Pinch", "Wren"] {
+    fold_in_half(tab, name)
+    tab.click("Set afloat")
+  }
+
+  expect tab.texts(css(".won"))[0] == "Firstborn won by Wren the 1st"
+  browsing.pick(tab, "Pip")
+  tab.click("Unfold")
+  expect tab.texts(css(".parent b")) == ["Pinch the 1st", "Stilts"]
+  expect tab.texts(css(".ancestors span")) == ["Pinch the 1st", "Pip itself"]
+  expect tab.texts(css(".source"))[0] == "from Pinch the 1st"
+  tab.click("Fold it for real")
+  expect tab.texts(css(".cutout .lineage")) == ["Child of Pinch the 1st and Stilts"]
+}

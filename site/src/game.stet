@@ -6,6 +6,7 @@ import ./colony { Colony }
 import ./condition { Condition }
 import ./creature { Creature, Id }
 import ./founders
+import ./names
 import ./pond { Pond }
 import ./ribbons { Ribbon }
 import ./swimmer { Status }
@@ -26,6 +27,7 @@ pub live generations = @family.generations()
 pub live residents = @saved.value.residents
 pub live gone = @saved.value.gone
 pub live listed = @saved.value.listed()
+live written_names = names.told_apart(@creatures, @gone)
 pub live is_save_unreadable = @saved.is_unreadable
 pub live winners = @saved.value.winners
 
@@ -161,7 +163,7 @@ pub fn lineage(member: Creature) -> Text {
   "Child of {member.parents.map(parent => name_of(parent)).join(" and ")}"
 }
 
-pub fn name_of(id: Id) -> Text { @creatures.get(id)?.name else "" }
+pub fn name_of(id: Id) -> Text { @written_names.get(id) else "" }
 pub fn status_of(id: Id) -> Status { @scene.find(id)?.status() else :hungry }
 
 fn saved_condition(id: Id) -> Condition { @conditions.value.get(id) else Condition {} }

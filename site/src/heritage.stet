@@ -27,7 +27,7 @@ pub view Parents(member: Creature) {
 view Share(child: Creature, id: Id, parent: Creature) {
   <Portrait of={parent}/>
   <span>
-    "{child.folds_from(id).with_noun("fold", "folds")} from " <b>{parent.name}</b>
+    "{child.folds_from(id).with_noun("fold", "folds")} from " <b>{game.name_of(id)}</b>
     if game.gone.has(id) { ", who has drifted away" }
   </span>
 }

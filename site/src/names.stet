@@ -1,6 +1,6 @@
 // Names for new creatures.
 import unicode
-import ./creature { Creature, max_name_length }
+import ./creature { Creature, Id, max_name_length }
 
 const suggestions: List<Text> = [
   "Tuck", "Pleat", "Dimple", "Nib", "Crimp", "Wisp", "Pebble", "Minnow", "Quill", "Fern", "Ripple",
@@ -32,11 +32,48 @@ pub fn unused(creatures: [Creature], count: Size) -> List<Text> {
   found
 }
 
-// Creases are credited by name, so no two creatures may share one.
+// Creases are credited by name, so no two creatures in the album may share one.
 pub fn objection(name: Str, creatures: [Creature]) -> Text? {
   key = reading_of(name)
   if key.is_empty() { return "It needs a name." }
   if name.char_count() > max_name_length { return "Keep it to {max_name_length} letters." }
   namesake = try creatures.first_where(it => reading_of(it.name) == key)
   "There's already a {namesake.name}."
+}
+
+// What each creature is called, by its id. One that has gone is still credited with its creases and
+// its ribbons, so it gets a number once a newcomer has taken its name.
+pub fn told_apart(creatures: [Creature], gone: Set<Id>) -> List<Text> {
+  claim result.size == creatures.size
+  claim every id, member in creatures { gone.has(id) or result[id] == member.name }
+
+  keys = creatures.map(it => reading_of(it.name))
+  var newest = Map<Text, Id>()
+  for id, key in keys { newest[key] = id }
+
+  var found = List<Text>(), counts = Map<Text, Int>()
+  for id, member in creatures {
+    var name = member.name
+
+    // A player may have typed the numbered name too, and then that number is passed over.
+    while gone.has(id) and newest.get(reading_of(name)) is some(holder) and holder != id {
+      edit count = counts.get_or_insert(keys[id], 0)
+      count += 1
+      name = "{member.name} the {ordinal(count)}"
+    }
+
+    found.push(name)
+  }
+
+  found
+}
+
+fn ordinal(number: Int) -> Text {
+  match number % 10 {
+    _ if 11 <= number % 100 <= 13 => "{number}th"
+    1 => "{number}st"
+    2 => "{number}nd"
+    3 => "{number}rd"
+    else => "{number}th"
+  }
 }

@@ -48,3 +48,30 @@ test "a name that reads like one in use is neither accepted nor suggested" (
   expect unused(family + [named(lookalike)], 1) == ["Pleat 2"]
   expect objection(disguised(disguised(" ", first), second), family) == "It needs a name."
 }
+
+test "one that has gone is numbered once its name is taken again" {
+  family = ["Bun", "Moss", "bun", "Pip", "Bun"].map(name => named(name))
+  expect told_apart(family, Set.of([0, 1, 2]))
+    == ["Bun the 1st", "Moss", "bun the 2nd", "Pip", "Bun"]
+  expect told_apart(family[..3], Set.of([0, 2])) == ["Bun the 1st", "Moss", "bun"]
+  expect [3, 4, 11, 12, 13, 21, 112].map(ordinal)
+    == ["3rd", "4th", "11th", "12th", "13th", "21st", "112th"]
+}
+
+type Pick = Int where 0 <= it <= 4
+
+test "no two who have ever been are called the same" (picks: List<Pick>) {
+  choices: List<Text> = ["Bun", "BUN", "Bun the 1st", "bun the 2nd", "Bun the 1st the 1st"]
+  model = named("")
+  var family = List<Creature>(), gone = Set<Id>()
+  for pick in picks {
+    // Whoever has the name is let go, to free it.
+    for id, member in family {
+      if objection(choices[pick], [member]) is not none { _ = gone.add(id) }
+    }
+
+    family.push(Creature { ..model, name: choices[pick] })
+  }
+
+  expect Set.of(told_apart(family, gone).map(name => unicode.lower(name))).size == family.size
+}
