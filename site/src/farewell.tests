@@ -340,3 +340,51 @@ test "a newcomer gets none of its namesake's children, creases or ribbons" {
   tab.click("Fold it for real")
   expect tab.texts(css(".cutout .lineage")) == ["Child of Pinch the 1st and Stilts"]
 }
+
+test "nobody is let go unless that's saved, and other changes still wait for room" {
+  tab = open_album()
+  tab.click("Press into album: Moss")
+  tab.set_storage_full(true)
+  let_go(tab, "Bun")
+  expect tab.is_visible("That couldn't be saved, so Bun is still in the album.")
+  expect not tab.is_visible("Bun has drifted away.") and listed(tab).size == 6
+  tab.set_storage_full(false)
+  wait(6s)
+  tab.reload()
+  tab.click("Album")
+  expect listed(tab).size == 6 and residents(tab) == ["Pinch", "Skiff", "Stilts", "Pip"]
+  tab.click("Let go: Bun")
+  say_yes(tab)
+  expect tab.is_visible("Bun has drifted away.")
+}
+
+test "a tab whose own save failed still loses the one that another tab lets go" {
+  (tab, other) = (open_album(), open_album())
+  tab.click("Press into album: Moss")
+  other.set_storage_full(true)
+  unsaved = each("Return to pond: Moss", "Press into album: Bun")
+  other.click(unsaved)
+  other.set_storage_full(false)
+  tab.click("Let go: Moss")
+  say_yes(tab)
+  if unsaved == "Return to pond: Moss" { wait(6s) } else { other.click("Return to pond: Moss") }
+  expect listed(other) == all_but_moss and not residents(other).has("Moss")
+  wait(6s)
+  expect listed(tab) == all_but_moss
+  other.reload()
+  other.click("Album")
+  expect listed(other) == all_but_moss and not residents(other).has("Moss")
+}
+
+test "a refusal to save doesn't stop the tab from following others" {
+  (tab, other) = (open_album(), open_album())
+  tab.click("Press into album: Moss")
+  other.set_storage_full(true)
+  other.click("Let go: Moss")
+  say_yes(other)
+  other.set_storage_full(false)
+  tab.click("Let go: Moss")
+  say_yes(tab)
+  wait(6s)
+  expect listed(other) == all_but_moss
+}

@@ -1,4 +1,5 @@
 // The page's state, and what a player can do to it.
+import json
 import storage
 import tab
 import widgets/toasts
@@ -143,6 +144,7 @@ pub action press_with_undo(id: Id) {
 }
 
 pub fn recall(id: Id) {
+  if @saved.has_failed { retry_colony() }
   if @saved.change(it => it.recall(id)) {
     @chosen = id
   } else if @gone.has(id) {
@@ -155,7 +157,18 @@ pub fn recall(id: Id) {
 pub fn can_let_go(id: Id, shown: Creature) -> Bool { @saved.value.can_let_go(id, shown) }
 
 pub fn let_go(id: Id, shown: Creature) {
-  if @saved.change(it => it.let_go(id, shown)) { toasts.show("{shown.name} has drifted away.") }
+  before = @saved.change(it => {
+    was = copy it
+    if it.let_go(id, shown) { some(was) } else { none }
+  }) else return
+
+  // Other changes can wait for room to be saved, but a reload would bring this creature back.
+  if @saved.has_failed {
+    @saved.change(it => it = copy before)
+    toasts.show("That couldn't be saved, so {shown.name} is still in the album.", kind: :error)
+  } else {
+    toasts.show("{shown.name} has drifted away.")
+  }
 }
 
 pub fn lineage(member: Creature) -> Text {
@@ -192,12 +205,23 @@ task retry_saves {
 
   loop {
     await sleep(5s)
-    if @saved.has_failed {
-      @saved.change(_ => {})
-    }
-
+    if @saved.has_failed { retry_colony() }
     if @conditions.has_failed {
       @conditions.change(_ => {})
     }
   }
+}
+
+// A slot whose save has failed stops following other tabs. Those whom they've let go meanwhile have
+// to go from this one too.
+fn retry_colony() {
+  stored = Storage.get(:local, "colony").map(text => json.try_decode<Colony>(text))
+  @saved.change(it => if stored is some(some(theirs)) {
+    for id in theirs.gone {
+      member = theirs.album.creatures[id]
+      if it.album.creatures.get(id) != member { continue }
+      it.press(id)
+      _ = it.let_go(id, member)
+    }
+  })
 }
