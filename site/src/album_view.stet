@@ -43,12 +43,16 @@ pub view AlbumView() {
   <Panel title="Family album" on.close={game.close_activity()}>
     <p class="about">
       "The pond has {game.residents.size} of its {colony.max_residents} places filled. "
-      "A creature that's pressed into the album keeps its creases, and can return whenever there's room."
+      if game.listed.is_empty() {
+        "The album is empty."
+      } else {
+        "A creature that's pressed into the album keeps its creases, and can return whenever there's room."
+      }
     </p>
     <DataTable
       table={@table}
       label="Creatures"
-      empty="The album is empty. Fold your own to start a new family."
+      empty="Nobody is left. Fold your own to start a new family."
     >
       view cell(entry, field) {
         match field {

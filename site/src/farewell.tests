@@ -292,8 +292,13 @@ test "a parent that has gone keeps its credit, and can't be unfolded" {
 
 test "an empty album says so, stays empty, and takes a new founder" {
   tab = open_album()
-  for name in all_but_moss + ["Moss"] { let_go(tab, name) }
-  expect tab.is_visible("The album is empty. Fold your own to start a new family.")
+  for name in all_but_moss { let_go(tab, name) }
+  search = each("", "Moss")
+  tab.type("Search", search)
+  wait(1s)
+  let_go(tab, "Moss")
+  expect tab.texts(css(".about")) == ["The pond has 0 of its 10 places filled. The album is empty."]
+  expect tab.is_visible("Nobody is left. Fold your own to start a new family.") == (search == "")
   tab.reload()
   expect tab.is_visible("The pond and the album are empty. Fold your own to start a new family.")
   fold_in_half(tab, "Wren")
