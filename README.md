@@ -85,7 +85,8 @@ And it works like this:
 - The question shows the creature, and Keep has the focus. It closes if another tab returns that
   creature to the pond or lets it go. Its unfolding and craft sheet close once it's gone.
 - There's no undo, so an Undo that's still on offer for pressing it goes too.
-- If the browser can't save, the creature stays in the album, and the page says so.
+- If the browser can't save, the creature stays in the album, and the page says so. A tab whose own
+  save has failed learns of another's letting go when it next tries, within five seconds.
 - Its descendants and its ribbons don't change. It's still named as a parent, as the author of its
   creases and as a winner, but it can't be unfolded from there. So its record stays in the save, and
   a search for its name still finds its children.
@@ -157,6 +158,12 @@ or never ends, or about what the page does with an answer.
   measuring those is only tested. (ribbons.stet, colony.stet)
 - **The pond holds at most ten,** each once, and pressing a creature leaves the album as it was.
   Pressing one or bringing it back moves nobody else in or out. (colony.stet)
+- **Only a pressed creature is let go,** and only if it's the very one that was asked about. Nobody
+  else goes, and the pond, the ribbons and everyone's folds stay as they were. That it takes a yes,
+  and that the question shows that creature, is only tested. (colony.stet)
+- **One that has been let go stays gone.** It isn't in the pond, and no pressing, returning, newcomer
+  or other letting go brings it back. The album's list has everyone else, once each. Drawing that
+  list, saving it and sharing it between tabs are only tested. (colony.stet)
 - **Nobody dies** or changes shape as time passes in the water. (pond.stet)
 - **A creature is Ready just when it's dry, fed and not drying,** and one that bears a child is left
   hungry. That only those who are Ready can pair, and that both parents pay, is only tested.
@@ -177,8 +184,9 @@ or never ends, or about what the page does with an answer.
   a caption, and the creature's width and height, are only tested. (craft.stet, ruler.stet)
 
 **Checked whenever a save is read:** each child's parents, who is credited with each fold, the limit
-of ten, and that every resident and winner is in the album. A save that fails gets a warning and a
-new pond. Its names and colors, and whether its ribbons were earned, are taken on trust.
+of ten, that every resident and winner has a record, and that no resident has been let go. A save
+that fails gets a warning and a new pond, with the first family. Its names and colors, and whether
+its ribbons were earned, are taken on trust.
 
 **Only tested:**
 
@@ -193,6 +201,8 @@ new pond. Its names and colors, and whether its ribbons were earned, are taken o
 - Mutations, twins, which children a litter favors, and when a litter changes.
 - That no fold made by hand is skipped, that a new name isn't in use, and that each ribbon can be
   won.
+- That letting go frees a name, that namesakes are told apart, and that the question, an unfolding
+  and an Undo close when their creature goes.
 - That the creature that's set afloat has the picture and the scores that the mat showed.
 - That the square isn't mirrored, has its ancestors' colors, and has a number for each made step
   that covers no other.
@@ -201,7 +211,7 @@ new pond. Its names and colors, and whether its ribbons were earned, are taken o
 - Printing. test/printing.py measures Chromium's PDFs, on A4 and Letter. Nobody has put a sheet
   through a printer, or folded one.
 - Dragging, saving, and two tabs at once. If two tabs save within a few milliseconds of each other,
-  the browser may lose one change.
+  the browser may lose one change, even a letting go.
 
 **Neither:** the style sheets, apart from fitting a phone, printing and marking a skipped step. For
 those marks, the tests read the rules and see that they match the right elements. They can't see the
@@ -225,4 +235,5 @@ It's all in site/src. The rules have no vars or views.
 The page uses Stet's look, icons, dialog, toasts and data table. It leaves out tree_view, since a
 family in which cousins pair isn't a tree, and a parent is one click from its child. It leaves out
 extra/undo, since Undo only takes the last move off a list, and extra/gestures and zoomable, since
-nothing is panned or zoomed.
+nothing is panned or zoomed. The question before letting go is an AlertDialog, since dialog.confirm
+has no place for a picture.
