@@ -42,7 +42,9 @@ view Page() {
         if game.selected is some(id) {
           <Card id={id}/>
         } else if game.listed.is_empty() {
-          <p class="sheet">"The pond and the album are empty. Fold your own to start a new family."</p>
+          <p class="sheet">
+            "The pond and the album are empty. Fold your own to start a new family."
+          </p>
         } else {
           <p class="sheet">"The pond is empty. Open the album to bring someone back."</p>
         }
