@@ -122,66 +122,77 @@ And it works like this:
 
 ## The rules, and how they're kept
 
-**Proved,** for every list of folds and every album. A proof says nothing about a call that panics
-or never ends, or about what the page does with an answer.
+**Proved,** for every list of folds and every album. The proofs share three gaps:
 
-- **Folding never adds or loses paper.** There are always 512 triangles, each at its full size, and
-  no two in the same place on the same layer. Those that were joined stay joined. (paper.stet)
-  They start inside the square, which has just their area, in one piece, and with a join listed for
-  each edge that two share. (sheet.stet, grid.stet)
+- They're about the album and pond that one tab holds. Saving those and sharing them between tabs are
+  only tested, and can lose a change or undo one. REVIEWS.md has the known cases.
+- They cover what's worked out. What the page then draws or writes, names included, is only tested.
+- They say nothing about a calculation that crashes or never ends.
+
+The paper:
+
+- **Folding never adds or loses paper, or tears it.** The square is one piece, made of 512 triangles.
+  Each keeps its size and stays joined to its neighbors, and no two are ever in the same place on
+  the same layer. (paper.stet, sheet.stet, grid.stet)
 - **Unfolding always returns the original square,** by way of each stage that the folding went
-  through. The page does swing the paper back, and doesn't keep a copy of the square. (paper.stet)
-- **A fold is skipped just when it misses or crosses more than six layers.** It misses just when all
-  the paper is on one side of its line, whatever kind of fold it is. Its step says which, and the
-  paper is left as it was. Any other fold moves just the paper that it lifts. (paper.stet)
-- **A flap is the top layer nearest to where the fold is placed,** with every layer that's joined to
-  it or lies on it on the side that's lifted, and so on from those, and no others. So it never
-  passes through paper that lies on it. (flap.stet, fold.stet)
-- **Every crease belongs to exactly one step,** and no step has a crease where the paper is flat.
-  A step leaves a crease just when its fold is made. Step N of a creature's paper is fold N of its
-  list. (paper.stet, creature.stet)
-- **A fold is credited to the right creature:** its carrier or an ancestor, who has that very fold
-  and didn't inherit it. (album.stet)
-- **Each step gets the color of its fold's author.** That's the color of the author's paper, unless
-  an older author in the same sheet has the same paper. No two authors in a sheet share a color.
-  (album.stet, dye.stet)
-- **Every child has two different parents, and a fold from each,** in a litter and in the album.
+  through. (paper.stet)
+- **A fold is skipped just when it misses, or crosses more than six layers at one place.** It misses
+  when all the paper is on one side of its line. A skipped step has the right reason, and leaves the
+  paper as it was. Any other fold moves just the paper that it lifts. (paper.stet)
+- **A flap never passes through paper that lies on it.** It starts with the top layer nearest to
+  where the fold is placed. On the side that's lifted, it takes every layer that's joined to the flap
+  or lies on it, and no others. (flap.stet, fold.stet)
+- **Every crease belongs to exactly one step** in the creature's list, and no step has a crease where
+  the paper is flat. A step leaves a crease just when its fold is made. (paper.stet, creature.stet)
+
+The family:
+
+- **A fold is credited to the right creature.** Its author is the creature itself or an ancestor, who
+  has that very fold and didn't inherit it. (album.stet)
+- **Each step gets its author's color,** and no two authors in a sheet share one. It's the color of
+  the author's paper, unless an older author in that sheet has the same paper. (album.stet, dye.stet)
+- **Every child has two different parents, and a fold from each,** though that fold may be skipped.
   In a litter, its back is its second parent's color, and its face isn't. (album.stet, breeding.stet)
-- **A litter's three children have different lists, and a crease from each parent if they can.** One
-  that lacks a crease comes last, and only when every mix that has both is in the litter already.
-  The parents that it's said to lack are just those who left it no crease. That its card shows them
-  is only tested. (breeding.stet, creature.stet)
-- **Two lists are mixed as a start of one, a stretch of the other and an end of the first,** cut
-  short at twelve. That a child is this mix, or a mutation of it, is only tested. (breeding.stet)
-- **A ribbon goes to the first child bred that does its task,** and stays with it. Patchwork and
-  Heirloom count only the folds that leave a crease. Others are judged by the child's scores, and
-  measuring those is only tested. (ribbons.stet, colony.stet)
-- **The pond holds at most ten,** each once, and pressing a creature leaves the album as it was.
-  Pressing one or bringing it back moves nobody else in or out. (colony.stet)
-- **Only a pressed creature is let go,** and only if it's the very one that was asked about. Nobody
-  else goes, and the pond, the ribbons and everyone's folds stay as they were. That it takes a yes,
-  and that the question shows that creature, is only tested. (colony.stet)
-- **One that has been let go stays gone.** It isn't in the pond, and no pressing, returning, newcomer
-  or other letting go brings it back. The album's list has everyone else, once each. Drawing that
-  list, saving it and sharing it between tabs are only tested. (colony.stet)
+- **A litter's three children have different lists, and a crease from each parent if they can.** A
+  child that lacks one comes last, and the parents that it lacks are found correctly. It's offered
+  only when every mix with a crease from both is in the litter already. A mix is a start of one list,
+  a stretch of the other and an end of the first, cut short at twelve. That each child is such a mix,
+  or a mutation of one, is only tested. (breeding.stet, creature.stet)
+- **A ribbon goes to the first child you keep that does its task,** and stays with it. Patchwork and
+  Heirloom count only the folds that leave a crease. Four ribbons go by scores, and measuring those
+  is only tested. (ribbons.stet, colony.stet)
+
+The pond and the album:
+
+- **The pond holds at most ten,** each once. Pressing a creature or returning it moves nobody else in
+  or out, and loses nobody from the album. (colony.stet)
+- **Only a pressed creature is let go,** and only the very one that was asked about. The pond, the
+  ribbons and everyone's folds stay as they were. That it takes a yes is only tested. (colony.stet)
+- **Nothing that's done in the same tab brings back one that has been let go,** to the pond or to the
+  album's list. That list has everyone else, once each. That it stays gone in other tabs and after a
+  reload is only tested. A damaged save, a browser that crashes within a minute, or two tabs saving
+  at once can bring it back. (colony.stet)
 - **Nobody dies** or changes shape as time passes in the water. (pond.stet)
-- **A creature is Ready just when it's dry, fed and not drying,** and one that bears a child is left
-  hungry. That only those who are Ready can pair, and that both parents pay, is only tested.
-  (swimmer.stet, condition.stet)
-- **No score falls** as its creature gains layers at the back for Hop, area for Float or nooks for
-  Catch, and Hop never rises with the area. (traits.stet)
-- **A craft sheet's steps lead from the square to the creature.** Each has the paper as the steps
-  before it leave it, and swinging just the paper that it picks out over its line gives the next.
-  A step is left out just when it leaves no crease, and then the paper is as it was. Drawing those
-  steps is only tested. (craft.stet, paper.stet)
-- **Every crease is in exactly one of the square's marks,** with the step that made it, and nothing
-  is marked where the paper is flat. It's a valley just when the finished paper has its face inside
-  that bend, which is also the way that its step's fold bends it. A mark's lines are straight, and
-  have just its creases. This takes even layers to lie face up, which is only tested, as is drawing
-  the lines. (cutout.stet, runs.stet, craft.stet)
-- **A step's layers are the most that it creases at one place,** and its tip is as far from the line
-  as any paper that moves. A length is rounded to the nearest millimeter. Putting those together in
-  a caption, and the creature's width and height, are only tested. (craft.stet, ruler.stet)
+- **A creature is Ready just when it's not soggy, hungry or drying,** and the cost of a child always
+  leaves it hungry. That only those who are Ready can pair, and that both parents pay that cost, is
+  only tested. With a second window in sight, they often don't. (swimmer.stet, condition.stet)
+- **A better shape never scores less,** if the rest of it is the same. Better means more layers at
+  the back or less area for Hop, more area for Float, and more nooks for Catch. (traits.stet)
+
+The craft sheet:
+
+- **Its steps lead from the square to the creature.** Each starts with the paper as the steps before
+  it leave it, and folding just the paper that it picks out gives the next. A step is left out just
+  when it leaves no crease. That real paper can follow them, without passing through one of its own
+  bends, is only tested. (craft.stet, paper.stet)
+- **Every crease is marked on the square exactly once,** with the step that made it, and nothing is
+  marked where the paper is flat. It's a mountain or a valley just as its step bends it, and as the
+  finished paper is bent there. This relies on knowing which layers lie face up, which is only
+  tested. (cutout.stet, runs.stet, craft.stet)
+- **A step's layers are the most that it creases at one place,** and the point that's measured is
+  the farthest from the line of any paper that moves. Lengths are rounded to the nearest millimeter.
+  Putting those together in a caption, and the creature's width and height, are only tested.
+  (craft.stet, ruler.stet)
 
 **Checked whenever a save is read:** each child's parents, who is credited with each fold, the limit
 of ten, that every resident and winner has a record, and that no resident has been let go. A save
@@ -211,7 +222,8 @@ its ribbons were earned, are taken on trust.
 - Printing. test/printing.py measures Chromium's PDFs, on A4 and Letter. Nobody has put a sheet
   through a printer, or folded one.
 - Dragging, saving, and two tabs at once. If two tabs save within a few milliseconds of each other,
-  the browser may lose one change, even a letting go.
+  the browser may lose one change, even a letting go. If one tab's save fails and another tab then
+  saves, the first saves no more changes to the album, and a reload loses them.
 
 **Neither:** the style sheets, apart from fitting a phone, printing and marking a skipped step. For
 those marks, the tests read the rules and see that they match the right elements. They can't see the
