@@ -65,3 +65,60 @@ These were all right:
   meet each other's paper, as README.md says. Other pairs took 0.1 to 1.3 s.
 - **May messages cover the question?** On a phone held sideways (844 by 340), two that say "has
   drifted away" cover most of both answers until they fade or are closed.
+
+## 2027-01-09, at fa3113b
+
+A second review of the same code, where the first didn't look. I tried the built site in Chromium,
+with a mouse, a keyboard and emulated touch, but no real phone. I found no new way to lose data or
+get a wrong figure. I didn't retry the three bugs above, which are still open.
+
+These were all right:
+
+- Printing 40 random creatures on A4 and Letter, from large and small windows: a true square and
+  ruler, three pages at most, and no diagram cut off. So was the fullest sheet, with large fonts and
+  with the browser's headers.
+- 140 pairings in two families of about 40 generations. Each child had the picture and scores that
+  its litter showed, the ribbons for scores and generation went to the right child, and no litter
+  took over 0.3 s. Then each pond ran for an hour, on a fast clock.
+- 432 litters of parents with nearly the same folds. In 11, two children had the same shape, but
+  their lists differed.
+- A double tap on a row's "Let go", where the question's own "Let go" opens under the finger. The
+  second tap is ignored for half a second.
+- Letting go on later pages of a sorted album, placing a fold by keyboard, Escape through three
+  dialogs, drags that end outside one, broken Unicode in a name, and storage blocked or cleared.
+
+### Bugs, worst first
+
+**1. On a phone held sideways, the pond stops the page from scrolling to the creature's card.**
+
+- Input: open a new pond on a touch screen of 844 by 390. Swipe up on the heading, and then on
+  whatever is in sight. It's the same at 740 by 360 and 667 by 375.
+- Right: the player can get down to the row of residents and the card, since Feed, Dry out and Pair
+  are only there.
+- Seen: the heading scrolls 78 px, and then the pond, which is 547 px tall, covers nearly all of the
+  screen. A swipe on its water or its bank only drops crumbs. Feed is 1,149 px down. Once the pond
+  fills the screen, the only way up or down is the 12 px strip at its side. My swipes had no
+  momentum, so a hard flick on the heading may carry further.
+
+**2. Small: on a phone, an ancestor's wide name squeezes the crease pattern out of an unfolding.**
+
+- Input: at 360 px wide, fold a creature named with twenty W's. Feed it, pair it, keep the first
+  child, and click Unfold.
+- Right: the square with its colored creases is 151 px wide, as it is for "Wilhelmina Wadsworth",
+  and nothing scrolls sideways. The name is allowed, and the ticket's case 8 uses it.
+- Seen: the square is 0 px wide, so the key explains a picture that isn't there. The dialog scrolls
+  46 px sideways. "MADAME WOBBLEBOTTOM" keeps the square, but scrolls 48 px.
+
+### For the owner to decide
+
+- **Should Top flap lift the paper that's dragged?** On a new square, drag the bottom corner up to
+  four cells above the middle. Choose Top flap, and drag the top corner to four cells below the
+  middle. That corner stays where it is, and the tip of the first flap folds down instead. README.md
+  says that a flap starts by the fold's line, but the mat says "Drag a corner or an edge to where it
+  should land."
+- **Should Undo during a preview take back only the preview?** Make a fold, preview another under
+  "Place a fold without dragging", and click Undo. Both go, and there's no redo.
+- **Should the page work in high contrast?** With forced colors, an unfolding's key and the steps'
+  rings lose their colors, so the key doesn't say which crease is whose. In a light theme the current
+  step is white on pale green. In a dark one, the craft sheet's edge and its samples of a valley and
+  a mountain are nearly black on black, and the mat's swatches are blank, but for the chosen one.
