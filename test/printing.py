@@ -4,8 +4,9 @@
 A page test can apply the print styles, but can't split a page into sheets of paper. To keep the
 PDFs, name a folder for them.
 """
-import base64, functools, http.server, json, os, re, shutil, subprocess, sys, tempfile, threading
-import time, zlib
+import base64, json, os, re, sys, zlib
+
+import chromium
 
 PAPERS = {"A4": (210, 297), "Letter": (215.9, 279.4)}
 
@@ -58,55 +59,9 @@ def with_ancestors_replaced(colony):
     return dict(colony, album=dict(creatures=creatures + namesakes), gone=list(range(len(ancestors))))
 
 
-class Browser:
-    """One tab of Chromium, which is driven through its debugging pipe."""
-
-    def __init__(self, program, profile):
-        self.process = subprocess.Popen(
-            ["sh", "-c", 'exec "$@" 3<&0 4>&1 >/dev/null 2>&1', "sh", program, "--headless",
-             "--no-sandbox", "--remote-debugging-pipe", f"--user-data-dir={profile}"],
-            stdin=subprocess.PIPE, stdout=subprocess.PIPE, bufsize=0)
-        self.unread, self.sent, self.session = b"", 0, {}
-        tab = self.ask("Target.createTarget", url="about:blank")
-        self.session = self.ask("Target.attachToTarget", flatten=True, **tab)
-
-    def ask(self, method, **params):
-        self.sent += 1
-        request = dict(id=self.sent, method=method, params=params, **self.session)
-        self.process.stdin.write(json.dumps(request).encode() + b"\0")
-        while True:
-            while b"\0" not in self.unread:
-                more = self.process.stdout.read(1 << 20)
-                assert more, "Chromium has gone"
-                self.unread += more
-            text, self.unread = self.unread.split(b"\0", 1)
-            reply = json.loads(text)
-            if reply.get("id") == self.sent:
-                assert "result" in reply, reply
-                return reply["result"]
-
-    def run(self, script):
-        return self.ask("Runtime.evaluate", expression=script, returnByValue=True)["result"].get("value")
-
-    def wait_for(self, script):
-        deadline = time.monotonic() + 60
-        while not self.run(script):
-            assert time.monotonic() < deadline, f"never true: {script}"
-            time.sleep(0.05)
-
-    def click(self, label):
-        self.wait_for(f"""(button => button && (button.click(), true))(
-            [...document.querySelectorAll("button")].findLast(
-                it => (it.ariaLabel ?? it.textContent.trim()) == {json.dumps(label)}))""")
-
-    def print(self, paper):
-        width, height = (length / 25.4 for length in PAPERS[paper])
-        return base64.b64decode(self.ask("Page.printToPDF", paperWidth=width, paperHeight=height)["data"])
-
-    def close(self):
-        self.session = {}
-        self.ask("Browser.close")
-        self.process.wait()
+def print_on(window, paper):
+    width, height = (length / 25.4 for length in PAPERS[paper])
+    return base64.b64decode(window.ask("Page.printToPDF", paperWidth=width, paperHeight=height)["data"])
 
 
 def strokes_by_page(pdf):
@@ -150,11 +105,11 @@ def strokes_in(contents):
     return found
 
 
-def check(browser, name, side, diagrams, page_count):
-    browser.click(f"{side // 10} cm")
-    browser.wait_for(f'document.querySelector(".edge").getAttribute("width") == {side}')
+def check(window, name, side, diagrams, page_count):
+    window.click(f"{side // 10} cm")
+    window.wait_for(f'document.querySelector(".edge").getAttribute("width") == {side}')
     for paper, (page_width, page_height) in PAPERS.items():
-        pdf = browser.print(paper)
+        pdf = print_on(window, paper)
         case = f"{name}-{side}-{paper}"
         if len(sys.argv) > 1:
             with open(os.path.join(sys.argv[1], f"{case}.pdf"), "wb") as kept:
@@ -180,59 +135,35 @@ def check(browser, name, side, diagrams, page_count):
         assert all(map(is_whole, measures)), f"{case}: a diagram is cut off"
 
 
-def check_site(browser, address):
-    browser.ask("Page.navigate", url=address)
+def check_site(window):
     for label in ["Album", "Press into album: Pip", "Unfold Pip", "Fold it for real"]:
-        browser.click(label)
+        window.click(label)
     for side in [120, 150, 180]:
-        check(browser, "pip", side, diagrams=6, page_count=2)
+        check(window, "pip", side, diagrams=6, page_count=2)
 
-    browser.run("window.print = () => window.hasPrinted = true")
-    browser.click("Print")
-    browser.wait_for("window.hasPrinted")
+    window.run("window.print = () => window.hasPrinted = true")
+    window.click("Print")
+    window.wait_for("window.hasPrinted")
 
-    browser.run(f"localStorage.colony = {json.dumps(json.dumps(crowded_colony()))}")
-    browser.ask("Page.reload")
-    browser.wait_for('!window.hasPrinted && document.body.textContent.includes("WWWW")')
+    window.run(f"localStorage.colony = {json.dumps(json.dumps(crowded_colony()))}")
+    window.load()
+    window.wait_for('document.body.textContent.includes("WWWW")')
 
     # What's printed doesn't depend on the screen.
-    browser.ask("Emulation.setDeviceMetricsOverride", width=360, height=740, deviceScaleFactor=1, mobile=True)
-    browser.click("Unfold")
-    browser.click("Fold it for real")
+    window.ask("Emulation.setDeviceMetricsOverride", width=360, height=740, deviceScaleFactor=1, mobile=True)
+    window.click("Unfold")
+    window.click("Fold it for real")
     for side in [120, 180]:
-        check(browser, "crowded", side, diagrams=12, page_count=3)
+        check(window, "crowded", side, diagrams=12, page_count=3)
 
-    browser.run(f"localStorage.colony = {json.dumps(json.dumps(with_ancestors_replaced(crowded_colony())))}")
-    browser.ask("Page.reload")
-    browser.wait_for('document.body.textContent.includes("the 1st")')
-    browser.click("Unfold")
-    browser.click("Fold it for real")
-    check(browser, "replaced", 180, diagrams=12, page_count=3)
-
-
-class Files(http.server.SimpleHTTPRequestHandler):
-    def log_message(self, *_):
-        pass
-
-
-def main():
-    names = [os.environ.get("CHROME"), os.environ.get("CHROME_PATH"), "chromium", "google-chrome"]
-    program = next(filter(None, map(shutil.which, filter(None, names))), None)
-    if program is None:
-        with open(os.environ["SKIP_FILE"], "w") as reason:
-            reason.write("it needs Chromium")
-        return
-
-    server = http.server.ThreadingHTTPServer(
-        ("127.0.0.1", 0), functools.partial(Files, directory=os.environ["SITE"]))
-    threading.Thread(target=server.serve_forever, daemon=True).start()
-    with tempfile.TemporaryDirectory(ignore_cleanup_errors=True) as profile:
-        browser = Browser(program, profile)
-        try:
-            check_site(browser, f"http://127.0.0.1:{server.server_port}/")
-        finally:
-            browser.close()
+    window.run(f"localStorage.colony = {json.dumps(json.dumps(with_ancestors_replaced(crowded_colony())))}")
+    window.load()
+    window.wait_for('document.body.textContent.includes("the 1st")')
+    window.click("Unfold")
+    window.click("Fold it for real")
+    check(window, "replaced", 180, diagrams=12, page_count=3)
 
 
 if __name__ == "__main__":
-    main()
+    with chromium.start() as browser, browser.new_pond() as [window]:
+        check_site(window)
