@@ -111,3 +111,17 @@ test "coming back into sight takes no time" {
   wait(0s)
   expect gauges_of(tab, "Bun") == ["80", "100"]
 }
+
+test "a window that hasn't yet heard of a pairing doesn't give the parents their bellies back" {
+  (tab, untouched) = (open_pond(), open_pond())
+  wait(1s)
+  before = tab.stored(:local, "conditions")
+  breed(tab, "Pip", "Moss", "Wren")
+
+  // The other window saves the gauges as it last knew them.
+  tab.store(:local, "conditions", before)
+  wait(1s)
+  for window in [tab, untouched] {
+    expect ["Pip", "Moss"].map(name => status_of(window, name)) == ["Hungry", "Hungry"]
+  }
+}
