@@ -1,4 +1,4 @@
-import test_tabs { BrowserTab, wait }
+import test_tabs { BrowserTab, open_tab, wait }
 import ./browsing { breed, gauges_of, open_pond, pick, status_of }
 
 with test_tabs
@@ -124,4 +124,69 @@ test "a window that hasn't yet heard of a pairing doesn't give the parents their
   for window in [tab, untouched] {
     expect ["Pip", "Moss"].map(name => status_of(window, name)) == ["Hungry", "Hungry"]
   }
+}
+
+// A window that hears nothing of the others, since it has a browser to itself.
+fn open_deaf_window() -> BrowserTab {
+  window = open_tab("/", browser: "deaf")
+  window.set_frame_rate(5)
+  window
+}
+
+fn deliver_saves(from: BrowserTab, to: BrowserTab) {
+  for key in from.stored_keys(:local) { to.store(:local, key, from.stored(:local, key)) }
+}
+
+// Gives this care to a creature that it makes a difference to, and returns its name.
+fn look_after(tab: BrowserTab, care: Care) -> Str {
+  name = match care {
+    :feed => "Skiff"
+    :dry => "Bun"
+    else => "Moss"
+  }
+
+  give(tab, name, care)
+  wait(2s)
+  name
+}
+
+type Afterward = stays | hides | closes
+
+test "whatever an untouched window saves, however late it hears, the player's care stands" {
+  set_time_limit(3m)
+  (tab, deaf) = (open_pond(), open_deaf_window())
+  name = look_after(tab, each(Care.feed, :dry, :pair))
+  cared_for = gauges_of(tab, name)
+  expect gauges_of(deaf, name) != cared_for and not deaf.stored_keys(:local).is_empty()
+  afterward = each(Afterward.all)
+  witness = open_pond()
+  match afterward {
+    :stays => {}
+    :hides => tab.hide()
+    :closes => tab.close()
+  }
+
+  deliver_saves(deaf, witness)
+  expect gauges_of(witness, name) == cared_for and gauges_of(open_pond(), name) == cared_for
+  if afterward != :closes {
+    tab.show()
+    expect gauges_of(tab, name) == cared_for
+  }
+}
+
+test "a window that's left drying a creature doesn't undo a meal or a pairing, even that one's" {
+  set_time_limit(3m)
+  (tab, deaf) = (open_pond(), open_deaf_window())
+  (name, care) = each(("Skiff", Care.feed), ("Bun", :feed), ("Moss", :pair))
+  dried = each("Bun", "Moss")
+  give(deaf, dried, :dry)
+  give(tab, name, care)
+  wait(2s)
+  (belly, damp) = (gauges_of(tab, name)[1], gauges_of(deaf, dried)[0])
+  if each(true, false) { tab.hide() }
+  deliver_saves(deaf, tab)
+  wait(0s)
+  tab.close()
+  later = open_pond()
+  expect gauges_of(later, name)[1] == belly and gauges_of(later, dried)[0] == damp
 }
