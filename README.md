@@ -62,6 +62,8 @@ flap, along with whatever is joined to it or lies on it.
 - Tabs share the album, the residents, and how damp and fed each one is. Where they swim and where
   the crumbs lie is each tab's own, and isn't saved. So a reload takes a creature off the stone, as
   dry as it had got.
+- A window that nobody touches never undoes what the player did in another. Each works out the
+  passing of time for itself, but a creature's latest meal, drying or pairing outranks that.
 - If the browser has no room to save, the page says so, and tries again every five seconds.
 - No two creatures in the album share a name. Case, spacing and invisible characters don't make a
   name new.
@@ -175,7 +177,10 @@ The pond and the album:
 - **Nobody dies** or changes shape as time passes in the water. (pond.stet)
 - **A creature is Ready just when it's not soggy, hungry or drying,** and the cost of a child always
   leaves it hungry. That only those who are Ready can pair, and that both parents pay that cost, is
-  only tested. With a second window in sight, they often don't. (swimmer.stet, condition.stet)
+  only tested. (swimmer.stet, condition.stet)
+- **When two accounts of a gauge meet, the one with the later care stands.** A meal that the player
+  gives, a pairing, and any drying that moves the gauge each count as later than all the care that
+  the creature has had. That windows save and compare these is only tested. (condition.stet)
 - **A better shape never scores less,** if the rest of it is the same. Better means more layers at
   the back or less area for Hop, more area for Float, and more nooks for Catch. (traits.stet)
 

@@ -146,7 +146,7 @@ fn look_after(tab: BrowserTab, care: Care) -> Str {
   }
 
   give(tab, name, care)
-  wait(2s)
+  if care == :dry { wait(2s) }
   name
 }
 
@@ -155,6 +155,7 @@ type Afterward = stays | hides | closes
 test "whatever an untouched window saves, however late it hears, the player's care stands" {
   set_time_limit(3m)
   (tab, deaf) = (open_pond(), open_deaf_window())
+  wait(2s)
   name = look_after(tab, each(Care.feed, :dry, :pair))
   cared_for = gauges_of(tab, name)
   expect gauges_of(deaf, name) != cared_for and not deaf.stored_keys(:local).is_empty()

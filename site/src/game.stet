@@ -22,6 +22,10 @@ live saved = storage.slot("colony", Colony())
 live conditions =
   storage.slot("conditions", founders.first_conditions(), on.outside_change: load_conditions())
 
+// Each creature as the player's last care left it. Any window writes over the whole of
+// `conditions` as time passes, but one that nobody touches has no cause to write here.
+live care = storage.slot("care", Map<Id, Condition>(), on.outside_change: load_conditions())
+
 pub live family = @saved.value.album
 pub live creatures = @saved.value.album.creatures
 pub live generations = @family.generations()
@@ -73,7 +77,7 @@ task run_pond {
     now = await Window.next_frame()
 
     // A device that's asleep gives no frames, so a long gap counts as a short one.
-    @scene.advance(min(now - last_frame, 250.0) / 1000.0)
+    @scene.advance(min(now - last_frame, 250.0) / 1000.0, Clock.now().ms())
     save_conditions()
     last_frame = now
   }
@@ -110,8 +114,10 @@ pub fn launch(newcomer: Creature) -> Bool {
   }
 
   // A pond that this one replaced may have left a condition under the same id.
-  @conditions.change(it => it[id] = Condition {})
-  for parent in newcomer.parents { @scene.change(parent, it => it.condition.bear_child()) }
+  now = Clock.now().ms()
+  fresh = Condition.fresh(saved_condition(id), now)
+  @care.change(it => it[id] = fresh)
+  for parent in newcomer.parents { @scene.change(parent, it => it.condition.bear_child(now)) }
   save_conditions()
   @chosen = id
   @activity = none
@@ -179,35 +185,56 @@ pub fn lineage(member: Creature) -> Text {
 pub fn name_of(id: Id) -> Text { @written_names.get(id) else "" }
 pub fn status_of(id: Id) -> Status { @scene.find(id)?.status() else :hungry }
 
-fn saved_condition(id: Id) -> Condition { @conditions.value.get(id) else Condition {} }
+fn saved_condition(id: Id) -> Condition {
+  drifted = @conditions.value.get(id)
+  cared_for = @care.value.get(id) else return drifted else Condition {}
+  cared_for.updated(drifted else cared_for)
+}
 
-// Takes what another tab has changed. Where the gauges agree, this tab's figures are the newer.
 fn load_conditions() {
-  for id in @residents {
+  for id in @scene.swimmers.map(it => it.id) {
     state = saved_condition(id)
-    @scene.change(id, it => if it.condition.gauges() != state.gauges() { it.condition = state })
+    @scene.change(id, it => it.condition = it.condition.updated(state))
   }
 }
 
-// A creature is saved as soon as one of its gauges moves, and only then. So a tab whose pond is
-// standing still never writes over one that's being played.
+// A creature is saved as soon as one of its gauges moves or it's cared for, and only then. So a tab
+// whose pond is standing still never writes over one that's being played.
 fn save_conditions() {
-  changed = @scene.swimmers.filter(it => it.condition.gauges() != saved_condition(it.id).gauges())
-  if changed.is_empty() { return }
-  @conditions.change(all => {
-    for pet in changed { all[pet.id] = pet.condition }
-  })
+  var changed = Map<Id, Condition>(), cared_for = Map<Id, Condition>()
+  for pet in @scene.swimmers {
+    known = saved_condition(pet.id)
+    if known.updated(pet.condition) != known { changed[pet.id] = pet.condition }
+    if pet.condition.has_care_missing_from(known) { cared_for[pet.id] = pet.condition }
+  }
+
+  if not cared_for.is_empty() { @care.change(it => condition.update_all(edit it, cared_for)) }
+  if not changed.is_empty() {
+    @conditions.change(it => condition.update_all(edit it, changed))
+  }
+}
+
+// A window that's still drying a creature may save over care that it hasn't heard of. The one that
+// gave the care then saves it again, even if its own pond is standing still.
+task restore_care {
+  restart on @care.value, @conditions.value
+
+  save_conditions()
 }
 
 // A slot doesn't try again by itself, if the browser had no room for it.
 task retry_saves {
-  run while @saved.has_failed or @conditions.has_failed
+  run while @saved.has_failed or @conditions.has_failed or @care.has_failed
 
   loop {
     await sleep(5s)
     if @saved.has_failed { retry_colony() }
     if @conditions.has_failed {
       @conditions.change(_ => {})
+    }
+
+    if @care.has_failed {
+      @care.change(_ => {})
     }
   }
 }

@@ -1,6 +1,6 @@
 // Everything that moves on the water: the creatures together, their crumbs and their ripples.
 import random { Rng }
-import ./condition { Condition }
+import ./condition { Condition, Stamp }
 import ./creature { Id }
 import ./swimmer { Swimmer }
 import ./traits { Traits }
@@ -13,8 +13,9 @@ const seconds_to_settle = 0.5
 const seconds_to_sink = 30.0
 const elbow_room = 88.0
 
-// A crumb that's fed by hand is `meant_for` one creature, and no other can take it.
-pub data Crumb { key id: Int, at: Vector, age: F64 = 0.0, meant_for: Id? = none }
+// A crumb that's fed by hand is `meant_for` one creature, and no other can take it. A stray one
+// wasn't dropped by the player.
+pub data Crumb { key id: Int, at: Vector, age: F64 = 0.0, meant_for: Id? = none, is_stray: Bool }
 
 // A ring spreading on the water. If `crumb` is there, a crumb is being pulled in from that place.
 pub data Ripple { key id: Int, at: Vector, crumb: Vector? = none, age: F64 = 0.0 }
@@ -77,9 +78,9 @@ fn Pond.somewhere_within(edit self, radius: F64) -> Vector {
 }
 
 // When the water is crowded with crumbs, the oldest one sinks to make room.
-fn Pond.drop_crumb(edit self, at: Vector, meant_for: Id? = none) {
+fn Pond.drop_crumb(edit self, at: Vector, meant_for: Id? = none, is_stray: Bool = false) {
   if @crumbs.size >= max_crumbs { _ = @crumbs.remove(0) }
-  @crumbs.push(Crumb { id: @next_id, at, meant_for })
+  @crumbs.push(Crumb { id: @next_id, at, meant_for, is_stray })
   @next_id += 1
 }
 
@@ -88,27 +89,27 @@ fn Pond.splash(edit self, at: Vector, crumb: Vector? = none) {
   @next_id += 1
 }
 
-pub fn Pond.advance(edit self, seconds: F64) {
+pub fn Pond.advance(edit self, seconds: F64, now: Stamp) {
   // Nobody ever dies, or changes shape.
   claim @swimmers.size == (old @swimmers).size
   claim every at, pet in old @swimmers {
     @swimmers[at].id == pet.id and @swimmers[at].traits == pet.traits
   }
 
-  @move_swimmers(seconds)
+  @move_swimmers(seconds, now)
   @keep_apart(seconds)
   @move_crumbs(seconds)
-  @share_crumbs()
+  @share_crumbs(now)
   for edit ripple in @ripples { ripple.age += seconds }
   @ripples.retain(ripple => ripple.age < 1.2)
 }
 
-fn Pond.move_swimmers(edit self, seconds: F64) {
+fn Pond.move_swimmers(edit self, seconds: F64, now: Stamp) {
   for i in 0..@swimmers.size {
     (from, was_hopping) = (@swimmers[i].at, @swimmers[i].activity is :hopping(_))
     nearest =
       @crumbs.filter(crumb => crumb.meant_for is none).min_by(crumb => crumb.at.distance_to(from))
-    @swimmers[i].advance(seconds, nearest?.at, edit @rng)
+    @swimmers[i].advance(seconds, now, nearest?.at, edit @rng)
     if was_hopping and @swimmers[i].activity is :resting(_) { @splash(@swimmers[i].at) }
   }
 }
@@ -143,14 +144,21 @@ fn Pond.move_crumbs(edit self, seconds: F64) {
   @seconds_to_stray -= seconds
   if @seconds_to_stray <= 0.0 {
     @seconds_to_stray = seconds_between_strays
-    @scatter(water.middle, 1, 380.0)
+    @drop_crumb(water.afloat(water.middle + @somewhere_within(380.0)), is_stray: true)
   }
 }
 
-fn Pond.share_crumbs(edit self) {
+fn Pond.share_crumbs(edit self, now: Stamp) {
   for crumb in replace(edit @crumbs, []) {
     if @catcher_of(crumb) is some(catcher) {
-      @change(catcher.id, it => it.condition.eat_crumb())
+      @change(catcher.id, it => {
+        if crumb.is_stray {
+          it.condition.eat_stray_crumb()
+        } else {
+          it.condition.eat_given_crumb(now)
+        }
+      })
+
       @splash(catcher.at, crumb: crumb.at)
     } else {
       @crumbs.push(crumb)

@@ -12,7 +12,7 @@ fn still_pond(offsets: [F64]) -> Pond {
 }
 
 fn run(edit scene: Pond, seconds: Int) {
-  for _ in 0..seconds * 20 { scene.advance(0.05) }
+  for _ in 0..seconds * 20 { scene.advance(0.05, 0) }
 }
 
 fn fullness(scene: Pond) -> List<F64> { scene.swimmers.map(it => it.condition.fullness.round()) }
@@ -48,7 +48,7 @@ test "a creature that can't move catches a crumb that drifts into its reach" {
   scene.scatter(water.middle + Vector { y: -122.0 }, 1, 0.0)
   run(edit scene, 5)
   expect fullness(scene) == [0.0] and scene.crumbs.size == 1
-  while not scene.crumbs.is_empty() { scene.advance(0.05) }
+  while not scene.crumbs.is_empty() { scene.advance(0.05, 0) }
   expect fullness(scene) == [20.0]
 }
 
@@ -63,7 +63,7 @@ test "stray crumbs come by themselves, one every seven seconds" {
 test "a creature that's neglected gets soggy and hungry, and care still brings it back" {
   var scene = still_pond([])
   scene.launch(0, plain, Condition { fullness: 100.0 })
-  for _ in 0..900 { scene.advance(1.0) }
+  for _ in 0..900 { scene.advance(1.0, 0) }
   expect scene.swimmers[0].status() == :soggy and fullness(scene) == [0.0]
   scene.send_to_dry(0)
   scene.feed(0)
@@ -111,4 +111,18 @@ test "nobody leaves the pond" (seed: u8) {
     run(edit scene, 1)
     expect scene.swimmers.all(it => 0.0 < it.at.x < water.width and 0.0 < it.at.y < water.height)
   }
+}
+
+test "a crumb that the player drops counts as care, and a stray one doesn't" {
+  var scene = still_pond([0.0])
+  scene.drop_crumb(water.middle, is_stray: true)
+  scene.advance(1.0, 500)
+  expect fullness(scene) == [20.0] and scene.swimmers[0].condition.fed_at == 0
+  scene.scatter(water.middle, 1, 0.0)
+  scene.advance(1.0, 700)
+  expect fullness(scene) == [40.0] and scene.swimmers[0].condition.fed_at == 700
+
+  var strewn = Pond(1)
+  run(edit strewn, 2)
+  expect strewn.crumbs.map(it => it.is_stray) == [true]
 }

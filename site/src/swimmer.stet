@@ -1,7 +1,7 @@
 // One creature's life in the water. Everything that it's good or bad at comes from its traits.
 import math { pi }
 import random { Rng }
-import ./condition { Condition, soggy_from }
+import ./condition { Condition, Stamp, soggy_from }
 import ./creature { Id }
 import ./traits { Traits }
 import ./vector { Vector }
@@ -84,7 +84,7 @@ pub fn Swimmer.land(edit self, rest: F64) {
 }
 
 // `crumb` is the nearest one, if there are any.
-pub fn Swimmer.advance(edit self, seconds: F64, crumb: Vector?, edit rng: Rng) {
+pub fn Swimmer.advance(edit self, seconds: F64, now: Stamp, crumb: Vector?, edit rng: Rng) {
   @condition.digest(seconds)
   wanted = if @condition.is_full() { none } else { crumb }
   match @activity {
@@ -97,7 +97,7 @@ pub fn Swimmer.advance(edit self, seconds: F64, crumb: Vector?, edit rng: Rng) {
       if still_left <= 0.0 and not @condition.is_soggy() { @take_off(wanted, edit rng) }
     }
     :hopping(hop) => @fly(hop, seconds, edit rng)
-    :basking => @bask(seconds, edit rng)
+    :basking => @bask(seconds, now, edit rng)
     :held => {}
   }
 }
@@ -129,9 +129,9 @@ fn Swimmer.fly(edit self, hop: Hop, seconds: F64, edit rng: Rng) {
   if progress >= 1.0 { @land(3.0 + 4.0 * rng.float()) }
 }
 
-fn Swimmer.bask(edit self, seconds: F64, edit rng: Rng) {
+fn Swimmer.bask(edit self, seconds: F64, now: Stamp, edit rng: Rng) {
   @turn_toward(0.0, 6.0 * seconds)
-  @condition.soak(-drying_per_second * seconds)
+  @condition.dry(drying_per_second * seconds, now)
   if @condition.wetness <= 0.0 {
     @hop_to(water.afloat(water.stone.at + Vector.along(35.0 + 55.0 * rng.float(), 230.0)))
   }

@@ -15,7 +15,7 @@ fn in_the_middle(shape: Traits) -> Swimmer {
 
 fn after(take swimmer: Swimmer, tenths: Int, crumb: Vector? = none) -> Swimmer {
   var rng = random.new(1)
-  for _ in 0..tenths { swimmer.advance(0.1, crumb, edit rng) }
+  for _ in 0..tenths { swimmer.advance(0.1, 0, crumb, edit rng) }
   swimmer
 }
 
