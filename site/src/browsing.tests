@@ -66,3 +66,13 @@ pub fn let_go(tab: BrowserTab, name: Str) {
   ask_about(tab, name)
   tab.click(css(".farewell button", text: "Let go"))
 }
+
+// Folds the square in half on the mat, and gives it a name.
+pub fn fold_in_half(tab: BrowserTab, name: Str) {
+  for target in ["Fold your own", "Over", "Place a fold without dragging"] { tab.click(target) }
+  tab.type("Across", "0")
+  tab.type("Down", "0")
+  tab.type("Direction", "Fold up")
+  tab.click("Make this fold")
+  tab.type("Name", name)
+}

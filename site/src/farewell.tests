@@ -1,6 +1,6 @@
 import json
 import test_tabs { BrowserTab, css, role, wait }
-import ./browsing { ask_about, let_go, listed, open_pond, open_pond_with, residents }
+import ./browsing { ask_about, fold_in_half, let_go, listed, open_pond, open_pond_with, residents }
 import ./colony { Colony }
 import ./founders
 import ./helpers { fold_at }
@@ -18,16 +18,6 @@ fn open_album() -> BrowserTab {
 fn is_asking(tab: BrowserTab) -> Bool { tab.count(css(".farewell")) > 0 }
 fn say_yes(tab: BrowserTab) { tab.click(css(".farewell button", text: "Let go")) }
 fn halved(name: Str) -> Creature { Creature.by_hand(name, :jade, [fold_at(:over, 0, 0, :up)]) }
-
-// Folds the square in half on the mat, and gives it a name.
-fn fold_in_half(tab: BrowserTab, name: Str) {
-  for target in ["Fold your own", "Over", "Place a fold without dragging"] { tab.click(target) }
-  tab.type("Across", "0")
-  tab.type("Down", "0")
-  tab.type("Direction", "Fold up")
-  tab.click("Make this fold")
-  tab.type("Name", name)
-}
 
 test "only a pressed creature has the button" {
   tab = open_album()
