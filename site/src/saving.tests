@@ -1,6 +1,8 @@
 // What happens when the browser has no room, and other tabs save meanwhile.
 import test_tabs { BrowserTab, css, wait }
-import ./browsing { breed, fold_in_half, listed, open_pond, pick, residents }
+import ./browsing { breed, fold_in_half, gauges_of, listed, open_pond, pick, residents }
+import ./creature { Creature }
+import ./helpers
 
 with test_tabs
 
@@ -55,4 +57,142 @@ test "each newcomer that can't be saved gets a warning, and is saved once there'
   wait(5s)
   tab.reload()
   expect residents(tab)[6..] == ["Wren", "Lark"]
+}
+
+// The pond's places are filled, apart from this many.
+fn open_pond_with_room_for(room: Int) -> BrowserTab {
+  browsing.open_pond_with(List.filled_by(4 - room, at => Creature.by_hand("Dud {at}", :jade, [
+    helpers.fold_at(:over, 0, 1, :up),
+  ])))
+}
+
+// All that an unfolding says of whose folds a resident has.
+fn heritage_of(tab: BrowserTab, name: Str) -> List<Text> {
+  pick(tab, name)
+  tab.click("Unfold")
+  found = tab.texts(css(":is(.lineage, .folds, .parent, .ancestors li, .instruction, .source)"))
+  tab.click("Close")
+  found
+}
+
+type Rival = founder | child | namesake | farewell | last_place
+
+test "whatever another tab saves first, each newcomer is kept as it was or is named as lost" {
+  set_time_limit(3m)
+  rival = each(Rival.all)
+  a = open_pond_with_room_for(if rival == :last_place { 2 } else { 4 })
+  b = open_pond()
+  b.set_storage_full(true)
+  set_afloat(b, "Wren")
+  breed(b, "Wren", "Pinch", "Chick")
+  before = ["Wren", "Chick"].map(name => heritage_of(b, name))
+  b.set_storage_full(false)
+  match rival {
+    :founder | :last_place => set_afloat(a, "Lark")
+    :child => breed(a, "Moss", "Stilts", "Lark")
+    :namesake => breed(a, "Moss", "Stilts", "wren")
+    :farewell => {
+      a.click("Album")
+      browsing.let_go(a, "Pinch")
+      a.click("Close")
+    }
+  }
+
+  (saved_first, residents_first) = (album_of(a), residents(a))
+  wait(5s)
+  is_lost = says(b, "Wren and Chick were lost")
+  expect is_lost == (rival == :namesake) and says(b, "lost") == is_lost
+  later = open_pond()
+  rows = album_of(later)
+  expect album_of(a) == rows and album_of(b) == rows and saved_first.all(row => rows.has(row))
+  expect residents(a) == residents(later) == residents(b)
+  expect residents_first.all(name => residents(later).has(name))
+  expect rows.has("Wren: Folded by hand") != is_lost
+  expect rows.has("Chick: Child of Wren and Pinch") != is_lost
+  if rival is :founder | :child {
+    expect ["Wren", "Chick"].map(name => heritage_of(later, name)) == before
+    expect later.texts(css(".won"))[0]
+      == "Firstborn won by {if rival == :child { "Lark" } else { "Chick" }}"
+  }
+
+  if rival == :last_place {
+    expect residents(b)[8..] == ["Lark", "Wren"] and says(b, "no room in the pond for Chick")
+    press(b, "Bun")
+  }
+
+  set_afloat(b, "Tern")
+  later.reload()
+  expect residents(later).last() == "Tern"
+}
+
+type Kept = residents | gauges | bench | size
+
+// Changes one of the things that the page keeps, in a way that differs by `turn`.
+fn change(tab: BrowserTab, kept: Kept, turn: Int) {
+  match kept {
+    :residents => press(tab, ["Moss", "Pinch", "Stilts"][turn])
+    :gauges => {
+      pick(tab, ["Skiff", "Bun", "Pip"][turn])
+      tab.click("Feed")
+      wait(600ms)
+    }
+    :bench => {
+      tab.click("Fold your own")
+      if turn == 0 { tab.type("Name", "Wren") } else { tab.click(["jade", "honey"][turn - 1]) }
+      tab.click("Close")
+    }
+    :size => {
+      for target in ["Unfold", "Fold it for real", ["12 cm", "18 cm", "15 cm"][turn]] {
+        tab.click(target)
+      }
+
+      for _ in 0..2 { tab.press("escape") }
+    }
+  }
+}
+
+fn look_at(tab: BrowserTab, kept: Kept) -> Text {
+  match kept {
+    :residents => residents(tab).join(" ")
+    // Those who have had a meal, which takes each of them higher than a stray crumb would.
+    :gauges => [("Skiff", 70), ("Bun", 97), ("Pip", 97)]
+      .filter(((name, least)) => (gauges_of(tab, name)[1].to_int() else 0) >= least)
+      .map(((name, _)) => name)
+      .join(" ")
+    :bench => {
+      tab.click("Fold your own")
+      found = "{tab.value("Name")} {tab.name_of(css(".swatches [aria-pressed=true]"))}"
+      tab.click("Close")
+      found
+    }
+    :size => {
+      for target in ["Unfold", "Fold it for real"] { tab.click(target) }
+      found = tab.texts(css(".craft [aria-pressed=true]"))[0]
+      for _ in 0..2 { tab.press("escape") }
+      found
+    }
+  }
+}
+
+test "whatever two tabs both change, the one whose save failed catches up and saves again" {
+  set_time_limit(3m)
+  (kept, both, finally) = each(
+    (Kept.residents, "Skiff Bun Stilts Pip", "Skiff Bun Pip"),
+    (:gauges, "Skiff Bun", "Skiff Bun Pip"),
+    (:bench, "Wren jade", "Wren honey"),
+    (:size, "18 cm", "15 cm"),
+  )
+  (a, b) = (open_pond(), open_pond())
+  b.set_storage_full(true)
+  change(b, kept, 0)
+  b.hide()
+  b.set_storage_full(false)
+  change(a, kept, 1)
+  wait(5s)
+  expect look_at(a, kept) == both
+  b.show()
+  expect look_at(b, kept) == both
+  change(b, kept, 2)
+  a.reload()
+  expect look_at(a, kept) == finally
 }
