@@ -62,9 +62,6 @@ flap, along with whatever is joined to it or lies on it.
 - Tabs share the album, the residents, and how damp and fed each one is. Where they swim and where
   the crumbs lie is each tab's own, and isn't saved. So a reload takes a creature off the stone, as
   dry as it had got.
-- A window that nobody touches never undoes what the player did in another. Each works out the
-  passing of time for itself, but a creature's latest meal, drying or pairing outranks that.
-- If the browser has no room to save, the page says so, and tries again every five seconds.
 - No two creatures in the album share a name. Case, spacing and invisible characters don't make a
   name new.
 - A half-folded founder is saved with its color and name, and is the same in every tab. Backing out
@@ -72,6 +69,27 @@ flap, along with whatever is joined to it or lies on it.
 - Set afloat takes the creature that the mat shows. That includes a fold that's only being previewed,
   with its twin, unless the fold would be refused.
 - A pressed creature comes back as damp and as fed as it left.
+
+## Saving, and other tabs
+
+These must always hold:
+
+- A creature that's set afloat is saved as soon as there's room, with its own parents and creases, or
+  the page says that it's lost.
+- A window that nobody touches never undoes what the player did in another.
+
+And it works like this:
+
+- Each window works out the passing of time for itself, but a creature's latest meal, drying or
+  pairing outranks that. A stray crumb isn't a meal that the player gave.
+- If the browser has no room to save, the page says so, and says it again for each newcomer. It
+  plays on, and saves within five seconds of there being room. What's waiting is lost if the tab is
+  closed or reloaded first. A browser that stores nothing can still play, but can't let anyone go.
+- Meanwhile the tab follows what others save, and keeps its own changes on top. Where both can't
+  stand, what was saved first wins: a name, a ribbon, the pond's last place, the square's size, or the
+  mat's folds, color or name.
+- A newcomer whose name has been taken is lost, and so are its descendants. One that has only lost its
+  place is pressed in the album. Its own tab names it, in a message that stays until it's dismissed.
 
 ## Letting go
 
@@ -87,8 +105,7 @@ And it works like this:
 - The question shows the creature, and Keep has the focus. It closes if another tab returns that
   creature to the pond or lets it go. Its unfolding and craft sheet close once it's gone.
 - There's no undo, so an Undo that's still on offer for pressing it goes too.
-- If the browser can't save, the creature stays in the album, and the page says so. A tab whose own
-  save has failed learns of another's letting go when it next tries, within five seconds.
+- If the browser can't save, the creature stays in the album, and the page says so.
 - Its descendants and its ribbons don't change. It's still named as a parent, as the author of its
   creases and as a winner, but it can't be unfolded from there. So its record stays in the save, and
   a search for its name still finds its children.
@@ -126,8 +143,8 @@ And it works like this:
 
 **Proved,** for every list of folds and every album. The proofs share three gaps:
 
-- They're about the album and pond that one tab holds. Saving those and sharing them between tabs are
-  only tested, and can lose a change or undo one. REVIEWS.md has the known cases.
+- They're about the album and pond that one tab holds, and how two copies are merged. Saving those,
+  and merging them at the right moments, are only tested.
 - They cover what's worked out. What the page then draws or writes, names included, is only tested.
 - They say nothing about a calculation that crashes or never ends.
 
@@ -174,6 +191,10 @@ The pond and the album:
   album's list. That list has everyone else, once each. That it stays gone in other tabs and after a
   reload is only tested. A damaged save, a browser that crashes within a minute, or two tabs saving
   at once can bring it back. (colony.stet)
+- **Merging a tab's unsaved changes leaves what was saved first.** Every saved creature and ribbon
+  stays as it was, and nobody who was let go comes back. A newcomer that's kept has its own name,
+  colors, folds, parents and authors. Which newcomers are kept, who ends up in the pond, and that the
+  lost are named, are only tested. (merging.stet)
 - **Nobody dies** or changes shape as time passes in the water. (pond.stet)
 - **A creature is Ready just when it's not soggy, hungry or drying,** and the cost of a child always
   leaves it hungry. That only those who are Ready can pair, and that both parents pay that cost, is
@@ -226,9 +247,8 @@ its ribbons were earned, are taken on trust.
 - That opening or printing a craft sheet changes nothing that's saved, apart from the size.
 - Printing. test/printing.py measures Chromium's PDFs, on A4 and Letter. Nobody has put a sheet
   through a printer, or folded one.
-- Dragging, saving, and two tabs at once. If two tabs save within a few milliseconds of each other,
-  the browser may lose one change, even a letting go. If one tab's save fails and another tab then
-  saves, the first saves no more changes to the album, and a reload loses them.
+- Dragging, saving, and two tabs at once. test/windows.py also tries real windows, and a storage
+  that's really full.
 
 **Neither:** the style sheets, apart from fitting a phone, printing and marking a skipped step. For
 those marks, the tests read the rules and see that they match the right elements. They can't see the
@@ -241,11 +261,11 @@ It's all in site/src. The rules have no vars or views.
 | Files | What they do |
 |-|-|
 | grid, sheet, fold, flap, paper | Fold and unfold the paper |
-| creature, album, breeding, mutation, founders, names, colony, ribbons, draft | Keep the family |
+| creature, album, breeding, mutation, founders, names, colony, merging, ribbons, draft | Keep the family |
 | outline, traits, condition, swimmer, pond, water | Turn a shape into behavior |
 | figure, stage, dye, wording | Work out what to draw and say |
 | craft, ruler, cutout, runs, diagram, lens | Work out the craft sheet |
-| game | Holds the page's state, and saves it |
+| game, keeping | Hold the page's state, and save it |
 | proofs/ | Hold the lemmas that the rules rest on |
 | app, and the rest | Draw the page |
 

@@ -1,8 +1,9 @@
 #!/usr/bin/env python3
-"""Pairs two creatures in one window of the built site, while a second is in sight and untouched.
+"""Plays the built site in two real windows.
 
-A page test's tabs hear of each other's saves at once, but real windows hear a moment late. To try
-more often than the gate does, give a number.
+A page test's tabs hear of each other's saves at once, and its storage is either full or not. Real
+windows hear a moment late, and a real storage may have room for one save and not for another. To try
+pairing more often than the gate does, give a number.
 """
 import sys, time
 
@@ -28,8 +29,51 @@ def do_parents_pay(browser):
                    for window in [played, untouched] for name, before in BELLIES.items())
 
 
+# Leaves 40 characters free.
+FILL_STORAGE = """{
+    let size = 0
+    for (let step = 1 << 23; step >= 1; step /= 2) {
+        try { localStorage.filler = "x".repeat(size + step); size += step } catch {}
+    }
+    localStorage.filler = "x".repeat(size - 40)
+}"""
+
+
+def set_afloat(window, name):
+    for label in ["Fold your own", "Make this fold"]:
+        window.click(label)
+    window.run('document.querySelector("form input").select()')
+    window.ask("Input.insertText", text=name)
+    window.click("Set afloat")
+
+
+def wait_for_pond(window, names):
+    window.wait_for(f'[...document.querySelectorAll(".roster b")].map(it => it.textContent) == "{names}"')
+
+
+def check_full_storage(browser):
+    with browser.new_pond(windows=2) as [a, b]:
+        for label in ["Album", "Press into album: Moss"]:
+            a.click(label)
+        a.run(FILL_STORAGE)
+        b.wait_for("!!localStorage.filler")
+        set_afloat(b, "Wren")
+        b.wait_for("""document.body.textContent.includes("Wren couldn't be saved")""")
+        a.click("Press into album: Bun")
+        wait_for_pond(b, "Pinch,Skiff,Stilts,Pip,Wren")
+        assert not a.run('localStorage.colony.includes("Wren")')
+
+        a.run("delete localStorage.filler")
+        wait_for_pond(a, "Pinch,Skiff,Stilts,Pip,Wren")
+        set_afloat(b, "Lark")
+        wait_for_pond(a, "Pinch,Skiff,Stilts,Pip,Wren,Lark")
+        b.load()
+        wait_for_pond(b, "Pinch,Skiff,Stilts,Pip,Wren,Lark")
+
+
 if __name__ == "__main__":
     tries = int(sys.argv[1]) if len(sys.argv) > 1 else 8
     with chromium.start() as browser:
+        check_full_storage(browser)
         undone = sum(not do_parents_pay(browser) for _ in range(tries))
     assert undone == 0, f"the pairing's cost was undone in {undone} of {tries} tries"

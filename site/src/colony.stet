@@ -68,8 +68,14 @@ pub fn Colony.welcome(edit self, newcomer: Creature) -> Id? {
   }
 
   if @is_full() { return none }
-  id = try @album.add(newcomer)
+  id = try @enroll(newcomer)
   @residents.push(id)
+  id
+}
+
+// Adds a newcomer to the album alone, with any ribbons that it wins.
+pub fn Colony.enroll(edit self, newcomer: Creature) -> Id? {
+  id = try @album.add(newcomer)
   award(edit @winners, ribbons.deserved(@album, id), id)
   id
 }

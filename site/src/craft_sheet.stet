@@ -4,19 +4,12 @@ import storage
 import ./creature { Creature, Id }
 import ./cutout_view { Cutout }
 import ./diagram_view { Diagrams }
+import ./keeping { first_saved, keeper }
 import ./panel { Panel }
 import ./ruler { Side }
 
-live size = storage.slot("craft-size", Side.medium)
-
-task retry_save {
-  run while @size.has_failed
-
-  loop {
-    await sleep(5s)
-    @size.change(_ => {})
-  }
-}
+live size_slot = storage.slot("craft-size", Side.medium)
+live size = keeper(@size_slot, "craft-size", first_saved)
 
 pub view CraftSheet(id: Id, member: Creature, on.close) {
   live whole = member.paper()
@@ -26,7 +19,7 @@ pub view CraftSheet(id: Id, member: Creature, on.close) {
       <div class="tools row">
         <div class="segmented" role="group" aria-label="Side of the square">
           for side in Side.all {
-            <button aria-pressed={@size.value == side} on.click={@size.set(side)}>
+            <button aria-pressed={@size.value == side} on.click={@size.change(it => it = side)}>
               "{side.centimeters} cm"
             </button>
           }

@@ -362,13 +362,26 @@ test "a tab whose own save failed still loses the one that another tab lets go" 
   other.set_storage_full(false)
   tab.click("Let go: Moss")
   say_yes(tab)
-  if unsaved == "Return to pond: Moss" { wait(6s) } else { other.click("Return to pond: Moss") }
   expect listed(other) == all_but_moss and not residents(other).has("Moss")
   wait(6s)
   expect listed(tab) == all_but_moss
   other.reload()
   other.click("Album")
   expect listed(other) == all_but_moss and not residents(other).has("Moss")
+}
+
+test "a tab whose own save failed, and that hasn't heard, can't bring it back even for a moment" {
+  tab = open_album()
+  tab.click("Press into album: Moss")
+  tab.set_storage_full(true)
+  tab.click("Press into album: Bun")
+  var theirs = Colony()
+  theirs.press(0)
+  expect theirs.let_go(0, founders.first_album().creatures[0])
+  tab.store(:local, "colony", json.encode(theirs), is_heard: false)
+  tab.click("Return to pond: Moss")
+  expect listed(tab) == all_but_moss and residents(tab) == ["Pinch", "Skiff", "Stilts", "Pip"]
+  expect tab.is_visible("Moss has drifted away.")
 }
 
 test "a refusal to save doesn't stop the tab from following others" {

@@ -1,5 +1,4 @@
 // The page's state, and what a player can do to it.
-import json
 import storage
 import tab
 import widgets/toasts
@@ -7,6 +6,8 @@ import ./colony { Colony }
 import ./condition { Condition }
 import ./creature { Creature, Id }
 import ./founders
+import ./keeping { Versions, keeper }
+import ./merging
 import ./names
 import ./pond { Pond }
 import ./ribbons { Ribbon }
@@ -15,16 +16,28 @@ import ./traits
 import ./vector { Vector }
 import ./water
 
-live saved = storage.slot("colony", Colony())
+live colony_slot = storage.slot("colony", Colony(), on.outside_change: check_newcomers())
+live saved = keeper(@colony_slot, "colony", merge_colonies, on.merge: follow_merge(value))
 
 // These change all the time, so they're kept apart from the colony. A pressed creature keeps its
 // own.
-live conditions =
+live conditions_slot =
   storage.slot("conditions", founders.first_conditions(), on.outside_change: load_conditions())
+
+live conditions =
+  keeper(@conditions_slot, "conditions", merge_conditions, on.merge: load_conditions())
 
 // Each creature as the player's last care left it. Any window writes over the whole of
 // `conditions` as time passes, but one that nobody touches has no cause to write here.
-live care = storage.slot("care", Map<Id, Condition>(), on.outside_change: load_conditions())
+live care_slot = storage.slot("care", Map<Id, Condition>(), on.outside_change: load_conditions())
+live care = keeper(@care_slot, "care", merge_conditions, on.merge: load_conditions())
+
+// Until a newcomer is saved, another tab may give its id to someone else. So its condition waits
+// here.
+var unsaved_conditions = Map<Id, Condition>()
+
+// Those who have been set afloat in this tab.
+var newcomers = Map<Id, Creature>()
 
 pub live family = @saved.value.album
 pub live creatures = @saved.value.album.creatures
@@ -33,7 +46,7 @@ pub live residents = @saved.value.residents
 pub live gone = @saved.value.gone
 pub live listed = @saved.value.listed()
 live written_names = names.told_apart(@creatures, @gone)
-pub live is_save_unreadable = @saved.is_unreadable
+pub live is_save_unreadable = @colony_slot.is_unreadable
 pub live winners = @saved.value.winners
 
 pub var scene = Pond(Random.below(1_000_000))
@@ -46,6 +59,9 @@ pub live selected = @residents.first_where(id => @chosen == id) else @residents.
 pub type Activity = pairing(Id) | album | workbench
 
 pub var activity: Activity? = none
+
+// The partner that the player has picked in the pairing that's open.
+pub var partner: Id? = none
 
 // This opens on top of an activity, and goes back to it.
 pub var unfolding: Id? = none
@@ -95,7 +111,8 @@ pub fn set_down(id: Id) {
   @scene.change(id, it => if it.activity is :held { it.land(2.0) })
 }
 
-pub fn open_activity(next: Activity) { @activity = next }
+pub fn open_activity(next: Activity) { (@activity, @partner) = (next, none) }
+pub fn pick_partner(id: Id) { @partner = id }
 pub fn close_activity() { @activity = none }
 pub fn unfold(id: Id) { @unfolding = id }
 pub fn stop_unfolding() { @unfolding = none }
@@ -115,13 +132,18 @@ pub fn launch(newcomer: Creature) -> Bool {
 
   // A pond that this one replaced may have left a condition under the same id.
   now = Clock.now().ms()
-  fresh = Condition.fresh(saved_condition(id), now)
-  @care.change(it => it[id] = fresh)
+  @unsaved_conditions[id] = Condition.fresh(saved_condition(id), now)
+  @newcomers[id] = newcomer
   for parent in newcomer.parents { @scene.change(parent, it => it.condition.bear_child(now)) }
   save_conditions()
   @chosen = id
   @activity = none
   toasts.show(greeting(id), kind: :success)
+  if @saved.has_failed {
+    warning = "{newcomer.name} couldn't be saved. Keep this page open until the browser has room."
+    toasts.show(warning, kind: :error, duration: 10s)
+  }
+
   true
 }
 
@@ -136,13 +158,14 @@ pub fn press(id: Id) { @saved.change(it => it.press(id)) }
 pub action press_with_undo(id: Id) {
   overlap if running
 
+  member = @creatures[id]
   press(id)
 
-  // The offer is withdrawn if the creature is let go meanwhile.
+  // The offer is withdrawn if the creature is let go meanwhile, or its id becomes someone else's.
   wants_undo = await race(
     () => await toasts.show_with_button("{name_of(id)} is pressed in the album.", "Undo"),
     () => {
-      await until @gone.has(id)
+      await until @gone.has(id) or @creatures.get(id) != member
       false
     },
   )
@@ -150,19 +173,25 @@ pub action press_with_undo(id: Id) {
 }
 
 pub fn recall(id: Id) {
-  if @saved.has_failed { retry_colony() }
   if @saved.change(it => it.recall(id)) {
     @chosen = id
-  } else if @gone.has(id) {
-    toasts.show("{name_of(id)} has drifted away.", kind: :warning)
+
+    // Another tab may have let it go, without this one having heard.
+    @saved.catch_up()
   } else {
-    toasts.show("There's no room in the pond for {name_of(id)}.", kind: :warning)
+    toasts.show(why_absent(id), kind: :warning)
   }
+}
+
+fn why_absent(id: Id) -> Text {
+  if @gone.has(id) { return "{name_of(id)} has drifted away." }
+  "There's no room in the pond for {name_of(id)}."
 }
 
 pub fn can_let_go(id: Id, shown: Creature) -> Bool { @saved.value.can_let_go(id, shown) }
 
 pub fn let_go(id: Id, shown: Creature) {
+  @saved.catch_up()
   before = @saved.change(it => {
     was = copy it
     if it.let_go(id, shown) { some(was) } else { none }
@@ -186,6 +215,7 @@ pub fn name_of(id: Id) -> Text { @written_names.get(id) else "" }
 pub fn status_of(id: Id) -> Status { @scene.find(id)?.status() else :hungry }
 
 fn saved_condition(id: Id) -> Condition {
+  if @unsaved_conditions.get(id) is some(state) { return state }
   drifted = @conditions.value.get(id)
   cared_for = @care.value.get(id) else return drifted else Condition {}
   cared_for.updated(drifted else cared_for)
@@ -203,9 +233,18 @@ fn load_conditions() {
 fn save_conditions() {
   var changed = Map<Id, Condition>(), cared_for = Map<Id, Condition>()
   for pet in @scene.swimmers {
+    if @unsaved_conditions.has(pet.id) {
+      @unsaved_conditions[pet.id] = pet.condition
+      continue
+    }
+
     known = saved_condition(pet.id)
     if known.updated(pet.condition) != known { changed[pet.id] = pet.condition }
     if pet.condition.has_care_missing_from(known) { cared_for[pet.id] = pet.condition }
+  }
+
+  if not @saved.has_failed and not @unsaved_conditions.is_empty() {
+    for id, state in replace(edit @unsaved_conditions, Map()) { cared_for[id] = state }
   }
 
   if not cared_for.is_empty() { @care.change(it => condition.update_all(edit it, cared_for)) }
@@ -215,40 +254,68 @@ fn save_conditions() {
 }
 
 // A window that's still drying a creature may save over care that it hasn't heard of. The one that
-// gave the care then saves it again, even if its own pond is standing still.
-task restore_care {
-  restart on @care.value, @conditions.value
+// gave the care then saves it again, even if its own pond is standing still. Likewise, a
+// newcomer's condition is saved as soon as the newcomer is.
+task save_while_still {
+  restart on @care.value, @conditions.value, @saved.has_failed
 
   save_conditions()
 }
 
-// A slot doesn't try again by itself, if the browser had no room for it.
-task retry_saves {
-  run while @saved.has_failed or @conditions.has_failed or @care.has_failed
+type Conditions = Map<Id, Condition>
 
-  loop {
-    await sleep(5s)
-    if @saved.has_failed { retry_colony() }
-    if @conditions.has_failed {
-      @conditions.change(_ => {})
-    }
+fn merge_conditions(_base: Conditions, mine: Conditions, theirs: Conditions) -> Conditions {
+  var all = mine
+  condition.update_all(edit all, theirs)
+  all
+}
 
-    if @care.has_failed {
-      @care.change(_ => {})
+fn merge_colonies(base: Colony, mine: Colony, theirs: Colony) -> Colony {
+  merging.merge(base, mine, theirs).colony
+}
+
+// This tab's unsaved newcomers now come after another tab's, so all that refers to them by id has
+// to follow. The messages stay until they're dismissed, since this tab may be out of sight.
+fn follow_merge(versions: Versions<Colony>) {
+  mine = versions.mine
+  ids = merging.merge(versions.base, mine, versions.theirs).ids
+  @scene.renumber(ids)
+  @chosen = moved(@chosen, ids)
+  @partner = moved(@partner, ids)
+  @unfolding = moved(@unfolding, ids)
+  if @activity is some(:pairing(id)) { @activity = ids[id].map(it => Activity.pairing(it)) }
+  for id, state in replace(edit @unsaved_conditions, Map()) {
+    if ids[id] is some(new_id) { @unsaved_conditions[new_id] = state }
+  }
+
+  track_newcomers((id, _) => ids[id])
+  for id in mine.residents {
+    if versions.base.residents.has(id) { continue }
+    if ids[id] is some(new_id) and not @residents.has(new_id) {
+      toasts.show(why_absent(new_id), kind: :warning, duration: 0s)
     }
   }
 }
 
-// A slot whose save has failed stops following other tabs. Those whom they've let go meanwhile have
-// to go from this one too.
-fn retry_colony() {
-  stored = Storage.get(:local, "colony").map(text => json.try_decode<Colony>(text))
-  @saved.change(it => if stored is some(some(theirs)) {
-    for id in theirs.gone {
-      member = theirs.album.creatures[id]
-      if it.album.creatures.get(id) != member { continue }
-      it.press(id)
-      _ = it.let_go(id, member)
+fn moved(id: Id?, ids: [Id?]) -> Id? { ids[try id] }
+
+// If two tabs both find room at the same moment, one may save over the other's newcomers.
+fn check_newcomers() {
+  track_newcomers((id, member) => if @creatures.get(id) == member { some(id) } else { none })
+}
+
+// Names any that `find` can't.
+fn track_newcomers(find: fn(Id, Creature) -> Id?) {
+  var lost = List<Text>()
+  for id, member in replace(edit @newcomers, Map()) {
+    if find(id, member) is some(new_id) {
+      @newcomers[new_id] = @creatures[new_id]
+    } else {
+      lost.push(member.name)
     }
-  })
+  }
+
+  if lost.is_empty() { return }
+  who = "{lost.join(" and ")} {if lost.size == 1 { "was" } else { "were" }}"
+  toasts.show("{who} lost, because another tab saved first.", kind: :error, duration: 0s)
 }

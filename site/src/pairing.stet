@@ -11,11 +11,9 @@ import ./talents { Talents }
 import ./traits
 
 pub view Pairing(id: Id) {
-  var picked: Id? = none
-
   live others = game.residents.filter(other => other != id)
   live willing = @others.filter(other => game.status_of(other) == :ready)
-  live partner = @willing.first_where(other => @picked == other) else @willing.first()
+  live partner = @willing.first_where(other => game.partner == other) else @willing.first()
 
   <Panel title="Pairing {game.name_of(id)}" on.close={game.close_activity()}>
     <div class="pairing">
@@ -29,7 +27,7 @@ pub view Pairing(id: Id) {
               aria-label="With {game.name_of(other)}"
               aria-pressed={@partner == other}
               disabled={not @willing.has(other)}
-              on.click={@picked = other}
+              on.click={game.pick_partner(other)}
             >
               <Candidate id={other}/>
             </button>

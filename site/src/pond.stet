@@ -57,6 +57,22 @@ pub fn Pond.launch(edit self, id: Id, shape: Traits, state: Condition) {
 
 pub fn Pond.keep_only(edit self, ids: [Id]) { @swimmers.retain(it => ids.has(it.id)) }
 
+// `ids` has each creature's new id, or none for one that's lost.
+pub fn Pond.renumber(edit self, ids: [Id?]) {
+  @swimmers.retain(it => ids[it.id] is not none)
+  for edit pet in @swimmers {
+    new_id = ids[pet.id] else continue
+
+    // The hand that holds it knows it by its old id.
+    if new_id != pet.id and pet.activity is :held { pet.land(2.0) }
+    pet.id = new_id
+  }
+
+  for edit crumb in @crumbs {
+    if crumb.meant_for is some(id) { crumb.meant_for = ids.get(id) else none }
+  }
+}
+
 pub fn Pond.send_to_dry(edit self, id: Id) {
   spot = water.scattered(@swimmers.count(it => it.is_drying()) % 5, 5, 72.0)
   @change(id, it => if not it.is_drying() { it.hop_to(water.stone.at + spot) })

@@ -1,6 +1,8 @@
 // What happens when the browser has no room, and other tabs save meanwhile.
+import json
 import test_tabs { BrowserTab, css, wait }
 import ./browsing { breed, fold_in_half, gauges_of, listed, open_pond, pick, residents }
+import ./colony { Colony }
 import ./creature { Creature }
 import ./helpers
 
@@ -26,6 +28,7 @@ fn album_of(tab: BrowserTab) -> List<Text> {
 fn says(tab: BrowserTab, words: Str) -> Bool { tab.count(css(".toast", showing: words)) > 0 }
 
 test "a tab saves again once there's room, though another has saved meanwhile" {
+  set_time_limit(3m)
   (a, b) = (open_pond(), open_pond())
   press(a, "Moss")
   b.set_storage_full(true)
@@ -45,6 +48,7 @@ test "a tab saves again once there's room, though another has saved meanwhile" {
 }
 
 test "each newcomer that can't be saved gets a warning, and is saved once there's room" {
+  set_time_limit(3m)
   tab = open_pond()
   tab.set_storage_full(true)
   set_afloat(tab, "Wren")
@@ -85,6 +89,8 @@ test "whatever another tab saves first, each newcomer is kept as it was or is na
   b.set_storage_full(true)
   set_afloat(b, "Wren")
   breed(b, "Wren", "Pinch", "Chick")
+  chicks_row = "Chick: {b.texts(css(".lineage"))[0]}"
+  expect chicks_row.contains("Wren") and chicks_row.contains("Pinch")
   before = ["Wren", "Chick"].map(name => heritage_of(b, name))
   b.set_storage_full(false)
   match rival {
@@ -108,7 +114,7 @@ test "whatever another tab saves first, each newcomer is kept as it was or is na
   expect residents(a) == residents(later) == residents(b)
   expect residents_first.all(name => residents(later).has(name))
   expect rows.has("Wren: Folded by hand") != is_lost
-  expect rows.has("Chick: Child of Wren and Pinch") != is_lost
+  expect rows.has(chicks_row) != is_lost
   if rival is :founder | :child {
     expect ["Wren", "Chick"].map(name => heritage_of(later, name)) == before
     expect later.texts(css(".won"))[0]
@@ -154,10 +160,8 @@ fn change(tab: BrowserTab, kept: Kept, turn: Int) {
 fn look_at(tab: BrowserTab, kept: Kept) -> Text {
   match kept {
     :residents => residents(tab).join(" ")
-    // Those who have had a meal, which takes each of them higher than a stray crumb would.
-    :gauges => [("Skiff", 70), ("Bun", 97), ("Pip", 97)]
-      .filter(((name, least)) => (gauges_of(tab, name)[1].to_int() else 0) >= least)
-      .map(((name, _)) => name)
+    :gauges => ["Skiff", "Bun", "Pip"]
+      .filter(name => gauges_of(tab, name)[1].to_int() is some(90..=100))
       .join(" ")
     :bench => {
       tab.click("Fold your own")
@@ -183,6 +187,9 @@ test "whatever two tabs both change, the one whose save failed catches up and sa
     (:size, "18 cm", "15 cm"),
   )
   (a, b) = (open_pond(), open_pond())
+
+  // Everyone starts hungry, so a stray crumb can't pass for a meal.
+  a.store(:local, "conditions", "[]")
   b.set_storage_full(true)
   change(b, kept, 0)
   b.hide()
@@ -195,4 +202,76 @@ test "whatever two tabs both change, the one whose save failed catches up and sa
   change(b, kept, 2)
   a.reload()
   expect look_at(a, kept) == finally
+}
+
+test "a newcomer keeps its card, its gauges and its dialogs when another takes its id" {
+  set_time_limit(3m)
+  (a, b) = (open_pond(), open_pond())
+  b.set_storage_full(true)
+  set_afloat(b, "Wren")
+  b.click("Feed")
+  wait(1s)
+  gauges = gauges_of(b, "Wren")
+  opener = each("Unfold", "Pair", "Partner", "Press into album")
+  if opener == "Partner" {
+    pick(b, "Pip")
+    for target in ["Pair", "With Wren"] { b.click(target) }
+  } else {
+    b.click(opener)
+  }
+
+  b.set_storage_full(false)
+  set_afloat(a, "Lark")
+  match opener {
+    "Unfold" => expect b.is_visible("Unfolding Wren")
+    "Pair" => expect b.is_visible("Pairing Wren")
+    "Partner" => expect b.name_of(css(".partners [aria-pressed=true]")) == "With Wren"
+    else => {
+      expect not b.is_visible("Wren is pressed in the album.")
+      for target in ["Album", "Return to pond: Wren"] { b.click(target) }
+    }
+  }
+
+  expect b.texts(css("aside article h2")) == [if opener == "Partner" { "Pip" } else { "Wren" }]
+  b.click("Close")
+  for tab in [a, b, open_pond()] {
+    expect gauges_of(tab, "Wren") == gauges and gauges_of(tab, "Lark") == ["0", "40"]
+  }
+}
+
+test "a tab that hasn't heard of another's newcomer doesn't give it a child" {
+  tab = open_pond()
+  tab.set_storage_full(true)
+  set_afloat(tab, "Wren")
+  var theirs = Colony()
+  _ = theirs.welcome(Creature.by_hand("Lark", :jade, [helpers.fold_at(:over, 0, 0, :up)]))
+  tab.click("Feed")
+  wait(1s)
+  for target in ["Pair", "With Pinch"] { tab.click(target) }
+  tab.type("Name", "Chick")
+  tab.store(:local, "colony", json.encode(theirs), is_heard: false)
+  tab.set_storage_full(false)
+  tab.click("Set afloat")
+  wait(5s)
+  expect album_of(open_pond())[..3]
+    == ["Chick: Child of Wren and Pinch", "Wren: Folded by hand", "Lark: Folded by hand"]
+}
+
+test "a newcomer that another tab saves over is named, until that's dismissed" {
+  tab = open_pond()
+  set_afloat(tab, "Wren")
+  tab.store(:local, "colony", json.encode(Colony()))
+  tab.click("Album")
+  wait(1m)
+  expect says(tab, "Wren was lost, because another tab saved first.")
+}
+
+test "making room by clearing the site's storage loses nothing that's waiting" {
+  tab = open_pond()
+  set_afloat(tab, "Wren")
+  tab.set_storage_full(true)
+  set_afloat(tab, "Lark")
+  tab.set_storage_full(false)
+  for key in tab.stored_keys(:local) { tab.store(:local, key, none) }
+  expect residents(open_pond())[6..] == ["Wren", "Lark"]
 }

@@ -9,6 +9,7 @@ import ./fold { Fold, Style }
 import ./folding_mat { FoldingMat }
 import ./game
 import ./grid { Heading, Line, reach }
+import ./keeping { first_saved, keeper }
 import ./naming { LaunchForm }
 import ./panel { Panel }
 import ./paper
@@ -20,17 +21,17 @@ import ./wording
 data Bench { work: Draft = Draft(), color: Dye = :blossom, name: Text? = none }
 Bench is Json
 
-live bench = storage.slot("bench", Bench {})
+live bench_slot = storage.slot("bench", Bench {})
+live bench = keeper(@bench_slot, "bench", merge_benches)
 live work = @bench.value.work
 live color = @bench.value.color
 live folds = @work.folds()
 
-task retry_save {
-  run while @bench.has_failed
-
-  loop {
-    await sleep(5s)
-    @bench.change(_ => {})
+fn merge_benches(base: Bench, mine: Bench, theirs: Bench) -> Bench {
+  Bench {
+    work: first_saved(base.work, mine.work, theirs.work),
+    color: first_saved(base.color, mine.color, theirs.color),
+    name: first_saved(base.name, mine.name, theirs.name),
   }
 }
 
