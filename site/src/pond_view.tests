@@ -1,4 +1,4 @@
-import test_tabs { BrowserTab, css, wait }
+import test_tabs { BrowserTab, css, open_blank_tab, wait }
 import ./browsing { open_pond, status_of }
 
 with test_tabs
@@ -80,4 +80,26 @@ test "the pond still answers after a creature is taken out of the hand" {
   tab.pointer_up()
   tab.click(css(".pet[data-name=Moss]"))
   expect tab.texts(css("aside article h2")) == ["Moss"]
+}
+
+fn open_phone(width: Int, height: Int) -> BrowserTab {
+  tab = open_blank_tab()
+  tab.add_touch_screen()
+  tab.resize(width, height)
+  tab.set_frame_rate(5)
+  tab.visit("/")
+  tab
+}
+
+// How far down the screen the top of the pond is.
+fn pond_top(tab: BrowserTab) -> F64 { tab.bounding_box(surface).y }
+
+test "on a phone held sideways, a swipe on the water scrolls the page and drops no crumbs" {
+  tab = open_phone(844, 390)
+  tab.finger_down(surface, 800.0, 300.0)
+  before = pond_top(tab)
+  tab.finger_move(surface, 800.0, 60.0)
+  tab.finger_up()
+  expect pond_top(tab) < before - 50.0 and tab.count(css(".crumb")) == 0
+  expect tab.bounding_box(surface).height <= 390.0
 }
