@@ -103,3 +103,52 @@ test "on a phone held sideways, a swipe on the water scrolls the page and drops 
   expect pond_top(tab) < before - 50.0 and tab.count(css(".crumb")) == 0
   expect tab.bounding_box(surface).height <= 390.0
 }
+
+const phones = [(844, 390), (667, 375), (932, 430), (568, 320), (360, 740)]
+
+// Open water, the bank, the stone and a lily pad.
+const empty_places = [(800.0, 330.0), (930.0, 600.0), (128.0, 520.0), (720.0, 480.0)]
+
+test "on any phone, the pond fits, a swipe from anywhere on it scrolls, and only a tap drops crumbs" {
+  set_time_limit(3m)
+  (width, height) = each(phones)
+  tab = open_phone(width, height)
+  box = tab.bounding_box(surface)
+  expect box.height <= F64(height) and box.width <= F64(width)
+  expect (box.width / box.height - water.width / water.height).abs() < 0.01
+  for (x, y) in empty_places {
+    for (across, down) in [(0.0, -300.0), (0.0, 300.0), (-300.0, 0.0)] {
+      tab.finger_down(surface, x, y)
+      before = pond_top(tab)
+      tab.finger_move(surface, x + across, y + down)
+      tab.finger_up()
+      expect (pond_top(tab) - before) * down >= 0.0 and (pond_top(tab) == before) == (down == 0.0)
+      expect tab.count(css(".crumb")) == 0
+    }
+  }
+
+  tab.finger_down(surface, 800.0, 330.0)
+  tab.finger_up()
+  expect tab.count(css(".crumb")) == 3
+  expect place_in(tab, "g:has(> .crumb):first-of-type").distance_to(Vector { x: 800.0, y: 330.0 })
+    < 45.0
+}
+
+test "on any phone, swipes reach Feed, and a drag on a creature carries it without scrolling" {
+  set_time_limit(3m)
+  (width, height) = each(phones)
+  tab = open_phone(width, height)
+  tab.finger_down(surface, where_is_bun(tab).x, where_is_bun(tab).y)
+  before = pond_top(tab)
+  tab.finger_move(surface, 130.0, 520.0)
+  tab.finger_up()
+  expect status_of(tab, "Bun") == "Drying" and pond_top(tab) == before
+  expect tab.count(css(".crumb")) == 0
+
+  tab.finger_down(surface, 800.0, 330.0)
+  feed = tab.bounding_box("Feed")
+  scale = water.height / tab.bounding_box(surface).height
+  tab.finger_move(surface, 800.0, 330.0 - (feed.y - F64(height) / 2.0) * scale)
+  tab.finger_up()
+  expect 0.0 <= tab.bounding_box("Feed").y <= F64(height) - feed.height
+}
