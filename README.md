@@ -59,6 +59,8 @@ flap, along with whatever is joined to it or lies on it.
 - An ancestor's creases are the color of its paper, unless an older one in the same sheet has that.
 - Pairing leaves both parents hungry. The pond stands still while a dialog is open, or the page is
   out of sight.
+- On a touch screen, a tap on the water drops crumbs, a swipe there scrolls the page, and a drag that
+  starts on a creature carries it. The pond is never taller than the screen.
 - Tabs share the album, the residents, and how damp and fed each one is. Where they swim and where
   the crumbs lie is each tab's own, and isn't saved. So a reload takes a creature off the stone, as
   dry as it had got.

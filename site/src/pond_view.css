@@ -1,6 +1,7 @@
-.pond { position: relative; overflow: hidden; border-radius: 16px; box-shadow: var(--lifted); user-select: none; }
+/* However short the screen is, the whole pond fits on it. */
+.pond { position: relative; width: min(100%, (100svh - 1rem) * 1.5); margin-inline: auto; overflow: hidden; border-radius: 16px; box-shadow: var(--lifted); user-select: none; }
 svg { display: block; width: 100%; }
-.life { position: absolute; inset: 0; cursor: crosshair; touch-action: none; will-change: transform; }
+.life { position: absolute; inset: 0; cursor: crosshair; touch-action: manipulation; will-change: transform; }
 
 .ripple, .crumb, .morsel, .tongue { pointer-events: none; }
 .ripple { fill: none; stroke: white; stroke-width: 2.5; }
@@ -12,7 +13,8 @@ svg { display: block; width: 100%; }
   from { scale: 2.4; opacity: 0; }
 }
 
-.pet { cursor: grab; }
+/* Chromium ignores touch-action on an inline element, even in an SVG. */
+.pet { display: block; cursor: grab; touch-action: none; }
 .pet:active { cursor: grabbing; }
 .halo { fill: transparent; }
 .halo.selected { fill: rgb(255 255 255 / 0.2); stroke: white; stroke-width: 2.5; stroke-dasharray: 9 7; }

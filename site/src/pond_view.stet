@@ -25,6 +25,18 @@ const least_drag = 6.0
 pub view PondView() {
   var grip: Grip? = none
 
+  // The fingers and pens that are down on the water. The browser cancels one that starts to swipe.
+  var tapping = Set<Int>()
+
+  fn touch_water(event: PointerEvent) {
+    if not event.target_is_self or event.button != 0 { return }
+    if event.touch or event.pen {
+      _ = @tapping.add(event.id)
+    } else {
+      game.scatter_at(place_of(event))
+    }
+  }
+
   fn take_hold(id: Id, event: PointerEvent) {
     if event.button != 0 or @grip is not none { return }
     @grip = Grip { id, pointer: event.id }
@@ -39,6 +51,7 @@ pub view PondView() {
   }
 
   fn let_go(event: PointerEvent) {
+    _ = @tapping.swap_remove(event.id)
     held = @grip else return
     if held.pointer != event.id { return }
     game.set_down(held.id)
@@ -53,11 +66,12 @@ pub view PondView() {
       viewBox="0 0 {water.width} {water.height}"
       role="img"
       aria-label="The pond"
-      on.pointerdown={
-        if event.target_is_self and event.button == 0 { game.scatter_at(place_of(event)) }
-      }
+      on.pointerdown={touch_water(event)}
       on.pointermove={drag(event)}
-      on.pointerup={let_go(event)}
+      on.pointerup={
+        if @tapping.has(event.id) { game.scatter_at(place_of(event)) }
+        let_go(event)
+      }
       on.pointercancel={let_go(event)}
     >
       for ripple in game.scene.ripples { <Ring ripple={ripple}/> }

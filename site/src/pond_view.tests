@@ -117,12 +117,13 @@ test "on any phone, the pond fits, a swipe from anywhere on it scrolls, and only
   expect box.height <= F64(height) and box.width <= F64(width)
   expect (box.width / box.height - water.width / water.height).abs() < 0.01
   for (x, y) in empty_places {
-    for (across, down) in [(0.0, -300.0), (0.0, 300.0), (-300.0, 0.0)] {
+    for (across, down) in [(0.0, -200.0), (-120.0, 0.0)] {
+      tab.scroll_by(css("body"), 0.0, -2000.0)
       tab.finger_down(surface, x, y)
       before = pond_top(tab)
       tab.finger_move(surface, x + across, y + down)
       tab.finger_up()
-      expect (pond_top(tab) - before) * down >= 0.0 and (pond_top(tab) == before) == (down == 0.0)
+      expect if down == 0.0 { pond_top(tab) == before } else { pond_top(tab) < before - 30.0 }
       expect tab.count(css(".crumb")) == 0
     }
   }
@@ -145,10 +146,17 @@ test "on any phone, swipes reach Feed, and a drag on a creature carries it witho
   expect status_of(tab, "Bun") == "Drying" and pond_top(tab) == before
   expect tab.count(css(".crumb")) == 0
 
-  tab.finger_down(surface, 800.0, 330.0)
+  // Each swipe starts low on the screen, on whatever is there.
+  page = css("body")
+  for _ in 0..5 {
+    feed = tab.bounding_box("Feed")
+    if feed.y + feed.height <= F64(height) { break }
+    (x, top) = (0.8 * F64(width), tab.bounding_box(page).y)
+    tab.finger_down(page, x, F64(height) - 20.0 - top)
+    tab.finger_move(page, x, 40.0 - top)
+    tab.finger_up()
+  }
+
   feed = tab.bounding_box("Feed")
-  scale = water.height / tab.bounding_box(surface).height
-  tab.finger_move(surface, 800.0, 330.0 - (feed.y - F64(height) / 2.0) * scale)
-  tab.finger_up()
-  expect 0.0 <= tab.bounding_box("Feed").y <= F64(height) - feed.height
+  expect 0.0 <= feed.y <= F64(height) - feed.height
 }
