@@ -1,6 +1,11 @@
 // However wide a name is, the page fits a phone.
+import json
 import test_tabs { BrowserTab, css, open_tab, wait }
 import ./browsing { breed, fold_in_half, pick }
+import ./colony { Colony }
+import ./condition { Condition }
+import ./creature { Creature }
+import ./helpers { fold_at }
 
 with test_tabs
 
@@ -44,5 +49,87 @@ test "a wide name leaves an unfolding its crease pattern, and a message its butt
     wait(1s)
     expect tab.count(css(".toast button")) == 2 and is_on_screen(tab, ".toast button")
     tab.close()
+  }
+}
+
+// A founder, its child and its grandchild, who are each called `stem` and a letter. The child has a
+// ribbon, and the founder has been let go, so a namesake gives it a number too.
+fn family_named(stem: Str) -> Colony {
+  var colony = Colony()
+  founder = Creature.by_hand("{stem}A", :jade, [fold_at(:over, 0, 0, :up)])
+  _ = colony.welcome(founder)
+  for (letter, parent) in [("B", 6), ("C", 7)] {
+    elders = colony.album.creatures
+    genes = [parent, 1].map(id => elders[id].genes[0].handed_down(id))
+    _ = colony.welcome(Creature { ..founder, name: "{stem}{letter}", parents: [parent, 1], genes })
+  }
+
+  colony.press(6)
+  expect colony.let_go(6, founder)
+  colony.press(2)
+  _ = colony.welcome(founder)
+  colony
+}
+
+// Checks what's showing, and gives the width of each picture in it.
+fn inspect(tab: BrowserTab) -> List<F64> {
+  // The row of partners scrolls whatever they're called, and a resident's button cuts its name
+  // short.
+  for part in [
+    "html",
+    "dialog",
+    "p, h2, h3, li, article, table, .toast",
+    "button:not(.partners *)",
+  ] {
+    if tab.count(css(part)) > 0 { expect not tab.overflows_horizontally(css(part)) }
+  }
+
+  expect is_on_screen(tab, "button:not(.partners *, thead *)")
+  tab.bounding_boxes(css("svg")).map(box => box.width.round())
+}
+
+// Goes to each place where a name is written.
+fn tour(stem: Str) -> List<List<F64>> {
+  (founder, child, grandchild) = ("{stem}A", "{stem}B", "{stem}C")
+  tab = open_phone(stem)
+  tab.store(:local, "colony", json.encode(family_named(stem)))
+  tab.store(
+    :local,
+    "conditions",
+    json.encode(List.filled_by(10, id => (id, Condition { fullness: 80.0 }))),
+  )
+  pick(tab, grandchild)
+  var found: List<List<F64>> = [inspect(tab)]
+  (close, dismiss) = ("escape", css(".toast button", text: "×"))
+  stops: List<List<Text>> = [
+    ["Unfold"],
+    ["Fold it for real"],
+    [close, close, "Pair", "With {child}"],
+    [close, "Fold your own"],
+    [close, "Press into album"],
+    [dismiss, "Album"],
+    ["Let go: {grandchild}"],
+    [css(".farewell .danger")],
+    [dismiss, "Unfold {founder}"],
+  ]
+  for steps in stops {
+    for target in steps {
+      if target == close { tab.press("escape") } else { tab.click(target) }
+    }
+
+    if tab.count(css("form input")) > 0 { tab.type("Name", child) }
+    wait(1s)
+    found.push(inspect(tab))
+  }
+
+  tab.close()
+  found
+}
+
+test "no name makes any screen scroll sideways, shrinks a picture or hides a button" {
+  set_time_limit(5m)
+  usual = tour("Wren")
+  for stem in ["W".repeat(19), "MADAME WOBBLEBOTTOM", "@".repeat(19), "Ǆ".repeat(19)] {
+    expect tour(stem) == usual
   }
 }
