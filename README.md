@@ -66,6 +66,8 @@ flap, along with whatever is joined to it or lies on it.
   dry as it had got.
 - No two creatures in the album share a name. Case, spacing and invisible characters don't make a
   name new.
+- At 360 px wide, no allowed name makes anything scroll sideways. A name wraps wherever it's written
+  in full, apart from the label on the water, which moves in from the pond's edge instead.
 - A half-folded founder is saved with its color and name, and is the same in every tab. Backing out
   of a pairing forgets the name that was typed.
 - Set afloat takes the creature that the mat shows. That includes a fold that's only being previewed,

@@ -15,6 +15,10 @@
 }
 
 html, body { background: var(--table); }
+
+/* A name may be wider than a phone, and have no spaces. */
+body { overflow-wrap: anywhere; }
+
 h1, h2, h3 { font-family: var(--font-heading); }
 
 .sheet { padding: 1rem; border-radius: 16px; background: var(--sheet); box-shadow: var(--lifted); }

@@ -1,8 +1,8 @@
 article { display: grid; gap: 0.85rem; }
 header { display: grid; grid-template-columns: 6.5rem minmax(0, 1fr); gap: 0.9rem; align-items: center; }
 .frame { border-radius: 12px; background: var(--shallows); }
-h2 { margin: 0 0 0.15rem; font-size: 1.6rem; overflow-wrap: anywhere; }
-p { margin: 0; overflow-wrap: anywhere; }
+h2 { margin: 0 0 0.15rem; font-size: 1.6rem; }
+p { margin: 0; }
 .folds { color: var(--muted-foreground); font-size: 0.8rem; }
 
 .needs { display: grid; grid-template-columns: 1fr auto; gap: 0.5rem 0.9rem; align-items: center; padding-top: 0.85rem; border-top: 1px dashed var(--border); }

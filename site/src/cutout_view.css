@@ -1,4 +1,4 @@
-.cutout { display: grid; grid-template-columns: minmax(0, 1fr); gap: 0.6em 1.5em; overflow-wrap: anywhere; }
+.cutout { display: grid; grid-template-columns: minmax(0, 1fr); gap: 0.6em 1.5em; }
 p { margin: 0; }
 
 .about { display: flex; flex-wrap: wrap; gap: 0.1em 1em; align-items: baseline; }

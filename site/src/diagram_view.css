@@ -3,7 +3,7 @@
 .words { display: flex; flex-wrap: wrap; gap: 0 0.5em; align-items: baseline; line-height: 1.25; }
 .numeral { font: 700 1.4em / 1 var(--font-heading); }
 .says { margin: 0; }
-.whose { margin-inline-start: auto; color: #5c5548; font-size: 0.8em; overflow-wrap: anywhere; }
+.whose { margin-inline-start: auto; color: #5c5548; font-size: 0.8em; }
 .tip { padding-bottom: 0.2em; font-size: 0.85em; font-style: italic; text-align: center; }
 .passed { color: #5c5548; font-style: italic; }
 

@@ -1,5 +1,5 @@
 .parents { display: grid; grid-auto-flow: column; grid-auto-columns: minmax(0, 1fr); gap: 0.5rem; }
-.parent { display: grid; grid-template-columns: 3.2rem minmax(0, 1fr); gap: 0.5rem; align-items: center; padding: 0.15rem 0.5rem; border-radius: 12px; background: var(--table); text-align: start; overflow-wrap: anywhere; }
+.parent { display: grid; grid-template-columns: 3.2rem minmax(0, 1fr); gap: 0.5rem; align-items: center; padding: 0.15rem 0.5rem; border-radius: 12px; background: var(--table); text-align: start; }
 .parents button:hover { background: var(--groove); }
 .parents p { margin: 0; padding: 0.8rem; border-radius: 12px; background: var(--table); }
 
@@ -8,6 +8,7 @@ ul, ol { display: grid; gap: 0.1rem; margin: 0; padding: 0; list-style: none; }
 li { margin: 0; }
 small { color: var(--muted-foreground); font-size: 0.8rem; }
 .ancestors li { display: flex; flex-wrap: wrap; gap: 0 0.45rem; align-items: center; }
+.ancestors button { max-width: 100%; overflow-wrap: anywhere; white-space: normal; text-align: start; }
 .ancestors i { width: 1.4rem; height: 0.35rem; border-radius: 1rem; }
 
 .steps button { display: grid; grid-template-columns: auto 1fr auto; gap: 0.6rem; align-items: center; width: 100%; padding: 0.2rem 0.5rem; border-radius: 8px; text-align: start; line-height: 1.25; }

@@ -4,7 +4,7 @@ import test_tabs { BrowserTab, css, open_tab, wait }
 import ./browsing { breed, fold_in_half, pick }
 import ./colony { Colony }
 import ./condition { Condition }
-import ./creature { Creature }
+import ./creature { Creature, Gene }
 import ./helpers { fold_at }
 
 with test_tabs
@@ -47,7 +47,8 @@ test "a wide name leaves an unfolding its crease pattern, and a message its butt
     pick(tab, name)
     tab.click("Press into album")
     wait(1s)
-    expect tab.count(css(".toast button")) == 2 and is_on_screen(tab, ".toast button")
+    expect tab.texts(css(".toast[data-kind=info] button")) == ["Undo", "×"]
+      and is_on_screen(tab, ".toast button")
     tab.close()
   }
 }
@@ -61,6 +62,10 @@ fn family_named(stem: Str) -> Colony {
   for (letter, parent) in [("B", 6), ("C", 7)] {
     elders = colony.album.creatures
     genes = [parent, 1].map(id => elders[id].genes[0].handed_down(id))
+      + elders[parent].genes
+        .filter(gene => gene.origin == :own)
+        .map(gene => gene.handed_down(parent))
+      + [Gene { fold: fold_at(:over, 0, -2, :down), origin: :own }]
     _ = colony.welcome(Creature { ..founder, name: "{stem}{letter}", parents: [parent, 1], genes })
   }
 
@@ -131,5 +136,19 @@ test "no name makes any screen scroll sideways, shrinks a picture or hides a but
   usual = tour("Wren")
   for stem in ["W".repeat(19), "MADAME WOBBLEBOTTOM", "@".repeat(19), "Ǆ".repeat(19)] {
     expect tour(stem) == usual
+  }
+}
+
+test "the widest name stays on the pond, at either side" {
+  tab = open_phone("phone")
+  fold_in_half(tab, "W".repeat(20))
+  tab.click("Set afloat")
+  tab.hover(css(".pet:has(text) .patch:last-of-type"))
+  tab.pointer_down()
+  pond = tab.bounding_box(css(".life"))
+  for x in [0.0, 105.0, 250.0, 710.0, 875.0, 960.0] {
+    tab.point_at(css(".life"), x, 300.0)
+    label = tab.bounding_box(css(".pet text"))
+    expect label.x >= pond.x and label.x + label.width <= pond.x + pond.width
   }
 }

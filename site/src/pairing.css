@@ -18,7 +18,7 @@ h3 { margin: 0; font-size: 1.15rem; }
 .frame { width: min(100%, 27dvh); }
 .facts { width: 100%; }
 .shares { margin: 0.4rem 0 0; color: var(--muted-foreground); font-size: 0.8rem; text-align: start; }
-.missing { margin: 0.2rem 0 0; font-size: 0.8rem; text-align: start; overflow-wrap: anywhere; }
+.missing { margin: 0.2rem 0 0; font-size: 0.8rem; text-align: start; }
 
 @media (max-width: 40rem) {
   .litter { grid-template-columns: minmax(0, 1fr); gap: 0.5rem; }

@@ -20,3 +20,5 @@ svg { display: block; width: 100%; }
 .halo.selected { fill: rgb(255 255 255 / 0.2); stroke: white; stroke-width: 2.5; stroke-dasharray: 9 7; }
 .drip { fill: #2f7fd6; stroke: white; stroke-width: 2.5; }
 text { fill: #173f44; font: 700 19px var(--font-heading); text-anchor: middle; stroke: rgb(255 255 255 / 0.85); stroke-width: 4; stroke-linejoin: round; paint-order: stroke; }
+.rightward { text-anchor: start; }
+.leftward { text-anchor: end; }

@@ -126,6 +126,21 @@ view Pet(pet: Swimmer, on.grab: PointerEvent) {
       <path class="drip" d="M40 -52C52 -36 50 -26 40 -26S28 -36 40 -52Z"/>
     }
     // On the stone, a name would run into the stone's own label.
-    if game.selected == @id and @mood != :basking { <text y="80">{@name}</text> }
+    if game.selected == @id and @mood != :basking { <Label name={@name} x={pet.at.x}/> }
   </g>
+}
+
+// The widest letters take up about this much of the pond.
+const letter_width = 24.0
+
+// Text in a picture can't wrap, so a name that might run off the pond's edge runs inward instead.
+view Label(name: Str, x: F64) {
+  half = letter_width * F64(name.char_count()) / 2.0
+  if x < half {
+    <text class="rightward" x="-25" y="80">{name}</text>
+  } else if x > water.width - half {
+    <text class="leftward" x="25" y="80">{name}</text>
+  } else {
+    <text y="80">{name}</text>
+  }
 }

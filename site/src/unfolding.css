@@ -14,5 +14,5 @@ svg { display: block; width: 100%; max-height: max(14rem, 100dvh - 15rem); }
 @media (max-width: 48rem) {
   .unfolding { grid-template-columns: minmax(0, 1fr); }
   .player { position: static; }
-  .key { grid-template-columns: 1fr 1fr; }
+  .key { grid-template-columns: repeat(2, minmax(0, 1fr)); }
 }
