@@ -25,3 +25,17 @@ function contrast(...pair) {
 }
 
 const legibility = (element, property = "color") => contrast(color(element, property), backdrop(element))
+
+// How well a shape stands out, by its stroke if it has one, and by its fill if it's a text.
+function lineLegibility(shape) {
+  if (shape.matches("text")) return legibility(shape, "fill")
+  return getComputedStyle(shape).stroke == "none" ? 21 : legibility(shape, "stroke")
+}
+
+function hasWords(element) {
+  return element.checkVisibility() && [...element.childNodes].some(it => it.data?.trim() && it instanceof Text)
+}
+
+function describe(element) {
+  return [element.parentElement, element].map(it => [it.localName, ...it.classList].join(".")).join(" > ")
+}

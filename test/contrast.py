@@ -38,8 +38,59 @@ def check_pip(window):
     assert len(set(measure(window, ".swatches button", "backdrop(it).join()"))) == 12
 
 
+# The buttons that lead from the pond to each screen.
+SCREENS = [[], ["Unfold", "Open one step"], ["Unfold", "Fold it for real"], ["Pair"],
+           ["Fold your own", "Make this fold"], ["Press into album", "Album"], ["Album", "Let go: Pip"]]
+
+# What stands for an ancestor or a paper has its color in its style attribute.
+DYED = "[style*=background-color], [style*=border-color]"
+
+# The lines that are drawn straight on the page. A creature's are on its paper, or on the water.
+LINES = "svg :is(path, rect, circle, text):not(.pond *, .portrait *, .pattern *, .mat *, .table *:not(.skipped-line))"
+
+MEASURED = {
+    "words": ("body :not(svg, svg *, :disabled, :disabled *)", "hasWords(it) ? legibility(it) : null"),
+    "dyes": (DYED, "it.style.borderColor ? color(it, 'borderTopColor') : backdrop(it)"),
+    "lines": (LINES, "lineLegibility(it)"),
+    "gauges": ("i[style*=width]", "contrast(backdrop(it), backdrop(it.parentNode))"),
+}
+
+
+def survey(window, theme):
+    set_theme(window, theme)
+    return {kind: measure(window, selector + ", html", f"it.matches('html') ? [] : [describe(it), {formula}]")[1:]
+            for kind, (selector, formula) in MEASURED.items()}
+
+
+def faults_on_screen(window):
+    usual = survey(window, None)
+    for theme in ["light", "dark"]:
+        for kind, found in survey(window, theme).items():
+            for at, (what, now) in enumerate(found):
+                is_right = {
+                    "words": lambda: now is None or now >= 4.5,
+                    "dyes": lambda: now == usual[kind][at][1],
+                    "lines": lambda: now >= min(3, usual[kind][at][1]),
+                    "gauges": lambda: now >= 3,
+                }[kind]()
+                if not is_right:
+                    yield f"{theme}: {kind}: {what}"
+
+
+def check_every_screen(window):
+    faults = set()
+    for labels in SCREENS:
+        window.load()
+        for label in labels:
+            window.click(label)
+        faults.update(faults_on_screen(window))
+    assert not faults, "\n".join([f"{len(faults)} can't be seen:", *sorted(faults)])
+
+
 if __name__ == "__main__":
     with chromium.start() as browser:
+        with browser.new_pond() as [window]:
+            check_every_screen(window)
         for theme in ["light", "dark"]:
             with browser.new_pond() as [window]:
                 set_theme(window, theme)
