@@ -68,6 +68,8 @@ flap, along with whatever is joined to it or lies on it.
   name new.
 - At 360 px wide, no allowed name makes anything scroll sideways. A name wraps wherever it's written
   in full, apart from the label on the water, which moves in from the pond's edge instead.
+- With forced colors, whatever stands for an ancestor or a paper keeps its color, and the craft sheet
+  stays dark on white. The rest follows the theme, and a chosen tile has the highlight round it.
 - A half-folded founder is saved with its color and name, and is the same in every tab. Backing out
   of a pairing forgets the name that was typed.
 - Set afloat takes the creature that the mat shows. That includes a fold that's only being previewed,

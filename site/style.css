@@ -27,6 +27,19 @@ h1, h2, h3 { font-family: var(--font-heading); }
   * { animation: none !important; }
 }
 
+/* The look gives a chosen button words that suit the theme's highlight, but these tiles set their
+   own background. So they have the theme's plain colors, and the highlight goes round them. */
+@media (forced-colors: active) {
+  button.plain:is([aria-pressed=true], [aria-current]):not(.swatches *) {
+    forced-color-adjust: none;
+    background: ButtonFace !important;
+    color: ButtonText !important;
+    box-shadow: 0 0 0 3px Highlight !important;
+  }
+
+  :where(button.plain > :not(svg)) { forced-color-adjust: auto; }
+}
+
 /* While a craft sheet is open, it's all that's printed. It's made for 184 by 254 mm, which both A4
    and Letter have room for. */
 @page craft { margin: 12mm; }

@@ -51,6 +51,8 @@ LINES = "svg :is(path, rect, circle, text):not(.pond *, .portrait *, .pattern *,
 MEASURED = {
     "words": ("body :not(svg, svg *, :disabled, :disabled *)", "hasWords(it) ? legibility(it) : null"),
     "dyes": (DYED, "it.style.borderColor ? color(it, 'borderTopColor') : backdrop(it)"),
+    # A shape's computed fill doesn't show whether it's forced.
+    "papers": (".patch, .piece, .crease", "getComputedStyle(it).forcedColorAdjust"),
     "lines": (LINES, "lineLegibility(it)"),
     "gauges": ("i[style*=width]", "contrast(backdrop(it), backdrop(it.parentNode))"),
 }
@@ -67,12 +69,16 @@ def faults_on_screen(window):
     for theme in ["light", "dark"]:
         for kind, found in survey(window, theme).items():
             for at, (what, now) in enumerate(found):
-                is_right = {
-                    "words": lambda: now is None or now >= 4.5,
-                    "dyes": lambda: now == usual[kind][at][1],
-                    "lines": lambda: now >= min(3, usual[kind][at][1]),
-                    "gauges": lambda: now >= 3,
-                }[kind]()
+                if kind == "words":
+                    is_right = now is None or now >= 4.5
+                elif kind == "gauges":
+                    is_right = now >= 3
+                elif kind == "lines":
+                    is_right = now >= min(3, usual[kind][at][1])
+                elif kind == "papers":
+                    is_right = now != "auto"
+                else:
+                    is_right = now == usual[kind][at][1]
                 if not is_right:
                     yield f"{theme}: {kind}: {what}"
 

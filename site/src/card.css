@@ -16,3 +16,9 @@ p { margin: 0; }
 .actions { display: grid; grid-auto-flow: column; grid-auto-columns: 1fr; gap: 0.5rem; }
 .obstacle { margin-top: -0.4rem; color: var(--muted-foreground); font-size: 0.8rem; text-align: center; }
 .press { margin-top: 0.2rem; font-size: 0.8rem; }
+
+@media (forced-colors: active) {
+  .gauge { forced-color-adjust: none; background: Canvas; outline: 1px solid CanvasText; }
+  .gauge i, .gauge i.water { background: Highlight; }
+  .gauge u { top: -4px; bottom: -4px; border-color: CanvasText; }
+}

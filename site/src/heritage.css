@@ -20,3 +20,8 @@ small { color: var(--muted-foreground); font-size: 0.8rem; }
 .skipped .count { border-style: dotted; border-width: 3px; }
 .skipped .instruction { color: var(--muted-foreground); text-decoration: line-through; }
 em { color: #a23b2a; font-size: 0.8rem; }
+
+/* The inks are made for white paper, so they keep a rim of it in a dark theme. */
+@media (forced-colors: active) {
+  .ancestors i, .count { forced-color-adjust: none; color: black; box-shadow: 0 0 0 2px white; }
+}

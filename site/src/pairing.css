@@ -25,3 +25,7 @@ h3 { margin: 0; font-size: 1.15rem; }
   .litter .choice { grid-template-columns: 6.5rem minmax(0, 1fr); gap: 0.7rem; align-items: center; padding: 0.3rem 0.7rem; }
   .suitor, .partners .choice { width: 6.6rem; }
 }
+
+@media (forced-colors: active) {
+  .choice:disabled { opacity: 1; }
+}

@@ -8,3 +8,7 @@ li { display: grid; grid-template-columns: auto minmax(0, 1fr); gap: 0 0.2rem; a
 li :global(svg) { grid-row: span 2; width: 1.5rem; height: 1.5rem; color: #cabfa8; }
 b { font-size: 0.85rem; font-weight: 600; }
 .won :global(svg) { color: #b4452f; fill: #f6c65b; }
+
+@media (forced-colors: active) {
+  li:not(.won) :global(svg) { color: CanvasText; }
+}

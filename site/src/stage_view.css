@@ -8,3 +8,7 @@ path { stroke-linejoin: round; stroke-linecap: round; }
 .square { fill: white; stroke: #b9ac94; stroke-width: 0.15; }
 .pattern .crease { stroke-width: 0.3; transition: stroke-width 0.2s; }
 .pattern .crease.current { stroke-width: 0.8; }
+
+@media (forced-colors: active) {
+  .square { stroke: CanvasText; }
+}

@@ -12,3 +12,8 @@ i { display: block; height: 100%; border-radius: inherit; transition: width 0.3s
 .brief .talent { grid-template-columns: 2.4rem 1fr 1.5rem; align-items: center; }
 .brief b { font-weight: 400; }
 .brief .bar { grid-area: 1 / 2; }
+
+@media (forced-colors: active) {
+  .bar { forced-color-adjust: none; background: Canvas; outline: 1px solid CanvasText; }
+  .bar i { background: Highlight; }
+}

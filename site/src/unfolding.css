@@ -16,3 +16,7 @@ svg { display: block; width: 100%; max-height: max(14rem, 100dvh - 15rem); }
   .player { position: static; }
   .key { grid-template-columns: repeat(2, minmax(0, 1fr)); }
 }
+
+@media (forced-colors: active) {
+  .skipped-line { stroke: CanvasText; }
+}

@@ -17,3 +17,9 @@ li { margin: 0; }
   .workbench { grid-template-columns: minmax(0, 1fr); gap: 0.8rem; }
   .recipe { order: 1; }
 }
+
+@media (forced-colors: active) {
+  .swatches button { forced-color-adjust: none; border: 1px solid ButtonText; }
+  .swatches [aria-pressed=true] { box-shadow: 0 0 0 2px Canvas, 0 0 0 4px Highlight; }
+  .swatches :focus-visible { outline-color: CanvasText; }
+}
