@@ -96,7 +96,7 @@ test "whatever another tab saves first, each newcomer is kept as it was or is na
   match rival {
     :founder | :last_place => set_afloat(a, "Lark")
     :child => breed(a, "Moss", "Stilts", "Lark")
-    :namesake => breed(a, "Moss", "Stilts", "wren")
+    :namesake => set_afloat(a, "wren")
     :farewell => {
       a.click("Album")
       browsing.let_go(a, "Pinch")
