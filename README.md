@@ -19,7 +19,7 @@ It's all saved in the browser. The page is written in Stet, whose pages are expe
 only been tried in Chromium.
 
     stet run --watch    # serves it at http://127.0.0.1:8080
-    stet test --scripts # the script needs Python and Chromium
+    stet test --scripts # the scripts need Python and Chromium
     stet prove
     stet release        # writes the site to site/dist
 
@@ -29,6 +29,17 @@ only been tried in Chromium.
   handed down. Litters, ribbons and the key to a creature's creases count only the folds that are made.
 - **Folds keep their reach of eight cells.**
 - **A save with odd names or unearned ribbons still loads.**
+
+These limits stay as they are:
+
+- A browser's crash can lose the last minute, and two changes within milliseconds of each other can
+  lose one. Either can undo a letting go.
+- A damaged save is replaced, after a warning.
+- Letting go frees no storage.
+- A rare pairing takes seconds.
+- Messages may cover a button until they fade, or are dismissed.
+- Top flap lifts the top layer at the fold's line, whichever paper is dragged.
+- On the mat, Undo takes back the last fold that was made, and any preview with it.
 
 ## How the paper works
 
@@ -96,6 +107,8 @@ And it works like this:
   mat's folds, color or name.
 - A newcomer whose name has been taken is lost, and so are its descendants. One that has only lost its
   place is pressed in the album. Its own tab names it, in a message that stays until it's dismissed.
+- An Undo that's on offer for pressing an unsaved newcomer goes if another tab saves a newcomer first.
+  The album can still return it.
 
 ## Letting go
 
@@ -198,7 +211,7 @@ The pond and the album:
   reload is only tested. A damaged save, a browser that crashes within a minute, or two tabs saving
   at once can bring it back. (colony.stet)
 - **Merging a tab's unsaved changes leaves what was saved first.** Every saved creature and ribbon
-  stays as it was, and nobody who was let go comes back. A newcomer that's kept has its own name,
+  stays as it was, and nobody whom the save has let go comes back. A newcomer that's kept has its own name,
   colors, folds, parents and authors. Which newcomers are kept, who ends up in the pond, and that the
   lost are named, are only tested. (merging.stet)
 - **Nobody dies** or changes shape as time passes in the water. (pond.stet)
@@ -207,7 +220,8 @@ The pond and the album:
   only tested. (swimmer.stet, condition.stet)
 - **When two accounts of a gauge meet, the one with the later care stands.** A meal that the player
   gives, a pairing, and any drying that moves the gauge each count as later than all the care that
-  the creature has had. That windows save and compare these is only tested. (condition.stet)
+  the creature has had. Telling the player's crumbs from strays, and that windows save and compare
+  these accounts, are only tested. (condition.stet)
 - **A better shape never scores less,** if the rest of it is the same. Better means more layers at
   the back or less area for Hop, more area for Float, and more nooks for Catch. (traits.stet)
 
@@ -255,10 +269,13 @@ its ribbons were earned, are taken on trust.
   through a printer, or folded one.
 - Dragging, saving, and two tabs at once. test/windows.py also tries real windows, and a storage
   that's really full.
+- Swiping, tapping and fitting a phone, with Chromium's emulated touch and no real phone. Wide names
+  are tried on every screen, in the fonts of the machine that runs the tests.
+- Forced colors. test/contrast.py measures each screen in Chromium's light and dark themes.
 
-**Neither:** the style sheets, apart from fitting a phone, printing and marking a skipped step. For
-those marks, the tests read the rules and see that they match the right elements. They can't see the
-pixels, or a stronger rule that overrides one.
+**Neither:** the style sheets, apart from fitting a phone, forced colors, printing and marking a
+skipped step. For those marks, the tests read the rules and see that they match the right elements.
+They can't see the pixels, or a stronger rule that overrides one.
 
 ## The code
 

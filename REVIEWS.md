@@ -1,5 +1,8 @@
 # Reviews
 
+The five bugs below, and the faults in high contrast, have since been fixed. The owner has settled the
+other questions, and README.md gives each limit.
+
 ## 2027-01-09, at 37388a7
 
 I tried the built site in Chromium, with real clicks and the browser's real storage limit.
