@@ -211,9 +211,9 @@ The pond and the album:
   reload is only tested. A damaged save, a browser that crashes within a minute, or two tabs saving
   at once can bring it back. (colony.stet)
 - **Merging a tab's unsaved changes leaves what was saved first.** Every saved creature and ribbon
-  stays as it was, and nobody whom the save has let go comes back. A newcomer that's kept has its own name,
-  colors, folds, parents and authors. Which newcomers are kept, who ends up in the pond, and that the
-  lost are named, are only tested. (merging.stet)
+  stays as it was, and nobody whom the save has let go comes back. A newcomer that's kept has its
+  own name, colors, folds, parents and authors. Which newcomers are kept, who ends up in the pond, and
+  that the lost are named, are only tested. (merging.stet)
 - **Nobody dies** or changes shape as time passes in the water. (pond.stet)
 - **A creature is Ready just when it's not soggy, hungry or drying,** and the cost of a child always
   leaves it hungry. That only those who are Ready can pair, and that both parents pay that cost, is

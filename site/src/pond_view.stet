@@ -136,6 +136,7 @@ const letter_width = 24.0
 // Text in a picture can't wrap, so a name that might run off the pond's edge runs inward instead.
 view Label(name: Str, x: F64) {
   half = letter_width * F64(name.char_count()) / 2.0
+
   if x < half {
     <text class="rightward" x="-25" y="80">{name}</text>
   } else if x > water.width - half {
