@@ -143,7 +143,7 @@ test "the pond stands still, and nothing in it changes" {
   wait(3s)
   tab.click("Unfold")
   before = state_of(tab)
-  expect before.size == 2 + 7
+  expect before.size == 3 + 7
   tab.click("Fold it for real")
   for button in ["12 cm", "18 cm", "Close"] {
     tab.click(button)
