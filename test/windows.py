@@ -29,13 +29,14 @@ def do_parents_pay(browser):
                    for window in [played, untouched] for name, before in BELLIES.items())
 
 
-# Leaves 40 characters free.
+# Leaves 40 characters free. Another window hears of each write in turn, and has room until it hears
+# of the last, which is the one that ends in a full stop.
 FILL_STORAGE = """{
     let size = 0
     for (let step = 1 << 23; step >= 1; step /= 2) {
         try { localStorage.filler = "x".repeat(size + step); size += step } catch {}
     }
-    localStorage.filler = "x".repeat(size - 40)
+    localStorage.filler = "x".repeat(size - 41) + "."
 }"""
 
 
@@ -56,7 +57,7 @@ def check_full_storage(browser):
         for label in ["Album", "Press into album: Moss"]:
             a.click(label)
         a.run(FILL_STORAGE)
-        b.wait_for("!!localStorage.filler")
+        b.wait_for('localStorage.filler?.endsWith(".")')
         set_afloat(b, "Wren")
         b.wait_for("""document.body.textContent.includes("Wren couldn't be saved")""")
         a.click("Press into album: Bun")
