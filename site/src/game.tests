@@ -239,3 +239,51 @@ test "trying another save again doesn't replace a damaged pond" {
   wait(6s)
   expect tab.stored(:local, "colony") == "damaged"
 }
+
+// Each line has a key and its text, as the page saved them in January 2027. Moss and Pinch had
+// Wren, Pinch was let go, a halved square took its name, and Skiff was fed.
+const old_save: [u8] = embed "old_save.txt"
+
+test "a pond that an earlier build saved loads as it was" {
+  tab = open_pond()
+  for line in old_save.utf8_lossy().lines() {
+    (key, text) = line.cut(' ')
+    tab.store(:local, key, text.map(it => Text(it)), is_heard: false)
+  }
+
+  tab.reload()
+  expect residents(tab) == ["Moss", "Skiff", "Bun", "Stilts", "Pip", "Wren", "Pinch"]
+  expect residents(tab).map(name => gauges_of(tab, name).join(" "))
+    == ["10 29", "5 74", "80 74", "0 79", "15 74", "0 59", "0 39"]
+  pick(tab, "Wren")
+  expect tab.texts(css("aside :is(.lineage, .score, .won)"))
+    == ["Child of Pinch the 1st and Moss", "47", "38", "48", "Firstborn won by Wren"]
+  tab.click("Fold your own")
+  expect tab.value("Name") == "Ray" and tab.attribute("jade", "aria-pressed") == "true"
+  expect tab.texts(css(".tally")) == ["1 of 12 folds"]
+  for target in ["Close", "Unfold", "Fold it for real"] { tab.click(target) }
+  expect tab.texts(css(".craft [aria-pressed=true]")) == ["18 cm"]
+}
+
+test "room that's made in one tab lets another set its founder afloat, from the open mat" {
+  set_time_limit(3m)
+  (a, b) = (open_pond(), open_pond())
+  for name in ["Ash", "Birch", "Cedar", "Dock"] {
+    browsing.fold_in_half(b, name)
+    b.click("Set afloat")
+  }
+
+  browsing.fold_in_half(b, "Wren")
+  expect b.texts(css("form [role=status]"))
+    == ["The pond is full. Press someone into the album to make room."]
+  expect b.is_disabled("Set afloat")
+  pick(a, "Moss")
+  a.click("Press into album")
+  b.click("Set afloat")
+  for tab in [a, b] {
+    expect residents(tab)
+      == ["Pinch", "Skiff", "Bun", "Stilts", "Pip", "Ash", "Birch", "Cedar", "Dock", "Wren"]
+    tab.click("Album")
+    expect browsing.listed(tab).size == 11
+  }
+}

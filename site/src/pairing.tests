@@ -1,4 +1,4 @@
-import test_tabs { css, role, wait }
+import test_tabs { BrowserTab, css, role, wait }
 import ./browsing { breed, open_pond, open_pond_with, pick, residents, status_of }
 import ./dye { Dye }
 import ./helpers { fold_at, tight_roll }
@@ -203,4 +203,33 @@ test "no card in a new pond's litters says that a crease is missing" {
 
     tab.click("Close")
   }
+}
+
+fn litters_scores(tab: BrowserTab) -> List<Text> {
+  tab.texts(css(".litter .score")).chunks(3).map(scores => scores.join(", "))
+}
+
+test "Pip and Moss have the litter that they've always had" {
+  tab = open_pond()
+  for target in ["Pair", "With Moss"] { tab.click(target) }
+  expect litters_scores(tab) == ["41, 40, 61", "54, 28, 42", "13, 65, 10"]
+  expect tab.texts(css(".shares")) == [
+    "Folds: 2 from Moss, 5 from Pip",
+    "Folds: 8 from Moss, 1 from Pip",
+    "Folds: 2 from Moss, 5 from Pip (1 skipped)",
+  ]
+}
+
+test "two halved squares have the litter that they've always had, though no mix shows both" {
+  tab = open_pond()
+  for name in ["Ray", "Sam"] {
+    browsing.fold_in_half(tab, name)
+    for target in ["Set afloat", "Feed"] { tab.click(target) }
+    wait(1s)
+  }
+
+  for target in ["Pair", "With Ray"] { tab.click(target) }
+  expect litters_scores(tab) == ["37, 28, 56", "69, 12, 32", "30, 40, 53"]
+  expect tab.texts(css(".litter .missing"))
+    == ["No crease from Sam", "No crease from Sam", "No crease from Ray"]
 }

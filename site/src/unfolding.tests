@@ -210,3 +210,13 @@ test "a grandparent's creases keep its color, and not that of the parent between
   expect tab.texts(css(".source"))[0] == "from Pinch, through Pip"
   expect tab.attribute(css(".pattern [data-step='1']"), "stroke") == Dye.poppy.ink
 }
+
+test "with reduced motion it doesn't play by itself, and goes to a step at once" {
+  tab = open_pond()
+  tab.set_reduced_motion(true)
+  tab.click("Unfold")
+  wait(3s)
+  expect caption_of(tab) == "Step 7 of 7: Top flap up"
+  tab.click(css(".steps li:nth-child(2) button"))
+  expect caption_of(tab) == "Step 2 of 7: Fold up"
+}

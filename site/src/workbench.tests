@@ -300,3 +300,27 @@ test "whatever state the mat is in, the creature that's set afloat is the one th
   expect residents(tab).last() == "Tuck"
   expect (picture(tab, "aside .frame"), tab.texts(css("aside .score"))) == shown
 }
+
+test "Undo takes back the last fold, and the preview with it" {
+  tab = open_workbench()
+  tab.click("Place a fold without dragging")
+  place(tab, 0, 0, "Fold up")
+  preview(tab, 0, -3, "Fold down")
+  tab.click("Undo")
+  expect tally(tab) == "0 of 12 folds" and scores(tab) == ["0", "100", "0"]
+  expect tab.is_visible("It needs at least one fold.")
+}
+
+test "a thirteenth fold is refused" {
+  tab = open_workbench()
+  tab.click("Place a fold without dragging")
+  for row in reverse 3..=7 {
+    place(tab, 0, row, "Fold up")
+    place(tab, 0, -row, "Fold down")
+  }
+
+  place(tab, -7, 0, "Fold right")
+  expect tally(tab) == "12 of 12 folds"
+  place(tab, -6, 0, "Fold right")
+  expect tab.is_visible("A creature has 12 folds at most.") and tally(tab) == "12 of 12 folds"
+}
