@@ -4,12 +4,14 @@ import storage
 import ./creature { Creature, Id }
 import ./cutout_view { Cutout }
 import ./diagram_view { Diagrams }
-import ./keeping { first_saved, keeper }
+import ./keeping { as_is, first_saved, keeper }
 import ./panel { Panel }
 import ./ruler { Side }
 
-live size_slot = storage.slot("craft-size", Side.medium)
-live size = keeper(@size_slot, "craft-size", first_saved)
+const size_key = "craft-size"
+
+live size_slot = storage.slot(size_key, Side.medium)
+live size = keeper(@size_slot, size_key, first_saved, as_is)
 
 pub view CraftSheet(id: Id, member: Creature, on.close) {
   live whole = member.paper()

@@ -6,8 +6,8 @@ import ./colony { Colony }
 import ./condition { Condition }
 import ./creature { Creature, Id }
 import ./founders
-import ./keeping { Versions, keeper }
-import ./merging
+import ./keeping { as_is, keeper }
+import ./merging { Merged }
 import ./names
 import ./pond { Pond }
 import ./ribbons { Ribbon }
@@ -16,21 +16,27 @@ import ./traits
 import ./vector { Vector }
 import ./water
 
-live colony_slot = storage.slot("colony", Colony(), on.outside_change: check_newcomers())
-live saved = keeper(@colony_slot, "colony", merge_colonies, on.merge: follow_merge(value))
+const colony_key = "colony"
+const conditions_key = "conditions"
+const care_key = "care"
+
+live colony_slot = storage.slot(colony_key, Colony(), on.outside_change: check_newcomers())
+
+live saved =
+  keeper(@colony_slot, colony_key, merging.merge, it => it.colony, on.merge: follow_merge(value))
 
 // These change all the time, so they're kept apart from the colony. A pressed creature keeps its
 // own.
 live conditions_slot =
-  storage.slot("conditions", founders.first_conditions(), on.outside_change: load_conditions())
+  storage.slot(conditions_key, founders.first_conditions(), on.outside_change: load_conditions())
 
 live conditions =
-  keeper(@conditions_slot, "conditions", merge_conditions, on.merge: load_conditions())
+  keeper(@conditions_slot, conditions_key, merge_conditions, as_is, on.merge: load_conditions())
 
 // Each creature as the player's last care left it. Any window writes over the whole of
 // `conditions` as time passes, but one that nobody touches has no cause to write here.
-live care_slot = storage.slot("care", Map<Id, Condition>(), on.outside_change: load_conditions())
-live care = keeper(@care_slot, "care", merge_conditions, on.merge: load_conditions())
+live care_slot = storage.slot(care_key, Map<Id, Condition>(), on.outside_change: load_conditions())
+live care = keeper(@care_slot, care_key, merge_conditions, as_is, on.merge: load_conditions())
 
 // Until a newcomer is saved, another tab may give its id to someone else. So its condition waits
 // here.
@@ -190,19 +196,13 @@ fn why_absent(id: Id) -> Text {
 
 pub fn can_let_go(id: Id, shown: Creature) -> Bool { @saved.value.can_let_go(id, shown) }
 
+// Other changes can wait for room to be saved, but a reload would bring this creature back.
 pub fn let_go(id: Id, shown: Creature) {
-  @saved.catch_up()
-  before = @saved.change(it => {
-    was = copy it
-    if it.let_go(id, shown) { some(was) } else { none }
-  }) else return
-
-  // Other changes can wait for room to be saved, but a reload would bring this creature back.
-  if @saved.has_failed {
-    @saved.change(it => it = copy before)
-    toasts.show("That couldn't be saved, so {shown.name} is still in the album.", kind: :error)
-  } else {
-    toasts.show("{shown.name} has drifted away.")
+  match @saved.change_now_or_never(it => it.let_go(id, shown)) {
+    :saved => toasts.show("{shown.name} has drifted away.")
+    :no_room =>
+      toasts.show("That couldn't be saved, so {shown.name} is still in the album.", kind: :error)
+    :refused => {}
   }
 }
 
@@ -270,15 +270,10 @@ fn merge_conditions(_base: Conditions, mine: Conditions, theirs: Conditions) -> 
   all
 }
 
-fn merge_colonies(base: Colony, mine: Colony, theirs: Colony) -> Colony {
-  merging.merge(base, mine, theirs).colony
-}
-
 // This tab's unsaved newcomers now come after another tab's, so all that refers to them by id has
 // to follow. The messages stay until they're dismissed, since this tab may be out of sight.
-fn follow_merge(versions: Versions<Colony>) {
-  mine = versions.mine
-  ids = merging.merge(versions.base, mine, versions.theirs).ids
+fn follow_merge(merged: Merged) {
+  ids = merged.ids
   @scene.renumber(ids)
   @chosen = moved(@chosen, ids)
   @partner = moved(@partner, ids)
@@ -289,12 +284,7 @@ fn follow_merge(versions: Versions<Colony>) {
   }
 
   track_newcomers((id, _) => ids[id])
-  for id in mine.residents {
-    if versions.base.residents.has(id) { continue }
-    if ids[id] is some(new_id) and not @residents.has(new_id) {
-      toasts.show(why_absent(new_id), kind: :warning, duration: 0s)
-    }
-  }
+  for id in merged.left_out { toasts.show(why_absent(id), kind: :warning, duration: 0s) }
 }
 
 fn moved(id: Id?, ids: [Id?]) -> Id? { ids[try id] }

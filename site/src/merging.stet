@@ -4,8 +4,9 @@ import ./creature { Creature, Gene, Id }
 import ./names
 
 // An id is a place in the album, so both tabs may have given out the same one. `ids` has the new id
-// of each creature that this tab knew, or none for one that's lost.
-pub data Merged { colony: Colony, ids: List<Id?> }
+// of each creature that this tab knew, or none for one that's lost. `left_out` has the new ids of
+// those that it had put in the pond, but that can't be there now.
+pub data Merged { colony: Colony, ids: List<Id?>, left_out: List<Id> }
 
 // `mine` is `base` with this tab's unsaved changes. Letting go is never one of those.
 pub fn merge(base: Colony, mine: Colony, theirs: Colony) -> Merged {
@@ -45,11 +46,14 @@ pub fn merge(base: Colony, mine: Colony, theirs: Colony) -> Merged {
   }
 
   // One for whom there's no place stays in the album.
+  var left_out = List<Id>()
   for id in mine.residents {
-    if not base.residents.has(id) and ids[id] is some(arrival) { _ = colony.recall(arrival) }
+    if not base.residents.has(id) and ids[id] is some(arrival) {
+      if not colony.recall(arrival) { left_out.push(arrival) }
+    }
   }
 
-  Merged { colony, ids }
+  Merged { colony, ids, left_out }
 }
 
 fn has_namesake(newcomer: Creature, colony: Colony) -> Bool {

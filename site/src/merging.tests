@@ -54,7 +54,7 @@ test "a merge keeps all that doesn't clash, going by names alone" (
 ) {
   base = after(Colony(), [Deed.press(0), :press(1)] + before[..min(before.size, 3)], true)
   (mine, theirs) = (after(base, unsaved, false), after(base, saved, true))
-  Merged { colony, ids } = merge(base, mine, theirs)
+  Merged { colony, ids, left_out } = merge(base, mine, theirs)
 
   var lost = List<Id>(), names_kept = named(theirs, theirs.listed())
   for id, member in mine.album.creatures {
@@ -79,13 +79,20 @@ test "a merge keeps all that doesn't clash, going by names alone" (
     .filter(id => id >= base.album.creatures.size or not (theirs.gone.has(id) or staying.has(id)))
   wanted = named(theirs, staying) + named(mine, arriving)
   expect named(colony, colony.residents) == wanted[..min(wanted.size, 10)]
+
+  // Those that find no place are reported, and so are those that the other tab has let go.
+  let_go = mine.residents.filter(
+    id => id < base.album.creatures.size and not base.residents.has(id) and theirs.gone.has(id)
+  )
+  expect named(colony, left_out).sorted()
+    == (wanted[min(wanted.size, 10)..] + named(mine, let_go)).sorted()
 }
 
 test "if the other tab has started a new pond, only those whose parents are in it are kept" {
   base = after(Colony(), [:fold(:ash)], true)
   mine = after(base, [:pair(:birch, 0, 1), :fold(:cedar), :pair(:dock, 0, 3)], false)
   theirs = after(Colony(), [:fold(:elm)], true)
-  Merged { colony, ids } = merge(base, mine, theirs)
+  Merged { colony, ids, .. } = merge(base, mine, theirs)
   expect ids[5..] == [some(5), none, none, some(7), some(8)]
   expect pedigree(colony, 8)[..3] == ["dock", "cedar", "Pip"]
 }

@@ -9,7 +9,7 @@ import ./fold { Fold, Style }
 import ./folding_mat { FoldingMat }
 import ./game
 import ./grid { Heading, Line, reach }
-import ./keeping { first_saved, keeper }
+import ./keeping { as_is, first_saved, keeper }
 import ./naming { LaunchForm }
 import ./panel { Panel }
 import ./paper
@@ -21,8 +21,10 @@ import ./wording
 data Bench { work: Draft = Draft(), color: Dye = :blossom, name: Text? = none }
 Bench is Json
 
-live bench_slot = storage.slot("bench", Bench {})
-live bench = keeper(@bench_slot, "bench", merge_benches)
+const bench_key = "bench"
+
+live bench_slot = storage.slot(bench_key, Bench {})
+live bench = keeper(@bench_slot, bench_key, merge_benches, as_is)
 live work = @bench.value.work
 live color = @bench.value.color
 live folds = @work.folds()
