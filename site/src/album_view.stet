@@ -4,6 +4,7 @@ import extra/data_table { DataTable }
 import ./creature { Creature, Id }
 import ./farewell { Farewell }
 import ./game
+import ./game/family
 import ./panel { Panel }
 import ./portrait { Portrait }
 import ./traits
@@ -13,13 +14,13 @@ data Entry { id: Id, name: Text, parents: Text, generation: Int, hop: Int, float
 Entry is Fields
 
 fn entry_for(id: Id) -> Entry {
-  member = game.creatures[id]
+  member = family.creatures[id]
   shape = traits.measure(member.paper().scraps)
   Entry {
     id,
     name: member.name,
-    parents: game.lineage(member),
-    generation: game.generations[id],
+    parents: family.lineage(member),
+    generation: family.generations[id],
     hop: shape.score(:hop),
     float: shape.score(:float),
     snag: shape.score(:snag),
@@ -29,7 +30,7 @@ fn entry_for(id: Id) -> Entry {
 pub view AlbumView() {
   var asking_about: (Id, Creature)? = none
 
-  live newest_first = game.listed.map(id => entry_for(id)).reversed()
+  live newest_first = family.listed.map(id => entry_for(id)).reversed()
   live columns = [
     data_table.column("name", "Creature", also_shows: ["parents"]),
     data_table.column("generation", "Generation", searchable: false),
@@ -42,8 +43,8 @@ pub view AlbumView() {
 
   <Panel title="Family album" on.close={game.close_activity()}>
     <p class="about">
-      "The pond has {game.residents.size} of its {colony.max_residents} places filled. "
-      if game.listed.is_empty() {
+      "The pond has {family.residents.size} of its {colony.max_residents} places filled. "
+      if family.listed.is_empty() {
         "The album is empty."
       } else {
         "A creature that's pressed into the album keeps its creases, and can return whenever there's room."
@@ -59,7 +60,7 @@ pub view AlbumView() {
           "name" => <Heading entry={entry}/>
           "actions" => <Actions
             entry={entry}
-            on.let_go={@asking_about = (entry.id, game.creatures[entry.id])}
+            on.let_go={@asking_about = (entry.id, family.creatures[entry.id])}
           />
           else => "{@table.cell_text(entry, field)}"
         }
@@ -72,7 +73,7 @@ pub view AlbumView() {
 }
 
 view Heading(entry: Entry) {
-  member = game.creatures.get(entry.id) else return
+  member = family.creatures.get(entry.id) else return
 
   <div class="heading">
     <Portrait of={member}/>
@@ -81,7 +82,7 @@ view Heading(entry: Entry) {
 }
 
 view Actions(entry: Entry, on.let_go) {
-  live is_resident = game.residents.has(entry.id)
+  live is_resident = family.residents.has(entry.id)
   live move = if @is_resident { "Press into album" } else { "Return to pond" }
 
   <div class="actions">
@@ -92,7 +93,7 @@ view Actions(entry: Entry, on.let_go) {
       class="small move"
       class.primary={not @is_resident}
       aria-label="{@move}: {entry.name}"
-      disabled={not @is_resident and game.crowding() is not none}
+      disabled={not @is_resident and family.crowding() is not none}
       on.click={if @is_resident { game.press(entry.id) } else { game.recall(entry.id) }}
     >
       {@move}

@@ -3,6 +3,7 @@ import widgets/toasts
 import ./album_view { AlbumView }
 import ./card { Card }
 import ./game
+import ./game/family
 import ./pairing { Pairing }
 import ./pond_view { PondView }
 import ./ribbon_board { RibbonBoard }
@@ -27,7 +28,7 @@ view Page() {
         <button on.click={game.open_activity(:album)}><Icon name={icons.book_open}/>"Album"</button>
       </div>
     </header>
-    if game.is_save_unreadable {
+    if family.is_save_unreadable {
       <p class="alert warning">"The saved pond couldn't be read, so this one will replace it."</p>
     }
     <main>
@@ -41,7 +42,7 @@ view Page() {
       <aside>
         if game.selected is some(id) {
           <Card id={id}/>
-        } else if game.listed.is_empty() {
+        } else if family.listed.is_empty() {
           <p class="sheet">
             "The pond and the album are empty. Fold your own to start a new family."
           </p>
@@ -52,12 +53,12 @@ view Page() {
       </aside>
     </main>
     match game.activity {
-      some(:pairing(id)) => if game.residents.has(id) { <Pairing id={id}/> }
+      some(:pairing(id)) => if family.residents.has(id) { <Pairing id={id}/> }
       some(:album) => <AlbumView/>
       some(:workbench) => <Workbench/>
       none => {}
     }
-    if game.unfolding is some(id) and game.creatures.get(id) is some(member) {
+    if game.unfolding is some(id) and family.creatures.get(id) is some(member) {
       <Unfolding key={id} id={id} member={member}/>
     }
     <toasts.ToastList/>

@@ -3,6 +3,7 @@ import icons { Icon }
 import ./condition { Condition }
 import ./creature { Id }
 import ./game
+import ./game/family
 import ./portrait { Portrait }
 import ./swimmer { Status }
 import ./talents { Talents }
@@ -11,18 +12,18 @@ pub view Card(id: Id) {
   live status = game.status_of(id)
   live shape = game.scene.find(id)?.traits
   live state = game.scene.find(id)?.condition else Condition {}
-  live obstacle = game.crowding() else unwillingness(@status)
+  live obstacle = family.crowding() else unwillingness(@status)
 
-  member = game.creatures.get(id) else return
+  member = family.creatures.get(id) else return
 
   <article class="sheet" aria-label="Selected creature">
     <header>
       <div class="frame"><Portrait of={member} mood={portrait.mood_for(@status)}/></div>
       <div>
         <h2>{member.name}</h2>
-        <p class="lineage">{game.lineage(member)}</p>
+        <p class="lineage">{family.lineage(member)}</p>
         <p class="folds">
-          "Generation {game.generations[id]} · {member.genes.size.with_noun("fold", "folds")}"
+          "Generation {family.generations[id]} · {member.genes.size.with_noun("fold", "folds")}"
         </p>
         // The next creature takes this one's place, so a double click would press that one too.
         <button class="link press" on.click={if event.click_count < 2 { game.press_with_undo(id) }}>

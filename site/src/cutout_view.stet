@@ -4,6 +4,7 @@ import ./cutout { Bend, Mark }
 import ./dashes { Dashes }
 import ./dye { Dye }
 import ./game
+import ./game/family
 import ./heritage { Ancestors }
 import ./paper { Paper }
 import ./ruler { Side }
@@ -14,7 +15,7 @@ pub view Cutout(id: Id, member: Creature, whole: Paper, side: Side) {
   <section class="cutout" aria-label="The square to cut out">
     <div class="about">
       <h3 class="name">{member.name}</h3>
-      <p class="lineage">{game.lineage(member)}</p>
+      <p class="lineage">{family.lineage(member)}</p>
       <p class="colors">
         <span>
           <i style.background-color="{member.face.face_color(0)}"></i>"Face: {member.face.name}"
@@ -25,7 +26,7 @@ pub view Cutout(id: Id, member: Creature, whole: Paper, side: Side) {
         </span>
       </p>
     </div>
-    <Square marks={@marks} inks={game.family.step_inks(id)} side={side}/>
+    <Square marks={@marks} inks={family.album.step_inks(id)} side={side}/>
     <div class="notes">
       <p class="how">
         "Cut out this {side.centimeters} cm square. The printed side is the face. "
@@ -35,7 +36,7 @@ pub view Cutout(id: Id, member: Creature, whole: Paper, side: Side) {
         <li><Sample bend={:valley}/>"Valley: the printed side folds inward"</li>
         <li><Sample bend={:mountain}/>"Mountain: the printed side folds outward"</li>
       </ul>
-      <Ancestors id={id} member={member} inks={game.family.inks(id)} has_links={false}/>
+      <Ancestors id={id} member={member} inks={family.album.inks(id)} has_links={false}/>
     </div>
   </section>
 }

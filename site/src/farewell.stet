@@ -2,6 +2,7 @@
 import widgets/dialog
 import ./creature { Creature, Id }
 import ./game
+import ./game/family
 import ./portrait { Portrait }
 
 pub view Farewell(id: Id, member: Creature, on.close) {
@@ -9,7 +10,7 @@ pub view Farewell(id: Id, member: Creature, on.close) {
 
   // Another tab may return it to the pond, or let it go first.
   task withdraw {
-    run while not game.can_let_go(id, member)
+    run while not family.can_let_go(id, member)
 
     on.close()
   }

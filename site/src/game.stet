@@ -6,6 +6,7 @@ import ./colony { Colony }
 import ./condition { Condition }
 import ./creature { Creature, Id }
 import ./founders
+import ./game/family
 import ./keeping { as_is, keeper }
 import ./merging { Merged }
 import ./names
@@ -16,14 +17,8 @@ import ./traits
 import ./vector { Vector }
 import ./water
 
-const colony_key = "colony"
 const conditions_key = "conditions"
 const care_key = "care"
-
-live colony_slot = storage.slot(colony_key, Colony(), on.outside_change: check_newcomers())
-
-live saved =
-  keeper(@colony_slot, colony_key, merging.merge, it => it.colony, on.merge: follow_merge(value))
 
 // These change all the time, so they're kept apart from the colony. A pressed creature keeps its
 // own.
@@ -45,22 +40,12 @@ var unsaved_conditions = Map<Id, Condition>()
 // Those who have been set afloat in this tab.
 var newcomers = Map<Id, Creature>()
 
-pub live family = @saved.value.album
-pub live creatures = @saved.value.album.creatures
-pub live generations = @family.generations()
-pub live residents = @saved.value.residents
-pub live gone = @saved.value.gone
-pub live listed = @saved.value.listed()
-live written_names = names.told_apart(@creatures, @gone)
-pub live is_save_unreadable = @colony_slot.is_unreadable
-pub live winners = @saved.value.winners
-
 pub var scene = Pond(Random.below(1_000_000))
 
 var chosen: Id? = none
 
 // The creature on the card, which is the newest resident until the player picks another.
-pub live selected = @residents.first_where(id => @chosen == id) else @residents.last()
+pub live selected = family.residents.first_where(id => @chosen == id) else family.residents.last()
 
 pub type Activity = pairing(Id) | album | workbench
 
@@ -74,13 +59,13 @@ pub var unfolding: Id? = none
 
 // The water and the dialogs follow the list of residents, which another tab may change too.
 task stock_pond {
-  restart on @residents, @creatures, @listed
+  restart on family.residents, family.creatures, family.listed
 
-  @scene.keep_only(@residents)
-  if @activity is some(:pairing(id)) and not @residents.has(id) { close_activity() }
-  if @unfolding is some(id) and not @listed.has(id) { stop_unfolding() }
-  for id in @residents {
-    shape = traits.measure(@creatures[id].paper().scraps)
+  @scene.keep_only(family.residents)
+  if @activity is some(:pairing(id)) and not family.residents.has(id) { close_activity() }
+  if @unfolding is some(id) and not family.listed.has(id) { stop_unfolding() }
+  for id in family.residents {
+    shape = traits.measure(family.creatures[id].paper().scraps)
     if @scene.find(id) is none {
       @scene.launch(id, shape, saved_condition(id))
     } else {
@@ -123,15 +108,9 @@ pub fn close_activity() { @activity = none }
 pub fn unfold(id: Id) { @unfolding = id }
 pub fn stop_unfolding() { @unfolding = none }
 
-// Says so if there's no room for another creature.
-pub fn crowding() -> Text? {
-  if not @saved.value.is_full() { return none }
-  "The pond is full. Press someone into the album to make room."
-}
-
 // Returns whether the newcomer has joined the pond.
 pub fn launch(newcomer: Creature) -> Bool {
-  id = @saved.change(it => it.welcome(newcomer)) else {
+  id = family.current.change(it => it.welcome(newcomer)) else {
     toasts.show("The pond has changed, and {newcomer.name} can't join it.", kind: :error)
     return false
   }
@@ -145,7 +124,7 @@ pub fn launch(newcomer: Creature) -> Bool {
   @chosen = id
   @activity = none
   toasts.show(greeting(id), kind: :success)
-  if @saved.has_failed {
+  if family.has_unsaved_changes {
     warning = "{newcomer.name} couldn't be saved. Keep this page open until the browser has room."
     toasts.show(warning, kind: :error, duration: 10s)
   }
@@ -154,24 +133,24 @@ pub fn launch(newcomer: Creature) -> Bool {
 }
 
 fn greeting(id: Id) -> Text {
-  won = Ribbon.all.filter(ribbon => @winners.get(ribbon) == id).map(ribbon => ribbon.title)
-  if won.is_empty() { return "{name_of(id)} is afloat." }
-  "{name_of(id)} is afloat, and wins {won.size.with_noun("ribbon", "ribbons")}: {won.join(", ")}."
+  won = Ribbon.all.filter(ribbon => family.winners.get(ribbon) == id).map(ribbon => ribbon.title)
+  if won.is_empty() { return "{family.name_of(id)} is afloat." }
+  "{family.name_of(id)} is afloat, and wins {won.size.with_noun("ribbon", "ribbons")}: {won.join(", ")}."
 }
 
-pub fn press(id: Id) { @saved.change(it => it.press(id)) }
+pub fn press(id: Id) { family.current.change(it => it.press(id)) }
 
 pub action press_with_undo(id: Id) {
   overlap if running
 
-  member = @creatures[id]
+  member = family.creatures[id]
   press(id)
 
   // The offer is withdrawn if the creature is let go meanwhile, or its id becomes someone else's.
   wants_undo = await race(
-    () => await toasts.show_with_button("{name_of(id)} is pressed in the album.", "Undo"),
+    () => await toasts.show_with_button("{family.name_of(id)} is pressed in the album.", "Undo"),
     () => {
-      await until @gone.has(id) or @creatures.get(id) != member
+      await until family.gone.has(id) or family.creatures.get(id) != member
       false
     },
   )
@@ -179,26 +158,19 @@ pub action press_with_undo(id: Id) {
 }
 
 pub fn recall(id: Id) {
-  if @saved.change(it => it.recall(id)) {
+  if family.current.change(it => it.recall(id)) {
     @chosen = id
 
     // Another tab may have let it go, without this one having heard.
-    @saved.catch_up()
+    family.current.catch_up()
   } else {
-    toasts.show(why_absent(id), kind: :warning)
+    toasts.show(family.why_absent(id), kind: :warning)
   }
 }
 
-fn why_absent(id: Id) -> Text {
-  if @gone.has(id) { return "{name_of(id)} has drifted away." }
-  "There's no room in the pond for {name_of(id)}."
-}
-
-pub fn can_let_go(id: Id, shown: Creature) -> Bool { @saved.value.can_let_go(id, shown) }
-
 // Other changes can wait for room to be saved, but a reload would bring this creature back.
 pub fn let_go(id: Id, shown: Creature) {
-  match @saved.change_now_or_never(it => it.let_go(id, shown)) {
+  match family.current.change_now_or_never(it => it.let_go(id, shown)) {
     :saved => toasts.show("{shown.name} has drifted away.")
     :no_room =>
       toasts.show("That couldn't be saved, so {shown.name} is still in the album.", kind: :error)
@@ -206,12 +178,6 @@ pub fn let_go(id: Id, shown: Creature) {
   }
 }
 
-pub fn lineage(member: Creature) -> Text {
-  if member.parents.is_empty() { return "Folded by hand" }
-  "Child of {member.parents.map(parent => name_of(parent)).join(" and ")}"
-}
-
-pub fn name_of(id: Id) -> Text { @written_names.get(id) else "" }
 pub fn status_of(id: Id) -> Status { @scene.find(id)?.status() else :hungry }
 
 fn saved_condition(id: Id) -> Condition {
@@ -243,7 +209,7 @@ fn save_conditions() {
     if pet.condition.has_care_missing_from(known) { cared_for[pet.id] = pet.condition }
   }
 
-  if not @saved.has_failed and not @unsaved_conditions.is_empty() {
+  if not family.has_unsaved_changes and not @unsaved_conditions.is_empty() {
     for id, state in replace(edit @unsaved_conditions, Map()) { cared_for[id] = state }
   }
 
@@ -257,7 +223,7 @@ fn save_conditions() {
 // gave the care then saves it again, even if its own pond is standing still. Likewise, a
 // newcomer's condition is saved as soon as the newcomer is.
 task save_while_still {
-  restart on @care.value, @conditions.value, @saved.has_failed
+  restart on @care.value, @conditions.value, family.has_unsaved_changes
 
   save_conditions()
 }
@@ -272,7 +238,7 @@ fn merge_conditions(_base: Conditions, mine: Conditions, theirs: Conditions) -> 
 
 // This tab's unsaved newcomers now come after another tab's, so all that refers to them by id has
 // to follow. The messages stay until they're dismissed, since this tab may be out of sight.
-fn follow_merge(merged: Merged) {
+pub fn follow_merge(merged: Merged) {
   ids = merged.ids
   @scene.renumber(ids)
   @chosen = moved(@chosen, ids)
@@ -284,14 +250,16 @@ fn follow_merge(merged: Merged) {
   }
 
   track_newcomers((id, _) => ids[id])
-  for id in merged.left_out { toasts.show(why_absent(id), kind: :warning, duration: 0s) }
+  for id in merged.left_out {
+    toasts.show(family.why_absent(id), kind: :warning, duration: 0s)
+  }
 }
 
 fn moved(id: Id?, ids: [Id?]) -> Id? { ids[try id] }
 
 // If two tabs both find room at the same moment, one may save over the other's newcomers.
-fn check_newcomers() {
-  track_newcomers((id, member) => if @creatures.get(id) == member { some(id) } else { none })
+pub fn check_newcomers() {
+  track_newcomers((id, member) => if family.creatures.get(id) == member { some(id) } else { none })
 }
 
 // Names any that `find` can't.
@@ -299,7 +267,7 @@ fn track_newcomers(find: fn(Id, Creature) -> Id?) {
   var lost = List<Text>()
   for id, member in replace(edit @newcomers, Map()) {
     if find(id, member) is some(new_id) {
-      @newcomers[new_id] = @creatures[new_id]
+      @newcomers[new_id] = family.creatures[new_id]
     } else {
       lost.push(member.name)
     }

@@ -2,6 +2,7 @@
 import ./creature { Creature, Gene, Id }
 import ./dye { Dye }
 import ./game
+import ./game/family
 import ./paper { Step }
 import ./portrait { Portrait }
 import ./wording
@@ -9,8 +10,8 @@ import ./wording
 pub view Parents(member: Creature) {
   <div class="parents">
     for id in member.parents {
-      parent = game.creatures.get(id) else continue
-      if game.gone.has(id) {
+      parent = family.creatures.get(id) else continue
+      if family.gone.has(id) {
         <div class="parent"><Share child={member} id={id} parent={parent}/></div>
       } else {
         <button class="plain parent" aria-label="Unfold {parent.name}" on.click={game.unfold(id)}>
@@ -27,8 +28,8 @@ pub view Parents(member: Creature) {
 view Share(child: Creature, id: Id, parent: Creature) {
   <Portrait of={parent}/>
   <span>
-    "{child.folds_from(id).with_noun("fold", "folds")} from " <b>{game.name_of(id)}</b>
-    if game.gone.has(id) { ", who has drifted away" }
+    "{child.folds_from(id).with_noun("fold", "folds")} from " <b>{family.name_of(id)}</b>
+    if family.gone.has(id) { ", who has drifted away" }
   </span>
 }
 
@@ -45,10 +46,10 @@ pub view Ancestors(id: Id, member: Creature, inks: Map<Id, Dye>, has_links: Bool
           <i style.background-color={color.ink}></i>
           if author == id {
             <span>"{member.name} itself"</span>
-          } else if has_links and not game.gone.has(author) {
-            <button class="link" on.click={game.unfold(author)}>{game.name_of(author)}</button>
+          } else if has_links and not family.gone.has(author) {
+            <button class="link" on.click={game.unfold(author)}>{family.name_of(author)}</button>
           } else {
-            <span>{game.name_of(author)}</span>
+            <span>{family.name_of(author)}</span>
           }
           <small>{credit(made, skipped)}</small>
         </li>
@@ -85,11 +86,11 @@ pub view Steps(id: Id, member: Creature, steps: [Step], inks: [Dye], current: In
 }
 
 pub fn source(gene: Gene, carrier: Id) -> Text {
-  author = game.name_of(gene.author(carrier))
+  author = family.name_of(gene.author(carrier))
   parent = gene.parent() else return "new in {author}"
   if parent == gene.author(carrier) {
     "from {author}"
   } else {
-    "from {author}, through {game.name_of(parent)}"
+    "from {author}, through {family.name_of(parent)}"
   }
 }

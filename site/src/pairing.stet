@@ -3,6 +3,7 @@ import ./breeding
 import ./creature { Creature, Id }
 import ./figure { Figure }
 import ./game
+import ./game/family
 import ./naming { LaunchForm }
 import ./panel { Panel }
 import ./portrait { Framed, Portrait }
@@ -11,11 +12,11 @@ import ./talents { Talents }
 import ./traits
 
 pub view Pairing(id: Id) {
-  live others = game.residents.filter(other => other != id)
+  live others = family.residents.filter(other => other != id)
   live willing = @others.filter(other => game.status_of(other) == :ready)
   live partner = @willing.first_where(other => game.partner == other) else @willing.first()
 
-  <Panel title="Pairing {game.name_of(id)}" on.close={game.close_activity()}>
+  <Panel title="Pairing {family.name_of(id)}" on.close={game.close_activity()}>
     <div class="pairing">
       <div class="couple">
         <div class="suitor"><Candidate id={id}/></div>
@@ -24,7 +25,7 @@ pub view Pairing(id: Id) {
           for other in @others {
             <button
               class="plain choice"
-              aria-label="With {game.name_of(other)}"
+              aria-label="With {family.name_of(other)}"
               aria-pressed={@partner == other}
               disabled={not @willing.has(other)}
               on.click={game.pick_partner(other)}
@@ -36,7 +37,7 @@ pub view Pairing(id: Id) {
       </div>
       if game.status_of(id) != :ready {
         // It may have had a child in another tab since this opened.
-        <p class="empty">"{game.name_of(id)} has to be dry and fed before it pairs again."</p>
+        <p class="empty">"{family.name_of(id)} has to be dry and fed before it pairs again."</p>
       } else if @partner is some(other) {
         <Litter first={id} second={other}/>
       } else {
@@ -47,7 +48,7 @@ pub view Pairing(id: Id) {
 }
 
 view Candidate(id: Id) {
-  member = game.creatures.get(id) else return
+  member = family.creatures.get(id) else return
   pet = game.scene.find(id) else return
 
   <div class="thumb"><Portrait of={member} mood={portrait.mood_for(pet.status())}/></div>
@@ -63,7 +64,7 @@ view Litter(first: Id, second: Id) {
   var kept = 0
   var name: Text? = none
 
-  live children = breeding.litter(game.family, first, second)
+  live children = breeding.litter(family.album, first, second)
 
   <h3>"Their folds could mix in these ways. Keep one."</h3>
   <div class="litter">
@@ -94,13 +95,13 @@ view Child(of: Creature) {
     <Talents of={traits.measure(@whole.scraps)} is_brief={true}/>
     <p class="shares">{shares(of, @skipped)}</p>
     for parent in of.missing_parents() {
-      <p class="missing danger">"No crease from {game.name_of(parent)}"</p>
+      <p class="missing danger">"No crease from {family.name_of(parent)}"</p>
     }
   </div>
 }
 
 fn shares(child: Creature, skipped: Int) -> Text {
-  var parts = child.parents.sorted().map(id => "{child.folds_from(id)} from {game.name_of(id)}")
+  var parts = child.parents.sorted().map(id => "{child.folds_from(id)} from {family.name_of(id)}")
   if child.folds_from(none) > 0 { parts.push("{child.folds_from(none)} new") }
   "Folds: {parts.join(", ")}" + if skipped > 0 { " ({skipped} skipped)" } else { "" }
 }

@@ -2,6 +2,7 @@
 import ./creature { Id }
 import ./figure { Figure }
 import ./game
+import ./game/family
 import ./pond { Ripple }
 import ./portrait { Body, Shadow, mood_for }
 import ./scenery { Scenery }
@@ -102,8 +103,8 @@ view Ring(ripple: Ripple) {
 
 view Pet(pet: Swimmer, on.grab: PointerEvent) {
   live id = pet.id
-  live shape = game.creatures.get(@id).map(it => Figure(it.paper().scraps, it.face, it.back))
-  live name = game.name_of(@id)
+  live shape = family.creatures.get(@id).map(it => Figure(it.paper().scraps, it.face, it.back))
+  live name = family.name_of(@id)
   live mood = mood_for(pet.status())
   live lift = pet.altitude()
 

@@ -2,15 +2,16 @@
 import ./colony
 import ./creature { Id }
 import ./game
+import ./game/family
 import ./portrait { Portrait }
 import ./swimmer { Status }
 
 pub view Roster() {
   <ul class="roster" aria-label="Residents">
-    for id in game.residents {
+    for id in family.residents {
       <li><Resident id={id}/></li>
     }
-    for place in game.residents.size..colony.max_residents {
+    for place in family.residents.size..colony.max_residents {
       <li class="vacancy" aria-hidden="true"></li>
     }
   </ul>
@@ -19,7 +20,7 @@ pub view Roster() {
 view Resident(id: Id) {
   live status = game.status_of(id)
 
-  member = game.creatures.get(id) else return
+  member = family.creatures.get(id) else return
 
   <button
     class="plain"

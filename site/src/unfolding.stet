@@ -4,6 +4,7 @@ import ./craft_sheet { CraftSheet }
 import ./creature { Creature, Id }
 import ./figure { Figure }
 import ./game
+import ./game/family
 import ./heritage { Ancestors, Parents, Steps }
 import ./panel { Panel }
 import ./paper { Paper }
@@ -17,8 +18,8 @@ pub view Unfolding(id: Id, member: Creature) {
   var is_crafting = false
 
   live whole = member.paper()
-  live inks = game.family.inks(id)
-  live step_inks = game.family.step_inks(id)
+  live inks = family.album.inks(id)
+  live step_inks = family.album.step_inks(id)
   live pattern = stage.crease_pattern(@whole)
   live head = playhead(member.genes.size)
 
