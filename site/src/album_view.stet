@@ -4,6 +4,7 @@ import extra/data_table { DataTable }
 import ./creature { Creature, Id }
 import ./farewell { Farewell }
 import ./game
+import ./game/dialogs
 import ./game/family
 import ./panel { Panel }
 import ./portrait { Portrait }
@@ -41,7 +42,7 @@ pub view AlbumView() {
   ]
   live table = data_table.table(@newest_first, entry => "{entry.id}", @columns)
 
-  <Panel title="Family album" on.close={game.close_activity()}>
+  <Panel title="Family album" on.close={dialogs.close()}>
     <p class="about">
       "The pond has {family.residents.size} of its {colony.max_residents} places filled. "
       if family.listed.is_empty() {
@@ -86,7 +87,7 @@ view Actions(entry: Entry, on.let_go) {
   live move = if @is_resident { "Press into album" } else { "Return to pond" }
 
   <div class="actions">
-    <button class="small" aria-label="Unfold {entry.name}" on.click={game.unfold(entry.id)}>
+    <button class="small" aria-label="Unfold {entry.name}" on.click={dialogs.unfold(entry.id)}>
       "Unfold"
     </button>
     <button

@@ -3,6 +3,8 @@ import widgets/toasts
 import ./album_view { AlbumView }
 import ./card { Card }
 import ./game
+import ./game/dialogs
+import ./game/selection
 import ./game/family
 import ./pairing { Pairing }
 import ./pond_view { PondView }
@@ -22,10 +24,10 @@ view Page() {
         <button on.click={game.scatter_everywhere()}>
           <Icon name={icons.wheat}/>"Scatter crumbs"
         </button>
-        <button on.click={game.open_activity(:workbench)}>
+        <button on.click={dialogs.open(:workbench)}>
           <Icon name={icons.origami}/>"Fold your own"
         </button>
-        <button on.click={game.open_activity(:album)}><Icon name={icons.book_open}/>"Album"</button>
+        <button on.click={dialogs.open(:album)}><Icon name={icons.book_open}/>"Album"</button>
       </div>
     </header>
     if family.is_save_unreadable {
@@ -40,7 +42,7 @@ view Page() {
         </p>
       </section>
       <aside>
-        if game.selected is some(id) {
+        if selection.selected is some(id) {
           <Card id={id}/>
         } else if family.listed.is_empty() {
           <p class="sheet">
@@ -52,13 +54,13 @@ view Page() {
         <RibbonBoard/>
       </aside>
     </main>
-    match game.activity {
+    match dialogs.current {
       some(:pairing(id)) => if family.residents.has(id) { <Pairing id={id}/> }
       some(:album) => <AlbumView/>
       some(:workbench) => <Workbench/>
       none => {}
     }
-    if game.unfolding is some(id) and family.creatures.get(id) is some(member) {
+    if dialogs.unfolding is some(id) and family.creatures.get(id) is some(member) {
       <Unfolding key={id} id={id} member={member}/>
     }
     <toasts.ToastList/>

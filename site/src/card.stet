@@ -3,6 +3,7 @@ import icons { Icon }
 import ./condition { Condition }
 import ./creature { Id }
 import ./game
+import ./game/dialogs
 import ./game/family
 import ./portrait { Portrait }
 import ./swimmer { Status }
@@ -54,11 +55,13 @@ pub view Card(id: Id) {
       </button>
     </div>
     <div class="actions">
-      <button class="primary" on.click={game.unfold(id)}><Icon name={icons.map}/>"Unfold"</button>
+      <button class="primary" on.click={dialogs.unfold(id)}>
+        <Icon name={icons.map}/>"Unfold"
+      </button>
       <button
         class="primary"
         disabled={@obstacle is not none}
-        on.click={game.open_activity(:pairing(id))}
+        on.click={dialogs.open(:pairing(id))}
       >
         <Icon name={icons.heart}/>"Pair"
       </button>

@@ -6,7 +6,9 @@ import ./colony { Colony }
 import ./condition { Condition }
 import ./creature { Creature, Id }
 import ./founders
+import ./game/dialogs
 import ./game/family
+import ./game/selection
 import ./keeping { as_is, keeper }
 import ./merging { Merged }
 import ./names
@@ -42,28 +44,11 @@ var newcomers = Map<Id, Creature>()
 
 pub var scene = Pond(Random.below(1_000_000))
 
-var chosen: Id? = none
-
-// The creature on the card, which is the newest resident until the player picks another.
-pub live selected = family.residents.first_where(id => @chosen == id) else family.residents.last()
-
-pub type Activity = pairing(Id) | album | workbench
-
-pub var activity: Activity? = none
-
-// The partner that the player has picked in the pairing that's open.
-pub var partner: Id? = none
-
-// This opens on top of an activity, and goes back to it.
-pub var unfolding: Id? = none
-
-// The water and the dialogs follow the list of residents, which another tab may change too.
+// The water follows the list of residents, which another tab may change too.
 task stock_pond {
   restart on family.residents, family.creatures, family.listed
 
   @scene.keep_only(family.residents)
-  if @activity is some(:pairing(id)) and not family.residents.has(id) { close_activity() }
-  if @unfolding is some(id) and not family.listed.has(id) { stop_unfolding() }
   for id in family.residents {
     shape = traits.measure(family.creatures[id].paper().scraps)
     if @scene.find(id) is none {
@@ -77,7 +62,7 @@ task stock_pond {
 
 // The pond waits while the player is busy with something else.
 task run_pond {
-  run while tab.visible and @activity is none and @unfolding is none
+  run while tab.visible and not dialogs.is_any_open
 
   var last_frame = await Window.next_frame()
   loop {
@@ -92,7 +77,6 @@ task run_pond {
 
 pub fn scatter_at(place: Vector) { @scene.scatter(place, 3, 40.0) }
 pub fn scatter_everywhere() { @scene.scatter(water.middle, 14, 330.0) }
-pub fn select(id: Id) { @chosen = id }
 pub fn feed(id: Id) { @scene.feed(id) }
 pub fn send_to_dry(id: Id) { @scene.send_to_dry(id) }
 
@@ -101,12 +85,6 @@ pub fn carry(id: Id, to: Vector) { @scene.change(id, it => it.carry_to(to)) }
 pub fn set_down(id: Id) {
   @scene.change(id, it => if it.activity is :held { it.land(2.0) })
 }
-
-pub fn open_activity(next: Activity) { (@activity, @partner) = (next, none) }
-pub fn pick_partner(id: Id) { @partner = id }
-pub fn close_activity() { @activity = none }
-pub fn unfold(id: Id) { @unfolding = id }
-pub fn stop_unfolding() { @unfolding = none }
 
 // Returns whether the newcomer has joined the pond.
 pub fn launch(newcomer: Creature) -> Bool {
@@ -121,8 +99,8 @@ pub fn launch(newcomer: Creature) -> Bool {
   @newcomers[id] = newcomer
   for parent in newcomer.parents { @scene.change(parent, it => it.condition.bear_child(now)) }
   save_conditions()
-  @chosen = id
-  @activity = none
+  selection.select(id)
+  dialogs.close()
   toasts.show(greeting(id), kind: :success)
   if family.has_unsaved_changes {
     warning = "{newcomer.name} couldn't be saved. Keep this page open until the browser has room."
@@ -159,7 +137,7 @@ pub action press_with_undo(id: Id) {
 
 pub fn recall(id: Id) {
   if family.current.change(it => it.recall(id)) {
-    @chosen = id
+    selection.select(id)
 
     // Another tab may have let it go, without this one having heard.
     family.current.catch_up()
@@ -241,10 +219,8 @@ fn merge_conditions(_base: Conditions, mine: Conditions, theirs: Conditions) -> 
 pub fn follow_merge(merged: Merged) {
   ids = merged.ids
   @scene.renumber(ids)
-  @chosen = moved(@chosen, ids)
-  @partner = moved(@partner, ids)
-  @unfolding = moved(@unfolding, ids)
-  if @activity is some(:pairing(id)) { @activity = ids[id].map(it => Activity.pairing(it)) }
+  selection.renumber(merged)
+  dialogs.renumber(merged)
   for id, state in replace(edit @unsaved_conditions, Map()) {
     if ids[id] is some(new_id) { @unsaved_conditions[new_id] = state }
   }
@@ -254,8 +230,6 @@ pub fn follow_merge(merged: Merged) {
     toasts.show(family.why_absent(id), kind: :warning, duration: 0s)
   }
 }
-
-fn moved(id: Id?, ids: [Id?]) -> Id? { ids[try id] }
 
 // If two tabs both find room at the same moment, one may save over the other's newcomers.
 pub fn check_newcomers() {

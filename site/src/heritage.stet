@@ -2,6 +2,7 @@
 import ./creature { Creature, Gene, Id }
 import ./dye { Dye }
 import ./game
+import ./game/dialogs
 import ./game/family
 import ./paper { Step }
 import ./portrait { Portrait }
@@ -14,7 +15,11 @@ pub view Parents(member: Creature) {
       if family.gone.has(id) {
         <div class="parent"><Share child={member} id={id} parent={parent}/></div>
       } else {
-        <button class="plain parent" aria-label="Unfold {parent.name}" on.click={game.unfold(id)}>
+        <button
+          class="plain parent"
+          aria-label="Unfold {parent.name}"
+          on.click={dialogs.unfold(id)}
+        >
           <Share child={member} id={id} parent={parent}/>
         </button>
       }
@@ -47,7 +52,7 @@ pub view Ancestors(id: Id, member: Creature, inks: Map<Id, Dye>, has_links: Bool
           if author == id {
             <span>"{member.name} itself"</span>
           } else if has_links and not family.gone.has(author) {
-            <button class="link" on.click={game.unfold(author)}>{family.name_of(author)}</button>
+            <button class="link" on.click={dialogs.unfold(author)}>{family.name_of(author)}</button>
           } else {
             <span>{family.name_of(author)}</span>
           }

@@ -8,6 +8,8 @@ import ./names
 // those that it had put in the pond, but that can't be there now.
 pub data Merged { colony: Colony, ids: List<Id?>, left_out: List<Id> }
 
+pub fn Merged.new_id(self, old_id: Id?) -> Id? { @ids[try old_id] }
+
 // `mine` is `base` with this tab's unsaved changes. Letting go is never one of those.
 pub fn merge(base: Colony, mine: Colony, theirs: Colony) -> Merged {
   spec album = result.colony.album.creatures

@@ -3,6 +3,7 @@ import ./breeding
 import ./creature { Creature, Id }
 import ./figure { Figure }
 import ./game
+import ./game/dialogs
 import ./game/family
 import ./naming { LaunchForm }
 import ./panel { Panel }
@@ -14,9 +15,9 @@ import ./traits
 pub view Pairing(id: Id) {
   live others = family.residents.filter(other => other != id)
   live willing = @others.filter(other => game.status_of(other) == :ready)
-  live partner = @willing.first_where(other => game.partner == other) else @willing.first()
+  live partner = @willing.first_where(other => dialogs.partner == other) else @willing.first()
 
-  <Panel title="Pairing {family.name_of(id)}" on.close={game.close_activity()}>
+  <Panel title="Pairing {family.name_of(id)}" on.close={dialogs.close()}>
     <div class="pairing">
       <div class="couple">
         <div class="suitor"><Candidate id={id}/></div>
@@ -28,7 +29,7 @@ pub view Pairing(id: Id) {
               aria-label="With {family.name_of(other)}"
               aria-pressed={@partner == other}
               disabled={not @willing.has(other)}
-              on.click={game.pick_partner(other)}
+              on.click={dialogs.pick_partner(other)}
             >
               <Candidate id={other}/>
             </button>

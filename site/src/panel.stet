@@ -1,4 +1,4 @@
-// The wide dialog that each of the page's activities takes place in.
+// The wide dialog that a pairing, an unfolding, the album, the mat and a craft sheet each open in.
 import icons { Icon }
 import widgets/dialog
 

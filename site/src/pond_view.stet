@@ -2,6 +2,7 @@
 import ./creature { Id }
 import ./figure { Figure }
 import ./game
+import ./game/selection
 import ./game/family
 import ./pond { Ripple }
 import ./portrait { Body, Shadow, mood_for }
@@ -41,7 +42,7 @@ pub view PondView() {
   fn take_hold(id: Id, event: PointerEvent) {
     if event.button != 0 or @grip is not none { return }
     @grip = Grip { id, pointer: event.id }
-    game.select(id)
+    selection.select(id)
   }
 
   fn drag(event: PointerEvent) {
@@ -116,7 +117,7 @@ view Pet(pet: Swimmer, on.grab: PointerEvent) {
     transform="translate({pet.at.x} {pet.at.y})"
     on.pointerdown={on.grab(event)}
   >
-    <circle class="halo" class.selected={game.selected == @id} r="62"/>
+    <circle class="halo" class.selected={selection.selected == @id} r="62"/>
     <g transform="translate({2.0 + 10.0 * @lift} {4.0 + 12.0 * @lift}) rotate({pet.bearing}) scale({paper_scale})">
       <Shadow shape={drawn}/>
     </g>
@@ -127,7 +128,7 @@ view Pet(pet: Swimmer, on.grab: PointerEvent) {
       <path class="drip" d="M40 -52C52 -36 50 -26 40 -26S28 -36 40 -52Z"/>
     }
     // On the stone, a name would run into the stone's own label.
-    if game.selected == @id and @mood != :basking { <Label name={@name} x={pet.at.x}/> }
+    if selection.selected == @id and @mood != :basking { <Label name={@name} x={pet.at.x}/> }
   </g>
 }
 

@@ -2,6 +2,7 @@
 import ./colony
 import ./creature { Id }
 import ./game
+import ./game/selection
 import ./game/family
 import ./portrait { Portrait }
 import ./swimmer { Status }
@@ -25,8 +26,8 @@ view Resident(id: Id) {
   <button
     class="plain"
     aria-label={member.name}
-    aria-pressed={game.selected == id}
-    on.click={game.select(id)}
+    aria-pressed={selection.selected == id}
+    on.click={selection.select(id)}
   >
     <Portrait of={member} mood={portrait.mood_for(@status)}/>
     <b>{member.name}</b>

@@ -4,6 +4,7 @@ import ./craft_sheet { CraftSheet }
 import ./creature { Creature, Id }
 import ./figure { Figure }
 import ./game
+import ./game/dialogs
 import ./game/family
 import ./heritage { Ancestors, Parents, Steps }
 import ./panel { Panel }
@@ -28,7 +29,7 @@ pub view Unfolding(id: Id, member: Creature) {
     @is_crafting = true
   }
 
-  <Panel title="Unfolding {member.name}" on.close={game.stop_unfolding()}>
+  <Panel title="Unfolding {member.name}" on.close={dialogs.stop_unfolding()}>
     <div class="unfolding">
       <div class="player">
         <Table

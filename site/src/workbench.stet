@@ -8,6 +8,7 @@ import ./dye { Dye }
 import ./fold { Fold, Style }
 import ./folding_mat { FoldingMat }
 import ./game
+import ./game/dialogs
 import ./grid { Heading, Line, reach }
 import ./keeping { as_is, first_saved, keeper }
 import ./naming { LaunchForm }
@@ -84,7 +85,7 @@ pub view Workbench() {
     (@aim, @refusal) = (none, none)
   }
 
-  <Panel title="Fold your own" on.close={game.close_activity()}>
+  <Panel title="Fold your own" on.close={dialogs.close()}>
     <div class="workbench">
       <div>
         <FoldingMat
