@@ -3,6 +3,7 @@ import widgets/toasts
 import ./album_view { AlbumView }
 import ./card { Card }
 import ./game
+import ./game/scene
 import ./game/dialogs
 import ./game/selection
 import ./game/family
@@ -21,7 +22,7 @@ view Page() {
         <p>"Their genes are their creases."</p>
       </hgroup>
       <div class="row">
-        <button on.click={game.scatter_everywhere()}>
+        <button on.click={scene.scatter_everywhere()}>
           <Icon name={icons.wheat}/>"Scatter crumbs"
         </button>
         <button on.click={dialogs.open(:workbench)}>

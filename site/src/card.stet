@@ -3,6 +3,7 @@ import icons { Icon }
 import ./condition { Condition }
 import ./creature { Id }
 import ./game
+import ./game/scene
 import ./game/dialogs
 import ./game/family
 import ./portrait { Portrait }
@@ -10,9 +11,9 @@ import ./swimmer { Status }
 import ./talents { Talents }
 
 pub view Card(id: Id) {
-  live status = game.status_of(id)
-  live shape = game.scene.find(id)?.traits
-  live state = game.scene.find(id)?.condition else Condition {}
+  live status = scene.status_of(id)
+  live shape = scene.pond.find(id)?.traits
+  live state = scene.pond.find(id)?.condition else Condition {}
   live obstacle = family.crowding() else unwillingness(@status)
 
   member = family.creatures.get(id) else return
@@ -41,7 +42,7 @@ pub view Card(id: Id) {
         is_water={true}
         word={if @state.is_soggy() { "Soggy" } else { "Crisp" }}
       />
-      <button disabled={@status == :drying} on.click={game.send_to_dry(id)}>
+      <button disabled={@status == :drying} on.click={scene.send_to_dry(id)}>
         <Icon name={icons.sun}/>"Dry out"
       </button>
       <Need
@@ -50,7 +51,7 @@ pub view Card(id: Id) {
         mark={condition.fed_from}
         word={if @state.is_hungry() { "Hungry" } else { "Fed" }}
       />
-      <button disabled={@state.is_full()} on.click={game.feed(id)}>
+      <button disabled={@state.is_full()} on.click={scene.feed(id)}>
         <Icon name={icons.cookie}/>"Feed"
       </button>
     </div>

@@ -3,6 +3,7 @@ import ./breeding
 import ./creature { Creature, Id }
 import ./figure { Figure }
 import ./game
+import ./game/scene
 import ./game/dialogs
 import ./game/family
 import ./naming { LaunchForm }
@@ -14,7 +15,7 @@ import ./traits
 
 pub view Pairing(id: Id) {
   live others = family.residents.filter(other => other != id)
-  live willing = @others.filter(other => game.status_of(other) == :ready)
+  live willing = @others.filter(other => scene.status_of(other) == :ready)
   live partner = @willing.first_where(other => dialogs.partner == other) else @willing.first()
 
   <Panel title="Pairing {family.name_of(id)}" on.close={dialogs.close()}>
@@ -36,7 +37,7 @@ pub view Pairing(id: Id) {
           }
         </div>
       </div>
-      if game.status_of(id) != :ready {
+      if scene.status_of(id) != :ready {
         // It may have had a child in another tab since this opened.
         <p class="empty">"{family.name_of(id)} has to be dry and fed before it pairs again."</p>
       } else if @partner is some(other) {
@@ -50,7 +51,7 @@ pub view Pairing(id: Id) {
 
 view Candidate(id: Id) {
   member = family.creatures.get(id) else return
-  pet = game.scene.find(id) else return
+  pet = scene.pond.find(id) else return
 
   <div class="thumb"><Portrait of={member} mood={portrait.mood_for(pet.status())}/></div>
   <b>{member.name}</b>

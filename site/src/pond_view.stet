@@ -2,6 +2,7 @@
 import ./creature { Id }
 import ./figure { Figure }
 import ./game
+import ./game/scene
 import ./game/selection
 import ./game/family
 import ./pond { Ripple }
@@ -35,7 +36,7 @@ pub view PondView() {
     if event.touch or event.pen {
       _ = @tapping.add(event.id)
     } else {
-      game.scatter_at(place_of(event))
+      scene.scatter_at(place_of(event))
     }
   }
 
@@ -49,14 +50,14 @@ pub view PondView() {
     edit held = @grip else return
     if held.pointer != event.id { return }
     held.moved += event.dx.hypot(event.dy)
-    if held.moved >= least_drag { game.carry(held.id, place_of(event)) }
+    if held.moved >= least_drag { scene.carry(held.id, place_of(event)) }
   }
 
   fn let_go(event: PointerEvent) {
     _ = @tapping.swap_remove(event.id)
     held = @grip else return
     if held.pointer != event.id { return }
-    game.set_down(held.id)
+    scene.set_down(held.id)
     @grip = none
   }
 
@@ -71,18 +72,18 @@ pub view PondView() {
       on.pointerdown={touch_water(event)}
       on.pointermove={drag(event)}
       on.pointerup={
-        if @tapping.has(event.id) { game.scatter_at(place_of(event)) }
+        if @tapping.has(event.id) { scene.scatter_at(place_of(event)) }
         let_go(event)
       }
       on.pointercancel={let_go(event)}
     >
-      for ripple in game.scene.ripples { <Ring ripple={ripple}/> }
-      for crumb in game.scene.crumbs {
+      for ripple in scene.pond.ripples { <Ring ripple={ripple}/> }
+      for crumb in scene.pond.crumbs {
         <g transform="translate({crumb.at.x} {crumb.at.y}) rotate({crumb.id * 67})">
           <path class="crumb" d="M-6 -3L1 -6L6 -1L3 5L-4 5Z"/>
         </g>
       }
-      for pet in game.scene.swimmers { <Pet pet={pet} on.grab={take_hold(pet.id, value)}/> }
+      for pet in scene.pond.swimmers { <Pet pet={pet} on.grab={take_hold(pet.id, value)}/> }
     </svg>
   </div>
 }

@@ -2,6 +2,7 @@
 import ./colony
 import ./creature { Id }
 import ./game
+import ./game/scene
 import ./game/selection
 import ./game/family
 import ./portrait { Portrait }
@@ -19,7 +20,7 @@ pub view Roster() {
 }
 
 view Resident(id: Id) {
-  live status = game.status_of(id)
+  live status = scene.status_of(id)
 
   member = family.creatures.get(id) else return
 
