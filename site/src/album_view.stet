@@ -3,7 +3,7 @@ import fields { Fields }
 import extra/data_table { DataTable }
 import ./creature { Creature, Id }
 import ./farewell { Farewell }
-import ./game
+import ./game/deeds
 import ./game/dialogs
 import ./game/family
 import ./panel { Panel }
@@ -95,7 +95,7 @@ view Actions(entry: Entry, on.let_go) {
       class.primary={not @is_resident}
       aria-label="{@move}: {entry.name}"
       disabled={not @is_resident and family.crowding() is not none}
-      on.click={if @is_resident { game.press(entry.id) } else { game.recall(entry.id) }}
+      on.click={if @is_resident { deeds.press(entry.id) } else { deeds.recall(entry.id) }}
     >
       {@move}
     </button>

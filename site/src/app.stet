@@ -2,11 +2,10 @@ import icons { Icon }
 import widgets/toasts
 import ./album_view { AlbumView }
 import ./card { Card }
-import ./game
-import ./game/scene
 import ./game/dialogs
-import ./game/selection
 import ./game/family
+import ./game/scene
+import ./game/selection
 import ./pairing { Pairing }
 import ./pond_view { PondView }
 import ./ribbon_board { RibbonBoard }

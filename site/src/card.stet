@@ -2,10 +2,10 @@
 import icons { Icon }
 import ./condition { Condition }
 import ./creature { Id }
-import ./game
-import ./game/scene
+import ./game/deeds
 import ./game/dialogs
 import ./game/family
+import ./game/scene
 import ./portrait { Portrait }
 import ./swimmer { Status }
 import ./talents { Talents }
@@ -28,7 +28,10 @@ pub view Card(id: Id) {
           "Generation {family.generations[id]} · {member.genes.size.with_noun("fold", "folds")}"
         </p>
         // The next creature takes this one's place, so a double click would press that one too.
-        <button class="link press" on.click={if event.click_count < 2 { game.press_with_undo(id) }}>
+        <button
+          class="link press"
+          on.click={if event.click_count < 2 { deeds.press_with_undo(id) }}
+        >
           "Press into album"
         </button>
       </div>

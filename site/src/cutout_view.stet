@@ -3,7 +3,6 @@ import ./creature { Creature, Id }
 import ./cutout { Bend, Mark }
 import ./dashes { Dashes }
 import ./dye { Dye }
-import ./game
 import ./game/family
 import ./heritage { Ancestors }
 import ./paper { Paper }

@@ -1,7 +1,7 @@
 // Asks whether to let a pressed creature go.
 import widgets/dialog
 import ./creature { Creature, Id }
-import ./game
+import ./game/deeds
 import ./game/family
 import ./portrait { Portrait }
 
@@ -16,7 +16,7 @@ pub view Farewell(id: Id, member: Creature, on.close) {
   }
 
   fn say_yes() {
-    game.let_go(id, member)
+    deeds.let_go(id, member)
     on.close()
   }
 

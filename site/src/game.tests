@@ -1,6 +1,8 @@
 import json
 import test_tabs { BrowserTab, css, role, wait }
 import ./browsing { breed, gauges_of, open_pond, pick, residents }
+import ./colony { Colony }
+import ./creature { Creature }
 import ./helpers
 
 with test_tabs

@@ -1,7 +1,6 @@
 // Says where a creature's folds came from.
 import ./creature { Creature, Gene, Id }
 import ./dye { Dye }
-import ./game
 import ./game/dialogs
 import ./game/family
 import ./paper { Step }

@@ -1,7 +1,6 @@
 // The form that names a newcomer and puts it in the pond.
 import icons { Icon }
 import unicode
-import ./game
 import ./game/family
 import ./names
 

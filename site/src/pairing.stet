@@ -2,10 +2,10 @@
 import ./breeding
 import ./creature { Creature, Id }
 import ./figure { Figure }
-import ./game
-import ./game/scene
+import ./game/deeds
 import ./game/dialogs
 import ./game/family
+import ./game/scene
 import ./naming { LaunchForm }
 import ./panel { Panel }
 import ./portrait { Framed, Portrait }
@@ -84,7 +84,7 @@ view Litter(first: Id, second: Id) {
   <LaunchForm
     typed={@name}
     on.rename={@name = value}
-    on.launch={_ = game.launch(Creature { ..@children[@kept], name: value })}
+    on.launch={_ = deeds.launch(Creature { ..@children[@kept], name: value })}
   />
 }
 

@@ -1,10 +1,9 @@
 // The pond as it's seen from above.
 import ./creature { Id }
 import ./figure { Figure }
-import ./game
+import ./game/family
 import ./game/scene
 import ./game/selection
-import ./game/family
 import ./pond { Ripple }
 import ./portrait { Body, Shadow, mood_for }
 import ./scenery { Scenery }

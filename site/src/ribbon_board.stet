@@ -1,6 +1,5 @@
 // Lists the ribbons, and who has won each.
 import icons { Icon }
-import ./game
 import ./game/family
 import ./ribbons { Ribbon }
 

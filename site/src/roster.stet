@@ -1,10 +1,9 @@
 // A button for each resident, which is easier to hit than one that's hopping.
 import ./colony
 import ./creature { Id }
-import ./game
+import ./game/family
 import ./game/scene
 import ./game/selection
-import ./game/family
 import ./portrait { Portrait }
 import ./swimmer { Status }
 

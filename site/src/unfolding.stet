@@ -3,7 +3,6 @@ import icons { Icon }
 import ./craft_sheet { CraftSheet }
 import ./creature { Creature, Id }
 import ./figure { Figure }
-import ./game
 import ./game/dialogs
 import ./game/family
 import ./heritage { Ancestors, Parents, Steps }

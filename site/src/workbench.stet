@@ -7,7 +7,7 @@ import ./draft { Aim, Draft }
 import ./dye { Dye }
 import ./fold { Fold, Style }
 import ./folding_mat { FoldingMat }
-import ./game
+import ./game/deeds
 import ./game/dialogs
 import ./grid { Heading, Line, reach }
 import ./keeping { as_is, first_saved, keeper }
@@ -57,7 +57,7 @@ fn tried(aim: Aim) -> (Draft, Text?) {
 }
 
 fn launch(name: Str, shown: [Fold]) {
-  if game.launch(Creature.by_hand(name, @color, shown)) {
+  if deeds.launch(Creature.by_hand(name, @color, shown)) {
     @bench.change(it => it = Bench { color: it.color })
   }
 }

@@ -2,18 +2,18 @@
 import storage
 import ../colony { Colony }
 import ../creature { Creature, Id }
-import ../game
 import ../keeping { keeper }
 import ../merging
 import ../names
+import ./aftermath
 
 const key = "colony"
 
-live slot = storage.slot(key, Colony(), on.outside_change: game.check_newcomers())
+live slot = storage.slot(key, Colony(), on.outside_change: aftermath.check_newcomers())
 
 // What's saved, with any of this tab's changes that are waiting for room on top.
 pub live current =
-  keeper(@slot, key, merging.merge, it => it.colony, on.merge: game.follow_merge(value))
+  keeper(@slot, key, merging.merge, it => it.colony, on.merge: aftermath.follow_merge(value))
 
 pub live has_unsaved_changes = @current.has_failed
 pub live is_save_unreadable = @slot.is_unreadable

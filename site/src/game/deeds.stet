@@ -1,24 +1,13 @@
-// The page's state, and what a player can do to it.
+// What a player can do to the colony, and what the page then says.
 import widgets/toasts
-import ./colony { Colony }
-import ./condition { Condition }
-import ./creature { Creature, Id }
-import ./founders
-import ./game/dialogs
-import ./game/family
-import ./game/gauges
-import ./game/scene
-import ./game/selection
-import ./keeping { as_is, keeper }
-import ./merging { Merged }
-import ./names
-import ./pond { Pond }
-import ./ribbons { Ribbon }
-import ./swimmer { Status }
-import ./traits
-
-// Those who have been set afloat in this tab.
-var newcomers = Map<Id, Creature>()
+import ../creature { Creature, Id }
+import ../ribbons { Ribbon }
+import ./aftermath
+import ./dialogs
+import ./family
+import ./gauges
+import ./scene
+import ./selection
 
 // Returns whether the newcomer has joined the pond.
 pub fn launch(newcomer: Creature) -> Bool {
@@ -29,7 +18,7 @@ pub fn launch(newcomer: Creature) -> Bool {
 
   now = Clock.now().ms()
   gauges.start_afresh(id, now)
-  @newcomers[id] = newcomer
+  aftermath.watch_over(id, newcomer)
   for parent in newcomer.parents { scene.change_condition(parent, it => it.bear_child(now)) }
   gauges.save()
   selection.select(id)
@@ -44,9 +33,10 @@ pub fn launch(newcomer: Creature) -> Bool {
 }
 
 fn greeting(id: Id) -> Text {
+  name = family.name_of(id)
   won = Ribbon.all.filter(ribbon => family.winners.get(ribbon) == id).map(ribbon => ribbon.title)
-  if won.is_empty() { return "{family.name_of(id)} is afloat." }
-  "{family.name_of(id)} is afloat, and wins {won.size.with_noun("ribbon", "ribbons")}: {won.join(", ")}."
+  if won.is_empty() { return "{name} is afloat." }
+  "{name} is afloat, and wins {won.size.with_noun("ribbon", "ribbons")}: {won.join(", ")}."
 }
 
 pub fn press(id: Id) { family.current.change(it => it.press(id)) }
@@ -87,38 +77,4 @@ pub fn let_go(id: Id, shown: Creature) {
       toasts.show("That couldn't be saved, so {shown.name} is still in the album.", kind: :error)
     :refused => {}
   }
-}
-
-// This tab's unsaved newcomers now come after another tab's, so all that refers to them by id has
-// to follow. The messages stay until they're dismissed, since this tab may be out of sight.
-pub fn follow_merge(merged: Merged) {
-  scene.renumber(merged)
-  gauges.renumber(merged)
-  selection.renumber(merged)
-  dialogs.renumber(merged)
-  track_newcomers((id, _) => merged.ids[id])
-  for id in merged.left_out {
-    toasts.show(family.why_absent(id), kind: :warning, duration: 0s)
-  }
-}
-
-// If two tabs both find room at the same moment, one may save over the other's newcomers.
-pub fn check_newcomers() {
-  track_newcomers((id, member) => if family.creatures.get(id) == member { some(id) } else { none })
-}
-
-// Names any that `find` can't.
-fn track_newcomers(find: fn(Id, Creature) -> Id?) {
-  var lost = List<Text>()
-  for id, member in replace(edit @newcomers, Map()) {
-    if find(id, member) is some(new_id) {
-      @newcomers[new_id] = family.creatures[new_id]
-    } else {
-      lost.push(member.name)
-    }
-  }
-
-  if lost.is_empty() { return }
-  who = "{lost.join(" and ")} {if lost.size == 1 { "was" } else { "were" }}"
-  toasts.show("{who} lost, because another tab saved first.", kind: :error, duration: 0s)
 }
