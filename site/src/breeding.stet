@@ -1,4 +1,7 @@
 // Mixes the folding lists of two parents.
+//
+// Parents that are called `first` and `second` can be swapped, and it makes no difference. A mother
+// and a father can't: a mix is a start of her list, a stretch of his and then an end of hers.
 import random { Rng }
 import ./album { Album, is_descended, takes_after }
 import ./creature { Creature, Gene, Genes, Id, has_crease_from, max_genes }
@@ -8,12 +11,19 @@ import ./traits { Traits }
 
 pub const litter_size = 3
 
-// How many children are tried, at most, to find a litter that's worth choosing from, and how many
-// to find one whose shapes at least differ.
-const choosy_tries = 40
-const max_tries = 200
+// How many children a search draws, at most, to find a litter that's worth choosing from, and how
+// many to find one whose shapes at least differ.
+const choosy_draws = 40
+const max_draws = 200
 
 const least_nooks = 16
+
+// The dice go by the order of the two ids, so a couple has the lower one first, whoever asked.
+data Couple { first: Id, second: Id } where first < second
+
+// Each couple rolls its own dice. No two have the same number, since `first` is less than the gap
+// from one sum's square to the next. Any other numbering would change every litter.
+fn Couple.number(self) -> Int { (@first + @second).pow(2) + @first }
 
 // The same pair has the same litter until the album grows, so backing out and asking again doesn't
 // roll the dice afresh. The children have no names yet.
@@ -34,81 +44,49 @@ pub fn litter(family: Album, first: Id, second: Id) -> List<Creature> {
   }
 
   elders = family.creatures
-  (older, younger) = (min(first, second), max(first, second))
-  var rng = random.stream(elders.size, (first + second).pow(2) + older)
-  parent_shapes = [first, second].map(parent => traits.measure(elders[parent].paper().scraps))
-  var children = List<Creature>(), shapes = List<Traits>()
-  for tries in 1..=max_tries {
-    invariant children.size < litter_size and are_siblings(children, elders, older, younger)
-    invariant every child in children { shows_both(child.genes, first, second) }
+  couple = Couple { first: min(first, second), second: max(first, second) }
+  var rng = random.stream(elders.size, couple.number())
+  var shapes = Shapes(elders, couple)
+  var children = draw_favorites(elders, couple, edit shapes, edit rng)
+  if children.size == litter_size { return children }
 
-    child = breed_either_way(elders, older, younger, edit rng)
+  // Chance can overlook the few mixes that have a crease from each parent, so all are tried.
+  add_good_mixes(edit children, elders, mother: couple.first, father: couple.second, edit rng)
+  add_good_mixes(edit children, elders, mother: couple.second, father: couple.first, edit rng)
+  if children.size == litter_size { return children }
+
+  fill_with_others(edit children, elders, couple, edit shapes, edit rng)
+  children
+}
+
+// Draws children at random, and keeps the favored ones that have a crease from each parent. There
+// may be too few for a litter.
+fn draw_favorites(
+  elders: [Creature],
+  couple: Couple,
+  edit shapes: Shapes,
+  edit rng: Rng,
+) -> List<Creature> {
+  require couple.second < elders.size
+  claim result.size <= litter_size and are_siblings(result, elders, couple.first, couple.second)
+  claim every child in result { shows_both(child.genes, couple.first, couple.second) }
+
+  var children = List<Creature>()
+  for draw in 1..=max_draws {
+    invariant children.size < litter_size
+    invariant are_siblings(children, elders, couple.first, couple.second)
+    invariant every child in children { shows_both(child.genes, couple.first, couple.second) }
+
+    child = breed_either_way(elders, couple, edit rng)
     if is_new(child.genes, children)
-        and shows_both(child.genes, first, second)
-        and is_favored(child, tries, parent_shapes, edit shapes) {
+        and shows_both(child.genes, couple.first, couple.second)
+        and shapes.favor(child, is_choosy: draw <= choosy_draws) {
       children.push(child)
       if children.size == litter_size { return children }
     }
   }
 
-  // Chance can overlook the few mixes that have a crease from each parent, so all are tried.
-  add_good_mixes(edit children, elders, older, younger, edit rng)
-  add_good_mixes(edit children, elders, younger, older, edit rng)
-
-  spec good = children
-  prove good.size == litter_size
-    or has_every_good_mix(good, elders, older, younger)
-      and has_every_good_mix(good, elders, younger, older)
-  prove every child in good { shows_both(child.genes, first, second) }
-
-  // Others fill any room that's left. Any two lists have many mutations, so enough soon differ.
-  var tries = 0
-  while children.size < litter_size {
-    invariant children.size <= litter_size and are_siblings(children, elders, older, younger)
-    invariant every child in good { children.has(child) }
-    invariant if good.size == litter_size { children == good }
-
-    child = breed_either_way(elders, older, younger, edit rng)
-    tries += 1
-    if is_new(child.genes, children)
-        and (tries > max_tries or is_favored(child, tries, parent_shapes, edit shapes)) {
-      children.push(child)
-    }
-  }
-
-  children.sort_by(child => not shows_both(child.genes, first, second))
-  prove every child in good { children.has(child) }
-  prove if good.size == litter_size {
-    every child in children { shows_both(child.genes, first, second) }
-  }
-
-  prove good.size == litter_size or has_every_good_mix(children, elders, older, younger)
-  prove good.size == litter_size or has_every_good_mix(children, elders, younger, older)
   children
-}
-
-spec fn are_siblings(children: [Creature], elders: [Creature], first: Id, second: Id) -> Bool {
-  children.all_distinct(child => child.genes) and every child in children {
-    is_child_of(child, elders, first, second) and has_family_colors(child, elders)
-  }
-}
-
-fn is_new(genes: [Gene], siblings: [Creature]) -> Bool {
-  siblings.all(sibling => sibling.genes != genes)
-}
-
-// A child is worth showing if most of its folds work, it has something like limbs, and its shape is
-// unlike its parents' and its siblings'. Without this, a line soon dwindles into wads of paper. If
-// such children are scarce, it only has to be unlike its siblings.
-fn is_favored(child: Creature, tries: Int, parents: [Traits], edit siblings: List<Traits>) -> Bool {
-  folded = child.paper()
-  shape = traits.measure(folded.scraps)
-  skipped = folded.steps.count(step => step.outcome != :made)
-  stands_out =
-    3 * skipped <= folded.steps.size and shape.nooks >= least_nooks and not parents.has(shape)
-  if siblings.has(shape) or (tries <= choosy_tries and not stands_out) { return false }
-  siblings.push(shape)
-  true
 }
 
 // Adds the mixes that have a crease from each parent, until the litter is full.
@@ -131,7 +109,7 @@ fn add_good_mixes(
   claim children.size == litter_size or has_every_good_mix(children, elders, mother, father)
 
   (mothers, fathers) = (legacy(elders, mother), legacy(elders, father))
-  mixes = every_splice(mothers, fathers)
+  mixes = every_mix(mothers, fathers)
   for at, genes in mixes {
     invariant every mix in mixes[..at] {
       if shows_both(mix, mother, father) {
@@ -144,6 +122,75 @@ fn add_good_mixes(
       children.push(child_of(elders, mother, father, genes, edit rng))
     }
   }
+}
+
+// Fills the room that's left with children that may lack a parent's crease, and puts those last.
+// Any two lists have many mutations, so enough soon differ.
+fn fill_with_others(
+  edit children: List<Creature>,
+  elders: [Creature],
+  couple: Couple,
+  edit shapes: Shapes,
+  edit rng: Rng,
+) {
+  require couple.second < elders.size
+  proved require children.size <= litter_size
+  proved require are_siblings(children, elders, couple.first, couple.second)
+  claim children.size == litter_size and are_siblings(children, elders, couple.first, couple.second)
+  claim every child in old children { children.has(child) }
+  claim every at, child in children {
+    shows_both(child.genes, couple.first, couple.second) or every later in at..children.size {
+      not shows_both(children[later].genes, couple.first, couple.second)
+    }
+  }
+
+  var draw = 0
+  while children.size < litter_size {
+    invariant children.size <= litter_size
+    invariant are_siblings(children, elders, couple.first, couple.second)
+    invariant every child in old children { children.has(child) }
+
+    child = breed_either_way(elders, couple, edit rng)
+    draw += 1
+    if is_new(child.genes, children)
+        and (draw > max_draws or shapes.favor(child, is_choosy: draw <= choosy_draws)) {
+      children.push(child)
+    }
+  }
+
+  children.sort_by(child => not shows_both(child.genes, couple.first, couple.second))
+}
+
+spec fn are_siblings(children: [Creature], elders: [Creature], first: Id, second: Id) -> Bool {
+  children.all_distinct(child => child.genes) and every child in children {
+    is_child_of(child, elders, first, second) and has_family_colors(child, elders)
+  }
+}
+
+fn is_new(genes: [Gene], siblings: [Creature]) -> Bool {
+  siblings.all(sibling => sibling.genes != genes)
+}
+
+// The parents' shapes, and those of the children that have been favored so far.
+type Shapes { parents: List<Traits>, favored: List<Traits> = [] }
+
+fn Shapes.new(elders: [Creature], couple: Couple) -> Shapes {
+  ids = [couple.first, couple.second]
+  Shapes { parents: ids.map(parent => traits.measure(elders[parent].paper().scraps)) }
+}
+
+// Returns whether a child is worth showing, and if so notes its shape. That has to be unlike its
+// siblings'. A choosy search also wants most of its folds to work, something like limbs, and a
+// shape unlike its parents'. Without this, a line soon dwindles into wads of paper.
+fn Shapes.favor(edit self, child: Creature, is_choosy: Bool) -> Bool {
+  folded = child.paper()
+  shape = traits.measure(folded.scraps)
+  skipped = folded.steps.count(step => step.outcome != :made)
+  stands_out =
+    3 * skipped <= folded.steps.size and shape.nooks >= least_nooks and not @parents.has(shape)
+  if @favored.has(shape) or (is_choosy and not stands_out) { return false }
+  @favored.push(shape)
+  true
 }
 
 // The album will take this child, and it has at least one fold from each of these parents.
@@ -163,7 +210,7 @@ pub fn shows_both(genes: Genes, first: Id, second: Id) -> Bool {
   takes_after(creased, first) and takes_after(creased, second)
 }
 
-// Each way to splice the father's list into the mother's that leaves a crease from both is here.
+// Each mix of the mother's list with the father's that leaves a crease from both is here.
 pub spec fn has_every_good_mix(
   children: [Creature],
   elders: [Creature],
@@ -173,13 +220,14 @@ pub spec fn has_every_good_mix(
   mothers = elders[mother].genes.map(gene => gene.handed_down(mother))
   fathers = elders[father].genes.map(gene => gene.handed_down(father))
   every mix: Genes {
-    if is_spliced(mix, mothers, fathers) and shows_both(mix, mother, father) {
+    if is_mix(mix, mothers, fathers) and shows_both(mix, mother, father) {
       any child in children { child.genes == mix }
     }
   }
 }
 
-// The second parent is the father. His color is on the child's back, and never on its face.
+// A child names its mother and then its father. His color is on the child's back, and never on its
+// face.
 pub spec fn has_family_colors(child: Creature, elders: [Creature]) -> Bool {
   child.parents is [_, father]
     and father < elders.size
@@ -187,11 +235,14 @@ pub spec fn has_family_colors(child: Creature, elders: [Creature]) -> Bool {
     and child.face != child.back
 }
 
-fn breed_either_way(elders: [Creature], older: Id, younger: Id, edit rng: Rng) -> Creature {
-  require older < younger < elders.size
-  claim is_child_of(result, elders, older, younger) and has_family_colors(result, elders)
+// Tosses a coin for which is the mother.
+fn breed_either_way(elders: [Creature], couple: Couple, edit rng: Rng) -> Creature {
+  require couple.second < elders.size
+  claim is_child_of(result, elders, couple.first, couple.second)
+  claim has_family_colors(result, elders)
 
-  (mother, father) = if rng.chance(0.5) { (older, younger) } else { (younger, older) }
+  Couple { first, second } = couple
+  (mother, father) = if rng.chance(0.5) { (first, second) } else { (second, first) }
   breed(elders, mother, father, edit rng)
 }
 
@@ -199,7 +250,7 @@ fn breed(elders: [Creature], mother: Id, father: Id, edit rng: Rng) -> Creature 
   require mother < elders.size and father < elders.size and mother != father
   claim is_child_of(result, elders, mother, father) and has_family_colors(result, elders)
 
-  mixed = splice(legacy(elders, mother), legacy(elders, father), edit rng)
+  mixed = random_mix(legacy(elders, mother), legacy(elders, father), edit rng)
   mutated = mutation.mutate(mixed, edit rng)
   is_kept = rng.chance(0.6) and takes_after(mutated, mother) and takes_after(mutated, father)
   child_of(elders, mother, father, if is_kept { mutated } else { mixed }, edit rng)
@@ -239,22 +290,22 @@ fn face_for(mothers: Dye, fathers: Dye, edit rng: Rng) -> Dye {
 
 // Takes the start of the mother's list, then a stretch of the father's, and then whatever the
 // mother has beyond that. The cuts avoid parting a fold from its twin.
-fn splice(mothers: [Gene], fathers: [Gene], edit rng: Rng) -> Genes {
+fn random_mix(mothers: [Gene], fathers: [Gene], edit rng: Rng) -> Genes {
   require not mothers.is_empty() and not fathers.is_empty()
   claim every gene in result { mothers.has(gene) or fathers.has(gene) }
   claim result.has(mothers[0])
   claim any gene in result { fathers.has(gene) }
-  claim is_spliced(result, mothers, fathers)
+  claim is_mix(result, mothers, fathers)
 
   longest_start = min(min(mothers.size, fathers.size), max_genes - 2)
   start_size = mutation.cut_after(mothers, rng.between(1, longest_start))
   from = mutation.cut_before(fathers, min(start_size, fathers.size - 1))
   to = mutation.cut_after(fathers, rng.between(from + 1, fathers.size))
   rest = mutation.cut_after(mothers, min(max(to, start_size), mothers.size))
-  spliced(mothers, fathers, start_size, from, to, rest)
+  mix_at(mothers, fathers, start_size, from, to, rest)
 }
 
-fn spliced(
+fn mix_at(
   mothers: [Gene],
   fathers: [Gene],
   start: Size,
@@ -269,14 +320,14 @@ fn spliced(
   genes[..min(genes.size, max_genes)]
 }
 
-// Every way to cut the two lists, even those that `splice` never takes.
-fn every_splice(mothers: [Gene], fathers: [Gene]) -> List<Genes> {
+// Every way to cut the two lists, even those that `random_mix` never takes.
+fn every_mix(mothers: [Gene], fathers: [Gene]) -> List<Genes> {
   claim every genes in result {
     every gene in genes { mothers.has(gene) or fathers.has(gene) }
   }
 
   claim every genes: Genes {
-    if is_spliced(genes, mothers, fathers) { result.has(genes) }
+    if is_mix(genes, mothers, fathers) { result.has(genes) }
   }
 
   stretches = ordered_pairs(0, fathers.size).filter(((from, to)) => from < to)
@@ -291,7 +342,7 @@ fn every_splice(mothers: [Gene], fathers: [Gene]) -> List<Genes> {
       }
     }
 
-    for (from, to) in stretches { found.push(spliced(mothers, fathers, start, from, to, rest)) }
+    for (from, to) in stretches { found.push(mix_at(mothers, fathers, start, from, to, rest)) }
   }
 
   found
@@ -316,7 +367,7 @@ fn ordered_pairs(low: Size, high: Size) -> List<(Size, Size)> {
 }
 
 // A start of one list, a stretch of the other and an end of the first, cut short at twelve folds.
-spec fn is_spliced(genes: [Gene], mothers: [Gene], fathers: [Gene]) -> Bool {
+spec fn is_mix(genes: [Gene], mothers: [Gene], fathers: [Gene]) -> Bool {
   any start in 1..=mothers.size {
     any rest in start..=mothers.size {
       any to in 1..=fathers.size {

@@ -135,12 +135,12 @@ test "the first family's litters have limbs, and skip at most a third of their f
   }
 }
 
-test "a splice doesn't part a fold from its twin" (seed: u8) {
+test "a mix doesn't part a fold from its twin" (seed: u8) {
   // Each of these has its twins side by side, and no other fold that's off the middle.
   (moss, stilts) = (first_album().creatures[0], first_album().creatures[4])
   var rng = random.new(seed)
   for (mother, father) in [(moss, stilts), (stilts, moss)] {
-    folds = splice(mother.genes, father.genes, edit rng).map(gene => gene.fold)
+    folds = random_mix(mother.genes, father.genes, edit rng).map(gene => gene.fold)
     expect folds.all(it => folds.has(it.mirrored()))
   }
 }
