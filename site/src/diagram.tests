@@ -3,6 +3,7 @@ import ./fold { Fold }
 import ./founders { first_album }
 import ./helpers { NearFold, fold_at, folds_of }
 import ./paper { Paper }
+import ./svg { Place }
 
 fn diagram_at(whole: Paper, at: Size) -> Diagram {
   Diagram(craft.move_at(whole, at) else panic("it's skipped"))
@@ -20,7 +21,7 @@ test "a fold of the whole stack picks out every layer" {
   expect shapes(plan.moving) == List.filled(2, Text("M0 -16L12 -4L-12 -4Z"))
   expect shapes(plan.staying) == List.filled(2, Text("M12 -4L16 0L-16 0L-12 -4Z"))
   expect paths(plan.lines) == ["M-12 -4L12 -4"] and not plan.leaves_paper_under
-  expect [plan.tip, plan.foot, plan.landing].map(it => lens.spelled(it)) == ["0 -16", "0 -4", "0 8"]
+  expect [plan.tip, plan.foot, plan.landing].map(it => it.spelled()) == ["0 -16", "0 -4", "0 8"]
 }
 
 test "a top flap is drawn askew, to show the layer that lies exactly under it" {

@@ -8,11 +8,12 @@ import ./diagram {
 }
 import ./figure { Figure }
 import ./heritage
-import ./lens { Lens, spelled, through }
+import ./lens { Lens }
 import ./paper { Paper }
 import ./portrait { Face }
 import ./ruler { Length, Side }
 import ./sheet
+import ./svg { Place, through }
 import ./vector { Vector }
 import ./wording
 
@@ -103,7 +104,7 @@ view Step(number: Int, move: Move, source: Str, member: Creature, side: Side) {
       <p class="says">{wording.caption(move, side)}</p>
       <small class="whose">{source}</small>
     </div>
-    <svg class="picture" viewBox="0 0 {spelled(size)}" role="img" aria-label="Diagram {number}">
+    <svg class="picture" viewBox="0 0 {size.spelled()}" role="img" aria-label="Diagram {number}">
       if @layout.close_up is some(window) {
         <Magnified plan={@plan} whole={@layout.whole} window={window.lens} member={member}/>
       } else {
@@ -165,7 +166,7 @@ view Leaves(leaves: [Leaf], by: Lens, member: Creature) {
 
 // A fold in front has a solid head. One behind has a hollow one.
 view FoldArrow(arrow: Arrow, bend: Bend) {
-  live curve = "M{spelled(arrow.from)}Q{spelled(arrow.pull)} {spelled(arrow.to)}"
+  live curve = "M{arrow.from.spelled()}Q{arrow.pull.spelled()} {arrow.to.spelled()}"
 
   <g class="arrow">
     <path class="halo" d={@curve}/>
@@ -174,7 +175,7 @@ view FoldArrow(arrow: Arrow, bend: Bend) {
       class="head"
       class.hollow={bend == :mountain}
       d={if bend == :valley { "M0 0L1.1 3L0 2.3L-1.1 3Z" } else { "M0 0L1.5 3.4H-1.5Z" }}
-      transform="translate({spelled(arrow.to)}) rotate({arrow.bearing.round_to(1)})"
+      transform="translate({arrow.to.spelled()}) rotate({arrow.bearing.round_to(1)})"
     />
   </g>
 }
@@ -187,7 +188,7 @@ view Measured(measure: Measure, length: Length, side: Side) {
   <g class="measure">
     <path class="halo" d={@rule}/>
     <path class="rule" d={@rule}/>
-    <g transform="translate({spelled(measure.label)})">
+    <g transform="translate({measure.label.spelled()})">
       <rect
         x={-label_size.x / 2.0}
         y={-label_size.y / 2.0}
@@ -211,7 +212,7 @@ view Finished(member: Creature, whole: Paper, side: Side) {
     </div>
     <svg
       class="picture"
-      viewBox="0 0 {spelled(size)}"
+      viewBox="0 0 {size.spelled()}"
       role="img"
       aria-label="The finished creature"
     >

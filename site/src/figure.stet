@@ -4,6 +4,7 @@ import ./dye { Dye }
 import ./grid { Point, Tile }
 import ./outline { Outline }
 import ./sheet { Scrap }
+import ./svg
 
 // A flat stretch of paper. Each layer is a single convex piece, since it was cut from the square
 // by straight lines, so its outline is its exact shape.
@@ -21,9 +22,7 @@ pub fn facets(scraps: [Scrap]) -> List<Facet> {
     .sorted_by(facet => facet.layer)
 }
 
-pub fn Facet.path(self) -> Text {
-  "M{@corners.map(corner => "{corner.x} {corner.y}").join("L")}Z"
-}
+pub fn Facet.path(self) -> Text { svg.polygon(@corners) }
 
 pub fn outline_of(pieces: [Facet]) -> Outline { Outline.around(pieces.flat_map(it => it.corners)) }
 

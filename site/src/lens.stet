@@ -1,6 +1,7 @@
 // Puts part of the table into a picture, whose units are about a millimeter on the printed page.
 import ./grid { Point }
 import ./runs { Run }
+import ./svg { Place }
 import ./vector { Vector }
 
 pub fn place(point: Point) -> Vector { Vector { x: F64(point.x), y: F64(point.y) } }
@@ -29,16 +30,11 @@ pub fn Lens.show(self, at: Vector) -> Vector { @middle + (at - @focus) * @scale 
 
 // The transform that does the same as `show`.
 pub fn Lens.transform(self) -> Text {
-  "translate({spelled(@show(Vector {}))}) scale({@scale.round_to(4)})"
+  "translate({@show(Vector {}).spelled()}) scale({@scale.round_to(4)})"
 }
 
-pub fn Lens.polygon(self, corners: [Vector]) -> Text { "{through(corners.map(it => @show(it)))}Z" }
+pub fn Lens.polygon(self, corners: [Vector]) -> Text { svg.polygon(corners.map(it => @show(it))) }
 
 pub fn Lens.line(self, run: Run) -> Text {
-  through([@show(place(run.from())), @show(place(run.to()))])
+  svg.through([@show(place(run.from())), @show(place(run.to()))])
 }
-
-// A path of straight lines.
-pub fn through(places: [Vector]) -> Text { "M{places.map(it => spelled(it)).join("L")}" }
-
-pub fn spelled(at: Vector) -> Text { "{at.x.round_to(2) + 0.0} {at.y.round_to(2) + 0.0}" }

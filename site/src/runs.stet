@@ -1,5 +1,6 @@
 // Joins the short edges of tiles into straight lines, so that dashes can run evenly along them.
 import ./grid { Point }
+import ./svg
 
 // An edge of a tile. It points down, or to the right if it's level.
 pub data Span { from: Point, to: Point }
@@ -33,7 +34,7 @@ pub data Run { spans: List<Span> } where spans.size > 0
 pub fn Run.from(self) -> Point { @spans[0].from }
 pub fn Run.to(self) -> Point { @spans[@spans.size - 1].to }
 pub fn Run.length(self) -> F64 { F64(@to().x - @from().x).hypot(F64(@to().y - @from().y)) }
-pub fn Run.path(self) -> Text { "M{@from().x} {@from().y}L{@to().x} {@to().y}" }
+pub fn Run.path(self) -> Text { svg.through([@from(), @to()]) }
 
 pub spec fn is_straight(spans: [Span]) -> Bool {
   every later in 1..spans.size {

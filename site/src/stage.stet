@@ -5,6 +5,7 @@ import ./fold { Fold }
 import ./grid { Line }
 import ./paper { Paper, Step }
 import ./sheet { Scrap, Seam }
+import ./svg
 import ./vector { Vector }
 
 // The creases that one step has left on a piece.
@@ -55,7 +56,7 @@ fn creases_on(layer: Int, whole: Paper, scraps: [Scrap]) -> List<Crease> {
 
 fn path_along(creases: [Seam], scraps: [Scrap]) -> Text {
   ends = creases.map(seam => sheet.place_of(seam, scraps))
-  ends.map(((from, to)) => "M{from.x} {from.y}L{to.x} {to.y}").join("")
+  ends.map(((from, to)) => svg.through([from, to])).join("")
 }
 
 // A square part of the table.
@@ -104,7 +105,7 @@ pub fn Swing.new(making: Fold, progress: F64) -> Swing {
     -shift.x * offset, -shift.y * offset,
   ]
   Swing {
-    transform: "matrix({matrix.map(it => "{it.round_to(4) + 0.0}").join(" ")})",
+    transform: "matrix({matrix.map(it => "{it.round_to(4)}").join(" ")})",
     is_reversed: shift.x * normal.x + shift.y * normal.y < -1.0,
     tilt: angle.sin(),
   }

@@ -192,6 +192,7 @@ test "a stack turns over as it swings, so that its bottom layer lands on top" {
   expect piece(tab, "first", "d") == outer
   expect piece(tab, "first", "fill") == "{Dye.tangerine.face_color(0)}ff"
   tab.type("Steps folded", "2")
+  expect tab.attribute(css(".flap"), "transform") == "matrix(1 0 0 1 0 0)"
   expect piece(tab, "last", "d") == outer
   expect piece(tab, "last", "fill") == "{Dye.violet.back_color(0)}ff"
 }
