@@ -68,20 +68,20 @@ pub fn Diagram.new(move: Move) -> Diagram {
   shape = figure.outline_of(figure.facets(move.scraps))
   center =
     Vector { x: F64(shape.left() + shape.right()), y: F64(shape.top() + shape.bottom()) } / 2.0
-  sideways = direction(line.toward.turned(2))
-  outward = if dot(foot - center, sideways) < 0.0 { sideways * -1.0 } else { sideways }
+  sideways = Vector.unit(line.toward.turned(2))
+  outward = if sideways.dot(foot - center) < 0.0 { sideways * -1.0 } else { sideways }
 
   // The skew runs along the line, so it changes neither the hinge nor any distance from it.
   leaves_paper_under = move.leaves_paper_under()
   hidden = lines_along(move.hidden_edges())
   skew = outward * if leaves_paper_under and hidden.is_empty() { flap_skew } else { 0.0 }
-  way = direction(line.toward)
+  way = Vector.unit(line.toward)
   depth = foot.distance_to(landing)
   Diagram {
     staying: figure.facets(move.staying()).map(leaf_of),
     moving: figure.facets(move.moving()).map(facet => Leaf {
       layer: facet.layer,
-      corners: facet.corners.map(it => place(it) + skew * dot(foot - place(it), way)),
+      corners: facet.corners.map(it => place(it) + skew * way.dot(foot - place(it))),
     }),
     leaves_paper_under,
     hidden,
@@ -104,14 +104,12 @@ fn longest(lines: [Run]) -> Run {
 }
 
 fn middle_of(line: Run) -> Vector { place(line.from()).toward(place(line.to()), 0.5) }
-fn dot(one: Vector, other: Vector) -> F64 { one.x * other.x + one.y * other.y }
-fn direction(heading: Heading) -> Vector { Vector.along(45.0 * F64(Int(heading)), 1.0) }
 
 // The tip may overhang the end of the fold's line. Then this is that end, which a hairline joins to
 // the foot of the measure.
 pub fn Diagram.overhung_end(self) -> Vector? {
   ends = @lines.map(line => (place(line.from()), place(line.to())))
-  if ends.any(((from, to)) => dot(from - @foot, to - @foot) < 0.001) { return none }
+  if ends.any(((from, to)) => (from - @foot).dot(to - @foot) < 0.001) { return none }
   ends.flat_map(((from, to)) => [from, to]).min_by(end => end.distance_to(@foot))
 }
 
@@ -179,7 +177,7 @@ pub fn Diagram.measure(self, by: Lens) -> Measure {
     return Measure { from, to, label: from.toward(to, 0.4) }
   }
 
-  Measure { from, to, label: to - label_along(@toward) / 2.0 - direction(@toward) }
+  Measure { from, to, label: to - label_along(@toward) / 2.0 - Vector.unit(@toward) }
 }
 
 // An arrow's shaft is a curve that's pulled toward `pull`, and its head points along `bearing`.

@@ -48,6 +48,12 @@ test "the line is only where it creases paper" {
     == ["M-12 4L-8 4", "M-4 4L4 4", "M8 4L12 4"]
 }
 
+test "the arrow of a fold on the paper's axis bows to the side that it always has" {
+  pip = first_album().creatures[5].paper()
+  expect [0, 1, 2, 6].map(at => diagram_at(pip, at).crest.spelled())
+    == ["5.6 -2", "5.6 2", "-4 -2", "-0.8 6"]
+}
+
 fn is_near(one: F64, other: F64) -> Bool { (one - other).abs() < 0.001 }
 
 fn area_of(leaf: Leaf) -> F64 {
@@ -73,12 +79,12 @@ test "a diagram has all the paper, and picks out just what moves" (near: List<Ne
     }
 
     // The measure stands at right angles on the line, and is as long as the caption says.
-    way = direction(plan.toward)
+    way = Vector.unit(plan.toward)
     reach = (F64(move.distance().doubled_square) / 2.0).sqrt()
-    expect is_near(dot(plan.foot - place(plan.lines[0].from()), way), 0.0)
+    expect is_near(way.dot(plan.foot - place(plan.lines[0].from())), 0.0)
     expect is_near((plan.tip + way * reach).distance_to(plan.foot), 0.0)
-    expect plan.moving.any(leaf => leaf.corners.any(it => is_near(dot(plan.foot - it, way), reach)))
-    expect plan.moving.all(leaf => leaf.corners.all(it => dot(plan.foot - it, way) < reach + 0.001))
+    expect plan.moving.any(leaf => leaf.corners.any(it => is_near(way.dot(plan.foot - it), reach)))
+    expect plan.moving.all(leaf => leaf.corners.all(it => way.dot(plan.foot - it) < reach + 0.001))
   }
 }
 

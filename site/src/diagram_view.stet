@@ -159,7 +159,7 @@ view Leaves(leaves: [Leaf], by: Lens, member: Creature) {
     <path
       class="leaf"
       d={by.polygon(leaf.corners)}
-      fill="{figure.color_of(3, sheet.is_face_up(leaf.layer), member.face, member.back)}"
+      fill="{figure.color_of(sheet.is_face_up(leaf.layer), member.face, member.back)}"
     />
   }
 }

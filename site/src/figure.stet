@@ -26,11 +26,13 @@ pub fn Facet.path(self) -> Text { svg.polygon(@corners) }
 
 pub fn outline_of(pieces: [Facet]) -> Outline { Outline.around(pieces.flat_map(it => it.corners)) }
 
-// Neighboring layers catch the light a little differently, which shows where one ends.
-pub fn color_of(layer: Int, is_face_up: Bool, face: Dye, back: Dye) -> Color {
-  shade = layer.floor_mod(7) - 3
+// With no shade, this is the plain color of that side of the paper.
+pub fn color_of(is_face_up: Bool, face: Dye, back: Dye, shade: Int = 0) -> Color {
   if is_face_up { face.face_color(shade) } else { back.back_color(shade) }
 }
+
+// Neighboring layers catch the light a little differently, which shows where one ends.
+fn shade_of(layer: Int) -> Int { layer.floor_mod(7) - 3 }
 
 pub data Patch { path: Text, color: Color }
 
@@ -48,7 +50,7 @@ pub fn Figure.new(scraps: [Scrap], face: Dye, back: Dye) -> Figure {
   Figure {
     patches: seen.map(facet => Patch {
       path: facet.path(),
-      color: color_of(facet.layer, sheet.is_face_up(facet.layer), face, back),
+      color: color_of(sheet.is_face_up(facet.layer), face, back, shade: shade_of(facet.layer)),
     }),
     silhouette: seen.map(facet => facet.path()).join(""),
     eyes: place_eyes(uppermost.keys(), outline),

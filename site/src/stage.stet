@@ -3,6 +3,7 @@ import math { pi }
 import ./figure
 import ./fold { Fold }
 import ./grid { Line }
+import ./lens { place }
 import ./paper { Paper, Step }
 import ./sheet { Scrap, Seam }
 import ./svg
@@ -88,9 +89,7 @@ pub data Swing { transform: Text, is_reversed: Bool, tilt: F64 }
 
 // `progress` is 0 when the fold is open, and 1 when it's closed.
 pub fn Swing.new(making: Fold, progress: F64) -> Swing {
-  (anchor, heading) = (making.line.anchor(), making.line.toward)
-  way = Vector { x: F64(heading.dx), y: F64(heading.dy) }
-  normal = way / way.length()
+  normal = Vector.unit(making.line.toward)
   angle = pi * (1.0 - progress * progress * (3.0 - 2.0 * progress))
 
   // The table is seen from a slant, so that paper which stands on its edge can still be seen.
@@ -98,7 +97,7 @@ pub fn Swing.new(making: Fold, progress: F64) -> Swing {
 
   // A point moves by `shift` for each unit that it lies from the line.
   shift = normal * (angle.cos() - 1.0) + slant * angle.sin()
-  offset = F64(anchor.x) * normal.x + F64(anchor.y) * normal.y
+  offset = normal.dot(place(making.line.anchor()))
   matrix = [
     1.0 + shift.x * normal.x, shift.y * normal.x,
     shift.x * normal.y, 1.0 + shift.y * normal.y,
@@ -106,7 +105,7 @@ pub fn Swing.new(making: Fold, progress: F64) -> Swing {
   ]
   Swing {
     transform: "matrix({matrix.map(it => "{it.round_to(4)}").join(" ")})",
-    is_reversed: shift.x * normal.x + shift.y * normal.y < -1.0,
+    is_reversed: normal.dot(shift) < -1.0,
     tilt: angle.sin(),
   }
 }

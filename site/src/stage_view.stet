@@ -38,11 +38,11 @@ view Layer(piece: Piece, colors: Colors, is_reversed: Bool = false) {
 
   <g class="layer">
     <path class="lip" d={piece.path}/>
-    // The shade is the same for every layer, or the paper would flicker as it's divided.
+    // No layer is shaded, or the paper would flicker as it's divided.
     <path
       class="piece"
       d={piece.path}
-      fill="{figure.color_of(3, @is_face_up, colors.face, colors.back)}"
+      fill="{figure.color_of(@is_face_up, colors.face, colors.back)}"
     />
     for crease in piece.creases { <path class="halo" d={crease.path}/> }
     for crease in piece.creases {
