@@ -1,5 +1,6 @@
 // The selected creature, with what it's good at and what it needs.
 import icons { Icon }
+import ./bar { Bar }
 import ./condition { Condition }
 import ./creature { Id }
 import ./game/deeds
@@ -88,9 +89,14 @@ view Need(label: Str, word: Str, percent: Int, mark: F64, is_water: Bool = false
   <div class="need">
     <b>{label}</b>
     <span>{word}</span>
-    <div class="gauge" role="meter" aria-label={label} aria-valuenow={percent}>
-      <i class.water={is_water} style.width="{percent}%"></i>
-      <u style.left="{mark}%"></u>
-    </div>
+    <Bar
+      class="gauge"
+      class.water={is_water}
+      role="meter"
+      aria-label={label}
+      aria-valuenow={percent}
+      percent={percent}
+      mark={mark}
+    />
   </div>
 }

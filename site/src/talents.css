@@ -2,18 +2,12 @@
 .talent { display: grid; grid-template-columns: 2.9rem 1fr 1.7rem; gap: 0.15rem 0.3rem; align-items: baseline; }
 small { color: var(--muted-foreground); font-size: 0.78rem; }
 .score { grid-area: 1 / 3; font-weight: 700; text-align: end; font-variant-numeric: tabular-nums; }
-.bar { grid-area: 2 / 1 / 3 / 4; height: 0.45rem; border-radius: 1rem; background: var(--groove); }
-i { display: block; height: 100%; border-radius: inherit; transition: width 0.3s; }
-.hop { background: #4fa35f; }
-.float { background: #35a3b0; }
-.snag { background: #e2705f; }
+.bar { grid-area: 2 / 1 / 3 / 4; --glide: 0.3s; }
+.hop { --fill: #4fa35f; }
+.float { --fill: #35a3b0; }
+.snag { --fill: #e2705f; }
 
 .brief { gap: 0.1rem; font-size: 0.8rem; }
 .brief .talent { grid-template-columns: 2.4rem 1fr 1.5rem; align-items: center; }
 .brief b { font-weight: 400; }
 .brief .bar { grid-area: 1 / 2; }
-
-@media (forced-colors: active) {
-  .bar { forced-color-adjust: none; background: Canvas; outline: 1px solid CanvasText; }
-  .bar i { background: Highlight; }
-}

@@ -1,4 +1,5 @@
 // Shows what a shape is good at, and why.
+import ./bar { Bar }
 import ./sheet
 import ./traits { Talent, Traits }
 
@@ -33,7 +34,7 @@ pub view Talents(of: Traits, is_brief: Bool = false) {
       <div class="talent">
         <b>{talent.label}</b>
         if not is_brief { <small>{reason(talent, of)}</small> }
-        <span class="bar"><i class={talent.name} style.width="{of.score(talent)}%"></i></span>
+        <Bar class={talent.name} percent={of.score(talent)}/>
         <span class="score">{of.score(talent)}</span>
       </div>
     }
