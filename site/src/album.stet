@@ -118,7 +118,7 @@ pub fn Album.inks(self, id: Id) -> Map<Id, Dye> {
   }
 
   authors = @authors(id).sorted()
-  inks = told_apart(authors.map(author => @creatures[author].face))
+  inks = without_repeats(authors.map(author => @creatures[author].face))
   var by_author = Map<Id, Dye>()
   for at, author in authors {
     invariant every known, ink in by_author {
@@ -142,7 +142,7 @@ pub fn Album.step_inks(self, id: Id) -> List<Dye> {
 }
 
 // Replaces each repeat of a color by the unused one that's least like any of the others.
-fn told_apart(wanted: [Dye]) -> List<Dye> {
+fn without_repeats(wanted: [Dye]) -> List<Dye> {
   require wanted.size <= dye_count
   claim result.size == wanted.size
   claim every later in 0..result.size { not result[..later].has(result[later]) }

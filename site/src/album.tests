@@ -39,11 +39,11 @@ test "an author's creases are the color of its paper" {
 }
 
 test "authors with the same paper get different inks" {
-  expect told_apart([:moss, :moss, :poppy]) == [:moss, :cornflower, :poppy]
-  expect Set.of(told_apart(List.filled(12, Dye.jade))).size == 12
+  expect without_repeats([:moss, :moss, :poppy]) == [:moss, :cornflower, :poppy]
+  expect Set.of(without_repeats(List.filled(12, Dye.jade))).size == 12
 
   // The one color that's left goes to the repeat, and not one that's wanted further on.
-  expect told_apart([Dye.poppy] + Dye.all[..11]) == [Dye.poppy, :blossom] + Dye.all[1..11]
+  expect without_repeats([Dye.poppy] + Dye.all[..11]) == [Dye.poppy, :blossom] + Dye.all[1..11]
 }
 
 test "a saved album reads back, unless its history has been tampered with" {

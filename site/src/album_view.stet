@@ -11,7 +11,7 @@ import ./portrait { Portrait }
 import ./traits
 import ./colony
 
-data Entry { id: Id, name: Text, parents: Text, generation: Int, hop: Int, float: Int, snag: Int }
+data Entry { id: Id, name: Text, parents: Text, generation: Int, hop: Int, float: Int, catch: Int }
 Entry is Fields
 
 fn entry_for(id: Id) -> Entry {
@@ -24,7 +24,7 @@ fn entry_for(id: Id) -> Entry {
     generation: family.generations[id],
     hop: shape.score(:hop),
     float: shape.score(:float),
-    snag: shape.score(:snag),
+    catch: shape.score(:catch),
   }
 }
 
@@ -37,7 +37,7 @@ pub view AlbumView() {
     data_table.column("generation", "Generation", searchable: false),
     data_table.column("hop", "Hop", searchable: false),
     data_table.column("float", "Float", searchable: false),
-    data_table.column("snag", "Catch", searchable: false),
+    data_table.column("catch", "Catch", searchable: false),
     data_table.actions_column("Actions", width: 310),
   ]
   live table = data_table.table(@newest_first, entry => "{entry.id}", @columns)

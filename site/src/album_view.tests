@@ -22,7 +22,7 @@ test "everyone has the scores of its own shape, on its card and in the album" {
   everyone = founders.first_album().creatures + [raft, half]
   for id, member in everyone {
     shape = traits.measure(member.paper().scraps)
-    scores = [shape.score(:hop), shape.score(:float), shape.score(:snag)].map(score => "{score}")
+    scores = [shape.score(:hop), shape.score(:float), shape.score(:catch)].map(score => "{score}")
     pick(tab, member.name)
     expect tab.texts(css("aside .score")) == scores
     tab.click("Album")

@@ -33,7 +33,7 @@ pub view FoldingMat(
   fn aim_of(event: PointerEvent) -> Aim? { draft.aim_between((try @grip).from, place_of(event)) }
   fn is_gripping(event: PointerEvent) -> Bool { @grip?.pointer == event.id }
 
-  fn let_go(last: Aim?) {
+  fn end_drag(last: Aim?) {
     @grip = none
     on.aim(none)
     if last is some(chosen) { on.release(chosen) }
@@ -50,8 +50,8 @@ pub view FoldingMat(
       }
     }
     on.pointermove={if is_gripping(event) { on.aim(aim_of(event)) }}
-    on.pointerup={if is_gripping(event) { let_go(aim_of(event)) }}
-    on.pointercancel={if is_gripping(event) { let_go(none) }}
+    on.pointerup={if is_gripping(event) { end_drag(aim_of(event)) }}
+    on.pointercancel={if is_gripping(event) { end_drag(none) }}
   >
     <defs>
       <pattern id="cells" width="2" height="2" patternUnits="userSpaceOnUse">

@@ -43,7 +43,7 @@ pub fn objection(name: Str, creatures: [Creature]) -> Text? {
 
 // What each creature is called, by its id. One that has gone is still credited with its creases and
 // its ribbons, so it gets a number once a newcomer has taken its name.
-pub fn told_apart(creatures: [Creature], gone: Set<Id>) -> List<Text> {
+pub fn with_namesakes_numbered(creatures: [Creature], gone: Set<Id>) -> List<Text> {
   claim result.size == creatures.size
   claim every id, member in creatures { gone.has(id) or result[id] == member.name }
 

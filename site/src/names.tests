@@ -51,9 +51,9 @@ test "a name that reads like one in use is neither accepted nor suggested" (
 
 test "one that has gone is numbered once its name is taken again" {
   family = ["Bun", "Moss", "bun", "Pip", "Bun"].map(name => named(name))
-  expect told_apart(family, Set.of([0, 1, 2]))
+  expect with_namesakes_numbered(family, Set.of([0, 1, 2]))
     == ["Bun the 1st", "Moss", "bun the 2nd", "Pip", "Bun"]
-  expect told_apart(family[..3], Set.of([0, 2])) == ["Bun the 1st", "Moss", "bun"]
+  expect with_namesakes_numbered(family[..3], Set.of([0, 2])) == ["Bun the 1st", "Moss", "bun"]
   expect [3, 4, 11, 12, 13, 21, 112].map(ordinal)
     == ["3rd", "4th", "11th", "12th", "13th", "21st", "112th"]
 }
@@ -73,5 +73,6 @@ test "no two who have ever been are called the same" (picks: List<Pick>) {
     family.push(Creature { ..model, name: choices[pick] })
   }
 
-  expect Set.of(told_apart(family, gone).map(name => unicode.lower(name))).size == family.size
+  expect Set.of(with_namesakes_numbered(family, gone).map(name => unicode.lower(name))).size
+    == family.size
 }

@@ -52,7 +52,7 @@ pub view PondView() {
     if held.moved >= least_drag { scene.carry(held.id, place_of(event)) }
   }
 
-  fn let_go(event: PointerEvent) {
+  fn end_drag(event: PointerEvent) {
     _ = @tapping.swap_remove(event.id)
     held = @grip else return
     if held.pointer != event.id { return }
@@ -72,9 +72,9 @@ pub view PondView() {
       on.pointermove={drag(event)}
       on.pointerup={
         if @tapping.has(event.id) { scene.scatter_at(place_of(event)) }
-        let_go(event)
+        end_drag(event)
       }
-      on.pointercancel={let_go(event)}
+      on.pointercancel={end_drag(event)}
     >
       for ripple in scene.pond.ripples { <Ring ripple={ripple}/> }
       for crumb in scene.pond.crumbs {

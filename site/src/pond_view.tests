@@ -51,7 +51,7 @@ test "a soggy creature that's carried to the stone dries there" {
   expect status_of(tab, "Bun") == "Ready"
 }
 
-test "one that's let go outside the pond falls back in the water" {
+test "one that's dropped outside the pond falls back in the water" {
   tab = open_pond()
   pick_up_bun(tab)
   tab.point_at(surface, 1200.0, -30.0)

@@ -34,7 +34,7 @@ pub fn deserved(family: Album, id: Id) -> List<Ribbon> {
     :firstborn => true
     :spring_heels => shape.score(:hop) >= 85
     :paper_boat => shape.score(:float) >= 85
-    :crumb_net => shape.score(:snag) >= 85
+    :crumb_net => shape.score(:catch) >= 85
     :all_rounder => Talent.all.all(talent => shape.score(talent) >= 45)
     :patchwork => authors.size >= 5
     :old_family => family.generations()[id] >= 7
@@ -45,13 +45,13 @@ pub fn deserved(family: Album, id: Id) -> List<Ribbon> {
 // Each ribbon's task, as the board words it. The player's founders come after the first six.
 pub spec fn does_task(ribbon: Ribbon, family: Album, id: Id) -> Bool {
   shape = traits.measure(family.creatures[id].paper().scraps)
-  (hop, float, snag) = (shape.score(:hop), shape.score(:float), shape.score(:snag))
+  (hop, float, catching) = (shape.score(:hop), shape.score(:float), shape.score(:catch))
   match ribbon {
     :firstborn => true
     :spring_heels => hop >= 85
     :paper_boat => float >= 85
-    :crumb_net => snag >= 85
-    :all_rounder => hop >= 45 and float >= 45 and snag >= 45
+    :crumb_net => catching >= 85
+    :all_rounder => hop >= 45 and float >= 45 and catching >= 45
     :patchwork => family.crease_authors(id).size >= 5
     :old_family => family.generations()[id] >= 7
     :heirloom => any author in 6..family.creatures.size {

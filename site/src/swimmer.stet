@@ -23,7 +23,7 @@ pub data Swimmer {
 }
 
 pub fn Swimmer.hop_length(self) -> F64 { 45.0 + 2.4 * F64(@traits.score(:hop)) }
-pub fn Swimmer.crumb_reach(self) -> F64 { 32.0 + 0.7 * F64(@traits.score(:snag)) }
+pub fn Swimmer.crumb_reach(self) -> F64 { 32.0 + 0.7 * F64(@traits.score(:catch)) }
 pub fn Swimmer.seconds_to_soak(self) -> F64 { 90.0 + 3.0 * F64(@traits.score(:float)) }
 
 // How high it is in the air, from 0 to 1.

@@ -5,7 +5,7 @@ small { color: var(--muted-foreground); font-size: 0.78rem; }
 .bar { grid-area: 2 / 1 / 3 / 4; --glide: 0.3s; }
 .hop { --fill: #4fa35f; }
 .float { --fill: #35a3b0; }
-.snag { --fill: #e2705f; }
+.catch { --fill: #e2705f; }
 
 .brief { gap: 0.1rem; font-size: 0.8rem; }
 .brief .talent { grid-template-columns: 2.4rem 1fr 1.5rem; align-items: center; }

@@ -10,7 +10,7 @@ fn reason(talent: Talent, shape: Traits) -> Text {
   match talent {
     :hop => "{shape.rear_tenths / 10}.{shape.rear_tenths % 10} layers at the back{veer(shape.lean)}"
     :float => "spreads over {100 * shape.footprint / sheet.scrap_count}% of its square"
-    :snag => if shape.nooks == 0 {
+    :catch => if shape.nooks == 0 {
       "no nooks to trap crumbs"
     } else {
       "nooks {100 * shape.nooks / shape.footprint}% the size of its body"

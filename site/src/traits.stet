@@ -22,7 +22,7 @@ pub data Traits {
 pub table Talent | label: Str {
   hop            | "Hop"
   float          | "Float"
-  snag           | "Catch"
+  catch          | "Catch"
 }
 
 pub fn Traits.score(self, talent: Talent) -> Score {
@@ -30,7 +30,7 @@ pub fn Traits.score(self, talent: Talent) -> Score {
     // A broad body drags on the water, so that the best floaters aren't the best hoppers too.
     :hop => @rear_tenths * 250 / @footprint - 10
     :float => (@footprint - 80) / 2
-    :snag => @nooks * 2 / 3
+    :catch => @nooks * 2 / 3
   }
 
   unlimited.clamp(0, 100)
@@ -48,7 +48,7 @@ pub proof fn scores_follow_the_shape(less: Traits, more: Traits) {
   }
 
   claim if less.footprint <= more.footprint { less.score(:float) <= more.score(:float) }
-  claim if less.nooks <= more.nooks { less.score(:snag) <= more.score(:snag) }
+  claim if less.nooks <= more.nooks { less.score(:catch) <= more.score(:catch) }
 }
 
 pub fn measure(scraps: [Scrap]) -> Traits {

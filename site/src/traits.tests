@@ -29,7 +29,7 @@ test "a pleat leaves a nook on each side" {
   pleated = traits_of([fold_at(:over, 0, 0, :up), fold_at(:flap, 0, -2, :down)])
   expect pleated.footprint == 256 + 64
   expect pleated.nooks == (32 + 16) / 2 * 8 - 64
-  expect pleated.score(:snag) == 85
+  expect pleated.score(:catch) == 85
 }
 
 test "a creature leans toward its heavier side" {

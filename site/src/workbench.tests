@@ -34,7 +34,7 @@ fn drag_on_mat(tab: BrowserTab, from: (F64, F64), to: (F64, F64)) {
 fn tally(tab: BrowserTab) -> Text { tab.texts(css(".tally")).join("") }
 fn scores(tab: BrowserTab) -> List<Text> { tab.texts(css(".tools .score")) }
 
-test "a drag shows its fold, and makes it when it's let go" {
+test "a drag shows its fold, and makes it when it ends" {
   tab = open_workbench()
   point_on_mat(tab, 0.0, 15.0)
   tab.pointer_down()

@@ -25,7 +25,7 @@ pub live residents = @current.value.residents
 pub live gone = @current.value.gone
 pub live listed = @current.value.listed()
 pub live winners = @current.value.winners
-live written_names = names.told_apart(@creatures, @gone)
+live written_names = names.with_namesakes_numbered(@creatures, @gone)
 
 pub fn name_of(id: Id) -> Text { @written_names.get(id) else "" }
 
