@@ -28,7 +28,6 @@ pub Condition is Json
 pub fn Condition.is_soggy(self) -> Bool { @wetness >= soggy_from }
 pub fn Condition.is_hungry(self) -> Bool { @fullness < fed_from }
 pub fn Condition.is_full(self) -> Bool { @fullness >= full_from }
-pub fn Condition.can_pair(self) -> Bool { not @is_soggy() and not @is_hungry() }
 
 // What a player sees of a condition, in whole percentages.
 pub data Gauges { damp: Int, belly: Int }
@@ -59,7 +58,7 @@ pub fn Condition.dry(edit self, amount: F64, now: Stamp) {
 
 // This always leaves a parent hungry, so it has to eat before it pairs again.
 pub fn Condition.bear_child(edit self, now: Stamp) {
-  claim @is_hungry() and not @can_pair() and @fed_at > old @fed_at
+  claim @is_hungry() and @fed_at > old @fed_at
 
   @fill(-cost_of_a_child)
   @fed_at = after(@fed_at, now)

@@ -52,7 +52,6 @@ pub table Status | label: Str {
 
 // The most pressing thing about it. Only one that's `ready` can pair.
 pub fn Swimmer.status(self) -> Status {
-  claim if result == :ready { @condition.can_pair() }
   claim (result == :ready)
     == (@condition.wetness < 70.0 and @condition.fullness >= 50.0 and not @is_drying())
 
