@@ -2,7 +2,7 @@ import test_tabs { css, wait }
 import ./browsing { breed, open_pond, open_pond_with, pick, residents }
 import ./creature { Creature }
 import ./founders
-import ./helpers { fold_at }
+import ./helpers { fold_at, halved }
 
 with test_tabs
 
@@ -17,7 +17,7 @@ test "the album lists everyone with their scores, and can be sorted by one" {
 
 test "everyone has the scores of its own shape, on its card and in the album" {
   raft = Creature.by_hand("Raft", :jade, [fold_at(:over, 0, 7, :up)])
-  half = Creature.by_hand("Half", :olive, [fold_at(:over, 0, 0, :up)])
+  half = halved("Half", color: :olive)
   tab = open_pond_with([raft, half])
   everyone = founders.first_album().creatures + [raft, half]
   for id, member in everyone {

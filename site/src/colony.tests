@@ -1,5 +1,5 @@
 import json
-import ./helpers { fold_at }
+import ./helpers { halved }
 
 const moss = 0
 const pinch = 1
@@ -26,7 +26,7 @@ test "everyone is where a plain list of places says" (deeds: List<Deed>) {
     has_room = places.count(it => it == :pond) < 10
     match deed {
       :fold => {
-        _ = colony.welcome(Creature.by_hand("Kit", :jade, [fold_at(:over, 0, 0, :up)]))
+        _ = colony.welcome(halved("Kit"))
         if has_room { places.push(:pond) }
       }
       :press(id) => {

@@ -3,7 +3,7 @@ import test_tabs { BrowserTab, css, role, wait }
 import ./browsing { ask_about, fold_in_half, let_go, listed, open_pond, open_pond_with, residents }
 import ./colony { Colony }
 import ./founders
-import ./helpers { fold_at }
+import ./helpers { halved }
 
 with test_tabs
 
@@ -17,7 +17,6 @@ fn open_album() -> BrowserTab {
 
 fn is_asking(tab: BrowserTab) -> Bool { tab.count(css(".farewell")) > 0 }
 fn say_yes(tab: BrowserTab) { tab.click(css(".farewell button", text: "Let go")) }
-fn halved(name: Str) -> Creature { Creature.by_hand(name, :jade, [fold_at(:over, 0, 0, :up)]) }
 
 test "only a pressed creature has the button" {
   tab = open_album()

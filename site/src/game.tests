@@ -3,7 +3,7 @@ import test_tabs { BrowserTab, css, role, wait }
 import ./browsing { breed, gauges_of, open_pond, pick, residents }
 import ./colony { Colony }
 import ./creature { Creature }
-import ./helpers
+import ./helpers { fold_at, halved }
 
 with test_tabs
 
@@ -202,7 +202,7 @@ test "a creature that takes another's place in the save has the talents of its o
   tab = open_pond()
   breed(tab, "Moss", "Pinch", "Wren")
   var theirs = Colony()
-  _ = theirs.welcome(Creature.by_hand("Half", :olive, [helpers.fold_at(:over, 0, 0, :up)]))
+  _ = theirs.welcome(halved("Half", color: :olive))
   tab.store(:local, "colony", json.encode(theirs))
   expect tab.texts(css("aside article h2")) == ["Half"]
   expect tab.texts(css("aside .score")) == ["9", "88", "0"]
@@ -213,7 +213,7 @@ test "however another tab rewrites the save, each card is as it would be after a
   breed(tab, "Moss", "Pinch", "Wren")
   var theirs = Colony()
   for row in 0..each(0, 1, 2) {
-    _ = theirs.welcome(Creature.by_hand("Row {row}", :olive, [helpers.fold_at(:over, 0, row, :up)]))
+    _ = theirs.welcome(Creature.by_hand("Row {row}", :olive, [fold_at(:over, 0, row, :up)]))
   }
 
   if each(true, false) { theirs.press(0) }

@@ -1,8 +1,15 @@
+import ./creature { Creature }
+import ./dye { Dye }
 import ./grid { Heading, Line, Offset }
 import ./fold { Fold, Style }
 
 pub fn fold_at(style: Style, column: Offset, row: Offset, toward: Heading) -> Fold {
   Fold { style, line: Line { column, row, toward } }
+}
+
+// A founder that's folded in half.
+pub fn halved(name: Str, color: Dye = :jade) -> Creature {
+  Creature.by_hand(name, color, [fold_at(:over, 0, 0, :up)])
 }
 
 // A generated fold that's near the middle of the table, so that it usually meets the paper.

@@ -1,7 +1,7 @@
 import test_tabs { BrowserTab, css }
 import ./browsing { open_pond, open_pond_with }
 import ./founders { first_album }
-import ./helpers { NearFold, fold_at, folds_of, tight_roll }
+import ./helpers { NearFold, fold_at, folds_of, halved, tight_roll }
 import ./styles { style_of }
 
 with test_tabs
@@ -60,7 +60,7 @@ test "of two ancestors with the same paper, the older keeps its color, even if i
 }
 
 test "the key credits no crease to an ancestor whose only fold is skipped" {
-  ray = Creature.by_hand("Ray", :jade, [fold_at(:over, 0, 0, :up)])
+  ray = halved("Ray")
   moss = first_album().creatures[0].genes.map(gene => gene.handed_down(0))
   genes: List<Gene> = [moss[0], ray.genes[0].handed_down(6), moss[1]]
   tab = open_pond_with([ray, Creature { ..ray, name: "Kid", parents: [0, 6], genes }])

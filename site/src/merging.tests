@@ -1,4 +1,4 @@
-import ./helpers { fold_at }
+import ./helpers { halved }
 
 // With so few names, the two tabs often choose the same one.
 type Name = ash | birch | cedar | dock | elm | fir
@@ -12,11 +12,9 @@ type Deed =
   | let_go(Someone)
 
 // Every founder has the same fold, so one that's taken for another still passes for a parent.
-fn founder(name: Str) -> Creature { Creature.by_hand(name, :jade, [fold_at(:over, 0, 0, :up)]) }
-
 fn child(name: Str, elders: [Creature], first: Id, second: Id) -> Creature {
   genes = [first, second].map(parent => elders[parent].genes[0].handed_down(parent))
-  Creature { ..founder(name), parents: [first, second], genes }
+  Creature { ..halved(name), parents: [first, second], genes }
 }
 
 fn named(colony: Colony, ids: [Id]) -> List<Text> { ids.map(id => colony.album.creatures[id].name) }
@@ -28,7 +26,7 @@ fn after(take colony: Colony, deeds: [Deed], can_save: Bool) -> Colony {
     // The newest are counted first, so that newcomers often become parents.
     newest = List.filled_by(10, back => (elders.size - 1 - back).floor_mod(elders.size))
     match deed {
-      :fold(name) => if not taken.has(name.name) { _ = colony.welcome(founder(name.name)) }
+      :fold(name) => if not taken.has(name.name) { _ = colony.welcome(halved(name.name)) }
       :pair(name, first, second) => if not taken.has(name.name) {
         _ = colony.welcome(child(name.name, elders, newest[first], newest[second]))
       }

@@ -5,7 +5,7 @@ import ./browsing { breed, fold_in_half, pick }
 import ./colony { Colony }
 import ./condition { Condition }
 import ./creature { Creature, Gene }
-import ./helpers { fold_at }
+import ./helpers { fold_at, halved }
 
 with test_tabs
 
@@ -57,7 +57,7 @@ test "a wide name leaves an unfolding its crease pattern, and a message its butt
 // ribbon, and the founder has been let go, so a namesake gives it a number too.
 fn family_named(stem: Str) -> Colony {
   var colony = Colony()
-  founder = Creature.by_hand("{stem}A", :jade, [fold_at(:over, 0, 0, :up)])
+  founder = halved("{stem}A")
   _ = colony.welcome(founder)
   for (letter, parent) in [("B", 6), ("C", 7)] {
     elders = colony.album.creatures

@@ -1,7 +1,7 @@
 import test_tabs { BrowserTab, css, role, wait }
 import ./browsing { breed, open_pond, open_pond_with, pick, residents, status_of }
 import ./dye { Dye }
-import ./helpers { fold_at, tight_roll }
+import ./helpers { halved, tight_roll }
 
 with test_tabs
 
@@ -158,11 +158,7 @@ test "each child of Moss and Pinch unfolds to show creases from both" {
 }
 
 test "if two can't both leave a crease, each child's card says whose is missing" {
-  half = fold_at(:over, 0, 0, :up)
-  tab = open_pond_with([
-    Creature.by_hand("Ray", :jade, [half]),
-    Creature.by_hand("Sam", :olive, [half]),
-  ])
+  tab = open_pond_with([halved("Ray"), halved("Sam", color: :olive)])
   for name in ["Ray", "Sam"] {
     pick(tab, name)
     tab.click("Feed")

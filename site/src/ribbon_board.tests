@@ -3,7 +3,7 @@ import test_tabs { css }
 import ./browsing { breed, open_pond }
 import ./colony { Colony }
 import ./creature { Creature, Gene }
-import ./helpers { fold_at }
+import ./helpers { halved }
 
 test "a ribbon is announced, and stays with its first winner" with test_tabs {
   tab = open_pond()
@@ -36,7 +36,7 @@ test "the board says what each ribbon takes" with test_tabs {
 
 test "a child in an old save keeps the Heirloom that it won by a skipped fold" with test_tabs {
   var saved = Colony()
-  ray = Creature.by_hand("Ray", :jade, [fold_at(:over, 0, 0, :up)])
+  ray = halved("Ray")
   moss = saved.album.creatures[0].genes.map(gene => gene.handed_down(0))
   genes: List<Gene> = [moss[0], ray.genes[0].handed_down(6), moss[1]]
   for newcomer in [ray, Creature { ..ray, name: "Kid", parents: [0, 6], genes }] {

@@ -1,7 +1,7 @@
 import ./breeding
 import ./creature { Creature, Gene }
 import ./fold { Fold }
-import ./helpers { fold_at }
+import ./helpers { fold_at, halved }
 
 fn with_newcomer(take family: Album, newcomer: Creature) -> (Album, List<Ribbon>) {
   id = family.add(newcomer) else panic("it was refused")
@@ -60,10 +60,7 @@ fn child_from(family: Album, parts: [(Id, Int)]) -> Creature {
 
 test "Heirloom needs a crease that the player made, and not just a fold in the list" {
   (moss, ray) = (0, 6)
-  (family, _) = with_newcomer(
-    founders.first_album(),
-    Creature.by_hand("Ray", :jade, [fold_at(:over, 0, 0, :up)]),
-  )
+  (family, _) = with_newcomer(founders.first_album(), halved("Ray"))
 
   // Moss's first fold is the same as Ray's, so whichever comes second misses.
   expect not with_newcomer(family, child_from(family, [(moss, 0), (ray, 0), (moss, 1)])).1

@@ -4,7 +4,7 @@ import test_tabs { BrowserTab, css, wait }
 import ./browsing { breed, fold_in_half, gauges_of, listed, open_pond, pick, residents }
 import ./colony { Colony }
 import ./creature { Creature }
-import ./helpers
+import ./helpers { fold_at, halved }
 
 with test_tabs
 
@@ -66,7 +66,7 @@ test "each newcomer that can't be saved gets a warning, and is saved once there'
 // The pond's places are filled, apart from this many.
 fn open_pond_with_room_for(room: Int) -> BrowserTab {
   browsing.open_pond_with(List.filled_by(4 - room, at => Creature.by_hand("Dud {at}", :jade, [
-    helpers.fold_at(:over, 0, 1, :up),
+    fold_at(:over, 0, 1, :up),
   ])))
 }
 
@@ -244,7 +244,7 @@ test "a tab that hasn't heard of another's newcomer doesn't give it a child" {
   tab.set_storage_full(true)
   set_afloat(tab, "Wren")
   var theirs = Colony()
-  _ = theirs.welcome(Creature.by_hand("Lark", :jade, [helpers.fold_at(:over, 0, 0, :up)]))
+  _ = theirs.welcome(halved("Lark"))
   tab.click("Feed")
   wait(1s)
   for target in ["Pair", "With Pinch"] { tab.click(target) }
