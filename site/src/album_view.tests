@@ -1,5 +1,5 @@
 import test_tabs { css, wait }
-import ./browsing { breed, open_pond, open_pond_with, pick, residents }
+import ./browsing { breed, open_album, open_pond, open_pond_with, pick, residents }
 import ./creature { Creature }
 import ./founders
 import ./helpers { fold_at, halved }
@@ -7,8 +7,7 @@ import ./helpers { fold_at, halved }
 with test_tabs
 
 test "the album lists everyone with their scores, and can be sorted by one" {
-  tab = open_pond()
-  tab.click("Album")
+  tab = open_album()
   expect tab.texts(css("tbody b")) == ["Pip", "Stilts", "Bun", "Skiff", "Pinch", "Moss"]
   expect tab.texts(css("tbody tr:first-child td"))[1..5] == ["2", "35", "46", "40"]
   tab.click("Hop")
@@ -32,8 +31,7 @@ test "everyone has the scores of its own shape, on its card and in the album" {
 }
 
 test "a pressed parent still colors its child's creases, and can be unfolded and brought back" {
-  tab = open_pond()
-  tab.click("Album")
+  tab = open_album()
   tab.click("Press into album: Pinch")
   expect not residents(tab).has("Pinch") and tab.count(css(".pet")) == 5
   tab.click("Unfold Pip")

@@ -1,4 +1,5 @@
-import test_tabs { BrowserTab, css, open_tab, role, wait }
+import test_tabs { css, open_tab, role, wait }
+import ./browsing { gauges_of, where_is }
 
 with test_tabs
 
@@ -6,13 +7,9 @@ test "the first family is in the pond, and moves about" {
   tab = open_tab("/")
   tab.set_frame_rate(10)
   expect tab.count(css(".pet")) == 6
-  start = tab.attribute(css(".pet[data-name=Moss]"), "transform")
+  start = where_is(tab, "Moss")
   wait(8s)
-  expect tab.attribute(css(".pet[data-name=Moss]"), "transform") != start
-}
-
-fn where_is_moss(tab: BrowserTab) -> Text? {
-  tab.attribute(css(".pet[data-name=Moss]"), "transform")
+  expect where_is(tab, "Moss") != start
 }
 
 test "the pond stands still behind each dialog" {
@@ -20,12 +17,12 @@ test "the pond stands still behind each dialog" {
   tab.set_frame_rate(10)
   for opener in ["Unfold", "Pair", "Fold your own", "Album"] {
     tab.click(opener)
-    place = where_is_moss(tab)
+    place = where_is(tab, "Moss")
     wait(3s)
-    expect where_is_moss(tab) == place
+    expect where_is(tab, "Moss") == place
     tab.click("Close")
     wait(1s)
-    expect where_is_moss(tab) != place
+    expect where_is(tab, "Moss") != place
   }
 }
 
@@ -39,9 +36,7 @@ test "time spent out of sight doesn't count" {
   wait(1s)
 
   // Pip starts at 15 and 75.
-  expect ["Damp", "Belly"].map(
-    need => tab.attribute(css("[aria-label={need}]"), "aria-valuenow") else ""
-  ) == ["15", "74"]
+  expect gauges_of(tab, "Pip") == ["15", "74"]
 }
 
 test "scattered crumbs are chased and eaten" {

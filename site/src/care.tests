@@ -1,5 +1,5 @@
 import test_tabs { BrowserTab, open_tab, wait }
-import ./browsing { breed, gauges_of, open_pond, pick, status_of }
+import ./browsing { breed, gauges_of, open_pond, pick, residents, status_of }
 
 with test_tabs
 
@@ -20,7 +20,7 @@ fn give(tab: BrowserTab, name: Str, care: Care) {
     }
     :dry => if tab.is_enabled("Dry out") { tab.click("Dry out") }
     :pair => if tab.is_enabled("Pair") and status_of(tab, "Pip") == "Ready" {
-      breed(tab, name, "Pip", "Kid {browsing.residents(tab).size}")
+      breed(tab, name, "Pip", "Kid {residents(tab).size}")
     }
     :neglect => {}
   }

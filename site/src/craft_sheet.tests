@@ -1,5 +1,5 @@
 import test_tabs { BrowserTab, css, role, wait }
-import ./browsing { breed, open_pond, pick, residents }
+import ./browsing { breed, open_album, open_pond, pick, residents, where_is }
 import ./crafting {
   longest_sheet, open_sheet, pips_sheet, quartered, rolled_childs_sheet, sheet_for, turned_down,
 }
@@ -74,8 +74,7 @@ test "a size that there was no room to save is saved once there is" {
 }
 
 test "a pressed creature has a sheet too, and stays pressed" {
-  tab = open_pond()
-  tab.click("Album")
+  tab = open_album()
   tab.click("Press into album: Moss")
   tab.click("Unfold Moss")
   tab.click("Fold it for real")
@@ -134,7 +133,7 @@ test "closing the sheet returns to the unfolding, where it was left" {
 // All that's saved apart from the size, and where each creature is in the water.
 fn state_of(tab: BrowserTab) -> List<Text?> {
   tab.stored_keys(:local).filter(key => key != "craft-size").map(key => tab.stored(:local, key))
-    + residents(tab).map(name => tab.attribute(css(".pet[data-name={name}]"), "transform"))
+    + residents(tab).map(name => some("{where_is(tab, name).x} {where_is(tab, name).y}"))
 }
 
 test "the pond stands still, and nothing in it changes" {

@@ -1,6 +1,9 @@
 import json
 import test_tabs { BrowserTab, css, role, wait }
-import ./browsing { ask_about, fold_in_half, let_go, listed, open_pond, open_pond_with, residents }
+import ./browsing {
+  ask_about, breed, fold_in_half, let_go, listed, open_album, open_pond, open_pond_with, pick,
+  residents, say_yes, set_afloat, where_is,
+}
 import ./colony { Colony }
 import ./founders
 import ./helpers { halved }
@@ -9,14 +12,7 @@ with test_tabs
 
 const all_but_moss: List<Text> = ["Pip", "Stilts", "Bun", "Skiff", "Pinch"]
 
-fn open_album() -> BrowserTab {
-  tab = open_pond()
-  tab.click("Album")
-  tab
-}
-
 fn is_asking(tab: BrowserTab) -> Bool { tab.count(css(".farewell")) > 0 }
-fn say_yes(tab: BrowserTab) { tab.click(css(".farewell button", text: "Let go")) }
 
 test "only a pressed creature has the button" {
   tab = open_album()
@@ -71,10 +67,7 @@ test "one that's let go leaves the list, the count and the search, for good" {
 
 test "the search stays, and a twin of the one that's let go can still return" {
   tab = open_pond()
-  for name in ["Wren", "Wren Two"] {
-    fold_in_half(tab, name)
-    tab.click("Set afloat")
-  }
+  for name in ["Wren", "Wren Two"] { set_afloat(tab, name) }
 
   for target in ["Album", "Press into album: Wren", "Press into album: Wren Two"] {
     tab.click(target)
@@ -174,8 +167,7 @@ test "the album and the question fit a phone, with the widest name" {
   name = "W".repeat(20)
   tab = open_pond()
   tab.resize(360, 740)
-  fold_in_half(tab, name)
-  tab.click("Set afloat")
+  set_afloat(tab, name)
   tab.click("Album")
   ask_about(tab, name)
   for part in ["html", ".panel", ".panel table", ".farewell"] {
@@ -216,15 +208,15 @@ test "another tab's unfolding and craft sheet close, and its album follows" {
 
   // Nothing is left open to hold the pond still.
   other.click("Close")
-  place = other.attribute(css(".pet[data-name=Moss]"), "transform")
+  place = where_is(other, "Moss")
   wait(8s)
-  expect other.attribute(css(".pet[data-name=Moss]"), "transform") != place
+  expect where_is(other, "Moss") != place
 }
 
 test "the Undo for pressing it goes with it, and another's stays" {
   tab = open_pond()
   for name in ["Bun", "Moss"] {
-    browsing.pick(tab, name)
+    pick(tab, name)
     tab.click("Press into album")
   }
 
@@ -241,7 +233,7 @@ test "the Undo for pressing it goes with it, and another's stays" {
 
 test "a tab that hasn't heard can't bring it back, whatever it saves" {
   tab = open_pond()
-  browsing.pick(tab, "Moss")
+  pick(tab, "Moss")
   for target in ["Press into album", "Album"] { tab.click(target) }
   var theirs = Colony()
   theirs.press(0)
@@ -290,8 +282,7 @@ test "an empty album says so, stays empty, and takes a new founder" {
   expect tab.is_visible("Nobody is left. Fold your own to start a new family.") == (search == "")
   tab.reload()
   expect tab.is_visible("The pond and the album are empty. Fold your own to start a new family.")
-  fold_in_half(tab, "Wren")
-  tab.click("Set afloat")
+  set_afloat(tab, "Wren")
   tab.click("Album")
   expect listed(tab) == ["Wren"] and residents(tab) == ["Wren"]
 }
@@ -315,18 +306,15 @@ test "its name is free again, and whoever takes it starts afresh" {
 
 test "a newcomer gets none of its namesake's children, creases or ribbons" {
   tab = open_pond()
-  browsing.breed(tab, "Moss", "Stilts", "Wren")
+  breed(tab, "Moss", "Stilts", "Wren")
   tab.click("Album")
   for name in ["Pinch", "Wren"] { let_go(tab, name) }
   tab.click("Close")
   expect tab.texts(css(".won"))[0] == "Firstborn won by Wren"
-  for name in ["Pinch", "Wren"] {
-    fold_in_half(tab, name)
-    tab.click("Set afloat")
-  }
+  for name in ["Pinch", "Wren"] { set_afloat(tab, name) }
 
   expect tab.texts(css(".won"))[0] == "Firstborn won by Wren the 1st"
-  browsing.pick(tab, "Pip")
+  pick(tab, "Pip")
   tab.click("Unfold")
   expect tab.texts(css(".parent b")) == ["Pinch the 1st", "Stilts"]
   expect tab.texts(css(".ancestors span")) == ["Pinch the 1st", "Pip itself"]

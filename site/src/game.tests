@@ -1,6 +1,9 @@
 import json
 import test_tabs { BrowserTab, css, role, wait }
-import ./browsing { breed, gauges_of, open_pond, pick, residents }
+import ./browsing {
+  breed, fold_in_half, gauges_of, listed, open_pond, pick, residents, set_afloat, status_of,
+  where_is,
+}
 import ./colony { Colony }
 import ./creature { Creature }
 import ./helpers { fold_at, halved }
@@ -22,7 +25,7 @@ test "pairing leaves both parents hungry in every tab, and that's what is saved"
   (tab, other) = (open_pond(), open_pond())
   breed(tab, "Moss", "Pinch", "Wren")
   expected: List<Text> = ["Hungry", "Hungry", "Ready"]
-  expect ["Moss", "Pinch", "Stilts"].map(name => browsing.status_of(other, name)) == expected
+  expect ["Moss", "Pinch", "Stilts"].map(name => status_of(other, name)) == expected
 
   // Moss had 85, and pays for the child once.
   for each_tab in [tab, other] {
@@ -33,7 +36,7 @@ test "pairing leaves both parents hungry in every tab, and that's what is saved"
   tab.close()
   wait(2500ms)
   other.reload()
-  expect ["Moss", "Pinch", "Stilts"].map(name => browsing.status_of(other, name)) == expected
+  expect ["Moss", "Pinch", "Stilts"].map(name => status_of(other, name)) == expected
 }
 
 test "a creature that has just had a child in another tab can't have a second on an empty belly" {
@@ -50,7 +53,7 @@ test "a creature that has just had a child in another tab can't have a second on
 test "a reload doesn't make old parents hungry again" {
   tab = open_pond()
   tab.reload()
-  expect ["Pinch", "Stilts"].map(name => browsing.status_of(tab, name)) == ["Ready", "Ready"]
+  expect ["Pinch", "Stilts"].map(name => status_of(tab, name)) == ["Ready", "Ready"]
 }
 
 test "a pairing ends if another tab presses that creature, and the pond goes on" {
@@ -58,9 +61,9 @@ test "a pairing ends if another tab presses that creature, and the pond goes on"
   tab.click("Pair")
   other.click("Press into album")
   expect tab.count(role(:dialog)) == 0
-  place = tab.attribute(css(".pet[data-name=Moss]"), "transform")
+  place = where_is(tab, "Moss")
   wait(2s)
-  expect tab.attribute(css(".pet[data-name=Moss]"), "transform") != place
+  expect where_is(tab, "Moss") != place
 }
 
 test "a damaged save gives a new pond, and says so" {
@@ -97,9 +100,9 @@ test "a creature closes if another tab starts a pond without it" {
   tab.click("Unfold")
   tab.store(:local, "colony", json.encode(Colony()))
   expect residents(tab).size == 6 and tab.count(role(:dialog)) == 0
-  place = tab.attribute(css(".pet[data-name=Moss]"), "transform")
+  place = where_is(tab, "Moss")
   wait(2s)
-  expect tab.attribute(css(".pet[data-name=Moss]"), "transform") != place
+  expect where_is(tab, "Moss") != place
 }
 
 test "clicking about at random breaks nothing" {
@@ -115,7 +118,7 @@ test "a tab that's out of sight doesn't undo the care that's given in another" {
   wait(3s)
   tab.close()
   wait(5s)
-  expect browsing.status_of(open_pond(), "Skiff") == "Ready"
+  expect status_of(open_pond(), "Skiff") == "Ready"
 }
 
 test "going back to an older tab doesn't undo the care that was given in another" {
@@ -130,7 +133,7 @@ test "going back to an older tab doesn't undo the care that was given in another
   older.show()
   wait(3s)
   older.reload()
-  expect ["Skiff", "Bun"].map(name => browsing.status_of(older, name)) == ["Ready", "Ready"]
+  expect ["Skiff", "Bun"].map(name => status_of(older, name)) == ["Ready", "Ready"]
 }
 
 test "a meal outlasts a reload that comes straight after it" {
@@ -139,7 +142,7 @@ test "a meal outlasts a reload that comes straight after it" {
   tab.click("Feed")
   wait(1s)
   tab.reload()
-  expect browsing.status_of(tab, "Skiff") == "Ready"
+  expect status_of(tab, "Skiff") == "Ready"
 }
 
 test "Undo brings a pressed creature back as damp and as fed as it was" {
@@ -270,12 +273,9 @@ test "a pond that an earlier build saved loads as it was" {
 test "room that's made in one tab lets another set its founder afloat, from the open mat" {
   set_time_limit(3m)
   (a, b) = (open_pond(), open_pond())
-  for name in ["Ash", "Birch", "Cedar", "Dock"] {
-    browsing.fold_in_half(b, name)
-    b.click("Set afloat")
-  }
+  for name in ["Ash", "Birch", "Cedar", "Dock"] { set_afloat(b, name) }
 
-  browsing.fold_in_half(b, "Wren")
+  fold_in_half(b, "Wren")
   expect b.texts(css("form [role=status]"))
     == ["The pond is full. Press someone into the album to make room."]
   expect b.is_disabled("Set afloat")
@@ -286,6 +286,6 @@ test "room that's made in one tab lets another set its founder afloat, from the 
     expect residents(tab)
       == ["Pinch", "Skiff", "Bun", "Stilts", "Pip", "Ash", "Birch", "Cedar", "Dock", "Wren"]
     tab.click("Album")
-    expect browsing.listed(tab).size == 11
+    expect listed(tab).size == 11
   }
 }

@@ -1,7 +1,7 @@
 // However wide a name is, the page fits a phone.
 import json
-import test_tabs { BrowserTab, css, open_tab, wait }
-import ./browsing { breed, fold_in_half, pick }
+import test_tabs { BrowserTab, css, wait }
+import ./browsing { breed, open_phone, pick, set_afloat }
 import ./colony { Colony }
 import ./condition { Condition }
 import ./creature { Creature, Gene }
@@ -11,23 +11,14 @@ with test_tabs
 
 const screen_width = 360
 
-// Each browser starts with a new pond.
-fn open_phone(browser: Str) -> BrowserTab {
-  tab = open_tab("/", browser: browser)
-  tab.set_frame_rate(5)
-  tab.resize(screen_width, 740)
-  tab
-}
-
 fn is_on_screen(tab: BrowserTab, selector: Str) -> Bool {
   tab.bounding_boxes(css(selector))
     .all(box => box.x >= 0.0 and box.x + box.width <= F64(screen_width))
 }
 
 fn unfold_child_of(name: Str) -> BrowserTab {
-  tab = open_phone(name)
-  fold_in_half(tab, name)
-  tab.click("Set afloat")
+  tab = open_phone(screen_width, 740, browser: name)
+  set_afloat(tab, name)
   wait(6s)
   breed(tab, name, "Pinch", "Kid")
   wait(6s)
@@ -96,7 +87,7 @@ fn inspect(tab: BrowserTab) -> List<F64> {
 // Goes to each place where a name is written.
 fn tour(stem: Str) -> List<List<F64>> {
   (founder, child, grandchild) = ("{stem}A", "{stem}B", "{stem}C")
-  tab = open_phone(stem)
+  tab = open_phone(screen_width, 740, browser: stem)
   tab.store(:local, "colony", json.encode(family_named(stem)))
   tab.store(
     :local,
@@ -140,9 +131,8 @@ test "no name makes any screen scroll sideways, shrinks a picture or hides a but
 }
 
 test "the widest name stays on the pond, at either side" {
-  tab = open_phone("phone")
-  fold_in_half(tab, "W".repeat(20))
-  tab.click("Set afloat")
+  tab = open_phone(screen_width, 740)
+  set_afloat(tab, "W".repeat(20))
   tab.hover(css(".pet:has(text) .patch:last-of-type"))
   tab.pointer_down()
   pond = tab.bounding_box(css(".life"))

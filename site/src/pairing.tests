@@ -1,5 +1,5 @@
 import test_tabs { BrowserTab, css, role, wait }
-import ./browsing { breed, open_pond, open_pond_with, pick, residents, status_of }
+import ./browsing { breed, open_pond, open_pond_with, pick, residents, set_afloat, status_of }
 import ./dye { Dye }
 import ./helpers { halved, tight_roll }
 
@@ -219,8 +219,8 @@ test "Pip and Moss have the litter that they've always had" {
 test "two halved squares have the litter that they've always had, though no mix shows both" {
   tab = open_pond()
   for name in ["Ray", "Sam"] {
-    browsing.fold_in_half(tab, name)
-    for target in ["Set afloat", "Feed"] { tab.click(target) }
+    set_afloat(tab, name)
+    tab.click("Feed")
     wait(1s)
   }
 

@@ -1,22 +1,12 @@
-import test_tabs { BrowserTab, css, open_blank_tab, wait }
-import ./browsing { open_pond, status_of }
+import test_tabs { BrowserTab, css, wait }
+import ./browsing { open_phone, open_pond, place_in, status_of, where_is }
 
 with test_tabs
 
 const surface = css(".life")
 
-// Its transform is "translate(X Y)".
-fn place_in(tab: BrowserTab, selector: Str) -> Vector {
-  transform = tab.attribute(css(selector), "transform") else panic("it has no transform")
-  (inside, _) = transform["translate(".size..].cut(')')
-  numbers = inside.words().list().map(word => word.to_float() else panic("that isn't a number"))
-  Vector { x: numbers[0], y: numbers[1] }
-}
-
-fn where_is_bun(tab: BrowserTab) -> Vector { place_in(tab, ".pet[data-name=Bun]") }
-
 fn pick_up_bun(tab: BrowserTab) {
-  tab.point_at(surface, where_is_bun(tab).x, where_is_bun(tab).y)
+  tab.point_at(surface, where_is(tab, "Bun").x, where_is(tab, "Bun").y)
   tab.pointer_down()
 }
 
@@ -56,15 +46,15 @@ test "one that's dropped outside the pond falls back in the water" {
   pick_up_bun(tab)
   tab.point_at(surface, 1200.0, -30.0)
   tab.pointer_up()
-  expect water.remoteness(where_is_bun(tab)) <= 1.001 and where_is_bun(tab).x > 700.0
-  dropped_at = where_is_bun(tab)
+  expect water.remoteness(where_is(tab, "Bun")) <= 1.001 and where_is(tab, "Bun").x > 700.0
+  dropped_at = where_is(tab, "Bun")
   tab.point_at(surface, 400.0, 300.0)
-  expect where_is_bun(tab).distance_to(dropped_at) < 5.0
+  expect where_is(tab, "Bun").distance_to(dropped_at) < 5.0
 }
 
 test "an interrupted touch sets the creature down" {
   tab = open_pond()
-  tab.finger_down(surface, where_is_bun(tab).x, where_is_bun(tab).y)
+  tab.finger_down(surface, where_is(tab, "Bun").x, where_is(tab, "Bun").y)
   tab.finger_move(surface, 130.0, 520.0)
   tab.cancel_touch()
   expect status_of(tab, "Bun") == "Drying"
@@ -82,20 +72,11 @@ test "the pond still answers after a creature is taken out of the hand" {
   expect tab.texts(css("aside article h2")) == ["Moss"]
 }
 
-fn open_phone(width: Int, height: Int) -> BrowserTab {
-  tab = open_blank_tab()
-  tab.add_touch_screen()
-  tab.resize(width, height)
-  tab.set_frame_rate(5)
-  tab.visit("/")
-  tab
-}
-
 // How far down the screen the top of the pond is.
 fn pond_top(tab: BrowserTab) -> F64 { tab.bounding_box(surface).y }
 
 test "on a phone held sideways, a swipe on the water scrolls the page and drops no crumbs" {
-  tab = open_phone(844, 390)
+  tab = open_phone(844, 390, has_touch: true)
   tab.finger_down(surface, 800.0, 300.0)
   before = pond_top(tab)
   tab.finger_move(surface, 800.0, 60.0)
@@ -112,7 +93,7 @@ const empty_places = [(800.0, 330.0), (930.0, 600.0), (128.0, 520.0), (720.0, 48
 test "on any phone, the pond fits, a swipe from anywhere on it scrolls, and only a tap drops crumbs" {
   set_time_limit(3m)
   (width, height) = each(phones)
-  tab = open_phone(width, height)
+  tab = open_phone(width, height, has_touch: true)
   box = tab.bounding_box(surface)
   expect box.height <= F64(height) and box.width <= F64(width)
   expect (box.width / box.height - water.width / water.height).abs() < 0.01
@@ -138,8 +119,8 @@ test "on any phone, the pond fits, a swipe from anywhere on it scrolls, and only
 test "on any phone, swipes reach Feed, and a drag on a creature carries it without scrolling" {
   set_time_limit(3m)
   (width, height) = each(phones)
-  tab = open_phone(width, height)
-  tab.finger_down(surface, where_is_bun(tab).x, where_is_bun(tab).y)
+  tab = open_phone(width, height, has_touch: true)
+  tab.finger_down(surface, where_is(tab, "Bun").x, where_is(tab, "Bun").y)
   before = pond_top(tab)
   tab.finger_move(surface, 130.0, 520.0)
   tab.finger_up()

@@ -1,6 +1,6 @@
 import json
 import test_tabs { css }
-import ./browsing { breed, open_pond }
+import ./browsing { breed, open_pond, pick, residents }
 import ./colony { Colony }
 import ./creature { Creature, Gene }
 import ./helpers { halved }
@@ -55,9 +55,9 @@ test "a child in an old save keeps the Heirloom that it won by a skipped fold" w
 
   // A later child has a crease of Ray's, and comes too late.
   breed(tab, "Ray", "Moss", "Wren")
-  expect browsing.residents(tab).last() == "Wren"
+  expect residents(tab).last() == "Wren"
   expect tab.texts(css(".won")).last() == "Heirloom won by Kid"
-  browsing.pick(tab, "Kid")
+  pick(tab, "Kid")
   tab.click("Unfold")
   expect tab.texts(css(".instruction")) == ["Fold up", "Fold up", "Top flap down"]
   expect tab.texts(css(".skipped .source")) == ["from Ray"]

@@ -1,17 +1,14 @@
 // What happens when the browser has no room, and other tabs save meanwhile.
 import json
 import test_tabs { BrowserTab, css, wait }
-import ./browsing { breed, fold_in_half, gauges_of, listed, open_pond, pick, residents }
+import ./browsing {
+  breed, gauges_of, let_go, listed, open_pond, open_pond_with, pick, residents, say_yes, set_afloat,
+}
 import ./colony { Colony }
 import ./creature { Creature }
 import ./helpers { fold_at, halved }
 
 with test_tabs
-
-fn set_afloat(tab: BrowserTab, name: Str) {
-  fold_in_half(tab, name)
-  tab.click("Set afloat")
-}
 
 fn press(tab: BrowserTab, name: Str) {
   pick(tab, name)
@@ -43,7 +40,8 @@ test "a tab saves again once there's room, though another has saved meanwhile" {
     expect album_of(tab).size == 8
   }
 
-  for target in ["Album", "Let go: Moss", css(".farewell .danger")] { b.click(target) }
+  for target in ["Album", "Let go: Moss"] { b.click(target) }
+  say_yes(b)
   expect says(b, "Moss has drifted away.") and listed(b).size == 7
 }
 
@@ -65,7 +63,7 @@ test "each newcomer that can't be saved gets a warning, and is saved once there'
 
 // The pond's places are filled, apart from this many.
 fn open_pond_with_room_for(room: Int) -> BrowserTab {
-  browsing.open_pond_with(List.filled_by(4 - room, at => Creature.by_hand("Dud {at}", :jade, [
+  open_pond_with(List.filled_by(4 - room, at => Creature.by_hand("Dud {at}", :jade, [
     fold_at(:over, 0, 1, :up),
   ])))
 }
@@ -99,7 +97,7 @@ test "whatever another tab saves first, each newcomer is kept as it was or is na
     :namesake => set_afloat(a, "wren")
     :farewell => {
       a.click("Album")
-      browsing.let_go(a, "Pinch")
+      let_go(a, "Pinch")
       a.click("Close")
     }
   }

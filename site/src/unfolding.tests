@@ -1,5 +1,5 @@
 import test_tabs { BrowserTab, css, role, wait }
-import ./browsing { breed, open_pond, open_pond_with }
+import ./browsing { breed, open_pond, open_pond_with, where_is }
 import ./dye { Dye }
 import ./founders
 import ./helpers { fold_at, tight_roll }
@@ -172,13 +172,13 @@ test "a parent can be opened from its child" {
 
 test "the pond waits while a creature is open" {
   tab = unfold_pip()
-  place = tab.attribute(css(".pet[data-name=Moss]"), "transform")
+  place = where_is(tab, "Moss")
   wait(10s)
-  expect tab.attribute(css(".pet[data-name=Moss]"), "transform") == place
+  expect where_is(tab, "Moss") == place
   tab.press("escape")
   wait(2s)
   expect tab.count(role(:dialog)) == 0
-  expect tab.attribute(css(".pet[data-name=Moss]"), "transform") != place
+  expect where_is(tab, "Moss") != place
 }
 
 fn piece(tab: BrowserTab, which: Str, attribute: Str) -> Text? {

@@ -1,7 +1,7 @@
 import json
 import test_tabs { BrowserTab, css, role }
-import ./browsing { open_pond, residents }
-import ./helpers
+import ./browsing { make_fold, open_pond, preview_fold, residents }
+import ./helpers { fold_at, tight_roll }
 
 with test_tabs
 
@@ -9,17 +9,6 @@ fn open_workbench() -> BrowserTab {
   tab = open_pond()
   tab.click("Fold your own")
   tab
-}
-
-fn preview(tab: BrowserTab, column: Int, row: Int, direction: Str) {
-  tab.type("Across", "{column}")
-  tab.type("Down", "{row}")
-  tab.type("Direction", direction)
-}
-
-fn place(tab: BrowserTab, column: Int, row: Int, direction: Str) {
-  preview(tab, column, row, direction)
-  tab.click("Make this fold")
 }
 
 fn point_on_mat(tab: BrowserTab, x: F64, y: F64) { tab.point_at(css(".mat"), x, y) }
@@ -67,9 +56,9 @@ test "a creature that's folded by hand joins the pond, with every crease its own
   expect tab.is_disabled("Set afloat") and tab.is_visible("It needs at least one fold.")
   tab.click("Place a fold without dragging")
   tab.click("jade")
-  place(tab, 0, 0, "Fold up")
+  make_fold(tab, 0, 0, "Fold up")
   tab.click("Top flap")
-  place(tab, 0, -2, "Fold down")
+  make_fold(tab, 0, -2, "Fold down")
   tab.type("Name", "Ray")
   tab.click("Set afloat")
   expect residents(tab).last() == "Ray" and tab.texts(css("aside .score"))[1..] == ["100", "85"]
@@ -84,7 +73,7 @@ test "a creature that's folded by hand joins the pond, with every crease its own
 test "a fold that misses is refused, with the reason" {
   tab = open_workbench()
   tab.click("Place a fold without dragging")
-  place(tab, 0, 0, "Fold up")
+  make_fold(tab, 0, 0, "Fold up")
   tab.click("Make this fold")
   expect tab.is_visible("That fold misses the paper.") and tally(tab) == "1 of 12 folds"
   tab.click("Undo")
@@ -94,18 +83,18 @@ test "a fold that misses is refused, with the reason" {
 test "a fold through seven layers is refused, with the reason" {
   tab = open_workbench()
   tab.click("Place a fold without dragging")
-  for row in reverse 2..=7 { place(tab, 0, row, "Fold up") }
-  place(tab, 0, 0, "Fold left")
+  for row in reverse 2..=7 { make_fold(tab, 0, row, "Fold up") }
+  make_fold(tab, 0, 0, "Fold left")
   expect tab.is_visible("That fold crosses more than 6 layers.") and tally(tab) == "6 of 12 folds"
 }
 
 test "a fold is made on both sides unless that's turned off, and closing keeps the work" {
   tab = open_workbench()
   tab.click("Place a fold without dragging")
-  place(tab, -6, 0, "Fold right")
+  make_fold(tab, -6, 0, "Fold right")
   expect tally(tab) == "2 of 12 folds"
   tab.click("Both sides")
-  place(tab, -5, 0, "Fold right")
+  make_fold(tab, -5, 0, "Fold right")
   tab.click("Close")
   expect tab.count(role(:dialog)) == 0
   tab.click("Fold your own")
@@ -137,14 +126,14 @@ test "an interrupted touch makes no fold, and a second finger is ignored" {
 test "a lopsided shape is said to veer toward its heavy side" {
   tab = open_workbench()
   tab.click("Place a fold without dragging")
-  place(tab, 0, 0, "Fold right")
+  make_fold(tab, 0, 0, "Fold right")
   expect tab.is_visible("2.0 layers at the back, veers left")
 }
 
 test "a half-folded creature outlasts a reload" {
   tab = open_workbench()
   tab.click("Place a fold without dragging")
-  place(tab, 0, 0, "Fold up")
+  make_fold(tab, 0, 0, "Fold up")
   tab.reload()
   tab.click("Fold your own")
   expect tally(tab) == "1 of 12 folds"
@@ -155,8 +144,8 @@ type Leaving = escape | reload | close_tab
 test "all that's made on the workbench is still there, however it's left" {
   var tab = open_workbench()
   tab.click("Place a fold without dragging")
-  place(tab, 0, 0, "Fold up")
-  place(tab, -6, 0, "Fold right")
+  make_fold(tab, 0, 0, "Fold up")
+  make_fold(tab, -6, 0, "Fold right")
   tab.click("jade")
   tab.type("Name", "Ray")
   shown = scores(tab)
@@ -179,8 +168,8 @@ test "all that's made on the workbench is still there, however it's left" {
 test "two tabs work on one sheet, and setting it afloat clears the bench in both" {
   (tab, other) = (open_workbench(), open_workbench())
   for each_tab in [tab, other] { each_tab.click("Place a fold without dragging") }
-  place(tab, 0, 0, "Fold up")
-  place(other, 0, -6, "Fold down")
+  make_fold(tab, 0, 0, "Fold up")
+  make_fold(other, 0, -6, "Fold down")
   other.type("Name", "Ray")
   tab.click("Set afloat")
   expect residents(tab).last() == "Ray" and tab.is_visible("Generation 1 · 2 folds")
@@ -190,7 +179,7 @@ test "two tabs work on one sheet, and setting it afloat clears the bench in both
 test "a saved sheet with more than twelve folds gives way to a fresh one" {
   tab = open_workbench()
   for (count, shown) in [(12, "12 of 12 folds"), (13, "0 of 12 folds")] {
-    move = json.encode(List.filled(count, helpers.fold_at(:over, 0, 0, :up)))
+    move = json.encode(List.filled(count, fold_at(:over, 0, 0, :up)))
     tab.store(:local, "bench", `{"work": {"moves": [MOVE]}}`.replace("MOVE", move))
     tab.reload()
     tab.click("Fold your own")
@@ -208,8 +197,8 @@ test "a drag that's too far out is refused, and doesn't fold the paper somewhere
   expect tab.is_visible("That fold is too far from where the square began.")
 }
 
-// Sets it afloat, and gives its card's scores and then its steps.
-fn set_afloat(tab: BrowserTab) -> (List<Text>, List<Text>) {
+// Sets what's on the mat afloat, and gives its card's scores and then its steps.
+fn launch_and_unfold(tab: BrowserTab) -> (List<Text>, List<Text>) {
   tab.click("Set afloat")
   card = tab.texts(css("aside .score"))
   tab.click("Unfold")
@@ -223,9 +212,9 @@ test "a fold that's being previewed is set afloat with the rest" {
   tab.click("Place a fold without dragging")
   tab.click("Make this fold")
   tab.click("Top flap")
-  preview(tab, 0, -2, "Fold down")
+  preview_fold(tab, 0, -2, "Fold down")
   expect scores(tab) == ["5", "100", "85"]
-  (card, steps) = set_afloat(tab)
+  (card, steps) = launch_and_unfold(tab)
   expect card == ["5", "100", "85"] and steps == ["Fold up", "Top flap down"]
   tab.click("Fold your own")
   expect tally(tab) == "0 of 12 folds" and scores(tab) == ["0", "100", "0"]
@@ -234,19 +223,19 @@ test "a fold that's being previewed is set afloat with the rest" {
 test "a first fold can be set afloat from its preview, with its twin" {
   tab = open_workbench()
   tab.click("Place a fold without dragging")
-  preview(tab, 0, 8, "Fold up")
+  preview_fold(tab, 0, 8, "Fold up")
   expect tab.is_disabled("Set afloat") and tab.is_visible("It needs at least one fold.")
-  preview(tab, -5, 0, "Fold right")
-  expect set_afloat(tab).1 == ["Fold right", "Fold left"]
+  preview_fold(tab, -5, 0, "Fold right")
+  expect launch_and_unfold(tab).1 == ["Fold right", "Fold left"]
 }
 
 test "a previewed fold that would be refused is left out" {
   tab = open_workbench()
   tab.click("Place a fold without dragging")
-  place(tab, 0, 0, "Fold up")
+  make_fold(tab, 0, 0, "Fold up")
   tab.type("Down", "5")
   expect tab.is_visible("That fold misses the paper.")
-  (card, steps) = set_afloat(tab)
+  (card, steps) = launch_and_unfold(tab)
   expect card == ["9", "88", "0"] and steps == ["Fold up"]
 }
 
@@ -255,12 +244,12 @@ type Ending = previewed | made | undone | restyled | twin_toggled | sliders_clos
 
 fn begin(tab: BrowserTab, beginning: Beginning) {
   narrowing = [7, 6, 5, 4, 3, -7, -6, -5, -4, -3].map(
-    row => helpers.fold_at(:over, 0, row, if row > 0 { :up } else { :down })
-  ) + [helpers.fold_at(:over, -7, 0, :right), helpers.fold_at(:over, 7, 0, :left)]
+    row => fold_at(:over, 0, row, if row > 0 { :up } else { :down })
+  ) + [fold_at(:over, -7, 0, :right), fold_at(:over, 7, 0, :left)]
   done: List<Fold> = match beginning {
     :blank => []
-    :halved => [helpers.fold_at(:over, 0, 0, :up)]
-    :rolled => helpers.tight_roll()
+    :halved => [fold_at(:over, 0, 0, :up)]
+    :rolled => tight_roll()
     :eleven_folds => narrowing[..11]
     :full => narrowing
   }
@@ -282,7 +271,7 @@ test "whatever state the mat is in, the creature that's set afloat is the one th
   tab = open_workbench()
   begin(tab, each(Beginning.all))
   tab.click("Place a fold without dragging")
-  preview(tab, -5, 0, "Fold right")
+  preview_fold(tab, -5, 0, "Fold right")
   match each(Ending.all) {
     :previewed => {}
     :made => tab.click("Make this fold")
@@ -304,8 +293,8 @@ test "whatever state the mat is in, the creature that's set afloat is the one th
 test "Undo takes back the last fold, and the preview with it" {
   tab = open_workbench()
   tab.click("Place a fold without dragging")
-  place(tab, 0, 0, "Fold up")
-  preview(tab, 0, -3, "Fold down")
+  make_fold(tab, 0, 0, "Fold up")
+  preview_fold(tab, 0, -3, "Fold down")
   tab.click("Undo")
   expect tally(tab) == "0 of 12 folds" and scores(tab) == ["0", "100", "0"]
   expect tab.is_visible("It needs at least one fold.")
@@ -315,12 +304,12 @@ test "a thirteenth fold is refused" {
   tab = open_workbench()
   tab.click("Place a fold without dragging")
   for row in reverse 3..=7 {
-    place(tab, 0, row, "Fold up")
-    place(tab, 0, -row, "Fold down")
+    make_fold(tab, 0, row, "Fold up")
+    make_fold(tab, 0, -row, "Fold down")
   }
 
-  place(tab, -7, 0, "Fold right")
+  make_fold(tab, -7, 0, "Fold right")
   expect tally(tab) == "12 of 12 folds"
-  place(tab, -6, 0, "Fold right")
+  make_fold(tab, -6, 0, "Fold right")
   expect tab.is_visible("A creature has 12 folds at most.") and tally(tab) == "12 of 12 folds"
 }
