@@ -89,6 +89,9 @@ pub fn gauges_of(tab: BrowserTab, name: Str) -> List<Text> {
 // The names in the open album's list.
 pub fn listed(tab: BrowserTab) -> List<Text> { tab.texts(css("tbody b")) }
 
+// What it lists in a new pond, once Moss has gone.
+pub const all_but_moss: List<Text> = ["Pip", "Stilts", "Bun", "Skiff", "Pinch"]
+
 // Presses a resident in the open album, and brings up the question.
 pub fn ask_about(tab: BrowserTab, name: Str) {
   tab.click("Press into album: {name}")
@@ -126,3 +129,5 @@ pub fn set_afloat(tab: BrowserTab, name: Str) {
   fold_in_half(tab, name)
   tab.click("Set afloat")
 }
+
+pub fn says(tab: BrowserTab, words: Str) -> Bool { tab.count(css(".toast", showing: words)) > 0 }

@@ -1,13 +1,13 @@
 import test_tabs { BrowserTab, css, role, wait }
 import ./browsing { breed, open_album, open_pond, pick, residents, where_is }
 import ./crafting {
-  longest_sheet, open_sheet, pips_sheet, quartered, rolled_childs_sheet, sheet_for, turned_down,
+  chosen_size, longest_sheet, open_sheet, pips_sheet, quartered, rolled_childs_sheet, sheet_for,
+  turned_down,
 }
 
 with test_tabs
 
 fn captions(tab: BrowserTab) -> List<Text> { tab.texts(css(".diagrams .says")) }
-fn chosen_size(tab: BrowserTab) -> List<Text> { tab.texts(css(".craft [aria-pressed=true]")) }
 
 test "Pip's sheet has a caption for each step, and ends with its size" {
   tab = pips_sheet()
@@ -59,18 +59,6 @@ test "two tabs share the size" {
   expect chosen_size(other) == ["12 cm"]
   other.click("18 cm")
   expect chosen_size(one) == ["18 cm"] and captions(one) == captions(other)
-}
-
-test "a size that there was no room to save is saved once there is" {
-  tab = pips_sheet()
-  tab.set_storage_full(true)
-  tab.click("12 cm")
-  expect chosen_size(tab) == ["12 cm"] and tab.stored(:local, "craft-size") is none
-  tab.set_storage_full(false)
-  wait(6s)
-  tab.reload()
-  open_sheet(tab)
-  expect chosen_size(tab) == ["12 cm"]
 }
 
 test "a pressed creature has a sheet too, and stays pressed" {

@@ -1,5 +1,5 @@
 // The creatures of the craft sheet's cases, and how to get to their sheets.
-import test_tabs { BrowserTab }
+import test_tabs { BrowserTab, css }
 import ./browsing { open_pond, open_pond_with }
 import ./creature { Creature }
 import ./fold { Fold, Style }
@@ -56,3 +56,5 @@ pub fn longest_sheet() -> BrowserTab {
   ]
   sheet_among([Creature.by_hand("W".repeat(20), :indigo, folds)])
 }
+
+pub fn chosen_size(tab: BrowserTab) -> List<Text> { tab.texts(css(".craft [aria-pressed=true]")) }

@@ -1,16 +1,14 @@
 import json
 import test_tabs { BrowserTab, css, role, wait }
 import ./browsing {
-  ask_about, breed, fold_in_half, let_go, listed, open_album, open_pond, open_pond_with, pick,
-  residents, say_yes, set_afloat, where_is,
+  all_but_moss, ask_about, breed, fold_in_half, let_go, listed, open_album, open_pond,
+  open_pond_with, pick, residents, say_yes, set_afloat, where_is,
 }
 import ./colony { Colony }
 import ./founders
 import ./helpers { halved }
 
 with test_tabs
-
-const all_but_moss: List<Text> = ["Pip", "Stilts", "Bun", "Skiff", "Pinch"]
 
 fn is_asking(tab: BrowserTab) -> Bool { tab.count(css(".farewell")) > 0 }
 
@@ -321,65 +319,4 @@ test "a newcomer gets none of its namesake's children, creases or ribbons" {
   expect tab.texts(css(".source"))[0] == "from Pinch the 1st"
   tab.click("Fold it for real")
   expect tab.texts(css(".cutout .lineage")) == ["Child of Pinch the 1st and Stilts"]
-}
-
-test "nobody is let go unless that's saved, and other changes still wait for room" {
-  tab = open_album()
-  tab.click("Press into album: Moss")
-  tab.set_storage_full(true)
-  let_go(tab, "Bun")
-  expect tab.is_visible("That couldn't be saved, so Bun is still in the album.")
-  expect not tab.is_visible("Bun has drifted away.") and listed(tab).size == 6
-  tab.set_storage_full(false)
-  wait(6s)
-  tab.reload()
-  tab.click("Album")
-  expect listed(tab).size == 6 and residents(tab) == ["Pinch", "Skiff", "Stilts", "Pip"]
-  tab.click("Let go: Bun")
-  say_yes(tab)
-  expect tab.is_visible("Bun has drifted away.")
-}
-
-test "a tab whose own save failed still loses the one that another tab lets go" {
-  (tab, other) = (open_album(), open_album())
-  tab.click("Press into album: Moss")
-  other.set_storage_full(true)
-  unsaved = each("Return to pond: Moss", "Press into album: Bun")
-  other.click(unsaved)
-  other.set_storage_full(false)
-  tab.click("Let go: Moss")
-  say_yes(tab)
-  expect listed(other) == all_but_moss and not residents(other).has("Moss")
-  wait(6s)
-  expect listed(tab) == all_but_moss
-  other.reload()
-  other.click("Album")
-  expect listed(other) == all_but_moss and not residents(other).has("Moss")
-}
-
-test "a tab whose own save failed, and that hasn't heard, can't bring it back even for a moment" {
-  tab = open_album()
-  tab.click("Press into album: Moss")
-  tab.set_storage_full(true)
-  tab.click("Press into album: Bun")
-  var theirs = Colony()
-  theirs.press(0)
-  expect theirs.let_go(0, founders.first_album().creatures[0])
-  tab.store(:local, "colony", json.encode(theirs), is_heard: false)
-  tab.click("Return to pond: Moss")
-  expect listed(tab) == all_but_moss and residents(tab) == ["Pinch", "Skiff", "Stilts", "Pip"]
-  expect tab.is_visible("Moss has drifted away.")
-}
-
-test "a refusal to save doesn't stop the tab from following others" {
-  (tab, other) = (open_album(), open_album())
-  tab.click("Press into album: Moss")
-  other.set_storage_full(true)
-  other.click("Let go: Moss")
-  say_yes(other)
-  other.set_storage_full(false)
-  tab.click("Let go: Moss")
-  say_yes(tab)
-  wait(6s)
-  expect listed(other) == all_but_moss
 }

@@ -1,10 +1,11 @@
 import json
 import test_tabs { BrowserTab, css, role, wait }
 import ./browsing {
-  breed, fold_in_half, gauges_of, listed, open_pond, pick, residents, set_afloat, status_of,
+  breed, fold_in_half, gauges_of, listed, open_pond, pick, residents, says, set_afloat, status_of,
   where_is,
 }
 import ./colony { Colony }
+import ./crafting { chosen_size }
 import ./creature { Creature }
 import ./helpers { fold_at, halved }
 
@@ -154,52 +155,6 @@ test "Undo brings a pressed creature back as damp and as fed as it was" {
   expect gauges_of(tab, "Bun") == ["80", "75"]
 }
 
-test "a child that couldn't be saved at first is saved once there's room" {
-  tab = open_pond()
-  tab.set_storage_full(true)
-  breed(tab, "Moss", "Pinch", "Wren")
-  tab.set_storage_full(false)
-  wait(6s)
-  tab.reload()
-  expect residents(tab).last() == "Wren"
-}
-
-type Deed = press | feed | fold
-
-fn all_that_is_kept(tab: BrowserTab) -> List<Text> {
-  pond = residents(tab) + gauges_of(tab, "Skiff")
-  tab.click("Fold your own")
-  pond + tab.texts(css(".tally"))
-}
-
-test "whatever is done while storage is full is saved once there's room" {
-  tab = open_pond()
-  tab.set_storage_full(true)
-  match each(Deed.all) {
-    :press => tab.click("Press into album")
-    :feed => {
-      pick(tab, "Skiff")
-      tab.click("Feed")
-      wait(1s)
-    }
-    :fold => {
-      for target in ["Fold your own", "Place a fold without dragging", "Make this fold", "Close"] {
-        tab.click(target)
-      }
-    }
-  }
-
-  // The pond stands still behind the album, so no later change brings a save about.
-  tab.click("Album")
-  wait(6s)
-  tab.set_storage_full(false)
-  wait(6s)
-  tab.click("Close")
-  before = all_that_is_kept(tab)
-  tab.reload()
-  expect all_that_is_kept(tab) == before
-}
-
 // That's what a tab sees if it and another both have a child at once, and the other's save wins.
 test "a creature that takes another's place in the save has the talents of its own shape" {
   tab = open_pond()
@@ -233,18 +188,6 @@ fn cards(tab: BrowserTab) -> List<Text> {
   })
 }
 
-test "trying another save again doesn't replace a damaged pond" {
-  tab = open_pond()
-  tab.store(:local, "colony", "damaged")
-  tab.reload()
-  tab.set_storage_full(true)
-  wait(1s)
-  tab.click("Album")
-  tab.set_storage_full(false)
-  wait(6s)
-  expect tab.stored(:local, "colony") == "damaged"
-}
-
 // Each line has a key and its text, as the page saved them in January 2027. Moss and Pinch had
 // Wren, Pinch was let go, a halved square took its name, and Skiff was fed.
 const old_save: [u8] = embed "old_save.txt"
@@ -267,7 +210,7 @@ test "a pond that an earlier build saved loads as it was" {
   expect tab.value("Name") == "Ray" and tab.attribute("jade", "aria-pressed") == "true"
   expect tab.texts(css(".tally")) == ["1 of 12 folds"]
   for target in ["Close", "Unfold", "Fold it for real"] { tab.click(target) }
-  expect tab.texts(css(".craft [aria-pressed=true]")) == ["18 cm"]
+  expect chosen_size(tab) == ["18 cm"]
 }
 
 test "room that's made in one tab lets another set its founder afloat, from the open mat" {
@@ -288,4 +231,13 @@ test "room that's made in one tab lets another set its founder afloat, from the 
     tab.click("Album")
     expect listed(tab).size == 11
   }
+}
+
+test "a newcomer that another tab saves over is named, until that's dismissed" {
+  tab = open_pond()
+  set_afloat(tab, "Wren")
+  tab.store(:local, "colony", json.encode(Colony()))
+  tab.click("Album")
+  wait(1m)
+  expect says(tab, "Wren was lost, because another tab saved first.")
 }

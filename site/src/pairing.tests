@@ -110,14 +110,6 @@ test "the pond holds ten, even when two tabs fill it at once" {
   expect tab.is_visible("The pond is full. Press someone into the album to make room.")
 }
 
-test "a child can still be had when nothing can be saved" {
-  tab = open_pond()
-  tab.set_storage_full(true)
-  breed(tab, "Moss", "Pinch", "Wren")
-  wait(3s)
-  expect residents(tab).last() == "Wren"
-}
-
 test "a litter says how many of a child's folds are skipped" {
   tab = open_pond()
   tab.click("Pair")

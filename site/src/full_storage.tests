@@ -2,10 +2,13 @@
 import json
 import test_tabs { BrowserTab, css, wait }
 import ./browsing {
-  breed, gauges_of, let_go, listed, open_pond, open_pond_with, pick, residents, say_yes, set_afloat,
+  all_but_moss, breed, gauges_of, let_go, listed, open_album, open_pond, open_pond_with, pick,
+  residents, say_yes, says, set_afloat,
 }
 import ./colony { Colony }
+import ./crafting { chosen_size, open_sheet, pips_sheet }
 import ./creature { Creature }
+import ./founders
 import ./helpers { fold_at, halved }
 
 with test_tabs
@@ -22,7 +25,113 @@ fn album_of(tab: BrowserTab) -> List<Text> {
   rows
 }
 
-fn says(tab: BrowserTab, words: Str) -> Bool { tab.count(css(".toast", showing: words)) > 0 }
+// One tab
+
+test "a child can still be had when nothing can be saved" {
+  tab = open_pond()
+  tab.set_storage_full(true)
+  breed(tab, "Moss", "Pinch", "Wren")
+  wait(3s)
+  expect residents(tab).last() == "Wren"
+}
+
+test "a child that couldn't be saved at first is saved once there's room" {
+  tab = open_pond()
+  tab.set_storage_full(true)
+  breed(tab, "Moss", "Pinch", "Wren")
+  tab.set_storage_full(false)
+  wait(6s)
+  tab.reload()
+  expect residents(tab).last() == "Wren"
+}
+
+type Deed = press | feed | fold
+
+fn all_that_is_kept(tab: BrowserTab) -> List<Text> {
+  pond = residents(tab) + gauges_of(tab, "Skiff")
+  tab.click("Fold your own")
+  pond + tab.texts(css(".tally"))
+}
+
+test "whatever is done while storage is full is saved once there's room" {
+  tab = open_pond()
+  tab.set_storage_full(true)
+  match each(Deed.all) {
+    :press => tab.click("Press into album")
+    :feed => {
+      pick(tab, "Skiff")
+      tab.click("Feed")
+      wait(1s)
+    }
+    :fold => {
+      for target in ["Fold your own", "Place a fold without dragging", "Make this fold", "Close"] {
+        tab.click(target)
+      }
+    }
+  }
+
+  // The pond stands still behind the album, so no later change brings a save about.
+  tab.click("Album")
+  wait(6s)
+  tab.set_storage_full(false)
+  wait(6s)
+  tab.click("Close")
+  before = all_that_is_kept(tab)
+  tab.reload()
+  expect all_that_is_kept(tab) == before
+}
+
+test "a size that there was no room to save is saved once there is" {
+  tab = pips_sheet()
+  tab.set_storage_full(true)
+  tab.click("12 cm")
+  expect chosen_size(tab) == ["12 cm"] and tab.stored(:local, "craft-size") is none
+  tab.set_storage_full(false)
+  wait(6s)
+  tab.reload()
+  open_sheet(tab)
+  expect chosen_size(tab) == ["12 cm"]
+}
+
+test "trying another save again doesn't replace a damaged pond" {
+  tab = open_pond()
+  tab.store(:local, "colony", "damaged")
+  tab.reload()
+  tab.set_storage_full(true)
+  wait(1s)
+  tab.click("Album")
+  tab.set_storage_full(false)
+  wait(6s)
+  expect tab.stored(:local, "colony") == "damaged"
+}
+
+test "each newcomer that can't be saved gets a warning, and is saved once there's room" {
+  set_time_limit(3m)
+  tab = open_pond()
+  tab.set_storage_full(true)
+  set_afloat(tab, "Wren")
+  wait(15s)
+  tab.click(css("button", text: "Dismiss"))
+  expect not tab.has_text(css("body"), "couldn't be saved")
+  set_afloat(tab, "Lark")
+  expect says(tab, "Lark couldn't be saved")
+  tab.set_storage_full(false)
+  wait(5s)
+  tab.reload()
+  expect residents(tab)[6..] == ["Wren", "Lark"]
+}
+
+test "making room by clearing the site's storage loses nothing that's waiting" {
+  tab = open_pond()
+  set_afloat(tab, "Wren")
+  tab.set_storage_full(true)
+  set_afloat(tab, "Lark")
+  tab.set_storage_full(false)
+  for key in tab.stored_keys(:local) { tab.store(:local, key, none) }
+  expect residents(open_pond())[6..] == ["Wren", "Lark"]
+}
+
+// Another tab saves meanwhile
 
 test "a tab saves again once there's room, though another has saved meanwhile" {
   set_time_limit(3m)
@@ -43,22 +152,6 @@ test "a tab saves again once there's room, though another has saved meanwhile" {
   for target in ["Album", "Let go: Moss"] { b.click(target) }
   say_yes(b)
   expect says(b, "Moss has drifted away.") and listed(b).size == 7
-}
-
-test "each newcomer that can't be saved gets a warning, and is saved once there's room" {
-  set_time_limit(3m)
-  tab = open_pond()
-  tab.set_storage_full(true)
-  set_afloat(tab, "Wren")
-  wait(15s)
-  tab.click(css("button", text: "Dismiss"))
-  expect not tab.has_text(css("body"), "couldn't be saved")
-  set_afloat(tab, "Lark")
-  expect says(tab, "Lark couldn't be saved")
-  tab.set_storage_full(false)
-  wait(5s)
-  tab.reload()
-  expect residents(tab)[6..] == ["Wren", "Lark"]
 }
 
 // The pond's places are filled, apart from this many.
@@ -168,8 +261,8 @@ fn look_at(tab: BrowserTab, kept: Kept) -> Text {
       found
     }
     :size => {
-      for target in ["Unfold", "Fold it for real"] { tab.click(target) }
-      found = tab.texts(css(".craft [aria-pressed=true]"))[0]
+      open_sheet(tab)
+      found = chosen_size(tab)[0]
       for _ in 0..2 { tab.press("escape") }
       found
     }
@@ -255,21 +348,65 @@ test "a tab that hasn't heard of another's newcomer doesn't give it a child" {
     == ["Chick: Child of Wren and Pinch", "Wren: Folded by hand", "Lark: Folded by hand"]
 }
 
-test "a newcomer that another tab saves over is named, until that's dismissed" {
-  tab = open_pond()
-  set_afloat(tab, "Wren")
-  tab.store(:local, "colony", json.encode(Colony()))
+// Letting go
+
+test "nobody is let go unless that's saved, and other changes still wait for room" {
+  tab = open_album()
+  tab.click("Press into album: Moss")
+  tab.set_storage_full(true)
+  let_go(tab, "Bun")
+  expect tab.is_visible("That couldn't be saved, so Bun is still in the album.")
+  expect not tab.is_visible("Bun has drifted away.") and listed(tab).size == 6
+  tab.set_storage_full(false)
+  wait(6s)
+  tab.reload()
   tab.click("Album")
-  wait(1m)
-  expect says(tab, "Wren was lost, because another tab saved first.")
+  expect listed(tab).size == 6 and residents(tab) == ["Pinch", "Skiff", "Stilts", "Pip"]
+  tab.click("Let go: Bun")
+  say_yes(tab)
+  expect tab.is_visible("Bun has drifted away.")
 }
 
-test "making room by clearing the site's storage loses nothing that's waiting" {
-  tab = open_pond()
-  set_afloat(tab, "Wren")
+test "a tab whose own save failed still loses the one that another tab lets go" {
+  (tab, other) = (open_album(), open_album())
+  tab.click("Press into album: Moss")
+  other.set_storage_full(true)
+  unsaved = each("Return to pond: Moss", "Press into album: Bun")
+  other.click(unsaved)
+  other.set_storage_full(false)
+  tab.click("Let go: Moss")
+  say_yes(tab)
+  expect listed(other) == all_but_moss and not residents(other).has("Moss")
+  wait(6s)
+  expect listed(tab) == all_but_moss
+  other.reload()
+  other.click("Album")
+  expect listed(other) == all_but_moss and not residents(other).has("Moss")
+}
+
+test "a tab whose own save failed, and that hasn't heard, can't bring it back even for a moment" {
+  tab = open_album()
+  tab.click("Press into album: Moss")
   tab.set_storage_full(true)
-  set_afloat(tab, "Lark")
-  tab.set_storage_full(false)
-  for key in tab.stored_keys(:local) { tab.store(:local, key, none) }
-  expect residents(open_pond())[6..] == ["Wren", "Lark"]
+  tab.click("Press into album: Bun")
+  var theirs = Colony()
+  theirs.press(0)
+  expect theirs.let_go(0, founders.first_album().creatures[0])
+  tab.store(:local, "colony", json.encode(theirs), is_heard: false)
+  tab.click("Return to pond: Moss")
+  expect listed(tab) == all_but_moss and residents(tab) == ["Pinch", "Skiff", "Stilts", "Pip"]
+  expect tab.is_visible("Moss has drifted away.")
+}
+
+test "a refusal to save doesn't stop the tab from following others" {
+  (tab, other) = (open_album(), open_album())
+  tab.click("Press into album: Moss")
+  other.set_storage_full(true)
+  other.click("Let go: Moss")
+  say_yes(other)
+  other.set_storage_full(false)
+  tab.click("Let go: Moss")
+  say_yes(tab)
+  wait(6s)
+  expect listed(other) == all_but_moss
 }
