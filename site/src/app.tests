@@ -1,5 +1,5 @@
 import test_tabs { css, open_tab, role, wait }
-import ./browsing { gauges_of, where_is }
+import ./browsing { open_pond, where_is }
 
 with test_tabs
 
@@ -26,19 +26,6 @@ test "the pond stands still behind each dialog" {
   }
 }
 
-test "time spent out of sight doesn't count" {
-  tab = open_tab("/")
-  tab.set_frame_rate(10)
-  wait(1s)
-  tab.hide()
-  wait(10m)
-  tab.show()
-  wait(1s)
-
-  // Pip starts at 15 and 75.
-  expect gauges_of(tab, "Pip") == ["15", "74"]
-}
-
 test "scattered crumbs are chased and eaten" {
   tab = open_tab("/")
   tab.set_frame_rate(10)
@@ -61,4 +48,9 @@ test "the pond and each of its dialogs fit a phone" {
     expect not tab.overflows_horizontally(role(:dialog))
     tab.click("Close")
   }
+}
+
+test "clicking about at random breaks nothing" {
+  set_time_limit(3m)
+  open_pond().run_random_steps(80)
 }

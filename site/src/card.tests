@@ -44,15 +44,6 @@ test "one helping feeds a hungry creature, and a full one takes no more" {
   expect tab.is_disabled("Feed")
 }
 
-test "care outlasts a reload" {
-  tab = open_pond()
-  pick(tab, "Skiff")
-  tab.click("Feed")
-  wait(3s)
-  tab.reload()
-  expect (status_of(tab, "Skiff"), status_of(tab, "Bun")) == ("Ready", "Soggy")
-}
-
 test "clicking a creature in the water selects it, and drops no crumbs" {
   tab = open_pond()
   tab.click(css(".pet[data-name=Moss]"))

@@ -1,4 +1,5 @@
-import test_tabs { BrowserTab, open_tab, wait }
+// How damp and how fed a creature is, after a reload, a pressing, or a visit to another tab.
+import test_tabs { BrowserTab, css, open_tab, wait }
 import ./browsing { breed, gauges_of, open_pond, pick, residents, status_of }
 
 with test_tabs
@@ -27,6 +28,132 @@ fn give(tab: BrowserTab, name: Str, care: Care) {
 }
 
 fn all_gauges(tab: BrowserTab) -> List<List<Text>> { pets.map(name => gauges_of(tab, name)) }
+
+// One tab
+
+test "care outlasts a reload" {
+  tab = open_pond()
+  pick(tab, "Skiff")
+  tab.click("Feed")
+  wait(3s)
+  tab.reload()
+  expect (status_of(tab, "Skiff"), status_of(tab, "Bun")) == ("Ready", "Soggy")
+}
+
+test "a meal outlasts a reload that comes straight after it" {
+  tab = open_pond()
+  pick(tab, "Skiff")
+  tab.click("Feed")
+  wait(1s)
+  tab.reload()
+  expect status_of(tab, "Skiff") == "Ready"
+}
+
+test "a reload doesn't make old parents hungry again" {
+  tab = open_pond()
+  tab.reload()
+  expect ["Pinch", "Stilts"].map(name => status_of(tab, name)) == ["Ready", "Ready"]
+}
+
+test "Undo brings a pressed creature back as damp and as fed as it was" {
+  tab = open_pond()
+  expect gauges_of(tab, "Bun") == ["80", "75"]
+  tab.click("Press into album")
+  wait(3s)
+  tab.click("Undo")
+  expect gauges_of(tab, "Bun") == ["80", "75"]
+}
+
+test "time spent out of sight doesn't count" {
+  tab = open_tab("/")
+  tab.set_frame_rate(10)
+  wait(1s)
+  tab.hide()
+  wait(10m)
+  tab.show()
+  wait(1s)
+
+  // Pip starts at 15 and 75.
+  expect gauges_of(tab, "Pip") == ["15", "74"]
+}
+
+test "coming back into sight takes no time" {
+  tab = open_pond()
+  give(tab, "Bun", :feed)
+  tab.hide()
+  wait(1m)
+  tab.show()
+  wait(0s)
+  expect gauges_of(tab, "Bun") == ["80", "100"]
+}
+
+test "a newcomer doesn't take on a condition that's left over from an earlier pond" {
+  tab = open_pond()
+  tab.store(
+    :local,
+    "conditions",
+    `[[0, {"fullness": 80}], [1, {"fullness": 80}], [6, {"wetness": 90}]]`,
+  )
+  breed(tab, "Moss", "Pinch", "Wren")
+  expect gauges_of(tab, "Wren") == ["0", "40"]
+}
+
+// Several tabs
+
+test "pairing leaves both parents hungry in every tab, and that's what is saved" {
+  (tab, other) = (open_pond(), open_pond())
+  breed(tab, "Moss", "Pinch", "Wren")
+  expected: List<Text> = ["Hungry", "Hungry", "Ready"]
+  expect ["Moss", "Pinch", "Stilts"].map(name => status_of(other, name)) == expected
+
+  // Moss had 85, and pays for the child once.
+  for each_tab in [tab, other] {
+    pick(each_tab, "Moss")
+    expect each_tab.attribute(css("[aria-label=Belly]"), "aria-valuenow") == "30"
+  }
+
+  tab.close()
+  wait(2500ms)
+  other.reload()
+  expect ["Moss", "Pinch", "Stilts"].map(name => status_of(other, name)) == expected
+}
+
+test "a creature that has just had a child in another tab can't have a second on an empty belly" {
+  (tab, other) = (open_pond(), open_pond())
+  pick(other, "Moss")
+  other.click("Pair")
+  other.click("With Pip")
+  expect other.count(css(".litter")) == 1
+  breed(tab, "Moss", "Pinch", "Wren")
+  expect other.count(css(".litter")) == 0
+  expect other.is_visible("Moss has to be dry and fed before it pairs again.")
+}
+
+test "a tab that's out of sight doesn't undo the care that's given in another" {
+  (tab, hidden) = (open_pond(), open_pond())
+  hidden.hide()
+  pick(tab, "Skiff")
+  tab.click("Feed")
+  wait(3s)
+  tab.close()
+  wait(5s)
+  expect status_of(open_pond(), "Skiff") == "Ready"
+}
+
+test "going back to an older tab doesn't undo the care that was given in another" {
+  (tab, older) = (open_pond(), open_pond())
+  older.hide()
+  pick(tab, "Skiff")
+  tab.click("Feed")
+  pick(tab, "Bun")
+  tab.click("Dry out")
+  wait(6s)
+  tab.close()
+  older.show()
+  wait(3s)
+  older.reload()
+  expect ["Skiff", "Bun"].map(name => status_of(older, name)) == ["Ready", "Ready"]
+}
 
 test "whatever interrupts the game, everyone is found as they were left" {
   set_time_limit(3m)
@@ -91,26 +218,7 @@ test "a tab that was frozen while care was given catches up" {
   expect gauges_of(tab, "Bun") == ["20", "99"]
 }
 
-test "a newcomer doesn't take on a condition that's left over from an earlier pond" {
-  tab = open_pond()
-  tab.store(
-    :local,
-    "conditions",
-    `[[0, {"fullness": 80}], [1, {"fullness": 80}], [6, {"wetness": 90}]]`,
-  )
-  breed(tab, "Moss", "Pinch", "Wren")
-  expect gauges_of(tab, "Wren") == ["0", "40"]
-}
-
-test "coming back into sight takes no time" {
-  tab = open_pond()
-  give(tab, "Bun", :feed)
-  tab.hide()
-  wait(1m)
-  tab.show()
-  wait(0s)
-  expect gauges_of(tab, "Bun") == ["80", "100"]
-}
+// A window that hears late
 
 test "a window that hasn't yet heard of a pairing doesn't give the parents their bellies back" {
   (tab, untouched) = (open_pond(), open_pond())
