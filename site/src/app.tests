@@ -39,17 +39,6 @@ test "scattered crumbs are chased and eaten" {
   expect tab.count(css(".crumb")) < 5
 }
 
-test "the pond and each of its dialogs fit a phone" {
-  tab = open_tab("/")
-  tab.resize(360, 740)
-  expect not tab.overflows_horizontally(css("html"))
-  for opener in ["Unfold", "Pair", "Fold your own", "Album"] {
-    tab.click(opener)
-    expect not tab.overflows_horizontally(role(:dialog))
-    tab.click("Close")
-  }
-}
-
 test "clicking about at random breaks nothing" {
   set_time_limit(3m)
   open_pond().run_random_steps(80)

@@ -51,6 +51,9 @@ pub fn status_of(tab: BrowserTab, name: Str) -> Text {
 
 pub fn pick(tab: BrowserTab, name: Str) { tab.click(css(".roster [aria-label='{name}']")) }
 
+// The water, whose points are the pond's own.
+pub const surface = css(".life")
+
 // Its transform is "translate(X Y)".
 pub fn place_in(tab: BrowserTab, selector: Str) -> Vector {
   transform = tab.attribute(css(selector), "transform") else panic("it has no transform")

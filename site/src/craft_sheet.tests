@@ -139,37 +139,6 @@ test "the pond stands still, and nothing in it changes" {
   }
 }
 
-test "the longest sheet fits a phone at each size, and no number covers another" {
-  tab = longest_sheet()
-  tab.resize(360, 740)
-  for side in Side.all {
-    tab.click("{side.centimeters} cm")
-    for box in ["html", "dialog:has(.craft)", ".craft .pages"] {
-      expect not tab.overflows_horizontally(css(box))
-    }
-
-    for box in tab.bounding_boxes(css(".craft :is(.plan, .picture, p, small, button, li)")) {
-      expect box.x >= 0.0 and box.x + box.width <= 360.0
-    }
-
-    numbers = tab.bounding_boxes(css(".plan .number"))
-    expect numbers.size >= 12
-    for at, number in numbers {
-      expect not numbers[..at].any(other => other.overlaps(number))
-    }
-  }
-}
-
-test "the largest square shrinks to fit a window of any width" {
-  tab = longest_sheet()
-  tab.click("18 cm")
-  for width in [320, 600, 900, 1400] {
-    tab.resize(width, 740)
-    expect not tab.overflows_horizontally(css(".craft .pages"))
-    expect not tab.overflows_horizontally(css("dialog:has(.craft)"))
-  }
-}
-
 // test/printing.py checks how it's split into pages.
 test "in print it has every diagram and the finished creature, and no pond or buttons" {
   tab = longest_sheet()

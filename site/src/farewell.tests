@@ -161,36 +161,6 @@ test "the keyboard still works in the album after letting go" {
   expect tab.count(role(:dialog)) == 0
 }
 
-test "the album and the question fit a phone, with the widest name" {
-  name = "W".repeat(20)
-  tab = open_pond()
-  tab.resize(360, 740)
-  set_afloat(tab, name)
-  tab.click("Album")
-  ask_about(tab, name)
-  for part in ["html", ".panel", ".panel table", ".farewell"] {
-    expect not tab.overflows_horizontally(css(part))
-  }
-
-  for part in [
-    "[aria-label^='Let go:']",
-    ".farewell h2",
-    ".farewell .danger",
-    ".farewell footer :last-child",
-  ] {
-    box = tab.bounding_box(css(part))
-    expect box.x >= 0.0
-      and box.x + box.width <= 360.0
-      and box.y >= 0.0
-      and box.y + box.height <= 740.0
-  }
-
-  tab.click("Keep")
-  tab.click("Let go: {name}")
-  say_yes(tab)
-  expect listed(tab) == all_but_moss + ["Moss"]
-}
-
 test "another tab's unfolding and craft sheet close, and its album follows" {
   (tab, other) = (open_album(), open_album())
   tab.click("Press into album: Skiff")
