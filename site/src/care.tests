@@ -31,15 +31,6 @@ fn all_gauges(tab: BrowserTab) -> List<List<Text>> { pets.map(name => gauges_of(
 
 // One tab
 
-test "care outlasts a reload" {
-  tab = open_pond()
-  pick(tab, "Skiff")
-  tab.click("Feed")
-  wait(3s)
-  tab.reload()
-  expect (status_of(tab, "Skiff"), status_of(tab, "Bun")) == ("Ready", "Soggy")
-}
-
 test "a meal outlasts a reload that comes straight after it" {
   tab = open_pond()
   pick(tab, "Skiff")

@@ -130,15 +130,6 @@ test "a lopsided shape is said to veer toward its heavy side" {
   expect tab.is_visible("2.0 layers at the back, veers left")
 }
 
-test "a half-folded creature outlasts a reload" {
-  tab = open_workbench()
-  tab.click("Place a fold without dragging")
-  make_fold(tab, 0, 0, "Fold up")
-  tab.reload()
-  tab.click("Fold your own")
-  expect tally(tab) == "1 of 12 folds"
-}
-
 type Leaving = escape | reload | close_tab
 
 test "all that's made on the workbench is still there, however it's left" {
