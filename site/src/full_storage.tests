@@ -295,6 +295,17 @@ test "whatever two tabs both change, the one whose save failed catches up and sa
   expect look_at(a, kept) == finally
 }
 
+// A keeper that watched the wrong key would miss this.
+test "a tab that can't save its gauges still hears of each of their two keys" {
+  tab = open_pond()
+  tab.set_storage_full(true)
+  pick(tab, "Skiff")
+  tab.click("Feed")
+  wait(1s)
+  tab.store(:local, each("conditions", "care"), `[[3, {"wetness": 20, "dried_at": 1}]]`)
+  expect gauges_of(tab, "Bun")[0] == "20"
+}
+
 test "a newcomer keeps its card, its gauges and its dialogs when another takes its id" {
   set_time_limit(3m)
   (a, b) = (open_pond(), open_pond())
