@@ -1,5 +1,6 @@
 import test_tabs { css, open_tab, role, wait }
 import ./browsing { open_pond, where_is }
+import ./dye { Dye }
 
 with test_tabs
 
@@ -42,4 +43,29 @@ test "scattered crumbs are chased and eaten" {
 test "clicking about at random breaks nothing" {
   set_time_limit(3m)
   open_pond().run_random_steps(80)
+}
+
+test "README.md's example runs as it's shown, for the first two minutes" {
+  set_time_limit(3m)
+  tab = open_pond()
+  wait(each(0s, 2m))
+  for target in ["Pair", "With Moss"] { tab.click(target) }
+  expect tab.texts(css("[aria-label='Child 1'] :is(.score, .shares)"))
+    == ["41", "40", "61", "Folds: 2 from Moss, 5 from Pip"]
+  tab.click("Set afloat")
+  expect tab.is_visible("Tuck is afloat, and wins 1 ribbon: Firstborn.")
+  tab.click("Unfold")
+  for (first, last, source, color) in [
+    (1, 3, "from Pinch, through Pip", Dye.poppy),
+    (4, 5, "from Stilts, through Pip", :violet),
+    (6, 7, "from Moss", :moss),
+  ] {
+    for step in first..=last {
+      expect tab.texts(css(".source"))[step - 1] == source
+      expect tab.attribute(css(".pattern [data-step='{step}']"), "stroke") == color.ink
+    }
+  }
+
+  wait(9s)
+  expect tab.is_visible("The original square")
 }
