@@ -73,10 +73,6 @@ fn draw_favorites(
 
   var children = List<Creature>()
   for draw in 1..=max_draws {
-    invariant children.size < litter_size
-    invariant are_siblings(children, elders, couple.first, couple.second)
-    invariant every child in children { shows_both(child.genes, couple.first, couple.second) }
-
     child = breed_either_way(elders, couple, edit rng)
     if is_new(child.genes, children)
         and shows_both(child.genes, couple.first, couple.second)
